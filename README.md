@@ -1,0 +1,3 @@
+# peermarks
+
+Divides a team's mark among its members, according to how they rated each other.
