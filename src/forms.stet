@@ -35,6 +35,8 @@ pub spec fn ratings_given(form: [Nat?], rater: Int) -> Int {
 // A student's share of a rater's point is `part / whole`. A blank counts as the average of the
 // ratings that were given, and a form that gives no points counts as equal ratings.
 pub spec fn part(form: [Nat?], rater: Int, student: Int) -> Int {
+  claim result >= 0
+
   if form.size == 1 { return 1 }  // Someone who works alone keeps their point.
   if student == rater { return 0 }
   if points_given(form, rater) == 0 { return 1 }

@@ -12,6 +12,8 @@ pub fn is_square(team: [Form]) -> Bool { team.all(form => form.size == team.size
 
 // Counting only the first `raters` forms, a student's score is `numerator / denominator`.
 pub spec fn numerator(team: [Form], raters: Int, student: Int) -> Int {
+  claim result >= 0
+
   if not 0 < raters <= team.size { return 0 }
   last = raters - 1
   numerator(team, last, student) * whole(team[last], last)
@@ -24,6 +26,10 @@ pub spec fn denominator(team: [Form], raters: Int) -> Int {
   if not 0 < raters <= team.size { return 1 }
   last = raters - 1
   denominator(team, last) * whole(team[last], last)
+}
+
+pub spec fn is_higher(team: [Form], a: Int, b: Int) -> Bool {
+  numerator(team, team.size, a) > numerator(team, team.size, b)
 }
 
 pub fn of(team: [Form]) -> Scores {

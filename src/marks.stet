@@ -1,0 +1,95 @@
+// Works out a team's individual marks.
+import ./allocation { Limits }
+import ./forms { Form }
+import ./scores
+import ./targets
+
+// The upper bound only keeps a team's total well inside an Int.
+pub type Mark = Points where 0 <= it <= 1_000_000
+pub type Points = Decimal(4)
+pub type Step = Mark where it > 0
+
+// `max_up` and `max_down` are how far anyone may move from their team's mark.
+pub data Rules { step: Step, max_up: Mark, max_down: Mark, out_of: Mark }
+
+// No marks that the rules allow average to the team's mark.
+pub type Indivisible = total_is_off_step | limits_are_too_tight
+
+// What a team has to share out, counted in steps.
+pub data Budget { total: Int, limits: Limits }
+
+pub spec fn Rules.allows(self, team_mark: Mark, mark: Points) -> Bool {
+  0 <= mark <= @out_of
+    and -@max_down.units <= mark.units - team_mark.units <= @max_up.units
+    and mark.units % @step.units == 0
+}
+
+// The lowest and highest marks that are allowed, in steps. A limit that's between steps is rounded
+// toward the team's mark, so that rounding never takes anyone past it.
+pub fn Rules.limits(self, team_mark: Mark) -> Limits {
+  Limits {
+    low: max(team_mark.units - @max_down.units, 0).ceil_div(@step.units),
+    high: min(team_mark.units + @max_up.units, @out_of.units) / @step.units,
+  }
+}
+
+pub fn Rules.budget(self, team_mark: Mark, team_size: Size) -> Budget {
+  total = team_mark.units * team_size
+  if total % @step.units != 0 { fail Indivisible.total_is_off_step }
+  budget = Budget { total: total / @step.units, limits: @limits(team_mark) }
+  if not budget.limits.can_hold(budget.total, team_size) { fail Indivisible.limits_are_too_tight }
+  budget
+}
+
+pub fn divide(rules: Rules, team_mark: Mark, team: [Form]) -> List<Points> {
+  require team.size > 0, scores.is_square(team)
+  claim if succeeds { result.size == team.size }
+  claim if succeeds {
+    result.sum(mark => mark.units) == team_mark.units * team.size
+  }
+
+  claim if succeeds {
+    every mark in result { rules.allows(team_mark, mark) }
+  }
+
+  // Nobody gets a lower mark than a teammate who was rated below them.
+  claim if succeeds {
+    every a in 0..team.size {
+      every b in 0..team.size {
+        if scores.is_higher(team, a, b) { result[a] >= result[b] }
+      }
+    }
+  }
+
+  budget = rules.budget(team_mark, team.size)
+  steps = share_out(budget, team)
+  steps.map(count => Points.units(count * rules.step.units))
+}
+
+fn share_out(budget: Budget, team: [Form]) -> List<Int> {
+  require team.size > 0, scores.is_square(team)
+  require budget.limits.low >= 0, budget.limits.can_hold(budget.total, team.size)
+  claim result.size == team.size and result.sum() == budget.total
+  claim every mark in result { budget.limits.low <= mark <= budget.limits.high }
+  claim every a in 0..team.size {
+    every b in 0..team.size {
+      if scores.is_higher(team, a, b) { result[a] >= result[b] }
+    }
+  }
+
+  wanted = targets.of(team, budget.total)
+  steps = allocation.allocate(wanted, budget.total, budget.limits)
+  prove every a in 0..team.size {
+    every b in 0..team.size {
+      if budget.total > 0 and steps[a] < steps[b] and scores.is_higher(team, a, b) {
+        allocation.is_owed_a_step(wanted, steps, a, b)
+      }
+    }
+  }
+
+  prove if budget.total == 0 {
+    every mark in steps { mark == 0 }
+  }
+
+  steps
+}

@@ -1,0 +1,37 @@
+import ./helpers { forms_of }
+
+const usual = Rules { step: 1, max_up: 10, max_down: 15, out_of: 100 }
+const lopsided: List<Text> = ["- 1 0", "1 - 0", "9 1 -"]
+
+fn divided(rules: Rules, team_mark: Mark, rows: [Text]) -> Text {
+  marks = divide(rules, team_mark, forms_of(rows.map(row => row[..])))
+  marks.map(mark => mark.text().without_trailing_zeros()).join(" ")
+}
+
+test "a mark is the team's mark times the student's score" {
+  expect divided(usual, 60, ["- 11 9", "1 - 1", "1 1 -"]) == "60 63 57"
+}
+
+test "equal ratings, or none, give everyone the team's mark" {
+  expect divided(usual, 60, ["9 1 1", "5 0 5", "- - -"]) == "60 60 60"
+}
+
+test "nobody moves further than the limits" { expect divided(usual, 60, lopsided) == "70 65 45" }
+
+test "nobody goes off the marking scale" {
+  expect divided(usual, 96, lopsided) == "100 100 88"
+  expect divided(usual, 4, lopsided) == "8 4 0"
+  expect divided(usual, 100, lopsided) == "100 100 100"
+  expect divided(usual, 0, lopsided) == "0 0 0"
+}
+
+test "a limit that's between steps isn't passed by rounding" {
+  expect divided(Rules { ..usual, step: 2.5, max_up: 7, max_down: 9 }, 60, lopsided)
+    == "65 62.5 52.5"
+}
+
+test "a team's mark may be between steps if its total isn't" {
+  expect divided(usual, 67.5, ["- 1", "1 -"]) == "68 67"
+  expect divided(usual, 67.5, lopsided) fails :total_is_off_step
+  expect divided(Rules { ..usual, max_up: 0.25 }, 67.5, ["- 1", "1 -"]) fails :limits_are_too_tight
+}
