@@ -33,7 +33,20 @@ pub fn Rules.limits(self, team_mark: Mark) -> Limits {
   }
 }
 
+// True if the rules allow each of these marks, and they average to the team's mark.
+pub spec fn Rules.is_division(self, team_mark: Mark, team_size: Size, marks: [Points]) -> Bool {
+  marks.size == team_size
+    and marks.sum(mark => mark.units) == team_mark.units * team_size
+    and every mark in marks { @allows(team_mark, mark) }
+}
+
 pub fn Rules.budget(self, team_mark: Mark, team_size: Size) -> Budget {
+  claim every marks: List<Points> {
+    if @is_division(team_mark, team_size, marks) { succeeds }
+  } by {
+    allowed_marks_fit_the_budget(self, team_mark, marks)
+  }
+
   total = team_mark.units * team_size
   if total % @step.units != 0 { fail Indivisible.total_is_off_step }
   budget = Budget { total: total / @step.units, limits: @limits(team_mark) }
@@ -43,13 +56,11 @@ pub fn Rules.budget(self, team_mark: Mark, team_size: Size) -> Budget {
 
 pub fn divide(rules: Rules, team_mark: Mark, team: [Form]) -> List<Points> {
   require team.size > 0, scores.is_square(team)
-  claim if succeeds { result.size == team.size }
-  claim if succeeds {
-    result.sum(mark => mark.units) == team_mark.units * team.size
-  }
+  claim if succeeds { rules.is_division(team_mark, team.size, result) }
 
-  claim if succeeds {
-    every mark in result { rules.allows(team_mark, mark) }
+  // A team is only refused if there's no way to divide its mark.
+  claim every marks: List<Points> {
+    if rules.is_division(team_mark, team.size, marks) { succeeds }
   }
 
   // Nobody gets a lower mark than a teammate who was rated below them.
@@ -92,4 +103,19 @@ fn share_out(budget: Budget, team: [Form]) -> List<Int> {
   }
 
   steps
+}
+
+proof fn allowed_marks_fit_the_budget(rules: Rules, team_mark: Mark, marks: [Points]) {
+  require every mark in marks { rules.allows(team_mark, mark) }
+
+  spec step = rules.step.units
+  spec limits = rules.limits(team_mark)
+  spec total = marks.sum(mark => mark.units)
+  claim total % step == 0
+  claim limits.low * marks.size <= total / step <= limits.high * marks.size
+
+  spec steps = marks.sum(mark => mark.units / step)
+  sum_scaled(marks, step, mark => mark.units / step, mark => mark.units)
+  sum_bounds(marks, mark => mark.units / step, limits.low, limits.high)
+  prove total / step == steps
 }
