@@ -1,4 +1,7 @@
+import random
+import ./forms { nat }
 import ./helpers { forms_of }
+import ./model { Sample }
 
 const usual = Rules { step: 1, max_up: 10, max_down: 15, out_of: 100 }
 const lopsided: List<Text> = ["- 1 0", "1 - 0", "9 1 -"]
@@ -34,4 +37,29 @@ test "a team's mark may be between steps if its total isn't" {
   expect divided(usual, 67.5, ["- 1", "1 -"]) == "68 67"
   expect divided(usual, 67.5, lopsided) fails :total_is_off_step
   expect divided(Rules { ..usual, max_up: 0.25 }, 67.5, ["- 1", "1 -"]) fails :limits_are_too_tight
+}
+
+fn expect_to_match_model(sample: Sample) {
+  rules = Rules {
+    step: Points(sample.step),
+    max_up: Points(sample.up),
+    max_down: Points(sample.down),
+    out_of: 100,
+  }
+
+  team = sample.team().map(form => form.map(rating => rating.map(given => nat(given))))
+  found = divide(rules, Points(sample.mark), team) catch _ {
+    expect sample.marks() == none
+    return
+  }
+
+  expect sample.marks()?.map(mark => Points(mark)) == found
+}
+
+test "marks match the model" (sample: Sample) { expect_to_match_model(sample) }
+
+// Generated values lean toward the ends of their ranges, where there's little to divide.
+test "marks match the model for teams with ordinary marks and limits" {
+  var rng = random.new(1)
+  for _ in 0..2000 { expect_to_match_model(model.ordinary_sample(edit rng)) }
 }

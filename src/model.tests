@@ -1,0 +1,130 @@
+// A slow, plain model of the method, which calls none of the program's code. It works in points and
+// exact fractions, solves for the shift directly, and then rounds by largest remainder.
+import random
+
+// The denominator is positive, and the fraction is in its lowest terms.
+pub data Fraction { top: Int, bottom: Int }
+
+fn fraction(top: Int, bottom: Int = 1) -> Fraction {
+  common = top.gcd(bottom)
+  Fraction { top: top / common, bottom: bottom / common }
+}
+
+fn Fraction.plus(self, other: Fraction) -> Fraction {
+  common = @bottom / @bottom.gcd(other.bottom) * other.bottom
+  fraction(@top * (common / @bottom) + other.top * (common / other.bottom), common)
+}
+
+fn Fraction.minus(self, other: Fraction) -> Fraction { @plus(other.times(-1)) }
+fn Fraction.times(self, factor: Int) -> Fraction { fraction(@top * factor, @bottom) }
+fn Fraction.over(self, divisor: Int) -> Fraction { fraction(@top, @bottom * divisor) }
+fn Fraction.is_below(self, other: Fraction) -> Bool { @minus(other).top < 0 }
+fn Fraction.floor(self) -> Int { @top.floor_div(@bottom) }
+
+fn add_up(fractions: [Fraction]) -> Fraction {
+  var total = fraction(0)
+  for each_one in fractions { total = total.plus(each_one) }
+  total
+}
+
+fn share(form: [Int?], rater: Int, student: Int) -> Fraction {
+  if student == rater { return fraction(0) }
+  var given = List<Int>()
+  for rated, rating in form {
+    if rated != rater and rating is some(number) { given.push(number) }
+  }
+
+  if given.sum() == 0 { return fraction(1, form.size - 1) }
+  average = fraction(given.sum(), given.size)
+  rating = if form[student] is some(number) { fraction(number) } else { average }
+  rating.times(average.bottom).over(average.top * (form.size - 1))
+}
+
+fn held(mark: Fraction, low: Int, high: Int) -> Fraction {
+  if mark.is_below(fraction(low)) { return fraction(low) }
+  if fraction(high).is_below(mark) { fraction(high) } else { mark }
+}
+
+// Tries every count of students at each limit, until the shift that it implies gives the total.
+fn redistributed(targets: [Fraction], total: Int, low: Int, high: Int) -> List<Fraction> {
+  var rising = copy targets
+  rising.sort_with((a, b) => a.is_below(b))
+  for at_low in 0..targets.size {
+    for at_high in 0..targets.size - at_low {
+      free = rising[at_low..targets.size - at_high]
+      shift = fraction(total - at_low * low - at_high * high).minus(add_up(free)).over(free.size)
+      marks = targets.map(target => held(target.plus(shift), low, high))
+      if add_up(marks) == fraction(total) { return marks }
+    }
+  }
+
+  panic("some shift gives the total")
+}
+
+// Takes and returns whole points, on a scale of 0 to 100. Returns none if the mark can't be
+// divided.
+pub fn marks_of(team: [List<Int?>], team_mark: Int, step: Int, up: Int, down: Int) -> List<Int>? {
+  size = team.size
+  allowed = List
+    .filled_by(101, mark => mark)
+    .filter(mark => mark % step == 0 and team_mark - down <= mark <= team_mark + up)
+  low = try allowed.min()
+  high = try allowed.max()
+  if team_mark * size % step != 0 or not low <= team_mark <= high { return none }
+  if size == 1 { return [team_mark] }
+
+  targets = List.filled_by(size, student => {
+    add_up(List.filled_by(size, rater => share(team[rater], rater, student))).times(team_mark)
+  })
+
+  exact = redistributed(targets, team_mark * size, low, high)
+  var marks = exact.map(mark => mark.over(step).floor() * step)
+  remainders = List.filled_by(size, student => exact[student].minus(fraction(marks[student])))
+
+  // Sorts are stable, so the order of the list breaks the last tie.
+  var queue = List.filled_by(size, student => student)
+  queue.sort_with((a, b) => targets[b].is_below(targets[a]))
+  queue.sort_with((a, b) => remainders[b].is_below(remainders[a]))
+  for student in queue[..(team_mark * size - marks.sum()) / step] { marks[student] += step }
+  marks
+}
+
+// Few ratings, so that ties are common.
+pub type Rating = Int where 0 <= it <= 4
+pub type TeamSize = Int where 1 <= it <= 6
+pub type Percent = Int where 0 <= it <= 100
+pub type WholeStep = Int where 1 <= it <= 5
+
+// A generated team, with the rules that it's marked by.
+pub data Sample {
+  size: TeamSize,
+  ratings: [[Rating?; 6]; 6],
+  mark: Percent,
+  step: WholeStep,
+  up: Percent,
+  down: Percent,
+}
+
+pub fn Sample.team(self) -> List<List<Int?>> {
+  List.filled_by(@size, rater => {
+    List.filled_by(@size, student => @ratings[rater][student].map(rating => Int(rating)))
+  })
+}
+
+pub fn Sample.marks(self) -> List<Int>? { marks_of(@team(), @mark, @step, @up, @down) }
+
+pub fn ordinary_sample(edit rng: random.Rng) -> Sample {
+  var ratings: [[Rating?; 6]; 6] = [[none; 6]; 6]
+  for edit form in ratings {
+    for edit rating in form { rating = Rating.of(rng.below(6)) }  // One in six is blank.
+  }
+
+  Sample {
+    size: 3 + rng.below(4),
+    ratings,
+    mark: 30 + rng.below(70),
+    step: 1 + rng.below(2),
+    up: rng.below(30),
+    down: rng.below(30),
+  }
+}
