@@ -1,0 +1,76 @@
+import ./helpers { forms_of }
+
+const limits = "max up: 10\nmax down: 15\n"
+
+fn mistake_in(text: Str) -> Text {
+  _ = read(text) catch mistake { return "{mistake.line}: {mistake.message}" }
+  "no mistake"
+}
+
+test "reads settings, teams and forms" {
+  found = read("""
+    # Spring project
+    Step: 0.5
+    out of: 20
+    max up: 2
+    max down: 3
+
+    Team #1: 14.5
+      Ann  Lee:  5 4 3
+      Bob:       1 - 0.5
+      Zoë:       missing
+    team Solo: 20
+      Di: -
+    """)
+
+  expect found.rules == Rules { step: 0.5, max_up: 2, max_down: 3, out_of: 20 }
+  expect found.teams.map(team => team.name) == ["#1", "Solo"]
+  expect found.teams[0].mark == 14.5
+  expect found.teams[0].students == ["Ann Lee", "Bob", "Zoë"]
+  expect found.teams[0].forms == forms_of(["5 4 3", "10 - 5", "- - -"])
+}
+
+test "marks are whole and out of 100 unless the file says otherwise" {
+  expect read("{limits}team A: 60\nAnn: -").rules
+    == Rules { step: 1, max_up: 10, max_down: 15, out_of: 100 }
+}
+
+test "accepts a byte-order mark, CR LF and tabs" {
+  found = read("\u{feff}max up: 1\r\nmax down: 1\r\nteam A:\t60\r\nAnn:\t1\t2\r\nBob:\t3\t4\r\n")
+  expect found.teams[0].forms == forms_of(["1 2", "3 4"])
+}
+
+test "mistakes in the settings" {
+  team = "team A: 60\nAnn: -"
+  expect mistake_in("") == "1: the file has no line such as 'team Red: 68'"
+  expect mistake_in("max up: 5\n{team}")
+    == "2: set both 'max up' and 'max down' before the first team"
+  expect mistake_in("{limits}Max Up: 5\n{team}") == "3: 'Max Up' is already on line 1"
+  expect mistake_in("step: 0\n{team}") == "1: the step can't be 0"
+  expect mistake_in("max down: -5\n{team}")
+    == "1: expected a number from 0 to 1000000 with at most 4 decimal places, not '-5'"
+  expect mistake_in("cap: 5\n{team}")
+    == "1: 'cap' isn't a team or a setting (step, max up, max down, out of)"
+  expect mistake_in("{limits}{team}\nstep: 2") == "5: settings go before the first team"
+}
+
+test "mistakes in a team's heading" {
+  expect mistake_in("{limits}team: 60\nAnn: -") == "3: the team needs a name, as in 'team Red: 68'"
+  expect mistake_in("{limits}team A: 60") == "3: team A has no students"
+  expect mistake_in("{limits}team A: 101\nAnn: -") == "3: the mark is 101, but marks are out of 100"
+  expect mistake_in("{limits}team A: 60\nAnn: -\nteam a: 50\nBob: -")
+    == "5: 'team a' is already on line 3"
+}
+
+test "mistakes in a student's line" {
+  start = "{limits}team A: 60\nAnn: - 1\n"
+  expect mistake_in("{start}Bob 1 -") == "5: expected a name and a colon, as in 'Ann: - 4 3'"
+  expect mistake_in("{start}: 1 -") == "5: there's no name before the colon"
+  expect mistake_in("{start}B\u{1b}ob: 1 -") == "5: this line has an invisible control character"
+  expect mistake_in("{start}Bob: -1 -")
+    == "5: '-1' isn't a rating. Write a number such as 4 or 2.5, or - for a blank"
+  expect mistake_in("{start}Bob: 1").starts_with("5: Bob has 1 rating for a team of 2.")
+  expect mistake_in("{start}Bob:").starts_with("5: Bob has 0 ratings for a team of 2.")
+  expect mistake_in("{start}Bob: 1 -\nteam B: 50\nANN: -")
+    == "7: 'ANN' is already on line 4. If these are two people, add their student numbers"
+}
