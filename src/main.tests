@@ -1,0 +1,91 @@
+// These tests run the real main on a simulated machine.
+import server/scenarios { CommandResult, run_command, write_file }
+
+const limits = "max up: 10\nmax down: 15\n"
+
+fn with_tool(scene: fn()) { scenarios.run(main, autostart: false, scene) }
+
+fn printed(report: Str) -> CommandResult { CommandResult { stdout: "{report}\n" } }
+
+fn refused(exit_code: u8, message: Str) -> CommandResult {
+  CommandResult { exit_code, stderr: "peermarks: {message}\n" }
+}
+
+test "prints each team's marks, with notes that explain them" with scenarios {
+  with_tool(() => {
+    write_file(
+      "course.txt",
+      limits + """
+        team Red: 60
+        Ann: - 1 0
+        Bob: 1 - 0
+        Cy:  9 1 -
+
+        team Blue: 61
+        Di:  - 5 5 4
+        Ed:  missing
+        Flo: 0 0 7 0
+        Gus: 3 - 3 -
+
+        team Pair: 70
+        Hal: 5 1
+        Ivy: 1 5
+
+        team Solo: 50
+        Jo: missing
+        """,
+    )
+
+    expect run_command("course.txt") == printed("""
+      Team Red: 60 (limits 45 to 70)
+      Student  Score  Mark  Notes
+      Ann      1.900    70  at the upper limit
+      Bob      1.100    65
+      Cy       0.000    45  at the lower limit
+
+      Team Blue: 61 (limits 46 to 71)
+      Student  Score  Mark  Notes
+      Di       1.000    61
+      Ed       1.024    63  rated no teammates
+      Flo      1.024    62  tied with Ed, who's listed first; gave only zeros, counted as equal
+      Gus      0.952    58  left 1 teammate unrated
+
+      Team Pair: 70 (limits 55 to 80)
+      Student  Score  Mark  Notes
+      Hal      1.000    70
+      Ivy      1.000    70
+      Ratings can't move marks in a team of two.
+
+      Team Solo: 50 (limits 35 to 60)
+      Student  Score  Mark  Notes
+      Jo       1.000    50
+      """)
+  })
+}
+
+test "a mark that can't be divided is refused, and no team is printed" with scenarios {
+  with_tool(() => {
+    teams = "team A: 60\nAnn: -\nteam B: 67.5\nBob: missing\nCy: missing\n"
+    expect run_command("-", input: "{limits}{teams}Di: missing") == refused(
+      1,
+      "line 5: 3 marks in steps of 1 can't average 67.5. Change the team's mark or the step",
+    )
+    expect run_command("-", input: "max up: 0\nmax down: 0\n{teams}") == refused(
+      1,
+      "line 5: 2 marks in steps of 1 can't average 67.5 within the limits. "
+        + "Change the team's mark, the step or the limits",
+    )
+  })
+}
+
+test "each kind of failure has its exit code" with scenarios {
+  with_tool(() => {
+    write_file("latin1.txt", [u8(0xe9), u8('\n')])
+    expect run_command("latin1.txt") == refused(1, "the file isn't UTF-8 text. Save it as UTF-8")
+    expect run_command("-", input: "{limits}team A: 60")
+      == refused(1, "line 3: team A has no students")
+    expect run_command("absent") == refused(2, "\"absent\": no such file or folder")
+    expect run_command("").exit_code == 2
+    expect run_command("--help").stdout.contains("usage")
+  })
+}

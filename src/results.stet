@@ -1,0 +1,93 @@
+// Gathers all that's reported about each student.
+import ./course { Course, Mistake, Team }
+import ./forms
+import ./marks { Indivisible, Points, Rules }
+import ./numbers { show }
+import ./scores
+
+pub data TeamResult {
+  name: Text,
+  mark: Points,
+  lowest: Points,
+  highest: Points,
+  students: List<StudentResult>,
+}
+
+pub data StudentResult { name: Text, score: scores.Rounded, mark: Points, notes: List<Note> }
+
+// What an instructor would need to know to explain a mark.
+pub type Note =
+  | at_upper_limit
+  | at_lower_limit
+  | lost_tie(winner: Text)
+  | no_form
+  | gave_only_zeros
+  | left_blanks(count: Int)
+
+pub fn of(input: Course) -> List<TeamResult> {
+  input.teams.map(team => {
+    team_result(input.rules, team) catch reason {
+      fail Mistake { line: team.line, message: explain(reason, input.rules, team) }
+    }
+  })
+}
+
+fn explain(reason: Indivisible, rules: Rules, team: Team) -> Text {
+  count = team.students.size.with_noun("mark", "marks")
+  problem = "{count} in steps of {show(rules.step)} can't average {show(team.mark)}"
+  match reason {
+    :total_is_off_step => "{problem}. Change the team's mark or the step"
+    :limits_are_too_tight =>
+      "{problem} within the limits. Change the team's mark, the step or the limits"
+  }
+}
+
+fn team_result(rules: Rules, team: Team) -> TeamResult {
+  divided = marks.divide(rules, team.mark, team.forms)
+  team_scores = scores.of(team.forms)
+  limits = rules.limits(team.mark)
+  lowest = Points(rules.step) * limits.low
+  highest = Points(rules.step) * limits.high
+
+  var students = List<StudentResult>()
+  for student, mark in divided {
+    var notes = List<Note>()
+    if mark == highest { notes.push(:at_upper_limit) }
+    if mark == lowest { notes.push(:at_lower_limit) }
+    if tie_winner(team_scores, divided, student) is some(winner) {
+      notes.push(:lost_tie(team.students[winner]))
+    }
+
+    if form_note(team.forms[student], student) is some(note) { notes.push(note) }
+    students.push(StudentResult {
+      name: team.students[student],
+      score: team_scores.rounded(student),
+      mark,
+      notes,
+    })
+  }
+
+  TeamResult { name: team.name, mark: team.mark, lowest, highest, students }
+}
+
+// Finds a teammate who has exactly this student's score, but got a step that they didn't.
+fn tie_winner(team_scores: scores.Scores, divided: [Points], student: Size) -> Size? {
+  for other, mark in divided {
+    if mark > divided[student] and team_scores.are_equal(other, student) { return other }
+  }
+
+  none
+}
+
+fn form_note(form: forms.Form, rater: Size) -> Note? {
+  var ratings = copy form
+  _ = ratings.remove(rater)
+  blanks = ratings.count(rating => rating is none)
+  if ratings.is_empty() { return none }
+  if blanks == ratings.size { return :no_form }
+  if not ratings.any(rating => rating is some(given) and not given.is_zero()) {
+    return :gave_only_zeros
+  }
+
+  if blanks > 0 { :left_blanks(blanks) } else { none }
+}
