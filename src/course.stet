@@ -1,11 +1,12 @@
 // Reads a course file, which has the settings and then each team. README.md describes it.
 import unicode
 import ./forms { Form }
+import ./grades { Band, Grades }
 import ./marks { Mark, Rules, Step }
 import ./numbers
 import ./scores
 
-pub data Course { rules: Rules, teams: List<Team> }
+pub data Course { rules: Rules, grades: Grades, teams: List<Team> }
 
 pub data Team { name: Text, line: Int, mark: Mark, students: List<Text>, forms: List<Form> }
   where students.size > 0, forms.size == students.size, scores.is_square(forms)
@@ -21,6 +22,7 @@ table Setting | label: Str {
   max_up      | "max up"
   max_down    | "max down"
   out_of      | "out of"
+  grades      | "grades"
 }
 
 pub fn read(text: Str) -> Course {
@@ -32,6 +34,9 @@ pub fn read(text: Str) -> Course {
   }
 
   rules = read_rules(entries[..first], entries[first])
+  grades_entry = entries[..first].first_where(entry => entry.setting() == :grades)
+  course_grades = if grades_entry is some(entry) { read_grades(entry, rules) } else { Grades {} }
+
   var teams = List<Team>(), team_names = Names {}, student_names = Names {}
   for at, start in starts {
     end = starts.get(at + 1) else entries.size
@@ -44,7 +49,7 @@ pub fn read(text: Str) -> Course {
     teams.push(read_team(entries[start], entries[start + 1..end], rules))
   }
 
-  Course { rules, teams }
+  Course { rules, grades: course_grades, teams }
 }
 
 fn read_entries(text: Str) -> List<Entry> {
@@ -115,6 +120,7 @@ fn read_rules(entries: [Entry], first_team: Entry) -> Rules {
       :max_up => max_up = entry.number()
       :max_down => max_down = entry.number()
       :out_of => out_of = entry.number()
+      :grades => {}  // These are read once the top mark is known.
     }
   }
 
@@ -123,6 +129,34 @@ fn read_rules(entries: [Entry], first_team: Entry) -> Rules {
     else fail first_team.mistake("set both 'max up' and 'max down' before the first team")
 
   Rules { step, max_up: up, max_down: down, out_of }
+}
+
+fn read_grades(entry: Entry, rules: Rules) -> Grades {
+  var bands = List<Band>()
+  for item in entry.value.split(',') {
+    (name, number) = item.trim().cut_last(' ')
+    lowest = numbers.read_mark(number else "") else fail entry.mistake(
+      "expected each grade's name and lowest mark, as in 'grades: A 70, B 60, F 0'"
+    )
+
+    if lowest > rules.out_of {
+      fail entry.mistake("grade {name} is above the top mark, {numbers.show(rules.out_of)}")
+    }
+
+    if bands.any(
+      band => band.lowest == lowest or unicode.name_key(band.name) == unicode.name_key(name)
+    ) {
+      fail entry.mistake("'{item.trim()}' repeats the name or the mark of another grade")
+    }
+
+    bands.push(Band { name, lowest })
+  }
+
+  if not bands.any(band => band.lowest == 0) {
+    fail entry.mistake("the lowest grade has to start at 0")
+  }
+
+  Grades { bands }
 }
 
 fn read_team(heading: Entry, members: [Entry], rules: Rules) -> Team {

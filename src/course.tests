@@ -50,8 +50,26 @@ test "mistakes in the settings" {
   expect mistake_in("max down: -5\n{team}")
     == "1: expected a number from 0 to 1000000 with at most 4 decimal places, not '-5'"
   expect mistake_in("cap: 5\n{team}")
-    == "1: 'cap' isn't a team or a setting (step, max up, max down, out of)"
+    == "1: 'cap' isn't a team or a setting (step, max up, max down, out of, grades)"
   expect mistake_in("{limits}{team}\nstep: 2") == "5: settings go before the first team"
+}
+
+test "reads grades in any order, with spaces in their names" {
+  found = read("{limits}grades: Fail 0, First 70,Upper second 59.5\nteam A: 60\nAnn: -")
+  expect found.grades.bands.map(band => "{band.name}={numbers.show(band.lowest)}")
+    == ["Fail=0", "First=70", "Upper second=59.5"]
+}
+
+test "mistakes in the grades" {
+  rest = "\n{limits}team A: 10\nAnn: -"
+  expect mistake_in("grades: {each("", "A", "70", "A 70,", "A 70, F none")}{rest}")
+    .starts_with("1: expected each grade's name and lowest mark")
+  expect mistake_in("grades: A 70, B 60{rest}") == "1: the lowest grade has to start at 0"
+  expect mistake_in("grades: A 70, F 0\nout of: 20{rest}") == "1: grade A is above the top mark, 20"
+  expect mistake_in("grades: A 70, B 70, F 0{rest}")
+    == "1: 'B 70' repeats the name or the mark of another grade"
+  expect mistake_in("grades: A 70, A 60, F 0{rest}")
+    == "1: 'A 60' repeats the name or the mark of another grade"
 }
 
 test "mistakes in a team's heading" {

@@ -63,6 +63,19 @@ test "prints each team's marks, with notes that explain them" with scenarios {
   })
 }
 
+test "shows grades if the file has them" with scenarios {
+  with_tool(() => {
+    input = "{limits}grades: A 70, B 60, F 0\nteam Red: 60\nAnn: - 1 0\nBob: 1 - 0\nCy: 9 1 -"
+    expect run_command("-", input: input) == printed("""
+      Team Red: 60 (limits 45 to 70)
+      Student  Score  Mark  Grade  Notes
+      Ann      1.900    70  A      at the upper limit
+      Bob      1.100    65  B
+      Cy       0.000    45  F      at the lower limit
+      """)
+  })
+}
+
 test "a mark that can't be divided is refused, and no team is printed" with scenarios {
   with_tool(() => {
     teams = "team A: 60\nAnn: -\nteam B: 67.5\nBob: missing\nCy: missing\n"

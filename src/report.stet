@@ -6,9 +6,13 @@ import ./results { Note, StudentResult, TeamResult }
 pub fn text(teams: [TeamResult]) -> Text { teams.map(team => team_text(team)).join("\n") }
 
 fn team_text(team: TeamResult) -> Text {
-  var rows: List<List<Text>> = [["Student", "Score", "Mark", "Notes"]]
+  var header: List<Text> = ["Student", "Score", "Mark"]
+  if team.students.any(student => student.grade is not none) { header.push("Grade") }
+  var rows: List<List<Text>> = [header + ["Notes"]]
   for student in team.students {
-    rows.push([student.name, "{student.score}", show(student.mark), notes_text(student)])
+    var row: List<Text> = [student.name, "{student.score}", show(student.mark)]
+    if student.grade is some(grade) { row.push(grade) }
+    rows.push(row + [notes_text(student)])
   }
 
   var section =

@@ -1,6 +1,7 @@
 // Gathers all that's reported about each student.
 import ./course { Course, Mistake, Team }
 import ./forms
+import ./grades { Grades }
 import ./marks { Indivisible, Points, Rules }
 import ./numbers { show }
 import ./scores
@@ -13,7 +14,13 @@ pub data TeamResult {
   students: List<StudentResult>,
 }
 
-pub data StudentResult { name: Text, score: scores.Rounded, mark: Points, notes: List<Note> }
+pub data StudentResult {
+  name: Text,
+  score: scores.Rounded,
+  mark: Points,
+  grade: Text?,
+  notes: List<Note>,
+}
 
 // What an instructor would need to know to explain a mark.
 pub type Note =
@@ -26,7 +33,7 @@ pub type Note =
 
 pub fn of(input: Course) -> List<TeamResult> {
   input.teams.map(team => {
-    team_result(input.rules, team) catch reason {
+    team_result(input.rules, input.grades, team) catch reason {
       fail Mistake { line: team.line, message: explain(reason, input.rules, team) }
     }
   })
@@ -42,7 +49,7 @@ fn explain(reason: Indivisible, rules: Rules, team: Team) -> Text {
   }
 }
 
-fn team_result(rules: Rules, team: Team) -> TeamResult {
+fn team_result(rules: Rules, course_grades: Grades, team: Team) -> TeamResult {
   divided = marks.divide(rules, team.mark, team.forms)
   team_scores = scores.of(team.forms)
   limits = rules.limits(team.mark)
@@ -63,6 +70,7 @@ fn team_result(rules: Rules, team: Team) -> TeamResult {
       name: team.students[student],
       score: team_scores.rounded(student),
       mark,
+      grade: course_grades.band_of(mark)?.name,
       notes,
     })
   }

@@ -1,0 +1,39 @@
+// Turns marks into grades.
+import ./marks { Points }
+
+// A grade runs from its lowest mark up to the next grade's.
+pub data Band { name: Text, lowest: Points }
+
+// The bands may be in any order. With none, each mark is its own grade.
+pub data Grades { bands: List<Band> = [] }
+
+pub fn Grades.band_of(self, mark: Points) -> Band? {
+  claim (result is not none) == @bands.any(band => band.lowest <= mark)
+  claim if result is some(found) {
+    @bands.has(found)
+      and found.lowest <= mark
+      and every band in @bands { not found.lowest < band.lowest <= mark }
+  }
+
+  @bands.filter(band => band.lowest <= mark).max_by(band => band.lowest)
+}
+
+pub fn Grades.differ(self, a: Points, b: Points) -> Bool {
+  // Two marks have different grades exactly when a boundary lies between them.
+  claim result
+    == if @bands.is_empty() {
+      a != b
+    } else {
+      @bands.any(band => (band.lowest <= a) != (band.lowest <= b))
+    }
+
+  if @bands.is_empty() { return a != b }
+  @band_of(a)?.lowest != @band_of(b)?.lowest
+}
+
+test "a grade starts at its lowest mark" {
+  grades = Grades { bands: [Band { name: "Fail", lowest: 0 }, Band { name: "Pass", lowest: 50 }] }
+  expect grades.band_of(50)?.name == "Pass" and grades.band_of(49.5)?.name == "Fail"
+  expect grades.differ(49.5, 50) and not grades.differ(50, 100)
+  expect Grades {}.differ(50, 50.5) and not Grades {}.differ(50, 50)
+}
