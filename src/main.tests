@@ -42,6 +42,9 @@ test "prints each team's marks, with notes that explain them" with scenarios {
       Ann      1.900    70  at the upper limit
       Bob      1.100    65
       Cy       0.000    45  at the lower limit
+      ! Ann has 70, but would get 68 without Cy's form
+      ! Bob has 65, but would get 58 without Ann's form, 67 without Cy's form
+      ! Cy has 45, but would get 52 without Ann's form
 
       Team Blue: 61 (limits 46 to 71)
       Student  Score  Mark  Notes
@@ -49,6 +52,9 @@ test "prints each team's marks, with notes that explain them" with scenarios {
       Ed       1.024    63  rated no teammates
       Flo      1.024    62  tied with Ed, who's listed first; gave only zeros, counted as equal
       Gus      0.952    58  left 1 teammate unrated
+      ! Ed has 63, but would get 61 without Di's form
+      ! Flo has 62, but would get 61 without Di's form
+      ! Gus has 58, but would get 61 without Di's form
 
       Team Pair: 70 (limits 55 to 80)
       Student  Score  Mark  Notes
@@ -59,11 +65,13 @@ test "prints each team's marks, with notes that explain them" with scenarios {
       Team Solo: 50 (limits 35 to 60)
       Student  Score  Mark  Notes
       Jo       1.000    50
+
+      Grades that hang on one person's form: 6 of 10
       """)
   })
 }
 
-test "shows grades if the file has them" with scenarios {
+test "with grades, only a change of grade is flagged" with scenarios {
   with_tool(() => {
     input = "{limits}grades: A 70, B 60, F 0\nteam Red: 60\nAnn: - 1 0\nBob: 1 - 0\nCy: 9 1 -"
     expect run_command("-", input: input) == printed("""
@@ -72,6 +80,10 @@ test "shows grades if the file has them" with scenarios {
       Ann      1.900    70  A      at the upper limit
       Bob      1.100    65  B
       Cy       0.000    45  F      at the lower limit
+      ! Ann has 70 (A), but would get 68 (B) without Cy's form
+      ! Bob has 65 (B), but would get 58 (F) without Ann's form
+
+      Grades that hang on one person's form: 2 of 3
       """)
   })
 }

@@ -1,9 +1,18 @@
 // Lays out the results for people to read.
 import unicode
+import ./marks { Points }
 import ./numbers { show }
 import ./results { Note, StudentResult, TeamResult }
 
-pub fn text(teams: [TeamResult]) -> Text { teams.map(team => team_text(team)).join("\n") }
+pub fn text(teams: [TeamResult]) -> Text {
+  (teams.map(team => team_text(team)) + [summary(teams)]).join("\n")
+}
+
+fn summary(teams: [TeamResult]) -> Text {
+  total = teams.sum(team => team.students.size)
+  flagged = teams.sum(team => team.students.count(student => not student.swings.is_empty()))
+  "Grades that hang on one person's form: {flagged} of {total}\n"
+}
 
 fn team_text(team: TeamResult) -> Text {
   var header: List<Text> = ["Student", "Score", "Mark"]
@@ -19,7 +28,24 @@ fn team_text(team: TeamResult) -> Text {
     "Team {team.name}: {show(team.mark)} (limits {show(team.lowest)} to {show(team.highest)})\n"
   section.add(unicode.format_table(rows, [:left, :right, :right]))
   if team.students.size == 2 { section.add("Ratings can't move marks in a team of two.\n") }
+  for student in team.students {
+    if student.swings.is_empty() { continue }
+    section.add(
+      "! {student.name} has {outcome(student.mark, student.grade)}, but would get {swings_text(student)}\n"
+    )
+  }
+
   section
+}
+
+fn outcome(mark: Points, grade: Text?) -> Text {
+  if grade is some(name) { "{show(mark)} ({name})" } else { show(mark) }
+}
+
+fn swings_text(student: StudentResult) -> Text {
+  student.swings
+    .map(swing => "{outcome(swing.mark, swing.grade)} without {swing.rater}'s form")
+    .join(", ")
 }
 
 fn notes_text(student: StudentResult) -> Text {

@@ -2,6 +2,7 @@
 import ./course { Course, Mistake, Team }
 import ./forms
 import ./grades { Grades }
+import ./influence
 import ./marks { Indivisible, Points, Rules }
 import ./numbers { show }
 import ./scores
@@ -20,7 +21,11 @@ pub data StudentResult {
   mark: Points,
   grade: Text?,
   notes: List<Note>,
+  swings: List<Swing>,
 }
+
+// Without this rater's form, the student would get this mark, which is a different grade.
+pub data Swing { rater: Text, mark: Points, grade: Text? }
 
 // What an instructor would need to know to explain a mark.
 pub type Note =
@@ -56,6 +61,10 @@ fn team_result(rules: Rules, course_grades: Grades, team: Team) -> TeamResult {
   lowest = Points(rules.step) * limits.low
   highest = Points(rules.step) * limits.high
 
+  swings_by_rater = List.filled_by(divided.size, rater => {
+    influence.swings(rules, course_grades, team.mark, team.forms, divided, rater)
+  })
+
   var students = List<StudentResult>()
   for student, mark in divided {
     var notes = List<Note>()
@@ -66,12 +75,24 @@ fn team_result(rules: Rules, course_grades: Grades, team: Team) -> TeamResult {
     }
 
     if form_note(team.forms[student], student) is some(note) { notes.push(note) }
+
+    var swings = List<Swing>()
+    for rater, name in team.students {
+      otherwise = swings_by_rater[rater][student] else continue
+      swings.push(Swing {
+        rater: name,
+        mark: otherwise,
+        grade: course_grades.band_of(otherwise)?.name,
+      })
+    }
+
     students.push(StudentResult {
       name: team.students[student],
       score: team_scores.rounded(student),
       mark,
       grade: course_grades.band_of(mark)?.name,
       notes,
+      swings,
     })
   }
 

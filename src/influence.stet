@@ -1,0 +1,53 @@
+// Finds the grades that hang on one person's opinion, by dividing the team's mark again as if each
+// rater in turn had handed in no form. That student stays in the team, and is still rated.
+import ./forms { Form }
+import ./grades { Grades }
+import ./marks { Mark, Points, Rules }
+import ./scores
+
+// Returns the mark that each student would get without this rater's form if that changes their
+// grade, and none for the others. `actual` is the marks that the team got with every form.
+pub fn swings(
+  rules: Rules,
+  course_grades: Grades,
+  team_mark: Mark,
+  team: [Form],
+  actual: [Points],
+  rater: Size,
+) -> List<Points?> {
+  require scores.is_square(team), rater < team.size, actual.size == team.size
+  claim if succeeds { result.size == team.size }
+  claim if succeeds
+      and marks.divide(rules, team_mark, without_form(team, rater)) returns otherwise {
+    every student in 0..team.size {
+      if course_grades.differ(actual[student], otherwise[student]) {
+        result[student] == otherwise[student]
+      } else {
+        result[student] is none
+      }
+    }
+  }
+
+  // If the mark could be divided with the form, it can be divided without it.
+  claim if rules.is_division(team_mark, team.size, actual) { succeeds }
+
+  recomputed = marks.divide(rules, team_mark, without_form(team, rater))
+  List<Points?>.filled_by(team.size, student => {
+    if course_grades.differ(actual[student], recomputed[student]) {
+      recomputed[student]
+    } else {
+      none
+    }
+  })
+}
+
+pub fn without_form(team: [Form], rater: Size) -> List<Form> {
+  require rater < team.size
+  claim result.size == team.size and result[rater].size == team.size
+  claim every rating in result[rater] { rating is none }
+  claim every other in 0..team.size { other == rater or result[other] == team[other] }
+
+  var rest = copy team
+  rest[rater] = forms.missing_form(team.size)
+  rest
+}
