@@ -1,4 +1,4 @@
-// peermarks FILE
+// peermarks [--csv] FILE
 //
 // Exits with 1 for a mistake in the file, with 2 for a wrong command line or a file that can't be
 // read, and with 3 if output was lost.
@@ -12,6 +12,7 @@ import ./results
 // Divides each team's mark among its members, according to how they rated each other.
 data Options {
   file: cli.FileOrDash,  // the course file, or - for standard input
+  csv: Bool,             // print a row for each student, for a spreadsheet
 }
 
 Options is cli.Cli { file as "FILE" }
@@ -30,9 +31,8 @@ fn main() -> u8 {
     return complain(1, "line {mistake.line}: {mistake.message}")
   }
 
-  io.with_stdout(add => add(report.text(teams))) catch e {
-    return complain(3, "the output is incomplete: {e}")
-  }
+  output = if options.csv { report.spreadsheet(teams) } else { report.text(teams) }
+  io.with_stdout(add => add(output)) catch e { return complain(3, "the output is incomplete: {e}") }
 
   0
 }

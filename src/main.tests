@@ -88,6 +88,18 @@ test "with grades, only a change of grade is flagged" with scenarios {
   })
 }
 
+test "--csv prints a row for each student, and no name can run as a formula" with scenarios {
+  with_tool(() => {
+    input = "{limits}grades: A 70, B 60, F 0\nteam Red: 60\nLee, Ann: - 1 0\nBob: 1 - 0\n=Cy: 9 1 -"
+    expect run_command("--csv -", input: input) == printed("""
+      Team,Team mark,Student,Score,Mark,Grade,Hangs on,Notes
+      "Red","60","Lee, Ann","1.900","70","A","68 (B) without =Cy's form","at the upper limit"
+      Red,60,Bob,1.100,65,B,"58 (F) without Lee, Ann's form",
+      "Red","60","'=Cy","0.000","45","F","","at the lower limit"
+      """)
+  })
+}
+
 test "a mark that can't be divided is refused, and no team is printed" with scenarios {
   with_tool(() => {
     teams = "team A: 60\nAnn: -\nteam B: 67.5\nBob: missing\nCy: missing\n"

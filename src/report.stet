@@ -1,4 +1,5 @@
-// Lays out the results for people to read.
+// Lays out the results for people to read, or for a spreadsheet.
+import csv
 import unicode
 import ./marks { Points }
 import ./numbers { show }
@@ -6,6 +7,27 @@ import ./results { Note, StudentResult, TeamResult }
 
 pub fn text(teams: [TeamResult]) -> Text {
   (teams.map(team => team_text(team)) + [summary(teams)]).join("\n")
+}
+
+pub fn spreadsheet(teams: [TeamResult]) -> Text {
+  var writer = csv.Writer.for_people(',', line_ending: :lf)
+  writer.write_row(["Team", "Team mark", "Student", "Score", "Mark", "Grade", "Hangs on", "Notes"])
+  for team in teams {
+    for student in team.students {
+      writer.write_row([
+        team.name,
+        show(team.mark),
+        student.name,
+        "{student.score}",
+        show(student.mark),
+        student.grade else "",
+        swings_text(student),
+        notes_text(student),
+      ])
+    }
+  }
+
+  writer.take_text()
 }
 
 fn summary(teams: [TeamResult]) -> Text {
