@@ -2,7 +2,7 @@
 import big { Nat }
 import system
 import ./forms { Form, nat }
-import ./marks { Mark, Points }
+import ./marks { Mark, Points, Step }
 
 pub type NotARating { pub word: Text }
 
@@ -40,6 +40,16 @@ fn read_rating(word: Str) -> Rating? {
 
 pub fn show(number: Points) -> Text { number.text().without_trailing_zeros() }
 
+// Shows a mark with as many decimal places as the step has, so that a column of them lines up.
+pub fn show_on_step(mark: Points, step: Step) -> Text {
+  (_, fraction) = show(step).cut('.')
+  places = (fraction else "").size
+  (whole, digits) = mark.text().cut('.')
+  if places == 0 { whole } else { "{whole}.{(digits else "").first_bytes(places)}" }
+}
+
+expect show_on_step(60, 0.25) == "60.00" and show_on_step(62.5, 2.5) == "62.5"
+expect show_on_step(60, 10) == "60"
 expect read_form("4 - 2.5 .25 0") == [nat(400), none, nat(250), nat(25), nat(0)]
 expect read_form(each("-1", "+1", "1e3", "3,5", "1.2.3", ".", "x")) fails NotARating { .. }
 expect read_mark("67.25") == 67.25

@@ -2,7 +2,7 @@
 import csv
 import unicode
 import ./marks { Points }
-import ./numbers { show }
+import ./numbers { show, show_on_step }
 import ./results { Note, StudentResult, TeamResult }
 
 pub fn text(teams: [TeamResult]) -> Text {
@@ -41,7 +41,7 @@ fn team_text(team: TeamResult) -> Text {
   if team.students.any(student => student.grade is not none) { header.push("Grade") }
   var rows: List<List<Text>> = [header + ["Notes"]]
   for student in team.students {
-    var row: List<Text> = [student.name, "{student.score}", show(student.mark)]
+    var row: List<Text> = [student.name, "{student.score}", show_on_step(student.mark, team.step)]
     if student.grade is some(grade) { row.push(grade) }
     rows.push(row + [notes_text(student)])
   }

@@ -3,7 +3,7 @@ import ./course { Course, Mistake, Team }
 import ./forms
 import ./grades { Grades }
 import ./influence
-import ./marks { Indivisible, Points, Rules }
+import ./marks { Indivisible, Points, Rules, Step }
 import ./numbers { show }
 import ./scores
 
@@ -12,6 +12,7 @@ pub data TeamResult {
   mark: Points,
   lowest: Points,
   highest: Points,
+  step: Step,
   students: List<StudentResult>,
 }
 
@@ -96,7 +97,7 @@ fn team_result(rules: Rules, course_grades: Grades, team: Team) -> TeamResult {
     })
   }
 
-  TeamResult { name: team.name, mark: team.mark, lowest, highest, students }
+  TeamResult { name: team.name, mark: team.mark, lowest, highest, step: rules.step, students }
 }
 
 // Finds a teammate who has exactly this student's score, but got a step that they didn't.
