@@ -1,0 +1,46 @@
+#!/bin/sh
+# Runs the built program, $PROGRAM, on a very large course and a very large team, and checks the
+# totals and limits in what it prints.
+set -e
+
+# Prints a course of $1 teams of $2. Every rating is multiplied by $3, and $4 is each self-rating.
+course() {
+  awk -v teams="$1" -v size="$2" -v scale="$3" -v self="$4" 'BEGIN {
+    srand(1)
+    print "step: 0.25\nmax up: 4\nmax down: 6\ngrades: A 70, B 60, F 0"
+    for (team = 0; team < teams; team++) {
+      print "team t" team ": " 55 + team % 20
+      for (rater = 0; rater < size; rater++) {
+        printf "s%d.%d:", team, rater
+        for (rated = 0; rated < size; rated++) {
+          printf " %.3f", rated == rater ? self : int(rand() * 100) * scale
+        }
+        print ""
+      }
+    }
+  }'
+}
+
+check() {
+  course "$1" "$2" 1 0 > course.txt
+  "$PROGRAM" --csv course.txt > marks.csv
+
+  # Quarters are exact in awk's arithmetic. The first five cells have no commas in them.
+  tr -d '"' < marks.csv | awk -F, -v rows="$(($1 * $2))" '
+    NR > 1 {
+      move = $5 - $2
+      total[$1] += move
+      if (move > 4 || move < -6 || move * 4 != int(move * 4)) { print "not allowed: " $0; bad = 1 }
+    }
+    END {
+      for (team in total) if (total[team] != 0) { print "wrong total: " team; bad = 1 }
+      if (NR != rows + 1) { print "wrong number of rows: " NR; bad = 1 }
+      exit bad
+    }'
+
+  course "$1" "$2" 0.375 1000 | "$PROGRAM" --csv - > rescaled.csv
+  cmp marks.csv rescaled.csv
+}
+
+check 10000 5
+check 1 120
