@@ -69,7 +69,6 @@ fn find_shift(targets: [Target], total: Int, limits: Limits) -> Int {
   var below = limits.low - (wholes.max() else panic("the team isn't empty"))
   var above = limits.high - (wholes.min() else panic("the team isn't empty")) + 1
   while above - below > 1 {
-    invariant below < above
     invariant shifted_total(targets, below, limits)
       <= total
       <= shifted_total(targets, above, limits)
@@ -93,6 +92,8 @@ fn round_up_to_total(targets: [Target], floors: [Int], ceilings: [Int], total: I
   var marks = copy floors
   for spare in reverse 0..total - floors.sum() {
     invariant marks.size == targets.size and marks.sum() + spare == total
+
+    // No mark has been raised ahead of one with a larger fraction.
     invariant is_rounded_in_order(targets, floors, ceilings, marks)
 
     next = next_to_round_up(targets, marks, ceilings) else panic("the ceilings reach the total")

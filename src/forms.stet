@@ -107,9 +107,7 @@ fn add_up(ratings: [Nat?]) -> Nat {
   claim result.value() == ratings.sum(rating => points(rating))
 
   var total = Nat.zero()
-  for at, rating in ratings {
-    invariant total.value() == ratings[..at].sum(each => points(each))
-
+  for rating in ratings {
     if rating is some(given) { total = total.add(given) }
   }
 

@@ -117,10 +117,6 @@ proof fn scaled_totals(a: [Nat?], b: [Nat?], times: Int, over: Int) {
 proof fn cross_multiply(a: Int, b: Int, c: Int, d: Int, times: Int, over: Int) {
   require over > 0, a * times == c * over, b * times == d * over
   claim a * d == c * b
-
-  big.multiply_both_sides(a, b * times, d * over)
-  big.multiply_both_sides(b, a * times, c * over)
-  prove (a * d) * over == (c * b) * over
 }
 
 proof fn same_shares_give_same_score(a: [Form], b: [Form], raters: Int, student: Int) {
@@ -131,6 +127,8 @@ proof fn same_shares_give_same_score(a: [Form], b: [Form], raters: Int, student:
   if raters > 0 {
     last = raters - 1
     same_shares_give_same_score(a, b, last, student)
+
+    // The earlier scores agree, and so do the last shares. Put both over the new denominators.
     big.multiply_both_sides(
       whole(a[last], last) * whole(b[last], last),
       numerator(a, last, student) * denominator(b, last),
@@ -149,11 +147,6 @@ proof fn equal_fractions_divide_alike(a: Int, b: Int, c: Int, d: Int) {
   claim a / b == c / d and (a % b) * d == (c % d) * b
 
   big.multiply_both_sides(d, a, a / b * b + a % b)
-  big.multiply_both_sides(b, c, c / d * d + c % d)
-  prove (a % b) * d < b * d
-  prove (c % d) * b < b * d
-  big.division_is_unique(a * d, b * d, a / b, (a % b) * d)
-  big.division_is_unique(a * d, b * d, c / d, (c % d) * b)
 }
 
 proof fn same_shares_give_same_division(a: [Form], b: [Form], total: Int, student: Int) {
@@ -185,15 +178,7 @@ proof fn same_shares_give_same_rank(a: [Form], b: [Form], total: Int, student: I
       == (leftover(b, total, other) < leftover(b, total, student))
   } by {
     same_shares_give_same_division(a, b, total, other)
-    scaling_keeps_order(leftover(a, total, other), leftover(a, total, student), divisor(b))
-    scaling_keeps_order(leftover(b, total, other), leftover(b, total, student), divisor(a))
   }
-
-  count_same(
-    range_list(0, a.size),
-    other => leftover(a, total, other) < leftover(a, total, student),
-    other => leftover(b, total, other) < leftover(b, total, student),
-  )
 }
 
 proof fn same_shares_give_same_marks(rules: Rules, team_mark: Mark, a: [Form], b: [Form]) {

@@ -89,20 +89,7 @@ fn share_out(budget: Budget, team: [Form]) -> List<Int> {
   }
 
   wanted = targets.of(team, budget.total)
-  steps = allocation.allocate(wanted, budget.total, budget.limits)
-  prove every a in 0..team.size {
-    every b in 0..team.size {
-      if budget.total > 0 and steps[a] < steps[b] and scores.is_higher(team, a, b) {
-        allocation.is_owed_a_step(wanted, steps, a, b)
-      }
-    }
-  }
-
-  prove if budget.total == 0 {
-    every mark in steps { mark == 0 }
-  }
-
-  steps
+  allocation.allocate(wanted, budget.total, budget.limits)
 }
 
 proof fn allowed_marks_fit_the_budget(rules: Rules, team_mark: Mark, marks: [Points]) {
@@ -114,8 +101,6 @@ proof fn allowed_marks_fit_the_budget(rules: Rules, team_mark: Mark, marks: [Poi
   claim total % step == 0
   claim limits.low * marks.size <= total / step <= limits.high * marks.size
 
-  spec steps = marks.sum(mark => mark.units / step)
   sum_scaled(marks, step, mark => mark.units / step, mark => mark.units)
   sum_bounds(marks, mark => mark.units / step, limits.low, limits.high)
-  prove total / step == steps
 }

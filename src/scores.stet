@@ -44,6 +44,8 @@ pub fn of(team: [Form]) -> Scores {
   var sums = List.filled(team.size, Nat.zero()), common = nat(1)
   for rater, form in team {
     invariant sums.size == team.size and common.value() == denominator(team, rater)
+
+    // Each sum is the student's score from the forms so far, over the common denominator.
     invariant every student, sum in sums { sum.value() == numerator(team, rater, student) }
 
     shares = forms.shares(form, rater)

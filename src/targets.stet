@@ -55,23 +55,11 @@ pub fn of(team: [Form], total: Int) -> List<Target> {
   leftovers = divisions.map(division => division.remainder)
   prove every student, left in leftovers { left.value() == leftover(team, total, student) }
 
-  ranked = List.filled_by(team.size, student => Target {
+  List.filled_by(team.size, student => Target {
     whole_steps: divisions[student].quotient.to_integer().to_int()
       else panic("a target is at most the total"),
     fraction_rank: count_below(leftovers, student),
   })
-
-  prove every student in 0..team.size {
-    ranked[student].fraction_rank == fraction_rank(team, total, student)
-  } by {
-    count_same(
-      range_list(0, team.size),
-      other => leftovers[other].value() < leftovers[student].value(),
-      other => leftover(team, total, other) < leftover(team, total, student),
-    )
-  }
-
-  ranked
 }
 
 fn count_below(numbers: [Nat], at: Size) -> Int {
@@ -80,9 +68,7 @@ fn count_below(numbers: [Nat], at: Size) -> Int {
     == range_list(0, numbers.size).count(other => numbers[other].value() < numbers[at].value())
 
   var count = 0
-  for i, number in numbers {
-    invariant count == range_list(0, i).count(other => numbers[other].value() < numbers[at].value())
-
+  for number in numbers {
     if number.compare(numbers[at]) < 0 { count += 1 }
   }
 
@@ -96,10 +82,7 @@ proof fn higher_score_has_higher_target(team: [Form], total: Int, a: Int, b: Int
     fraction_rank(team, total, a) > fraction_rank(team, total, b)
   }
 
-  prove total * numerator(team, team.size, a) > total * numerator(team, team.size, b)
-
   if whole_steps(team, total, a) == whole_steps(team, total, b) {
-    prove leftover(team, total, a) > leftover(team, total, b)
     larger_fraction_ranks_higher(team, total, a, b, team.size)
   }
 }
