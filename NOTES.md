@@ -6,8 +6,9 @@ The brief leaves these open. Each says what the program does today.
 - **What does a missing form count as?** As rating every teammate equally. It pulls the team toward
   its mark, and the student who didn't hand it in isn't penalized.
 - **Who gets the points that hit a limit?** The teammates who aren't at a limit, in equal amounts.
-  So a student can gain by rating a teammate past the limit, and no redistribution can avoid that.
-  The check without each rater includes the student's own form, which shows when it decided a grade.
+  So a student's own form can move their mark: they gain by rating a teammate past the upper limit,
+  and help to pay for lifting one to the lower limit. The check without each rater includes the
+  student's own form, which shows when it decided a grade.
 - **What if equally rated students can't have equal marks?** The exact average comes first. The odd
   step goes to the one who's listed first, and the report says so.
 - **What if no marks on the step can average to the team's mark,** as with 67.5 for three students
@@ -22,3 +23,16 @@ The brief leaves these open. Each says what the program does today.
 4. Multiplying all my ratings by the same positive number changes nobody's mark.
 5. I never get a lower mark than a teammate who was rated below me.
 6. My grade is flagged exactly when leaving out one person's form would change it.
+
+## Other rules
+- A limit that falls between steps is rounded toward the team's mark.
+- A team's mark may be between steps if the team's total isn't, as with 67.5 for two and a step of 1.
+- Ratings can't move marks in a team of one or two, since each rater has at most one teammate.
+- Marks, limits and the step run from 0 to 1,000,000, with up to four decimal places. Ratings have
+  no limit on their size or places, but take no sign, exponent or decimal comma.
+- A student's name may appear only once in a file, and so may a team's, whatever its case.
+- A student can't have the name of a setting, or one whose first word is "team" or begins with `#`.
+- The file has to be UTF-8, and control characters, including text direction marks, are refused.
+- The first mistake in a file is reported with its line, and then no marks are printed.
+- Flags don't change the exit code.
+- In the CSV, a name that a spreadsheet would run as a formula gets a ' in front.

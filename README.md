@@ -1,3 +1,81 @@
 # peermarks
 
-Divides a team's mark among its members, according to how they rated each other.
+Divides each team's mark among its members, according to how they rated each other. Marks stay
+within your limits, fall on your marking step and average exactly to the team's mark. Grades that
+hang on one person's opinion are flagged.
+
+    stet build                   # writes tmp/main
+    tmp/main example.txt         # a report to read
+    tmp/main --csv example.txt   # a row for each student, for a spreadsheet
+
+Give `-` as the file to read standard input. It exits with 1 for a mistake in the file, with 2 for a
+wrong command line or a file that can't be read, and with 3 if output was lost.
+
+## The course file
+example.txt is a whole one. Settings come first, and a line that begins with `#` is a comment.
+
+    step: 0.5
+    max up: 10
+    max down: 15
+    grades: A 70, B 60, C 50, F 0
+
+    team Falcons: 66
+    Ann:    5  5  4  2
+    Bob:   90 80 80 30
+    Chloe:  4  3  -  2
+    Dev:   missing
+
+| Setting | Meaning | If it's left out |
+|-|-|-|
+| `max up`, `max down` | How many points anyone may move above or below the team's mark | Required |
+| `step` | Every mark is a multiple of this | 1 |
+| `out of` | The top mark. The bottom one is 0 | 100 |
+| `grades` | Each grade's name and lowest mark. One has to start at 0 | Each mark is its own grade |
+
+Under a team's name and mark, each line is one student's form. **Its columns are the team's members,
+in the order of the lines,** so above, Ann gave herself 5, Bob 5, Chloe 4 and Dev 2. A rating is any
+number from 0 up, and `-` is a blank. Write `missing` for a student who handed in no form.
+
+## The report
+
+    Team Falcons: 66 (limits 51 to 76)
+    Student  Score  Mark  Grade  Notes
+    Ann      1.228  76.0  A      at the upper limit
+    Bob      1.121  69.5  B
+    Chloe    1.097  67.5  B
+    Dev      0.554  51.0  C      at the lower limit; rated no teammates
+    ! Bob has 69.5 (B), but would get 73.5 (A) without Bob's form, 71.5 (A) without Chloe's form
+    ! Chloe has 67.5 (B), but would get 70.5 (A) without Ann's form, 70 (A) without Chloe's form
+
+1. Each rater has one point, which is shared among their teammates in proportion to their ratings.
+   Self-ratings are dropped. A blank counts as the average of that rater's other ratings, and a form
+   that's missing or all zeros counts as equal ratings.
+2. A student's **score** is the sum of their shares, so a team's scores average 1. Their target is
+   the team's mark times their score.
+3. All the targets are moved up or down by one amount, chosen so that the total is right once
+   they're held within the limits. That shares the points that hit a limit equally among the others.
+4. Marks are rounded down to the step, and the spare steps go to the largest remainders. A tie goes
+   to the higher score, and then to the student who's listed first.
+5. This is all done again as if each form in turn were missing. A line with `!` shows a grade that
+   would change. Your own form can move your mark, through steps 3 and 4, so it's tried too.
+
+All of the arithmetic is exact. A course of 100,000 students in teams of five takes under a second,
+and a single team of 500 about half a minute.
+
+## What's proved, and what's tested
+Proved of the calculation, whenever it returns, for teams of any size and any ratings:
+- A team's marks average exactly to its mark.
+- Every mark is within the limits, between 0 and the top mark, and on the step.
+- A team's mark is refused as indivisible only if no such marks exist.
+- Changing a self-rating changes nobody's mark, and nor does multiplying all of one student's
+  ratings by the same positive number.
+- Each rater's shares add up to one point.
+- Nobody gets a lower mark than a teammate with a lower score.
+- The check of one rater flags a student exactly when their mark without that form is in another
+  grade.
+
+Only tested:
+- Reading the file, including turning decimal ratings into whole numbers in the same proportions.
+- That the marks are exactly those of steps 1 to 4, and that every rater is checked and each flag is
+  put by the right names. These are compared with a separate, plain model on generated teams.
+- The notes, the layout of the report and the CSV, and that the program doesn't crash.
