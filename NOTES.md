@@ -1,20 +1,7 @@
 # Notes
 
 ## Open questions about the spec
-The brief leaves these open. Each says what the program does today.
-
-- **What does a missing form count as?** As rating every teammate equally. It pulls the team toward
-  its mark, and the student who didn't hand it in isn't penalized.
-- **Who gets the points that hit a limit?** The teammates who aren't at a limit, in equal amounts.
-  So a student's own form can move their mark: they gain by rating a teammate past the upper limit,
-  and help to pay for lifting one to the lower limit. The check without each rater includes the
-  student's own form, which shows when it decided a grade.
-- **What if equally rated students can't have equal marks?** The exact average comes first. The odd
-  step goes to the one who's listed first, and the report says so.
-- **What if no marks on the step can average to the team's mark,** as with 67.5 for three students
-  and a step of 1? The file is refused. The team's mark is never rounded.
-- **What's a grade?** A band of marks that the instructor names. If there are no bands, each mark is
-  its own grade, so any change is flagged.
+None.
 
 ## Rules that must always hold
 1. My team's marks average exactly to the team's mark.
@@ -25,6 +12,16 @@ The brief leaves these open. Each says what the program does today.
 6. My grade is flagged exactly when leaving out one person's form would change it.
 
 ## Other rules
+- A missing form counts as rating every teammate equally. It pulls the team toward its mark, and the
+  student who didn't hand it in isn't penalized.
+- Points that hit a limit go to the teammates who aren't at a limit, in equal amounts. So a
+  student's own form can move their mark, and the check without each rater includes it.
+- If equally rated students can't have equal marks, the exact average comes first. The odd step goes
+  to the one who's listed first, and the report says so.
+- If no marks on the step can average to the team's mark, as with 67.5 for three students and a step
+  of 1, the file is refused. The team's mark is never rounded.
+- A grade is a band of marks that the instructor names. If there are no bands, each mark is its own
+  grade, so any change is flagged.
 - A limit that falls between steps is rounded toward the team's mark.
 - A team's mark may be between steps if the team's total isn't, as with 67.5 for two and a step of 1.
 - Ratings can't move marks in a team of one or two, since each rater has at most one teammate.
