@@ -100,6 +100,46 @@ test "--csv prints a row for each student, and no name can run as a formula" wit
   })
 }
 
+const degree_classes = "grades: 1st 70, 2:1 60, 2:2 50, 3rd 40, Fail 0\n"
+
+test "a grade's name may have colons, and is shown as written" with scenarios {
+  with_tool(() => {
+    input = "{limits}{degree_classes}team Red: 67\nAnn: - 5 4\nBob: 5 - 4\nCy: 5 5 -\n"
+    expect run_command("-", input: input) == printed("""
+      Team Red: 67 (limits 52 to 77)
+      Student  Score  Mark  Grade  Notes
+      Ann      1.056    71  1st
+      Bob      1.056    71  1st
+      Cy       0.889    59  2:2
+      ! Ann has 71 (1st), but would get 67 (2:1) without Bob's form
+      ! Bob has 71 (1st), but would get 67 (2:1) without Ann's form
+      ! Cy has 59 (2:2), but would get 63 (2:1) without Ann's form, 63 (2:1) without Bob's form
+
+      Grades that hang on one person's form: 3 of 3
+      """)
+  })
+}
+
+test "grades, teams and students keep their colons in the CSV" with scenarios {
+  with_tool(() => {
+    team = "team 3: Solar car: 60\nid:17 Ann: - 11 9\nBob: 1 - 1\nCy: missing\n"
+    input = "Grades: 2:2 50, Fail 0, 2:1 60\n{limits}{team}"
+    expect run_command("--csv -", input: input) == printed("""
+      Team,Team mark,Student,Score,Mark,Grade,Hangs on,Notes
+      3: Solar car,60,id:17 Ann,1.000,60,2:1,,
+      3: Solar car,60,Bob,1.050,63,2:1,,
+      3: Solar car,60,Cy,0.950,57,2:2,60 (2:1) without id:17 Ann's form,rated no teammates
+      """)
+  })
+}
+
+test "grades with colons are a misplaced setting after the first team" with scenarios {
+  with_tool(() => {
+    expect run_command("-", input: "{limits}team A: 60\nAnn: - 1\nBob: 1 -\n{degree_classes}")
+      == refused(1, "line 6: settings go before the first team")
+  })
+}
+
 test "a mark that can't be divided is refused, and no team is printed" with scenarios {
   with_tool(() => {
     teams = "team A: 60\nAnn: -\nteam B: 67.5\nBob: missing\nCy: missing\n"
