@@ -75,6 +75,57 @@ test "marks and flags match the model for teams with ordinary marks and limits" 
   }
 }
 
+// Names are drawn from what has a meaning elsewhere in a course file.
+table Piece | text: Str {
+  colon     | ":"
+  space     | " "
+  digit     | "2"
+  zero      | "0"
+  dash      | "-"
+  hash      | "#"
+  letter    | "é"
+  team      | "team"
+  step      | "step"
+  grades    | "grades"
+  missing   | "missing"
+}
+
+// The number keeps the names in one file apart.
+fn name_of(number: Int, pieces: [Piece]) -> Text {
+  "{number}{pieces.map(piece => piece.text).join("")}".words().list().join(" ")
+}
+
+fn named_file(grade_names: [Text], team_name: Str, students: [Text]) -> Text {
+  """
+    max up: 10
+    max down: 15
+    grades: {grade_names[0]} 70, {grade_names[1]} 60, {grade_names[2]} 0
+    team {team_name}: 67
+    {students[0]}: - 5 4
+    {students[1]}: 5 - 4
+    {students[2]}: 5 5 -
+    """
+}
+
+test "grades, teams and students keep their names, which change no mark and no flag" (
+  pieces: [List<Piece>; 7],
+) {
+  names = List.filled_by(7, at => name_of(at, pieces[at]))
+  [top, middle, bottom, team_name, ann, bob, cy] = names else panic("there are seven names")
+  team = of(course.read(named_file(names[..3], team_name, names[4..])))[0]
+
+  expect team.name == team_name
+  expect team.students.map(student => student.name) == [ann, bob, cy]
+  expect team.students.map(student => student.mark) == [71, 71, 59]
+  expect team.students.map(student => student.grade) == [top, top, bottom]
+  expect team.students[0].swings == [Swing { rater: bob, mark: 67, grade: middle }]
+  expect team.students[1].swings == [Swing { rater: ann, mark: 67, grade: middle }]
+  expect team.students[2].swings == [
+    Swing { rater: ann, mark: 63, grade: middle },
+    Swing { rater: bob, mark: 63, grade: middle },
+  ]
+}
+
 const valid = """
   step: 0.5
   max up: 10
