@@ -1,7 +1,9 @@
 # Notes
 
 ## Open questions about the spec
-None.
+- **In a team, is a line that begins `grades:` and has another colon a student or a misplaced
+  setting?** `grades: Ann: 1 0` could be either. It's a student if it has no comma and ends in a
+  colon, a space and a form. Otherwise it's the setting.
 
 ## Rules that must always hold
 1. My team's marks average exactly to the team's mark.
@@ -10,6 +12,7 @@ None.
 4. Multiplying all my ratings by the same positive number changes nobody's mark.
 5. I never get a lower mark than a teammate who was rated below me.
 6. My grade is flagged exactly when leaving out one person's form would change it.
+7. What I call my grades changes nobody's mark, and not who is flagged.
 
 ## Other rules
 - A missing form counts as rating every teammate equally. It pulls the team toward its mark, and the

@@ -32,6 +32,9 @@ example.txt is a whole one. Settings come first, and a line that begins with `#`
 | `out of` | The top mark. The bottom one is 0 | 100 |
 | `grades` | Each grade's name and lowest mark. One has to start at 0 | Each mark is its own grade |
 
+The name of a grade, a team or a student may have colons, as in `grades: 1st 70, 2:1 60, Fail 0` or
+`team 3: Solar car: 65`.
+
 Under a team's name and mark, each line is one student's form. **Its columns are the team's members,
 in the order of the lines,** so above, Ann gave herself 5, Bob 5, Chloe 4 and Dev 2. A rating is any
 number from 0 up, and `-` is a blank. Write `missing` for a student who handed in no form.
@@ -72,10 +75,11 @@ Proved of the calculation, whenever it returns, for teams of any size and any ra
 - Each rater's shares add up to one point.
 - Nobody gets a lower mark than a teammate with a lower score.
 - The check of one rater flags a student exactly when their mark without that form is in another
-  grade.
+  grade. Renaming the grades doesn't change what it finds.
 
 Only tested:
-- Reading the file, including turning decimal ratings into whole numbers in the same proportions.
+- Reading the file, including turning decimal ratings into whole numbers in the same proportions,
+  and that names are kept as written and change no mark.
 - That the marks are exactly those of steps 1 to 4, and that every rater is checked and each flag is
   put by the right names. These are compared with a separate, plain model on generated teams.
 - The notes, the layout of the report and the CSV, and that the program doesn't crash.

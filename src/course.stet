@@ -53,13 +53,13 @@ pub fn read(text: Str) -> Course {
 }
 
 fn read_entries(text: Str) -> List<Entry> {
-  var entries = List<Entry>()
+  var entries = List<Entry>(), is_in_team = false
   for index, raw in text.trim_prefix("\u{feff}").lines() {
     line = index + 1
     content = unicode.trim(raw)
     if content.is_empty() or content.starts_with("#") { continue }
 
-    (before, some(after)) = content.cut_last(':')
+    (before, some(after)) = cut_label(content, is_in_team)
       else fail Mistake { line, message: "expected a name and a colon, as in 'Ann: - 4 3'" }
 
     entry = Entry { line, label: tidy(before), value: tidy(after) }
@@ -68,10 +68,28 @@ fn read_entries(text: Str) -> List<Entry> {
       fail entry.mistake("this line has an invisible control character")
     }
 
+    if entry.team_name() is not none { is_in_team = true }
     entries.push(entry)
   }
 
   entries
+}
+
+// Any name may have colons. A team's or a student's comes before the colon that ends the label, but
+// the names of grades come after it.
+fn cut_label(content: Str, is_in_team: Bool) -> (Str, Str?) {
+  (label, value) = content.cut(':')
+  is_grades = unicode.trim(label).equals_no_case_ascii(Setting.grades.label)
+    and not (is_in_team and is_name_and_form(value else ""))
+  if is_grades { (label, value) } else { content.cut_last(':') }
+}
+
+// Tells a student's line such as `grades: Ann: - 1 0` from a misplaced `grades: 2:1 60, 2:2 0`.
+fn is_name_and_form(text: Str) -> Bool {
+  (name, some(form)) = tidy(text).cut_last(':') else return false
+  if name.has(',') or not form.starts_with(" ") { return false }
+  _ = numbers.read_form(form) catch _ { return form.trim().equals_no_case_ascii("missing") }
+  true
 }
 
 fn tidy(text: Str) -> Text { unicode.trim(text).words().list().join(" ") }

@@ -60,6 +60,24 @@ test "reads grades in any order, with spaces in their names" {
     == ["Fail=0", "First=70", "Upper second=59.5"]
 }
 
+test "a colon may be anywhere in a grade's name" {
+  name = each("2:1", ":", "Fail:", ":F", "Fail: resit", "grades: F")
+  found = read("{limits}{each("grades", "GRADES ")}: {name} 0\nteam A: 60\nAnn: -")
+  expect found.grades.bands == [Band { name, lowest: 0 }]
+}
+
+test "a student's name may begin like a setting" {
+  name = each("step: Ann", "max up:2", "grades: Ann", "Grades:17 Ann", "grades 2:1")
+  found = read("{limits}team A: 60\n{name}: {each("- 1", "1 0", "missing")}\nBob: 1 -")
+  expect found.teams[0].students == [name, "Bob"]
+}
+
+test "misplaced grades aren't taken for a student, even if they end like a form" {
+  list = each("2:1 60, 2:2 0", "2:1 60, 2:2", "2:1 0", "A: 70, F: 0", "Fail: resit 0", "A 70, F 0")
+  expect mistake_in("{limits}team A: 60\nAnn: - 1\ngrades: {list}")
+    == "5: settings go before the first team"
+}
+
 test "mistakes in the grades" {
   rest = "\n{limits}team A: 10\nAnn: -"
   expect mistake_in("grades: {each("", "A", "70", "A 70,", "A 70, F none")}{rest}")
