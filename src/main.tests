@@ -155,6 +155,36 @@ test "a mark that can't be divided is refused, and no team is printed" with scen
   })
 }
 
+test "the mistake on the earliest line is reported, whatever its kind" with scenarios {
+  with_tool(() => {
+    short = "team A: 60\nAnn: - 1\nBob: 1 - 1\nCy: 1 1 -\n"
+    expect run_command("-", input: "{limits}{short}team B: 60\nDi -\n") == refused(
+      1,
+      "line 4: Ann has 2 ratings for a team of 3. Write one for each member, "
+        + "with - for a blank or a self-rating, or write 'missing'",
+    )
+
+    indivisible = "team A: 67.5\nAnn: - 1 1\nBob: 1 - 1\nCy: 1 1 -\n"
+    expect run_command("-", input: "{limits}{indivisible}team B: 60\nDi: x\n") == refused(
+      1,
+      "line 3: 3 marks in steps of 1 can't average 67.5. Change the team's mark or the step",
+    )
+
+    expect run_command("-", input: "{limits}team A: 60\nAnn: - x 1\nBob: 1 - 1\nAnn: 1 1 -\n")
+      == refused(1, "line 4: 'x' isn't a rating. Write a number such as 4 or 2.5, or - for a blank")
+    expect run_command("-", input: "grades: A 70, B 60\nstep: x\n{limits}team A: 60\nAnn: -\n")
+      == refused(1, "line 1: the lowest grade has to start at 0")
+  })
+}
+
+test "a heading that can't be read gets no line of the team above blamed" with scenarios {
+  with_tool(() => {
+    teams = "team A: 67.5\nAnn: - 1\nBob: 1 -\nteam B 60\nCy: - 1\nDi: 1 -\n"
+    expect run_command("-", input: "{limits}{teams}")
+      == refused(1, "line 6: expected a name and a colon, as in 'Ann: - 4 3'")
+  })
+}
+
 test "each kind of failure has its exit code" with scenarios {
   with_tool(() => {
     write_file("latin1.txt", [u8(0xe9), u8('\n')])
