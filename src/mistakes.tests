@@ -1,0 +1,187 @@
+// Draws course files with any number of mistakes, and expects the earliest to be reported. The
+// model knows what it wrote on each line, so it lists every mistake without reading the file.
+import random
+import ./course { Mistake }
+import ./results
+
+// `sets` is the setting that the line names, and `complaint` is part of the message that it earns.
+table SettingLine | text: Str             | sets: Str  | complaint: Str {
+  comment         | "# note"              | ""         | ""
+  whole_step      | "step: 1"             | "step"     | ""
+  half_step       | "step: 0.5"           | "step"     | ""
+  zero_step       | "step: 0"             | "step"     | "the step can't be 0"
+  bad_step        | "step: x"             | "step"     | "expected a number"
+  colonless_step  | "step 1"              | ""         | "expected a name and a colon"
+  up              | "max up: 10"          | "max up"   | ""
+  down            | "max down: 15"        | "max down" | ""
+  bad_down        | "max down: -15"       | "max down" | "expected a number"
+  low_top         | "out of: 100"         | "out of"   | ""
+  high_top        | "out of: 200"         | "out of"   | ""
+  bad_top         | "out of: x"           | "out of"   | "expected a number"
+  colonless_top   | "out of 200"          | ""         | "expected a name and a colon"
+  misspelled_top  | "outof: 200"          | ""         | "isn't a team or a setting"
+  grades          | "grades: 2:1 60, F 0" | "grades"   | ""
+  high_grades     | "grades: A 150, F 0"  | "grades"   | ""
+  floorless       | "grades: A 70, B 60"  | "grades"   | "the lowest grade has to start at 0"
+  unknown         | "cap: 5"              | ""         | "isn't a team or a setting"
+}
+
+// Everything that's a twin has the same name, so all but the first are repeats.
+type Heading = sound | twin | half_mark | high_mark | bad_mark | nameless
+
+type Member =
+  | sound
+  | twin
+  | no_form
+  | short
+  | bad_rating
+  | misplaced
+  | colonless
+  | nameless
+  | control
+
+type Draft {
+  lines: List<Text> = [],
+  mistakes: List<Mistake> = [],  // Of two on one line, the one that's noted first is reported.
+  settings: List<SettingLine> = [],
+  has_twin_team: Bool = false,
+  has_twin_student: Bool = false,
+}
+
+fn Draft.note(edit self, line: Int, message: Str) { @mistakes.push(Mistake { line, message }) }
+
+fn Draft.setting(self, name: Str) -> SettingLine? {
+  @settings.first_where(line => line.sets == name)
+}
+
+// This is none if the top mark can't be read.
+fn Draft.top_mark(self) -> Int? {
+  match @setting("out of") {
+    some(:high_top) => 200
+    some(:bad_top) => none
+    none if @settings.has(:colonless_top) or @settings.has(:misspelled_top) => none
+    else => 100
+  }
+}
+
+fn Draft.write_settings(edit self, settings: [SettingLine]) {
+  @settings = copy settings
+  for at, setting in settings {
+    @lines.push(setting.text)
+    if setting.sets != "" and settings[..at].any(above => above.sets == setting.sets) {
+      @note(at + 1, "is already on line")
+    }
+
+    if setting.complaint != "" { @note(at + 1, setting.complaint) }
+    if setting is :high_grades and @top_mark() == 100 { @note(at + 1, "is above the top mark") }
+  }
+}
+
+fn Draft.write_team(edit self, heading: Heading, members: [Member]) {
+  line = @lines.size + 1
+  mistakes_above = @mistakes.size
+  if @setting("max up") is none or @setting("max down") is none { @note(line, "set both") }
+  if heading is :twin and replace(edit @has_twin_team, true) { @note(line, "is already on line") }
+  if heading is :nameless { @note(line, "the team needs a name") }
+  if members.is_empty() { @note(line, "has no students") }
+  if heading is :bad_mark { @note(line, "expected a number") }
+  if heading is :high_mark and @top_mark() == 100 { @note(line, "but marks are out of 100") }
+  @lines.push(match heading {
+    :sound => "team T{line}: 60"
+    :twin => "team Twin: 60"
+    :half_mark => "team T{line}: 67.5"
+    :high_mark => "team T{line}: 150"
+    :bad_mark => "team T{line}: x"
+    :nameless => "team: 60"
+  })
+
+  @write_members(members)
+  is_off_step = heading is :half_mark and members.size % 2 == 1 and @setting("step") != :half_step
+  if is_off_step and @mistakes.size == mistakes_above { @note(line, "can't average 67.5") }
+}
+
+fn Draft.write_members(edit self, members: [Member]) {
+  twins = members.count(member => member is :twin)
+  repeats = if @has_twin_student { twins } else { max(twins - 1, 0) }
+  strays =
+    repeats + members.count(member => member is :misplaced | :colonless | :nameless | :control)
+
+  // A correct form has no rating for a stray line, so counting that line would get it blamed.
+  form = " 1".repeat(members.size - strays)
+  for member in members {
+    line = @lines.size + 1
+    is_repeat = member is :twin and replace(edit @has_twin_student, true)
+    (text, complaint): (Text, Str) = match member {
+      :sound => ("S{line}:{form}", "")
+      :twin => ("Twin:{form}", if is_repeat { "is already on line" } else { "" })
+      :no_form => ("S{line}: missing", "")
+      :short => ("S{line}:{form[2..]}", if strays == 0 { "for a team of" } else { "" })
+      :bad_rating => ("S{line}: x{form}", "'x' isn't a rating")
+      :misplaced => ("grades: 2:1 60, 2:2 0", "settings go before the first team")
+      :colonless => ("team T{line} 60", "expected a name and a colon")
+      :nameless => (":{form}", "there's no name before the colon")
+      :control => ("S\u{1b}{line}:{form}", "an invisible control character")
+    }
+
+    @lines.push(text)
+    if complaint != "" { @note(line, complaint) }
+  }
+}
+
+fn one_of<T: Copy>(edit rng: random.Rng, items: [T]) -> T { items[rng.below(items.size)] }
+
+// Most lines are sound, so that the earliest mistake is often far down.
+fn draw(edit rng: random.Rng) -> Draft {
+  var settings: List<SettingLine> = [:up, :down]
+  if rng.below(20) == 0 { settings.remove(rng.below(2)) }
+  if rng.below(3) == 0 {
+    settings.push(one_of(edit rng, [SettingLine.half_step, :high_grades]))
+  }
+
+  while rng.below(5) < 2 { settings.push(one_of(edit rng, SettingLine.all)) }
+  rng.shuffle(edit settings)
+
+  var draft = Draft {}
+  draft.write_settings(settings)
+  for _ in 0..1 + rng.below(3) {
+    heading = one_of(edit rng, if rng.below(3) == 0 { Heading.all } else { Heading.all[..3] })
+    var members = List<Member>()
+    for _ in 0..(if rng.below(20) == 0 { 0 } else { 1 + rng.below(4) }) {
+      members.push(if rng.below(3) == 0 { one_of(edit rng, Member.all) } else { :sound })
+    }
+
+    draft.write_team(heading, members)
+  }
+
+  draft
+}
+
+fn expect_earliest_mistake(draft: Draft) {
+  text = draft.lines.join("\n")
+  earliest = draft.mistakes.sorted_by(mistake => mistake.line).first()
+  _ = results.of(course.read(text)) catch found {
+    expect (text, earliest?.line) == (text, found.line)
+    expect earliest is some(expected) and found.message.contains(expected.message)
+    return
+  }
+
+  expect (text, earliest) == (text, none)
+}
+
+test "a file is refused for its earliest mistake, and only if it has one" (seed: u64) {
+  var rng = random.new(seed)
+  for _ in 0..50 { expect_earliest_mistake(draw(edit rng)) }
+}
+
+test "the earliest mistake is reported among any three settings" {
+  for first in SettingLine.all {
+    for second in SettingLine.all {
+      for third in SettingLine.all {
+        var draft = Draft {}
+        draft.write_settings([first, second, third, :up, :down])
+        draft.write_team(:high_mark, [:sound])
+        expect_earliest_mistake(draft)
+      }
+    }
+  }
+}
