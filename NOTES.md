@@ -4,6 +4,12 @@
 - **In a team, is a line that begins `grades:` and has another colon a student or a misplaced
   setting?** `grades: Ann: 1 0` could be either. It's a student if it has no comma and ends in a
   colon, a space and a form. Otherwise it's the setting.
+- **Which lines are a top mark that can't be read?** An `out of` with a bad number, or, if there's
+  no `out of`, a line whose letters begin that way, such as `out of 200` or `outof: 200`. After any
+  other slip, such as `top: 200`, the grades are judged against 100.
+- **Does a misplaced or repeated setting count as one that can't be read?** No. Earlier lines are
+  judged against the first setting above the teams, or the default. So a `step: 0.5` at the end of
+  the file can get an earlier team's 67.5 refused first.
 
 ## Rules that must always hold
 1. My team's marks average exactly to the team's mark.
@@ -13,6 +19,7 @@
 5. I never get a lower mark than a teammate who was rated below me.
 6. My grade is flagged exactly when leaving out one person's form would change it.
 7. What I call my grades changes nobody's mark, and not who is flagged.
+8. When my file is refused, no earlier line has a mistake, apart from README.md's three exceptions.
 
 ## Other rules
 - A missing form counts as rating every teammate equally. It pulls the team toward its mark, and the
@@ -33,6 +40,10 @@
 - A student's name may appear only once in a file, and so may a team's, whatever its case.
 - A student can't have the name of a setting, or one whose first word is "team" or begins with `#`.
 - The file has to be UTF-8, and control characters, including text direction marks, are refused.
-- The first mistake in a file is reported with its line, and then no marks are printed.
+- A file that isn't UTF-8 is refused as a whole, with no line, whatever else is wrong with it.
+- A file with no team has that mistake on its last line, and a missing limit is one on the first
+  team's line.
+- A team whose size is in doubt isn't refused for having no students. A repeated name casts doubt on
+  the team where it's repeated, and not on an earlier team that has it.
 - Flags don't change the exit code.
 - In the CSV, a name that a spreadsheet would run as a formula gets a ' in front.

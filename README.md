@@ -39,6 +39,13 @@ Under a team's name and mark, each line is one student's form. **Its columns are
 in the order of the lines,** so above, Ann gave herself 5, Bob 5, Chloe 4 and Dev 2. A rating is any
 number from 0 up, and `-` is a blank. Write `missing` for a student who handed in no form.
 
+If the file has mistakes, the one on the earliest line is reported, and no marks are printed. So
+that one slip doesn't get a correct line blamed, there are three exceptions:
+- A team's size is in doubt if it has a repeated student's name, a misplaced setting, or a line that
+  can't be read (no name and colon, or a control character). Its counts of ratings then aren't judged.
+- A team's mark is refused as indivisible only if that team has no other mistake.
+- Nothing is judged against a setting that can't be read.
+
 ## The report
 
     Team Falcons: 66 (limits 51 to 76)
@@ -80,6 +87,7 @@ Proved of the calculation, whenever it returns, for teams of any size and any ra
 Only tested:
 - Reading the file, including turning decimal ratings into whole numbers in the same proportions,
   and that names are kept as written and change no mark.
+- That the earliest mistake is the one reported. This is compared with a model on generated files.
 - That the marks are exactly those of steps 1 to 4, and that every rater is checked and each flag is
   put by the right names. These are compared with a separate, plain model on generated teams.
 - The notes, the layout of the report and the CSV, and that the program doesn't crash.

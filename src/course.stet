@@ -1,21 +1,35 @@
 // Reads a course file, which has the settings and then each team. README.md describes it.
+//
+// The mistake on the earliest line is the one to report. So lines are judged from the top down, and
+// whatever looks ahead mustn't fail for a line before those above it have been judged.
 import unicode
 import ./forms { Form }
 import ./grades { Band, Grades }
-import ./marks { Mark, Rules, Step }
+import ./marks { Indivisible, Mark, Rules, Step }
 import ./numbers
 import ./scores
 
 pub data Course { rules: Rules, grades: Grades, teams: List<Team> }
 
-pub data Team { name: Text, line: Int, mark: Mark, students: List<Text>, forms: List<Form> }
+pub data Team { name: Text, mark: Mark, students: List<Text>, forms: List<Form> }
   where students.size > 0, forms.size == students.size, scores.is_square(forms)
 
 // Something in the file that the instructor has to mend.
 pub data Mistake { line: Int, message: Text }
 
-// A line of the form `label: value`.
-type Entry { line: Int, label: Text, value: Text }
+// A line of the form `label: value`. One that can't be read has a flaw and no label, and all of it
+// is in the value.
+type Entry { line: Int, label: Text, value: Text, flaw: Text? = none }
+
+// What the lines before the first team say. The limits have no default, since they're the course's
+// policy.
+type Settings {
+  step: Step = 1,
+  out_of: Mark = 100,
+  max_up: Mark? = none,
+  max_down: Mark? = none,
+  grades: Grades = Grades {},
+}
 
 table Setting | label: Str {
   step        | "step"
@@ -28,28 +42,30 @@ table Setting | label: Str {
 pub fn read(text: Str) -> Course {
   entries = read_entries(text)
   starts = List.filled_by(entries.size, at => at).filter(at => entries[at].team_name() is not none)
-  first = starts.first() else fail Mistake {
-    line: max(text.lines().size, 1),
-    message: "the file has no line such as 'team Red: 68'",
-  }
+  first = starts.first() else fail mistake_without_teams(entries, max(text.lines().size, 1))
 
-  rules = read_rules(entries[..first], entries[first])
-  grades_entry = entries[..first].first_where(entry => entry.setting() == :grades)
-  course_grades = if grades_entry is some(entry) { read_grades(entry, rules) } else { Grades {} }
+  settings = read_settings(entries[..first])
+  (some(max_up), some(max_down)) = (settings.max_up, settings.max_down)
+    else fail entries[first].mistake("set both 'max up' and 'max down' before the first team")
+  rules = Rules { step: settings.step, max_up, max_down, out_of: settings.out_of }
 
   var teams = List<Team>(), team_names = Names {}, student_names = Names {}
   for at, start in starts {
     end = starts.get(at + 1) else entries.size
     team_names.add(entries[start], "")
-    for member in entries[start + 1..end] {
-      if member.setting() is not none { fail member.mistake("settings go before the first team") }
-      student_names.add(member, ". If these are two people, add their student numbers")
-    }
-
-    teams.push(read_team(entries[start], entries[start + 1..end], rules))
+    teams.push(read_team(entries[start], entries[start + 1..end], rules, edit student_names))
   }
 
-  Course { rules, grades: course_grades, teams }
+  Course { rules, grades: settings.grades, teams }
+}
+
+// The lack of a team is a mistake on the last line, unless that line can't be read.
+fn mistake_without_teams(entries: [Entry], last_line: Int) -> Mistake {
+  _ = read_settings(entries) catch mistake {
+    if mistake.line < last_line or entries.last()?.flaw is not none { return mistake }
+  }
+
+  Mistake { line: last_line, message: "the file has no line such as 'team Red: 68'" }
 }
 
 fn read_entries(text: Str) -> List<Entry> {
@@ -59,13 +75,8 @@ fn read_entries(text: Str) -> List<Entry> {
     content = unicode.trim(raw)
     if content.is_empty() or content.starts_with("#") { continue }
 
-    (before, some(after)) = cut_label(content, is_in_team)
-      else fail Mistake { line, message: "expected a name and a colon, as in 'Ann: - 4 3'" }
-
-    entry = Entry { line, label: tidy(before), value: tidy(after) }
-    if entry.label.is_empty() { fail entry.mistake("there's no name before the colon") }
-    if "{entry.label}{entry.value}".chars.any(char => char.is_unsafe_to_print()) {
-      fail entry.mistake("this line has an invisible control character")
+    entry = read_entry(line, content, is_in_team) catch mistake {
+      Entry { line, label: "", value: content, flaw: mistake.message }
     }
 
     if entry.team_name() is not none { is_in_team = true }
@@ -73,6 +84,19 @@ fn read_entries(text: Str) -> List<Entry> {
   }
 
   entries
+}
+
+fn read_entry(line: Int, content: Str, is_in_team: Bool) -> Entry {
+  (before, some(after)) = cut_label(content, is_in_team)
+    else fail Mistake { line, message: "expected a name and a colon, as in 'Ann: - 4 3'" }
+
+  entry = Entry { line, label: tidy(before), value: tidy(after) }
+  if entry.label.is_empty() { fail entry.mistake("there's no name before the colon") }
+  if "{entry.label}{entry.value}".chars.any(char => char.is_unsafe_to_print()) {
+    fail entry.mistake("this line has an invisible control character")
+  }
+
+  entry
 }
 
 // Any name may have colons. A team's or a student's comes before the colon that ends the label, but
@@ -123,10 +147,10 @@ fn Names.add(edit self, entry: Entry, advice: Str) {
   @lines[key] = entry.line
 }
 
-fn read_rules(entries: [Entry], first_team: Entry) -> Rules {
-  var step: Step = 1, out_of: Mark = 100, max_up: Mark? = none, max_down: Mark? = none
-  var seen = Names {}
+fn read_settings(entries: [Entry]) -> Settings {
+  var settings = Settings {}, seen = Names {}
   for entry in entries {
+    if entry.flaw is some(flaw) { fail entry.mistake(flaw) }
     setting = entry.setting() else {
       known = Setting.all.map(setting => setting.label).join(", ")
       fail entry.mistake("'{entry.label}' isn't a team or a setting ({known})")
@@ -134,22 +158,34 @@ fn read_rules(entries: [Entry], first_team: Entry) -> Rules {
 
     seen.add(entry, "")
     match setting {
-      :step => step = Step.of(entry.number()) else fail entry.mistake("the step can't be 0")
-      :max_up => max_up = entry.number()
-      :max_down => max_down = entry.number()
-      :out_of => out_of = entry.number()
-      :grades => {}  // These are read once the top mark is known.
+      :step =>
+        settings.step = Step.of(entry.number()) else fail entry.mistake("the step can't be 0")
+      :max_up => settings.max_up = entry.number()
+      :max_down => settings.max_down = entry.number()
+      :out_of => settings.out_of = entry.number()
+      :grades => settings.grades = read_grades(entry, top_mark(entries))
     }
   }
 
-  // The limits have no default, since they're the course's policy.
-  (some(up), some(down)) = (max_up, max_down)
-    else fail first_team.mistake("set both 'max up' and 'max down' before the first team")
-
-  Rules { step, max_up: up, max_down: down, out_of }
+  settings
 }
 
-fn read_grades(entry: Entry, rules: Rules) -> Grades {
+// Looks ahead for the top mark, which may be set below the grades. It's none if it can't be read.
+fn top_mark(entries: [Entry]) -> Mark? {
+  if entries.first_where(entry => entry.setting() == :out_of) is some(entry) {
+    return numbers.read_mark(entry.value)
+  }
+
+  if entries.any(entry => entry.looks_like_top_mark()) { none } else { Settings {}.out_of }
+}
+
+// True for a slip such as `out of 200` or `outof: 200`.
+fn Entry.looks_like_top_mark(self) -> Bool {
+  letters = "{@label}{@value}".bytes.filter(byte => byte.is_letter())
+  letters.lower_ascii().starts_with("outof")
+}
+
+fn read_grades(entry: Entry, out_of: Mark?) -> Grades {
   var bands = List<Band>()
   for item in entry.value.split(',') {
     (name, number) = item.trim().cut_last(' ')
@@ -157,8 +193,8 @@ fn read_grades(entry: Entry, rules: Rules) -> Grades {
       "expected each grade's name and lowest mark, as in 'grades: A 70, B 60, F 0'"
     )
 
-    if lowest > rules.out_of {
-      fail entry.mistake("grade {name} is above the top mark, {numbers.show(rules.out_of)}")
+    if out_of is some(top) and lowest > top {
+      fail entry.mistake("grade {name} is above the top mark, {numbers.show(top)}")
     }
 
     if bands.any(
@@ -177,7 +213,7 @@ fn read_grades(entry: Entry, rules: Rules) -> Grades {
   Grades { bands }
 }
 
-fn read_team(heading: Entry, members: [Entry], rules: Rules) -> Team {
+fn read_team(heading: Entry, members: [Entry], rules: Rules, edit student_names: Names) -> Team {
   name = heading.team_name() else panic("a heading names a team")
   if name.is_empty() {
     fail heading.mistake("the team needs a name, as in 'team Red: 68'")
@@ -192,24 +228,52 @@ fn read_team(heading: Entry, members: [Entry], rules: Rules) -> Team {
     )
   }
 
-  Team {
+  add_students(members, edit student_names) catch stray {
+    // The team's size is in doubt, so the ratings above this line are judged, but not counted.
+    for member in members {
+      if member.line < stray.line { _ = read_ratings(member) }
+    }
+
+    fail stray
+  }
+
+  team = Team {
     name,
-    line: heading.line,
     mark,
     students: members.map(member => member.label),
     forms: members.map(member => read_form(member, members.size)),
   }
+
+  // This comes after the lines below the heading, since mending one may change the team's size.
+  _ = rules.budget(mark, members.size) catch reason {
+    fail heading.mistake(explain(reason, rules, team))
+  }
+
+  team
 }
 
-fn read_form(member: Entry, team_size: Size) -> Form {
-  if member.value.equals_no_case_ascii("missing") { return forms.missing_form(team_size) }
+// Fails at the first line that isn't a new student's.
+fn add_students(members: [Entry], edit student_names: Names) {
+  for member in members {
+    if member.flaw is some(flaw) { fail member.mistake(flaw) }
+    if member.setting() is not none { fail member.mistake("settings go before the first team") }
+    student_names.add(member, ". If these are two people, add their student numbers")
+  }
+}
 
-  form = numbers.read_form(member.value) catch e {
+// This is none for a missing form.
+fn read_ratings(member: Entry) -> Form? {
+  if member.value.equals_no_case_ascii("missing") { return none }
+
+  numbers.read_form(member.value) catch e {
     fail member.mistake(
       "'{e.word}' isn't a rating. Write a number such as 4 or 2.5, or - for a blank"
     )
   }
+}
 
+fn read_form(member: Entry, team_size: Size) -> Form {
+  form = read_ratings(member) else return forms.missing_form(team_size)
   if form.size != team_size {
     found = form.size.with_noun("rating", "ratings")
     fail member.mistake(
@@ -219,4 +283,14 @@ fn read_form(member: Entry, team_size: Size) -> Form {
   }
 
   form
+}
+
+fn explain(reason: Indivisible, rules: Rules, team: Team) -> Text {
+  count = team.students.size.with_noun("mark", "marks")
+  problem = "{count} in steps of {numbers.show(rules.step)} can't average {numbers.show(team.mark)}"
+  match reason {
+    :total_is_off_step => "{problem}. Change the team's mark or the step"
+    :limits_are_too_tight =>
+      "{problem} within the limits. Change the team's mark, the step or the limits"
+  }
 }

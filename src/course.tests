@@ -110,3 +110,17 @@ test "mistakes in a student's line" {
   expect mistake_in("{start}Bob: 1 -\nteam B: 50\nANN: -")
     == "7: 'ANN' is already on line 4. If these are two people, add their student numbers"
 }
+
+test "a file with no team is refused for a mistake above its last line" {
+  expect mistake_in("step: 0\n{limits}") == "1: the step can't be 0"
+  expect mistake_in("step: 0\nteam A 60") == "1: the step can't be 0"
+  expect mistake_in("{limits}team A 60") == "3: expected a name and a colon, as in 'Ann: - 4 3'"
+  expect mistake_in("{limits}step: 0") == "3: the file has no line such as 'team Red: 68'"
+}
+
+test "grades aren't judged against a top mark that can't be read" {
+  slip = each("out of: x", "Out of 200", "out off: 200", "\u{200e}out of: 200")
+  rest = "\n{slip}\n{limits}team A: 150\nAnn: -"
+  expect mistake_in("grades: A 150, F 0{rest}").starts_with("2: ")
+  expect mistake_in("grades: A 150, B 60{rest}") == "1: the lowest grade has to start at 0"
+}

@@ -26,11 +26,12 @@ fn main() -> u8 {
   bytes = io.reader_or_stdin(options.file.path()).read_all() catch e { return complain(2, "{e}") }
   text = bytes.utf8() else return complain(1, "the file isn't UTF-8 text. Save it as UTF-8")
 
-  // Every team is worked out before anything is printed, so a mistake never leaves half a report.
-  teams = results.of(course.read(text)) catch mistake {
+  // The whole file is judged before anything is printed, so a mistake never leaves half a report.
+  input = course.read(text) catch mistake {
     return complain(1, "line {mistake.line}: {mistake.message}")
   }
 
+  teams = results.of(input)
   output = if options.csv { report.spreadsheet(teams) } else { report.text(teams) }
   io.with_stdout(add => add(output)) catch e { return complain(3, "the output is incomplete: {e}") }
 

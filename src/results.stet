@@ -1,10 +1,9 @@
 // Gathers all that's reported about each student.
-import ./course { Course, Mistake, Team }
+import ./course { Course, Team }
 import ./forms
 import ./grades { Grades }
 import ./influence
-import ./marks { Indivisible, Points, Rules, Step }
-import ./numbers { show }
+import ./marks { Points, Rules, Step }
 import ./scores
 
 pub data TeamResult {
@@ -39,20 +38,10 @@ pub type Note =
 
 pub fn of(input: Course) -> List<TeamResult> {
   input.teams.map(team => {
-    team_result(input.rules, input.grades, team) catch reason {
-      fail Mistake { line: team.line, message: explain(reason, input.rules, team) }
+    team_result(input.rules, input.grades, team) catch _ {
+      panic("course.read refuses a mark that can't be divided")
     }
   })
-}
-
-fn explain(reason: Indivisible, rules: Rules, team: Team) -> Text {
-  count = team.students.size.with_noun("mark", "marks")
-  problem = "{count} in steps of {show(rules.step)} can't average {show(team.mark)}"
-  match reason {
-    :total_is_off_step => "{problem}. Change the team's mark or the step"
-    :limits_are_too_tight =>
-      "{problem} within the limits. Change the team's mark, the step or the limits"
-  }
 }
 
 fn team_result(rules: Rules, course_grades: Grades, team: Team) -> TeamResult {

@@ -35,13 +35,13 @@ table letter(mark: Int) -> Str {
 }
 
 fn expect_to_match_model(sample: Sample, scales: [Scale; 6]) {
-  input = course.read(file_of(sample, scales))
+  text = file_of(sample, scales)
   expected = sample.marks() else {
-    expect of(input) fails Mistake { line: 5, .. }
+    expect course.read(text) fails course.Mistake { line: 5, .. }
     return
   }
 
-  students = of(input)[0].students
+  students = of(course.read(text))[0].students
   expect students.map(student => student.mark) == expected.map(mark => Points(mark))
   for student, mark in expected {
     var swings = List<Swing>()
