@@ -42,7 +42,8 @@ number from 0 up, and `-` is a blank. Write `missing` for a student who handed i
 If the file has mistakes, the one on the earliest line is reported, and no marks are printed. So
 that one slip doesn't get a correct line blamed, there are three exceptions:
 - A team's size is in doubt if it has a repeated student's name, a misplaced setting, or a line that
-  can't be read (no name and colon, or a control character). Its counts of ratings then aren't judged.
+  can't be read (no name and colon, or a control character). Its counts of ratings then aren't
+  judged.
 - A team's mark is refused as indivisible only if that team has no other mistake.
 - Nothing is judged against a setting that can't be read.
 
