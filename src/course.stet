@@ -9,7 +9,13 @@ import ./marks { Indivisible, Mark, Rules, Step }
 import ./numbers
 import ./scores
 
-pub data Course { rules: Rules, grades: Grades, teams: List<Team> }
+pub type Course {
+  pub readonly rules: Rules,
+  pub readonly grades: Grades,
+  pub readonly teams: List<Team>,
+}
+  // Every team's mark can be divided, so nothing is left to refuse once a file has been read.
+  claim every team in @teams { @rules.can_divide(team.mark, team.students.size) }
 
 pub data Team { name: Text, mark: Mark, students: List<Text>, forms: List<Form> }
   where students.size > 0, forms.size == students.size, scores.is_square(forms)
@@ -214,6 +220,8 @@ fn read_grades(entry: Entry, out_of: Mark?) -> Grades {
 }
 
 fn read_team(heading: Entry, members: [Entry], rules: Rules, edit student_names: Names) -> Team {
+  claim if succeeds { rules.can_divide(result.mark, result.students.size) }
+
   name = heading.team_name() else panic("a heading names a team")
   if name.is_empty() {
     fail heading.mistake("the team needs a name, as in 'team Red: 68'")

@@ -30,6 +30,7 @@ pub fn swings(
 
   // If the mark could be divided with the form, it can be divided without it.
   claim if rules.is_division(team_mark, team.size, actual) { succeeds }
+  claim succeeds == rules.can_divide(team_mark, team.size)
 
   recomputed = marks.divide(rules, team_mark, without_form(team, rater))
   List<Points?>.filled_by(team.size, student => {

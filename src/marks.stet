@@ -40,7 +40,16 @@ pub spec fn Rules.is_division(self, team_mark: Mark, team_size: Size, marks: [Po
     and every mark in marks { @allows(team_mark, mark) }
 }
 
+// True if the team's total is a whole number of steps, and is one that the limits can hold.
+pub spec fn Rules.can_divide(self, team_mark: Mark, team_size: Int) -> Bool {
+  total = team_mark.units * team_size
+  limits = @limits(team_mark)
+  total % @step.units == 0
+    and limits.low * team_size <= total / @step.units <= limits.high * team_size
+}
+
 pub fn Rules.budget(self, team_mark: Mark, team_size: Size) -> Budget {
+  claim succeeds == @can_divide(team_mark, team_size)
   claim every marks: List<Points> {
     if @is_division(team_mark, team_size, marks) { succeeds }
   } by {
@@ -59,6 +68,7 @@ pub fn divide(rules: Rules, team_mark: Mark, team: [Form]) -> List<Points> {
   claim if succeeds { rules.is_division(team_mark, team.size, result) }
 
   // A team is only refused if there's no way to divide its mark.
+  claim succeeds == rules.can_divide(team_mark, team.size)
   claim every marks: List<Points> {
     if rules.is_division(team_mark, team.size, marks) { succeeds }
   }

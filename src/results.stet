@@ -37,14 +37,19 @@ pub type Note =
   | left_blanks(count: Int)
 
 pub fn of(input: Course) -> List<TeamResult> {
+  // No team is refused here, so the panic below is never reached.
+  claim team_result never failed
+
   input.teams.map(team => {
     team_result(input.rules, input.grades, team) catch _ {
-      panic("course.read refuses a mark that can't be divided")
+      panic("a Course has only marks that can be divided")
     }
   })
 }
 
 fn team_result(rules: Rules, course_grades: Grades, team: Team) -> TeamResult {
+  claim succeeds == rules.can_divide(team.mark, team.students.size)
+
   divided = marks.divide(rules, team.mark, team.forms)
   team_scores = scores.of(team.forms)
   limits = rules.limits(team.mark)
