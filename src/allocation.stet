@@ -16,13 +16,28 @@ pub fn Limits.can_hold(self, total: Int, team_size: Size) -> Bool {
   i128(@low) * team_size <= total <= i128(@high) * team_size
 }
 
-// True if moving a step from `giver` to `taker` would bring the two nearer to their targets.
+// True if moving a step from `giver` to `taker` would bring the two nearer to their targets, or
+// would leave them as near and the taker wins the tie.
 pub spec fn is_owed_a_step(targets: [Target], marks: [Int], taker: Int, giver: Int) -> Bool {
   if not (0 <= taker < targets.size == marks.size and 0 <= giver < marks.size) { return false }
   taker_short = targets[taker].whole_steps - marks[taker]
   giver_short = targets[giver].whole_steps - (marks[giver] - 1)
   taker_short > giver_short
-    or (taker_short == giver_short and targets[taker].fraction_rank > targets[giver].fraction_rank)
+    or (taker_short == giver_short and rounds_up_first(targets, taker, giver))
+}
+
+// The largest fraction goes first, then the larger target, and then the student who's listed first.
+pub spec fn rounds_up_first(targets: [Target], a: Int, b: Int) -> Bool {
+  if not (0 <= a < targets.size and 0 <= b < targets.size) { return false }
+  fraction_lead = targets[a].fraction_rank - targets[b].fraction_rank
+  whole_lead = targets[a].whole_steps - targets[b].whole_steps
+  if fraction_lead != 0 {
+    fraction_lead > 0
+  } else if whole_lead != 0 {
+    whole_lead > 0
+  } else {
+    a < b
+  }
 }
 
 pub fn allocate(targets: [Target], total: Int, limits: Limits) -> List<Int> {
@@ -80,8 +95,7 @@ fn find_shift(targets: [Target], total: Int, limits: Limits) -> Int {
   below
 }
 
-// Raises marks from `floors` to `ceilings`, one at a time, until they add up to `total`. The
-// largest fraction goes first, then the larger target, and then the student who's listed first.
+// Raises marks from `floors` to `ceilings`, one at a time, until they add up to `total`.
 fn round_up_to_total(targets: [Target], floors: [Int], ceilings: [Int], total: Int) -> List<Int> {
   require floors.size == targets.size, ceilings.size == targets.size
   proved require every i in 0..targets.size { floors[i] <= ceilings[i] <= floors[i] + 1 }
@@ -93,7 +107,7 @@ fn round_up_to_total(targets: [Target], floors: [Int], ceilings: [Int], total: I
   for spare in reverse 0..total - floors.sum() {
     invariant marks.size == targets.size and marks.sum() + spare == total
 
-    // No mark has been raised ahead of one with a larger fraction.
+    // No mark has been raised ahead of one that goes first.
     invariant is_rounded_in_order(targets, floors, ceilings, marks)
 
     next = next_to_round_up(targets, marks, ceilings) else panic("the ceilings reach the total")
@@ -114,7 +128,7 @@ spec fn is_rounded_in_order(
     and every raised in 0..marks.size {
       every waiting in 0..marks.size {
         if marks[raised] > floors[raised] and marks[waiting] < ceilings[waiting] {
-          targets[raised].fraction_rank >= targets[waiting].fraction_rank
+          not rounds_up_first(targets, waiting, raised)
         }
       }
     }
@@ -125,7 +139,7 @@ fn next_to_round_up(targets: [Target], marks: [Int], ceilings: [Int]) -> Size? {
   claim if result is some(next) { next < marks.size and marks[next] < ceilings[next] }
   claim every i in 0..marks.size {
     if marks[i] < ceilings[i] {
-      result is some(next) and targets[next].fraction_rank >= targets[i].fraction_rank
+      result is some(next) and not rounds_up_first(targets, i, next)
     }
   }
 

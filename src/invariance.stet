@@ -1,10 +1,12 @@
 // Proves that marks depend only on the proportions in which each student rated their teammates.
 // Nothing here runs.
 import big { Nat }
+import ./allocation { Limits }
 import ./forms { Form, counted, part, points, points_given, ratings_given, whole }
 import ./marks { Mark, Rules }
+import ./method { goes_first, handed_out, next_in_line, shortfall }
 import ./scores { denominator, numerator }
-import ./targets { divisor, fraction_rank, leftover, whole_steps }
+import ./targets { divisor }
 
 // Multiplying all of one student's ratings by `times / over` changes nobody's mark.
 pub proof fn scale_changes_no_mark(
@@ -142,17 +144,16 @@ proof fn same_shares_give_same_score(a: [Form], b: [Form], raters: Int, student:
   }
 }
 
-proof fn equal_fractions_divide_alike(a: Int, b: Int, c: Int, d: Int) {
-  require a >= 0, b > 0, c >= 0, d > 0, a * d == c * b
-  claim a / b == c / d and (a % b) * d == (c % d) * b
-
-  big.multiply_both_sides(d, a, a / b * b + a % b)
-}
-
-proof fn same_shares_give_same_division(a: [Form], b: [Form], total: Int, student: Int) {
-  require all_have_same_shares(a, b), total >= 0, 0 <= student < a.size
-  claim whole_steps(a, total, student) == whole_steps(b, total, student)
-  claim leftover(a, total, student) * divisor(b) == leftover(b, total, student) * divisor(a)
+proof fn same_shares_give_same_shortfall(
+  a: [Form],
+  b: [Form],
+  total: Int,
+  student: Int,
+  mark: Int,
+) {
+  require all_have_same_shares(a, b), 0 <= student < a.size
+  claim shortfall(a, total, student, mark) * divisor(b)
+    == shortfall(b, total, student, mark) * divisor(a)
 
   same_shares_give_same_score(a, b, a.size, student)
   big.multiply_both_sides(
@@ -160,40 +161,99 @@ proof fn same_shares_give_same_division(a: [Form], b: [Form], total: Int, studen
     numerator(a, a.size, student) * denominator(b, a.size),
     numerator(b, a.size, student) * denominator(a, a.size),
   )
-  equal_fractions_divide_alike(
-    total * numerator(a, a.size, student),
+}
+
+proof fn equal_fractions_compare_alike(
+  x: Int,
+  y: Int,
+  over: Int,
+  other_x: Int,
+  other_y: Int,
+  other_over: Int,
+) {
+  require over > 0, other_over > 0
+  require x * other_over == other_x * over, y * other_over == other_y * over
+  claim (x > y) == (other_x > other_y) and (x < y) == (other_x < other_y)
+}
+
+proof fn same_shares_give_same_order(
+  a: [Form],
+  b: [Form],
+  total: Int,
+  x: Int,
+  x_mark: Int,
+  y: Int,
+  y_mark: Int,
+) {
+  require all_have_same_shares(a, b), 0 <= x < a.size, 0 <= y < a.size
+  claim goes_first(a, total, x, x_mark, y, y_mark) == goes_first(b, total, x, x_mark, y, y_mark)
+
+  same_shares_give_same_shortfall(a, b, total, x, x_mark)
+  same_shares_give_same_shortfall(a, b, total, y, y_mark)
+  equal_fractions_compare_alike(
+    shortfall(a, total, x, x_mark),
+    shortfall(a, total, y, y_mark),
     divisor(a),
-    total * numerator(b, a.size, student),
+    shortfall(b, total, x, x_mark),
+    shortfall(b, total, y, y_mark),
     divisor(b),
+  )
+  same_shares_give_same_score(a, b, a.size, x)
+  same_shares_give_same_score(a, b, a.size, y)
+  equal_fractions_compare_alike(
+    numerator(a, a.size, x),
+    numerator(a, a.size, y),
+    denominator(a, a.size),
+    numerator(b, a.size, x),
+    numerator(b, a.size, y),
+    denominator(b, a.size),
   )
 }
 
-proof fn same_shares_give_same_rank(a: [Form], b: [Form], total: Int, student: Int) {
-  require all_have_same_shares(a, b), total >= 0, 0 <= student < a.size
-  claim fraction_rank(a, total, student) == fraction_rank(b, total, student)
+proof fn same_shares_give_same_turn(
+  a: [Form],
+  b: [Form],
+  total: Int,
+  high: Int,
+  marks: [Int],
+  end: Int,
+) {
+  require all_have_same_shares(a, b), marks.size == a.size
+  claim next_in_line(a, total, high, marks, end) == next_in_line(b, total, high, marks, end)
 
-  same_shares_give_same_division(a, b, total, student)
-  prove every other in 0..a.size {
-    (leftover(a, total, other) < leftover(a, total, student))
-      == (leftover(b, total, other) < leftover(b, total, student))
-  } by {
-    same_shares_give_same_division(a, b, total, other)
+  if 0 < end <= marks.size {
+    last = end - 1
+    same_shares_give_same_turn(a, b, total, high, marks, last)
+    if next_in_line(a, total, high, marks, last) is some(leader) {
+      same_shares_give_same_order(a, b, total, last, marks[last], leader, marks[leader])
+    }
+  }
+}
+
+proof fn same_shares_give_same_steps(a: [Form], b: [Form], total: Int, limits: Limits, count: Int) {
+  require all_have_same_shares(a, b)
+  claim handed_out(a, total, limits, count) == handed_out(b, total, limits, count)
+
+  if count > 0 {
+    same_shares_give_same_steps(a, b, total, limits, count - 1)
+    same_shares_give_same_turn(
+      a,
+      b,
+      total,
+      limits.high,
+      handed_out(a, total, limits, count - 1),
+      a.size,
+    )
   }
 }
 
 proof fn same_shares_give_same_marks(rules: Rules, team_mark: Mark, a: [Form], b: [Form]) {
-  require all_have_same_shares(a, b), 0 < a.size <= Size.max_items()
-  claim if marks.divide(rules, team_mark, a) returns before
-      and marks.divide(rules, team_mark, b) returns after {
-    before == after
+  require all_have_same_shares(a, b)
+  claim every student in 0..a.size {
+    rules.mark_due(team_mark, a, student) == rules.mark_due(team_mark, b, student)
   }
 
   spec total = team_mark.units * a.size / rules.step.units
-  prove every student in 0..a.size {
-    whole_steps(a, total, student) == whole_steps(b, total, student)
-      and fraction_rank(a, total, student) == fraction_rank(b, total, student)
-  } by {
-    same_shares_give_same_division(a, b, total, student)
-    same_shares_give_same_rank(a, b, total, student)
-  }
+  spec limits = rules.limits(team_mark)
+  same_shares_give_same_steps(a, b, total, limits, total - limits.low * a.size)
 }

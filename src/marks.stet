@@ -1,6 +1,7 @@
 // Works out a team's individual marks.
-import ./allocation { Limits }
+import ./allocation { Limits, Target }
 import ./forms { Form }
+import ./method
 import ./scores
 import ./targets
 
@@ -27,6 +28,11 @@ pub spec fn Rules.allows(self, team_mark: Mark, mark: Points) -> Bool {
 // The lowest and highest marks that are allowed, in steps. A limit that's between steps is rounded
 // toward the team's mark, so that rounding never takes anyone past it.
 pub fn Rules.limits(self, team_mark: Mark) -> Limits {
+  claim every mark: Points {
+    @allows(team_mark, mark)
+      == (mark.units % @step.units == 0 and result.low <= mark.units / @step.units <= result.high)
+  }
+
   Limits {
     low: max(team_mark.units - @max_down.units, 0).ceil_div(@step.units),
     high: min(team_mark.units + @max_up.units, @out_of.units) / @step.units,
@@ -63,9 +69,18 @@ pub fn Rules.budget(self, team_mark: Mark, team_size: Size) -> Budget {
   budget
 }
 
+// The mark that the method gives this student, in the units of Points.
+pub spec fn Rules.mark_due(self, team_mark: Mark, team: [Form], student: Int) -> Int {
+  total = team_mark.units * team.size / @step.units
+  (method.marks_due(team, total, @limits(team_mark)).get(student) else 0) * @step.units
+}
+
 pub fn divide(rules: Rules, team_mark: Mark, team: [Form]) -> List<Points> {
   require team.size > 0, scores.is_square(team)
   claim if succeeds { rules.is_division(team_mark, team.size, result) }
+  claim if succeeds {
+    every student, mark in result { mark.units == rules.mark_due(team_mark, team, student) }
+  }
 
   // A team is only refused if there's no way to divide its mark.
   claim succeeds == rules.can_divide(team_mark, team.size)
@@ -92,6 +107,7 @@ fn share_out(budget: Budget, team: [Form]) -> List<Int> {
   require budget.limits.low >= 0, budget.limits.can_hold(budget.total, team.size)
   claim result.size == team.size and result.sum() == budget.total
   claim every mark in result { budget.limits.low <= mark <= budget.limits.high }
+  claim result == method.marks_due(team, budget.total, budget.limits)
   claim every a in 0..team.size {
     every b in 0..team.size {
       if scores.is_higher(team, a, b) { result[a] >= result[b] }
@@ -99,7 +115,49 @@ fn share_out(budget: Budget, team: [Form]) -> List<Int> {
   }
 
   wanted = targets.of(team, budget.total)
-  allocation.allocate(wanted, budget.total, budget.limits)
+  steps = allocation.allocate(wanted, budget.total, budget.limits)
+  proof allocated_marks_are_settled(team, budget.total, budget.limits, wanted, steps)
+  proof method.settled_marks_are_due(team, budget.total, budget.limits, steps)
+  steps
+}
+
+// Comparing whole steps and then ranks, as `allocate` does, is the same as comparing exact targets.
+proof fn allocated_marks_are_settled(
+  team: [Form],
+  total: Int,
+  limits: Limits,
+  wanted: [Target],
+  steps: [Int],
+) {
+  require wanted.size == team.size, steps.size == team.size, steps.sum() == total, limits.low >= 0
+  require every student, target in wanted {
+    target.whole_steps == targets.whole_steps(team, total, student)
+      and target.fraction_rank == targets.fraction_rank(team, total, student)
+  }
+
+  require every mark in steps { limits.low <= mark <= limits.high }
+  require every taker in 0..team.size {
+    every giver in 0..team.size {
+      if steps[taker] < limits.high and steps[giver] > limits.low {
+        not allocation.is_owed_a_step(wanted, steps, taker, giver)
+      }
+    }
+  }
+
+  claim method.is_settled(team, total, limits, steps)
+
+  prove every taker in 0..team.size {
+    every giver in 0..team.size {
+      if steps[taker] < limits.high and steps[giver] > limits.low {
+        not method.goes_first(team, total, taker, steps[taker], giver, steps[giver] - 1)
+      }
+    }
+  } by {
+    prove total > 0
+    prove not allocation.is_owed_a_step(wanted, steps, taker, giver)
+    targets.ranks_follow_fractions(team, total, taker, giver)
+    method.shortfalls_compare_by_parts(team, total, taker, steps[taker], giver, steps[giver] - 1)
+  }
 }
 
 proof fn allowed_marks_fit_the_budget(rules: Rules, team_mark: Mark, marks: [Points]) {

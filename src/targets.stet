@@ -87,6 +87,18 @@ proof fn higher_score_has_higher_target(team: [Form], total: Int, a: Int, b: Int
   }
 }
 
+pub proof fn ranks_follow_fractions(team: [Form], total: Int, a: Int, b: Int) {
+  require 0 <= a < team.size, 0 <= b < team.size
+  claim (fraction_rank(team, total, a) - fraction_rank(team, total, b)).sign()
+    == (leftover(team, total, a) - leftover(team, total, b)).sign()
+
+  if leftover(team, total, a) > leftover(team, total, b) {
+    larger_fraction_ranks_higher(team, total, a, b, team.size)
+  } else if leftover(team, total, b) > leftover(team, total, a) {
+    larger_fraction_ranks_higher(team, total, b, a, team.size)
+  }
+}
+
 proof fn larger_fraction_ranks_higher(team: [Form], total: Int, a: Int, b: Int, end: Int) {
   require end >= 0, b >= 0, leftover(team, total, a) > leftover(team, total, b)
   claim range_list(0, end).count(other => leftover(team, total, other) < leftover(team, total, a))
