@@ -253,7 +253,7 @@ proof fn same_shares_give_same_marks(rules: Rules, team_mark: Mark, a: [Form], b
     rules.mark_due(team_mark, a, student) == rules.mark_due(team_mark, b, student)
   }
 
-  spec total = team_mark.units * a.size / rules.step.units
+  spec total = rules.total_steps(team_mark, a.size)
   spec limits = rules.limits(team_mark)
   same_shares_give_same_steps(a, b, total, limits, total - limits.low * a.size)
 }

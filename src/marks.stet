@@ -69,9 +69,13 @@ pub fn Rules.budget(self, team_mark: Mark, team_size: Size) -> Budget {
   budget
 }
 
+pub spec fn Rules.total_steps(self, team_mark: Mark, team_size: Int) -> Int {
+  team_mark.units * team_size / @step.units
+}
+
 // The mark that the method gives this student, in the units of Points.
 pub spec fn Rules.mark_due(self, team_mark: Mark, team: [Form], student: Int) -> Int {
-  total = team_mark.units * team.size / @step.units
+  total = @total_steps(team_mark, team.size)
   (method.marks_due(team, total, @limits(team_mark)).get(student) else 0) * @step.units
 }
 

@@ -69,14 +69,21 @@ pub spec fn is_settled(team: [Form], total: Int, limits: Limits, marks: [Int]) -
     }
 }
 
+pub proof fn marks_due_are_settled(team: [Form], total: Int, limits: Limits) {
+  require team.size > 0, limits.low * team.size <= total <= limits.high * team.size
+  claim is_settled(team, total, limits, marks_due(team, total, limits))
+  claim marks_due(team, total, limits).sum() == total
+
+  handing_out_stays_settled(team, total, limits, total - limits.low * team.size)
+}
+
 // However settled marks with the right total were found, they're the ones that are due.
 pub proof fn settled_marks_are_due(team: [Form], total: Int, limits: Limits, marks: [Int]) {
   require team.size > 0, is_settled(team, total, limits, marks), marks.sum() == total
   claim marks == marks_due(team, total, limits)
 
   sum_bounds(marks, mark => mark, limits.low, limits.high)
-  prove limits.low <= marks[0] <= limits.high
-  handing_out_stays_settled(team, total, limits, total - limits.low * team.size)
+  marks_due_are_settled(team, total, limits)
   spec due = marks_due(team, total, limits)
   prove every student in 0..team.size { marks[student] == due[student] } by {
     none_is_lower(team, total, limits, marks, due, student)
