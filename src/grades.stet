@@ -18,14 +18,15 @@ pub fn Grades.band_of(self, mark: Points) -> Band? {
   @bands.filter(band => band.lowest <= mark).max_by(band => band.lowest)
 }
 
+// Two marks, in the units of Points, have different grades exactly when a boundary lies between
+// them.
+pub spec fn Grades.separates(self, a: Int, b: Int) -> Bool {
+  if @bands.is_empty() { return a != b }
+  @bands.any(band => (band.lowest.units <= a) != (band.lowest.units <= b))
+}
+
 pub fn Grades.differ(self, a: Points, b: Points) -> Bool {
-  // Two marks have different grades exactly when a boundary lies between them.
-  claim result
-    == if @bands.is_empty() {
-      a != b
-    } else {
-      @bands.any(band => (band.lowest <= a) != (band.lowest <= b))
-    }
+  claim result == @separates(a.units, b.units)
 
   if @bands.is_empty() { return a != b }
   @band_of(a)?.lowest != @band_of(b)?.lowest

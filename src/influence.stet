@@ -5,6 +5,43 @@ import ./grades { Grades }
 import ./marks { Mark, Points, Rules }
 import ./scores
 
+// The team's forms, with this rater's all blank.
+pub spec fn blanked(team: [Form], rater: Int) -> [Form] {
+  if 0 <= rater < team.size { team.with_item_at(rater, team.map(_ => none)) } else { team }
+}
+
+// True if the student would be due another grade without this rater's form.
+pub spec fn decides(
+  rules: Rules,
+  course_grades: Grades,
+  team_mark: Mark,
+  team: [Form],
+  rater: Int,
+  student: Int,
+) -> Bool {
+  course_grades.separates(
+    rules.mark_due(team_mark, team, student),
+    rules.mark_due(team_mark, blanked(team, rater), student),
+  )
+}
+
+// True if `found` has the other mark of each student whose grade this rater decides, and no others.
+pub spec fn is_check_of(
+  rules: Rules,
+  course_grades: Grades,
+  team_mark: Mark,
+  team: [Form],
+  rater: Int,
+  found: [Points?],
+) -> Bool {
+  found.size == team.size and every student, swing in found {
+    (swing is not none) == decides(rules, course_grades, team_mark, team, rater, student)
+      and if swing is some(mark) {
+        mark.units == rules.mark_due(team_mark, blanked(team, rater), student)
+      }
+  }
+}
+
 // Returns the mark that each student would get without this rater's form if that changes their
 // grade, and none for the others. `actual` is the marks that the team got with every form.
 pub fn swings(
@@ -26,6 +63,11 @@ pub fn swings(
         result[student] is none
       }
     }
+  }
+
+  claim if succeeds
+      and every student, mark in actual { mark.units == rules.mark_due(team_mark, team, student) } {
+    is_check_of(rules, course_grades, team_mark, team, rater, result)
   }
 
   // If the mark could be divided with the form, it can be divided without it.
@@ -66,6 +108,7 @@ pub fn without_form(team: [Form], rater: Size) -> List<Form> {
   require rater < team.size
   claim result.size == team.size and result[rater].size == team.size
   claim every rating in result[rater] { rating is none }
+  claim result == blanked(team, rater)
   claim every other in 0..team.size { other == rater or result[other] == team[other] }
 
   var rest = copy team

@@ -75,6 +75,8 @@ pub spec fn Rules.total_steps(self, team_mark: Mark, team_size: Int) -> Int {
 
 // The mark that the method gives this student, in the units of Points.
 pub spec fn Rules.mark_due(self, team_mark: Mark, team: [Form], student: Int) -> Int {
+  opaque
+
   total = @total_steps(team_mark, team.size)
   (method.marks_due(team, total, @limits(team_mark)).get(student) else 0) * @step.units
 }

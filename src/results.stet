@@ -36,7 +36,70 @@ pub type Note =
   | gave_only_zeros
   | left_blanks(count: Int)
 
+// True if `found` has a swing for just those of the first `end` raters whose form decides this
+// student's grade, in order, and each has the rater's name and the mark and grade without them.
+pub spec fn reports_swings(
+  rules: Rules,
+  course_grades: Grades,
+  team: Team,
+  student: Int,
+  end: Int,
+  found: [Swing],
+) -> Bool {
+  raters = range_list(0, end)
+    .filter(rater => influence.decides(rules, course_grades, team.mark, team.forms, rater, student))
+  found.size == raters.size and every at, swing in found {
+    team.students.get(raters[at]) == swing.rater
+      and swing.mark.units
+        == rules.mark_due(team.mark, influence.blanked(team.forms, raters[at]), student)
+      and swing.grade == course_grades.band_of(swing.mark)?.name
+  }
+}
+
+// True if `found` has this student's name, the mark and grade that they're due, and their swings
+// from every rater.
+pub spec fn reports_student(
+  rules: Rules,
+  course_grades: Grades,
+  team: Team,
+  student: Int,
+  found: StudentResult,
+) -> Bool {
+  team.students.get(student) == found.name
+    and found.mark.units == rules.mark_due(team.mark, team.forms, student)
+    and found.grade == course_grades.band_of(found.mark)?.name
+    and reports_swings(rules, course_grades, team, student, team.students.size, found.swings)
+}
+
+pub spec fn reports_team(
+  rules: Rules,
+  course_grades: Grades,
+  team: Team,
+  found: TeamResult,
+) -> Bool {
+  found.name == team.name
+    and found.mark == team.mark
+    and found.students.size == team.students.size
+    and every at, student in found.students {
+      reports_student(rules, course_grades, team, at, student)
+    }
+}
+
+// True if the marks in `found` average to the team's mark, are allowed, and follow the scores.
+pub spec fn keeps_the_rules(rules: Rules, team: Team, found: TeamResult) -> Bool {
+  rules.is_division(team.mark, team.students.size, found.students.map(student => student.mark))
+    and every a, higher in found.students {
+      every b, lower in found.students {
+        if scores.is_higher(team.forms, a, b) { higher.mark >= lower.mark }
+      }
+    }
+}
+
 pub fn of(input: Course) -> List<TeamResult> {
+  claim result.size == input.teams.size
+  claim every at, team in input.teams { reports_team(input.rules, input.grades, team, result[at]) }
+  claim every at, team in input.teams { keeps_the_rules(input.rules, team, result[at]) }
+
   // No team is refused here, so the panic below is never reached.
   claim team_result never failed
 
@@ -49,6 +112,8 @@ pub fn of(input: Course) -> List<TeamResult> {
 
 fn team_result(rules: Rules, course_grades: Grades, team: Team) -> TeamResult {
   claim succeeds == rules.can_divide(team.mark, team.students.size)
+  claim if succeeds { reports_team(rules, course_grades, team, result) }
+  claim if succeeds { keeps_the_rules(rules, team, result) }
 
   divided = marks.divide(rules, team.mark, team.forms)
   team_scores = scores.of(team.forms)
@@ -60,8 +125,8 @@ fn team_result(rules: Rules, course_grades: Grades, team: Team) -> TeamResult {
     influence.swings(rules, course_grades, team.mark, team.forms, divided, rater)
   })
 
-  var students = List<StudentResult>()
-  for student, mark in divided {
+  students = List.filled_by(divided.size, student => {
+    mark = divided[student]
     var notes = List<Note>()
     if mark == highest { notes.push(:at_upper_limit) }
     if mark == lowest { notes.push(:at_lower_limit) }
@@ -71,27 +136,48 @@ fn team_result(rules: Rules, course_grades: Grades, team: Team) -> TeamResult {
 
     if form_note(team.forms[student], student) is some(note) { notes.push(note) }
 
-    var swings = List<Swing>()
-    for rater, name in team.students {
-      otherwise = swings_by_rater[rater][student] else continue
-      swings.push(Swing {
-        rater: name,
-        mark: otherwise,
-        grade: course_grades.band_of(otherwise)?.name,
-      })
-    }
-
-    students.push(StudentResult {
+    StudentResult {
       name: team.students[student],
       score: team_scores.rounded(student),
       mark,
       grade: course_grades.band_of(mark)?.name,
       notes,
-      swings,
+      swings: swings_of(rules, course_grades, team, swings_by_rater, student),
+    }
+  })
+
+  prove students.map(student => student.mark) == divided
+  TeamResult { name: team.name, mark: team.mark, lowest, highest, step: rules.step, students }
+}
+
+// Picks out one student's swings from what the check of each rater found.
+fn swings_of(
+  rules: Rules,
+  course_grades: Grades,
+  team: Team,
+  by_rater: [List<Points?>],
+  student: Size,
+) -> List<Swing> {
+  require by_rater.size == team.students.size, student < team.students.size
+  proved require every rater, found in by_rater {
+    influence.is_check_of(rules, course_grades, team.mark, team.forms, rater, found)
+  }
+
+  claim reports_swings(rules, course_grades, team, student, team.students.size, result)
+
+  var swings = List<Swing>()
+  for rater, name in team.students {
+    invariant reports_swings(rules, course_grades, team, student, rater, swings)
+
+    otherwise = by_rater[rater][student] else continue
+    swings.push(Swing {
+      rater: name,
+      mark: otherwise,
+      grade: course_grades.band_of(otherwise)?.name,
     })
   }
 
-  TeamResult { name: team.name, mark: team.mark, lowest, highest, step: rules.step, students }
+  swings
 }
 
 // Finds a teammate who has exactly this student's score, but got a step that they didn't.
