@@ -1,12 +1,68 @@
-// Proves that marks depend only on the proportions in which each student rated their teammates.
-// Nothing here runs.
+// Proves that marks and flags depend only on the proportions in which each student rated their
+// teammates. Nothing here runs.
 import big { Nat }
 import ./allocation { Limits }
+import ./course { Course, Team }
 import ./forms { Form, counted, part, points, points_given, ratings_given, whole }
+import ./grades { Grades }
+import ./influence { blanked, decides }
 import ./marks { Mark, Rules }
 import ./method { goes_first, handed_out, next_in_line, shortfall }
+import ./results { TeamResult, reports_team }
 import ./scores { denominator, numerator }
 import ./targets { divisor }
+
+// Multiplying one student's ratings of their teammates by `times / over`, and changing their
+// self-rating in any way, changes no mark, grade or flag that's reported for their team. Nor does
+// anything in the other teams.
+pub proof fn scale_and_self_rating_change_no_result(
+  original: Course,
+  changed: Course,
+  at: Size,
+  rater: Size,
+  times: Nat,
+  over: Nat,
+) {
+  require differ_in_one_rater(original, changed, at, rater), times.value() > 0, over.value() > 0
+
+  spec form = original.teams[at].forms[rater]
+  spec scaled = changed.teams[at].forms[rater]
+
+  require every student in 0..form.size {
+    student == rater or is_scaled(form[student], scaled[student], times.value(), over.value())
+  }
+
+  claim if results.of(original) returns before and results.of(changed) returns after {
+    have_same_outcomes(before[at], after[at])
+  }
+
+  scaled_form_has_same_shares(form, scaled, rater, times.value(), over.value())
+  same_shares_give_same_results(original, changed, at)
+}
+
+// What the grades are called changes no mark that's reported, and not who is flagged for whose
+// form.
+pub proof fn grade_names_change_no_result(named: Course, renamed: Course, at: Size, student: Size) {
+  require named.rules == renamed.rules, named.teams == renamed.teams
+  require at < named.teams.size, student < named.teams[at].students.size
+  require named.grades.bands.size == renamed.grades.bands.size
+  require every i, band in named.grades.bands { band.lowest == renamed.grades.bands[i].lowest }
+
+  claim if results.of(named) returns before and results.of(renamed) returns after {
+    was = before[at].students[student]
+    now = after[at].students[student]
+    was.mark == now.mark and was.swings.size == now.swings.size and every i, swing in was.swings {
+      swing.rater == now.swings[i].rater and swing.mark == now.swings[i].mark
+    }
+  }
+
+  spec team = named.teams[at]
+  filter_same(
+    range_list(0, team.students.size),
+    rater => decides(named.rules, named.grades, team.mark, team.forms, rater, student),
+    rater => decides(named.rules, renamed.grades, team.mark, team.forms, rater, student),
+  )
+}
 
 // Multiplying all of one student's ratings by `times / over` changes nobody's mark.
 pub proof fn scale_changes_no_mark(
@@ -52,6 +108,27 @@ pub proof fn self_rating_changes_no_mark(
 
   scaled_form_has_same_shares(team[rater], changed[rater], rater, 1, 1)
   same_shares_give_same_marks(rules, team_mark, team, changed)
+}
+
+// True if the courses have the same settings, and their teams at `at` differ only in one form.
+pub spec fn differ_in_one_rater(a: Course, b: Course, at: Int, rater: Int) -> Bool {
+  differ_in_forms(a, b, at) and differ_in_one_form(a.teams[at].forms, b.teams[at].forms, rater)
+}
+
+pub spec fn differ_in_forms(a: Course, b: Course, at: Int) -> Bool {
+  a.rules == b.rules
+    and a.grades == b.grades
+    and 0 <= at < min(a.teams.size, b.teams.size)
+    and a.teams[at].mark == b.teams[at].mark
+    and a.teams[at].students == b.teams[at].students
+}
+
+pub spec fn have_same_outcomes(a: TeamResult, b: TeamResult) -> Bool {
+  a.students.size == b.students.size and every at, student in a.students {
+    student.mark == b.students[at].mark
+      and student.grade == b.students[at].grade
+      and student.swings == b.students[at].swings
+  }
 }
 
 pub spec fn differ_in_one_form(a: [Form], b: [Form], rater: Int) -> Bool {
@@ -256,4 +333,82 @@ proof fn same_shares_give_same_marks(rules: Rules, team_mark: Mark, a: [Form], b
   spec total = rules.total_steps(team_mark, a.size)
   spec limits = rules.limits(team_mark)
   same_shares_give_same_steps(a, b, total, limits, total - limits.low * a.size)
+}
+
+proof fn same_shares_give_same_check(
+  rules: Rules,
+  team_mark: Mark,
+  a: [Form],
+  b: [Form],
+  rater: Int,
+) {
+  require all_have_same_shares(a, b), 0 <= rater < a.size
+  claim every student in 0..a.size {
+    rules.mark_due(team_mark, blanked(a, rater), student)
+      == rules.mark_due(team_mark, blanked(b, rater), student)
+  }
+
+  prove blanked(a, rater)[rater] == blanked(b, rater)[rater]
+
+  same_shares_give_same_marks(rules, team_mark, blanked(a, rater), blanked(b, rater))
+}
+
+proof fn same_shares_give_same_student(
+  rules: Rules,
+  course_grades: Grades,
+  a: Team,
+  b: Team,
+  student: Int,
+  was: results.StudentResult,
+  now: results.StudentResult,
+) {
+  require all_have_same_shares(a.forms, b.forms), a.mark == b.mark, a.students == b.students
+  require 0 <= student < a.students.size
+  require results.reports_student(rules, course_grades, a, student, was)
+  require results.reports_student(rules, course_grades, b, student, now)
+  claim was.mark == now.mark and was.grade == now.grade and was.swings == now.swings
+
+  same_shares_give_same_marks(rules, a.mark, a.forms, b.forms)
+  prove every rater in 0..a.students.size {
+    rules.mark_due(a.mark, blanked(a.forms, rater), student)
+      == rules.mark_due(b.mark, blanked(b.forms, rater), student)
+  } by {
+    same_shares_give_same_check(rules, a.mark, a.forms, b.forms, rater)
+  }
+
+  filter_same(
+    range_list(0, a.students.size),
+    rater => decides(rules, course_grades, a.mark, a.forms, rater, student),
+    rater => decides(rules, course_grades, b.mark, b.forms, rater, student),
+  )
+  prove was.swings.size == now.swings.size
+  prove every i, swing in was.swings { swing.rater == now.swings[i].rater }
+  prove every i, swing in was.swings { swing.mark == now.swings[i].mark }
+  prove every i, swing in was.swings { swing.grade == now.swings[i].grade }
+}
+
+proof fn same_shares_give_same_results(a: Course, b: Course, at: Int) {
+  require differ_in_forms(a, b, at), all_have_same_shares(a.teams[at].forms, b.teams[at].forms)
+  claim if results.of(a) returns before and results.of(b) returns after {
+    have_same_outcomes(before[at], after[at])
+  }
+
+  if results.of(a) returns before and results.of(b) returns after {
+    prove reports_team(a.rules, a.grades, a.teams[at], before[at])
+    prove reports_team(a.rules, a.grades, b.teams[at], after[at])
+    prove every student, was in before[at].students {
+      now = after[at].students[student]
+      was.mark == now.mark and was.grade == now.grade and was.swings == now.swings
+    } by {
+      same_shares_give_same_student(
+        a.rules,
+        a.grades,
+        a.teams[at],
+        b.teams[at],
+        student,
+        was,
+        after[at].students[student],
+      )
+    }
+  }
 }
