@@ -1,6 +1,6 @@
 // Proves that marks and flags depend only on the proportions in which each student rated their
 // teammates. Nothing here runs.
-import big { Nat }
+import big { Nat, power }
 import ./allocation { Limits }
 import ./course { Course, Team }
 import ./forms { Form, counted, part, points, points_given, ratings_given, whole }
@@ -8,6 +8,7 @@ import ./grades { Grades }
 import ./influence { blanked, decides }
 import ./marks { Mark, Rules }
 import ./method { goes_first, handed_out, next_in_line, shortfall }
+import ./numbers { is_read_from, most_places, places_in, written }
 import ./results { TeamResult, reports_team }
 import ./scores { denominator, numerator }
 import ./targets { divisor }
@@ -37,6 +38,38 @@ pub proof fn scale_and_self_rating_change_no_result(
   }
 
   scaled_form_has_same_shares(form, scaled, rater, times.value(), over.value())
+  same_shares_give_same_results(original, changed, at)
+}
+
+// The same holds of the decimal numbers as they're written, in the row that the form was read from.
+pub proof fn rewriting_a_row_changes_no_result(
+  original: Course,
+  changed: Course,
+  at: Size,
+  rater: Size,
+  row: Str,
+  rewritten: Str,
+  times: Nat,
+  over: Nat,
+) {
+  require differ_in_one_rater(original, changed, at, rater), times.value() > 0, over.value() > 0
+  require numbers.read_form(row) returns form and form == original.teams[at].forms[rater]
+  require numbers.read_form(rewritten) returns form and form == changed.teams[at].forms[rater]
+  require is_row_scaled(row.word_list(), rewritten.word_list(), rater, times.value(), over.value())
+
+  claim if results.of(original) returns before and results.of(changed) returns after {
+    have_same_outcomes(before[at], after[at])
+  }
+
+  scaled_row_has_same_shares(
+    original.teams[at].forms[rater],
+    changed.teams[at].forms[rater],
+    row.word_list(),
+    rewritten.word_list(),
+    rater,
+    times.value(),
+    over.value(),
+  )
   same_shares_give_same_results(original, changed, at)
 }
 
@@ -141,6 +174,19 @@ pub spec fn is_scaled(rating: Nat?, scaled: Nat?, times: Int, over: Int) -> Bool
   (rating is none) == (scaled is none) and points(rating) * times == points(scaled) * over
 }
 
+// True if, self-ratings aside, the rows have the same blanks, and each number in `b` is
+// `times / over` of the one in `a`.
+pub spec fn is_row_scaled(a: [List<u8>], b: [List<u8>], rater: Int, times: Int, over: Int) -> Bool {
+  a.size == b.size and every student in 0..a.size {
+    student == rater or is_word_scaled(a[student], b[student], times, over)
+  }
+}
+
+pub spec fn is_word_scaled(a: [u8], b: [u8], times: Int, over: Int) -> Bool {
+  if a == "-" or b == "-" { return a == b }
+  written(a) * power(10, places_in(b)) * times == written(b) * power(10, places_in(a)) * over
+}
+
 spec fn has_same_shares(a: [Nat?], b: [Nat?], rater: Int) -> Bool {
   every student in 0..a.size {
     part(a, rater, student) * whole(b, rater) == part(b, rater, student) * whole(a, rater)
@@ -153,6 +199,67 @@ spec fn all_have_same_shares(a: [Form], b: [Form]) -> Bool {
       and b[rater].size == a.size
       and has_same_shares(a[rater], b[rater], rater)
   }
+}
+
+// Reading multiplies each row by its own power of ten, which only changes the factor between them.
+proof fn scaled_row_has_same_shares(
+  a: [Nat?],
+  b: [Nat?],
+  a_words: [List<u8>],
+  b_words: [List<u8>],
+  rater: Int,
+  times: Int,
+  over: Int,
+) {
+  require is_read_from(a, a_words), is_read_from(b, b_words), 0 <= rater < a.size
+  require is_row_scaled(a_words, b_words, rater, times, over), times > 0, over > 0
+  claim has_same_shares(a, b, rater)
+
+  spec read_times = times * power(10, most_places(b_words))
+  spec read_over = over * power(10, most_places(a_words))
+  prove every student in 0..a.size {
+    student == rater or is_scaled(a[student], b[student], read_times, read_over)
+  } by {
+    if student != rater and a_words[student] != "-" {
+      scaled_word_is_read_scaled(
+        a_words[student],
+        b_words[student],
+        most_places(a_words),
+        most_places(b_words),
+        times,
+        over,
+      )
+    }
+  }
+
+  scaled_form_has_same_shares(a, b, rater, read_times, read_over)
+}
+
+proof fn scaled_word_is_read_scaled(
+  a: [u8],
+  b: [u8],
+  a_places: Int,
+  b_places: Int,
+  times: Int,
+  over: Int,
+) {
+  require a != "-",
+    is_word_scaled(a, b, times, over),
+    places_in(a) <= a_places,
+    places_in(b) <= b_places
+
+  spec a_shift = power(10, a_places - places_in(a))
+  spec b_shift = power(10, b_places - places_in(b))
+  claim written(a) * a_shift * (times * power(10, b_places))
+    == written(b) * b_shift * (over * power(10, a_places))
+
+  big.exponents_add(10, a_places - places_in(a), places_in(a))
+  big.exponents_add(10, b_places - places_in(b), places_in(b))
+  big.multiply_both_sides(
+    a_shift * b_shift,
+    written(a) * power(10, places_in(b)) * times,
+    written(b) * power(10, places_in(a)) * over,
+  )
 }
 
 proof fn scaled_form_has_same_shares(a: [Nat?], b: [Nat?], rater: Int, times: Int, over: Int) {

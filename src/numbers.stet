@@ -1,7 +1,7 @@
 // Reads and shows the numbers in a course file.
 import big { Nat }
 import system
-import ./forms { Form, nat }
+import ./forms { Form, nat, points }
 import ./marks { Mark, Points, Step }
 
 pub type NotARating { pub word: Text }
@@ -11,11 +11,64 @@ type Rating { digits: Nat, places: Size }
 
 pub fn read_mark(text: Str) -> Mark? { Mark.of(try Points.read(text)) }
 
+// A rating is written as these digits, with `places_in(word)` of them after the point.
+pub spec fn digits_in(word: [u8]) -> [u8] {
+  (whole, after_point) = word.cut('.')
+  whole + (after_point else "")
+}
+
+pub spec fn places_in(word: [u8]) -> Int {
+  claim result >= 0
+
+  (word.cut('.').1 else "").size
+}
+
+// The rating that a word stands for is `written(word) / 10^places_in(word)`.
+pub spec fn written(word: [u8]) -> Int { value_of_digits(digits_in(word), 10) }
+
+pub spec fn is_rating(word: [u8]) -> Bool {
+  digits_in(word).size > 0 and every byte in digits_in(word) { '0' <= byte <= '9' }
+}
+
+pub spec fn most_places(words: [List<u8>]) -> Int {
+  claim result >= 0 and every word in words { places_in(word) <= result }
+
+  last = words.last() else return 0
+  max(most_places(words[..words.size - 1]), places_in(last))
+}
+
+// True if the form has a blank for each dash, and each other word's exact value times one power of
+// ten.
+pub spec fn is_read_from(form: [Nat?], words: [List<u8>]) -> Bool {
+  form.size == words.size and every at, word in words {
+    (form[at] is none) == (word == "-")
+      and (word == "-"
+        or points(form[at]) == written(word) * big.power(10, most_places(words) - places_in(word)))
+  }
+}
+
 // Reads a row such as "4 - 2.5". Only proportions matter, so the ratings are all multiplied by the
 // power of ten that makes them whole. None is ever rounded, however many digits it has.
 pub fn read_form(row: Str) -> Form {
+  spec words = row.word_list()
+  claim succeeds == every word in words { word == "-" or is_rating(word) }
+  claim if succeeds { is_read_from(result, words) }
+
   var ratings = List<Rating?>(), places: Size = 0
   for word in row.words() {
+    invariant ratings.size <= words.size and words[ratings.size..] == _rest.remaining()
+    invariant places == most_places(words[..ratings.size])
+    invariant every at, rating in ratings {
+      if rating is some(given) {
+        words[at] != "-"
+          and is_rating(words[at])
+          and given.digits.value() == written(words[at])
+          and given.places == places_in(words[at])
+      } else {
+        words[at] == "-"
+      }
+    }
+
     if word == "-" {
       ratings.push(none)
       continue
@@ -30,6 +83,11 @@ pub fn read_form(row: Str) -> Form {
 }
 
 fn read_rating(word: Str) -> Rating? {
+  claim (result is not none) == is_rating(word)
+  claim if result is some(rating) {
+    rating.digits.value() == written(word) and rating.places == places_in(word)
+  }
+
   (whole, after_point) = word.cut('.')
   fraction = after_point else ""
   Rating {
