@@ -61,22 +61,32 @@ fn redistributed(targets: [Fraction], total: Int, low: Int, high: Int) -> List<F
   panic("some shift gives the total")
 }
 
-// Takes and returns whole points, on a scale of 0 to 100. Returns none if the mark can't be
-// divided.
-pub fn marks_of(team: [List<Int?>], team_mark: Int, step: Int, up: Int, down: Int) -> List<Int>? {
-  size = team.size
-  allowed = List
-    .filled_by(101, mark => mark)
-    .filter(mark => mark % step == 0 and team_mark - down <= mark <= team_mark + up)
-  low = try allowed.min()
-  high = try allowed.max()
-  if team_mark * size % step != 0 or not low <= team_mark <= high { return none }
-  if size == 1 { return [team_mark] }
+// A course's settings, as whole numbers of whatever unit its marks are counted in.
+pub data Policy { step: Int, up: Int, down: Int, out_of: Int }
 
-  targets = List.filled_by(size, student => {
-    add_up(List.filled_by(size, rater => share(team[rater], rater, student))).times(team_mark)
+// The lowest and the highest mark that anyone in the team may get.
+pub fn Policy.limits(self, team_mark: Int) -> (Int, Int) {
+  var low = max(team_mark - @down, 0), high = min(team_mark + @up, @out_of)
+  while low % @step != 0 { low += 1 }
+  while high % @step != 0 { high -= 1 }
+  (low, high)
+}
+
+pub fn scores_of(team: [List<Int?>]) -> List<Fraction> {
+  if team.size == 1 { return [fraction(1)] }
+  List.filled_by(team.size, student => {
+    add_up(List.filled_by(team.size, rater => share(team[rater], rater, student)))
   })
+}
 
+// Returns none if the mark can't be divided.
+pub fn marks_of(team: [List<Int?>], team_mark: Int, policy: Policy) -> List<Int>? {
+  size = team.size
+  step = policy.step
+  (low, high) = policy.limits(team_mark)
+  if team_mark * size % step != 0 or not low <= team_mark <= high { return none }
+
+  targets = scores_of(team).map(score => score.times(team_mark))
   exact = redistributed(targets, team_mark * size, low, high)
   var marks = exact.map(mark => mark.over(step).floor() * step)
   remainders = List.filled_by(size, student => exact[student].minus(fraction(marks[student])))
@@ -111,7 +121,9 @@ pub fn Sample.team(self) -> List<List<Int?>> {
   })
 }
 
-pub fn Sample.marks(self) -> List<Int>? { marks_of(@team(), @mark, @step, @up, @down) }
+pub fn Sample.marks(self) -> List<Int>? {
+  marks_of(@team(), @mark, Policy { step: @step, up: @up, down: @down, out_of: 100 })
+}
 
 pub fn ordinary_sample(edit rng: random.Rng) -> Sample {
   var ratings: [[Rating?; 6]; 6] = [[none; 6]; 6]

@@ -1,30 +1,12 @@
 // These tests go from a course file's text to the results, and compare them with the model.
-import decimal
 import random
+import ./courses { DrawnCourse, DrawnStudent, DrawnTeam, Scale }
 import ./model { Sample }
-
-// Each rater's numbers are written multiplied by one of these, which the model knows nothing of.
-table Scale | times: Int              | places: decimal.Places {
-  plain     | 1                       | 0
-  tenth     | 1                       | 1
-  awkward   | 31_415_926_535          | 10
-  tiny      | 7                       | 18
-  huge      | 999_999_999_999_999_999 | 0
-}
 
 fn file_of(sample: Sample, scales: [Scale; 6]) -> Text {
   var text = "step: {sample.step}\nmax up: {sample.up}\nmax down: {sample.down}\n"
   text.add("grades: B 55, F 0, A 70\nteam T: {sample.mark}\n")
-  for rater, form in sample.team() {
-    scale = scales[rater]
-    row = form.map(rating => match rating {
-      some(given) => decimal.text(i128(given) * scale.times, scale.places).without_trailing_zeros()
-      none => "-"
-    })
-
-    text.add("s{rater}: {row.join(" ")}\n")
-  }
-
+  for rater, form in sample.team() { text.add("s{rater}: {scales[rater].row(form)}\n") }
   text
 }
 
@@ -73,6 +55,57 @@ test "marks and flags match the model for teams with ordinary marks and limits" 
     for edit scale in scales { scale = Scale.all[rng.below(Scale.all.size)] }
     expect_to_match_model(model.ordinary_sample(edit rng), scales)
   }
+}
+
+fn expect_course_to_match_model(drawn: DrawnCourse) {
+  if drawn.refused_line() is some(line) {
+    _ = course.read(drawn.file()) catch mistake {
+      expect mistake.line == line and mistake.message.contains("can't average")
+      return
+    }
+
+    panic("line {line} should have been refused")
+  }
+
+  found = of(course.read(drawn.file()))
+  expect found.map(team => team.name) == drawn.teams.map(team => team.name)
+  for at, team in drawn.teams {
+    outcomes = drawn.outcomes(team) else panic("no team is refused")
+    expect found[at].students.size == outcomes.size
+    for student, outcome in outcomes {
+      reported = found[at].students[student]
+      expect reported.name == team.students[student].name
+      expect reported.mark == Points.units(outcome.mark * drawn.tick)
+      expect reported.grade == drawn.grade(outcome.mark)
+      expect reported.swings == outcome.swings.map(((rater, mark)) => Swing {
+        rater,
+        mark: Points.units(mark * drawn.tick),
+        grade: drawn.grade(mark),
+      })
+    }
+  }
+}
+
+test "whole courses match the model, with any step, limits, top mark and grades" (seed: u64) {
+  var rng = random.new(seed)
+  for _ in 0..10 { expect_course_to_match_model(courses.draw(edit rng)) }
+}
+
+test "the finest step on the longest scale matches the model" {
+  top = 10_000_000_000
+  limit = each(1, top / 7, top)
+  students: List<DrawnStudent> = [
+    DrawnStudent { name: "Ann", form: [none, 1, 0], row: "- 1 0" },
+    DrawnStudent { name: "Bob", form: [4, none, 3], row: "4 - 3" },
+    DrawnStudent { name: "Cy", form: [9, 2, none], row: "9 2 -" },
+  ]
+
+  expect_course_to_match_model(DrawnCourse {
+    tick: 1,
+    policy: model.Policy { step: 1, up: limit, down: limit, out_of: top },
+    bands: [],
+    teams: [DrawnTeam { name: "T", mark: each(0, 1, top / 2, top - 1, top), students }],
+  })
 }
 
 // Names are drawn from what has a meaning elsewhere in a course file.

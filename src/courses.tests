@@ -1,0 +1,149 @@
+// Draws whole courses, writes their files, and says by the model what each student should be told.
+// Like the model, this calls none of the program's code.
+import decimal
+import random
+import ./model { Policy }
+
+// Each rater's numbers are written multiplied by one of these, which the model knows nothing of.
+pub table Scale | times: Int              | places: decimal.Places {
+  plain         | 1                       | 0
+  tenth         | 1                       | 1
+  awkward       | 31_415_926_535          | 10
+  tiny          | 7                       | 18
+  huge          | 999_999_999_999_999_999 | 0
+}
+
+pub fn Scale.row(self, form: [Int?]) -> Text {
+  words = form.map(rating => match rating {
+    some(given) => decimal.text(i128(given) * @times, @places).without_trailing_zeros()
+    none => "-"
+  })
+
+  words.join(" ")
+}
+
+// Marks are counted in ticks, each of which is `tick` ten-thousandths of a point.
+pub data DrawnCourse { tick: Int, policy: Policy, bands: List<DrawnBand>, teams: List<DrawnTeam> }
+pub data DrawnBand { name: Text, lowest: Int }
+pub data DrawnTeam { name: Text, mark: Int, students: List<DrawnStudent> }
+pub data DrawnStudent { name: Text, form: List<Int?>, row: Text }
+
+// A student's mark, and the one that they'd get without each rater who decides their grade.
+pub data Outcome { mark: Int, swings: List<(Text, Int)> }
+
+pub fn DrawnTeam.forms(self) -> List<List<Int?>> { @students.map(student => student.form) }
+
+pub fn DrawnCourse.shown(self, ticks: Int) -> Text {
+  decimal.text(i128(ticks) * @tick, 4).without_trailing_zeros()
+}
+
+pub fn DrawnCourse.grade(self, mark: Int) -> Text? {
+  @bands.sorted_by(band => -band.lowest).first_where(band => band.lowest <= mark)?.name
+}
+
+// This is none if the team's mark can't be divided.
+pub fn DrawnCourse.outcomes(self, team: DrawnTeam) -> List<Outcome>? {
+  marks = try model.marks_of(team.forms(), team.mark, @policy)
+  var outcomes = marks.map(mark => Outcome { mark, swings: [] })
+  for rater, student in team.students {
+    var forms = team.forms()
+    forms[rater] = List<Int?>.filled(forms.size, none)
+    others = model.marks_of(forms, team.mark, @policy) else panic("ratings don't decide that")
+    for at, other in others {
+      is_same = if @bands.is_empty() {
+        other == marks[at]
+      } else {
+        @grade(other) == @grade(marks[at])
+      }
+
+      if not is_same { outcomes[at].swings.push((student.name, other)) }
+    }
+  }
+
+  outcomes
+}
+
+pub fn DrawnCourse.file(self) -> Text {
+  var lines: List<Text> = [
+    "step: {@shown(@policy.step)}",
+    "max up: {@shown(@policy.up)}",
+    "max down: {@shown(@policy.down)}",
+    "out of: {@shown(@policy.out_of)}",
+  ]
+
+  bands = @bands.map(band => "{band.name} {@shown(band.lowest)}")
+  if not bands.is_empty() { lines.push("grades: {bands.join(", ")}") }
+  for team in @teams {
+    lines.push("team {team.name}: {@shown(team.mark)}")
+    for student in team.students { lines.push("{student.name}: {student.row}") }
+  }
+
+  lines.join("\n")
+}
+
+// The line of the first team whose mark can't be divided.
+pub fn DrawnCourse.refused_line(self) -> Int? {
+  team = try @teams.first_where(team => model.marks_of(team.forms(), team.mark, @policy) is none)
+  @file().lines().find_where(line => line.starts_with("team {team.name}:")).map(at => at + 1)
+}
+
+fn pick(edit rng: random.Rng, numbers: [Int]) -> Int { numbers[rng.below(numbers.size)] }
+
+pub fn draw(edit rng: random.Rng) -> DrawnCourse {
+  tick = pick(edit rng, [1, 100, 500, 1250, 2500, 10_000, 100_000])
+
+  // The top mark is at most 1,000,000 points, and few enough ticks for the model's fractions.
+  most = min(10_000_000_000 / tick, 100_000_000)
+  out_of = pick(edit rng, [7, 20, 100, 203, 400, 10_000, most])
+  policy = Policy {
+    step: pick(edit rng, [1, 1, 2, 3, 4, 5, 10]),
+    up: rng.below(1 + out_of / pick(edit rng, [1, 4, 20])),
+    down: rng.below(1 + out_of / pick(edit rng, [1, 4, 20])),
+    out_of,
+  }
+
+  teams = List.filled_by(1 + rng.below(4), number => draw_team(edit rng, number, policy))
+  DrawnCourse { tick, policy, bands: draw_bands(edit rng, policy, teams), teams }
+}
+
+fn draw_team(edit rng: random.Rng, number: Int, policy: Policy) -> DrawnTeam {
+  size = pick(edit rng, [1, 2, 3, 3, 4, 4, 5, 6])
+
+  // Most marks are on the step, and most of the others have a total that is.
+  grain = match rng.below(12) {
+    0 => 1
+    1..=3 => policy.step / policy.step.gcd(size)
+    else => policy.step
+  }
+
+  mark = grain * rng.below(1 + policy.out_of / grain)
+  students = List.filled_by(size, at => draw_student(edit rng, "s{number}.{at}", size))
+  DrawnTeam { name: "t{number}", mark, students }
+}
+
+fn draw_student(edit rng: random.Rng, name: Str, team_size: Size) -> DrawnStudent {
+  if rng.below(8) == 0 {
+    return DrawnStudent { name, form: List<Int?>.filled(team_size, none), row: "missing" }
+  }
+
+  // Some give only zeros, and some give so few different ratings that ties are common.
+  (least, most) = [(0, 0), (0, 4), (0, 4), (3, 4), (3, 4), (4, 4)][rng.below(6)]
+  form = List<Int?>.filled_by(team_size, _ => {
+    if rng.below(6) == 0 { none } else { least + rng.below(1 + most - least) }
+  })
+
+  DrawnStudent { name, form, row: Scale.all[rng.below(Scale.all.size)].row(form) }
+}
+
+// The boundaries are near the teams' marks, where ratings can carry a student across one.
+fn draw_bands(edit rng: random.Rng, policy: Policy, teams: [DrawnTeam]) -> List<DrawnBand> {
+  if rng.below(4) == 0 { return [] }
+  var boundaries: List<Int> = [0]
+  for _ in 0..rng.below(7) {
+    near = teams[rng.below(teams.size)].mark + rng.below(4 * policy.step) - 2 * policy.step
+    if 0 <= near <= policy.out_of { _ = boundaries.push_unique(near) }
+  }
+
+  rng.shuffle(edit boundaries)
+  List.filled_by(boundaries.size, at => DrawnBand { name: "G{at}", lowest: boundaries[at] })
+}
