@@ -1,5 +1,9 @@
 // These tests run the real main on a simulated machine.
+import csv
+import random
 import server/scenarios { CommandResult, run_command, write_file }
+import ./courses { DrawnCourse }
+import ./printouts
 
 const limits = "max up: 10\nmax down: 15\n"
 
@@ -97,6 +101,27 @@ test "--csv prints a row for each student, and no name can run as a formula" wit
       Red,60,Bob,1.100,65,B,"58 (F) without Lee, Ann's form",
       "Red","60","'=Cy","0.000","45","F","","at the lower limit"
       """)
+  })
+}
+
+fn expect_printouts_to_match_model(drawn: DrawnCourse) {
+  as_text = run_command("-", input: drawn.file())
+  as_csv = run_command("--csv -", input: drawn.file())
+  if drawn.refused_line() is some(line) {
+    expect as_text.exit_code == 1 and as_text.stdout == ""
+    expect as_text.stderr.starts_with("peermarks: line {line}: ") and as_csv == as_text
+    return
+  }
+
+  expect as_text == CommandResult { stdout: printouts.report(drawn) }
+  expect as_csv.exit_code == 0 and as_csv.stderr == ""
+  expect csv.rows(as_csv.stdout, ',') == printouts.spreadsheet(drawn)
+}
+
+test "the report and the CSV of a drawn course are the model's" (seed: u64) with scenarios {
+  with_tool(() => {
+    var rng = random.new(seed)
+    for _ in 0..5 { expect_printouts_to_match_model(courses.draw(edit rng)) }
   })
 }
 
