@@ -40,6 +40,40 @@ test "accepts a byte-order mark, CR LF and tabs" {
   expect found.teams[0].forms == forms_of(["1 2", "3 4"])
 }
 
+test "spaces of any kind may surround a name, a value or a comment" {
+  gap = each(" ", "\t", "\u{a0}", "\u{3000}")
+  found = read("{limits}{gap}\n{gap}# note\nteam A:{gap}60\n{gap}Ann{gap}:{gap}- 1{gap}\nBob: 1 -")
+  expect found.teams[0].students == ["Ann", "Bob"]
+  expect found.teams[0].forms == forms_of(["- 1", "1 -"])
+}
+
+test "'missing' may be in any case" {
+  found = read("{limits}team A: 60\nAnn: {each("Missing", "MISSING")}\nBob: 1 -")
+  expect found.teams[0].forms == forms_of(["- -", "1 -"])
+}
+
+test "blank lines and comments count toward a mistake's line" {
+  lines = ["", "# note", "max up: 1", " ", "max down: 1", "", "team A: 60", "", "Ann: x"]
+  expect mistake_in(lines.join(each("\n", "\r\n"))).starts_with("9: 'x' isn't a rating")
+}
+
+test "a repeated name is found whatever its case, in any alphabet" {
+  (name, again) = each(("Zoë", "ZOË"), ("Σοφία", "ΣΟΦΊΑ"))
+  expect mistake_in("{limits}team A: 60\n{name}: - 1\n{again}: 1 -")
+    .starts_with("5: '{again}' is already on line 4")
+  expect mistake_in("{limits}team {name}: 60\nAnn: -\nteam {again}: 60\nBob: -")
+    == "5: 'team {again}' is already on line 3"
+  expect mistake_in("grades: {name} 50, {again} 0\n{limits}team A: 60\nAnn: -")
+    == "1: '{again} 0' repeats the name or the mark of another grade"
+}
+
+test "control characters and direction marks are refused on both sides of the colon" {
+  char = each("\u{1b}", "\u{7f}", "\u{9b}", "\u{200e}", "\u{202e}")
+  complaint = "this line has an invisible control character"
+  expect mistake_in("{limits}team A: 60\nA{char}nn: -") == "4: {complaint}"
+  expect mistake_in("grades: F{char}ail 0\n{limits}team A: 60\nAnn: -") == "1: {complaint}"
+}
+
 test "mistakes in the settings" {
   team = "team A: 60\nAnn: -"
   expect mistake_in("") == "1: the file has no line such as 'team Red: 68'"

@@ -111,5 +111,5 @@ expect show_on_step(60, 10) == "60"
 expect read_form("4 - 2.5 .25 0") == [nat(400), none, nat(250), nat(25), nat(0)]
 expect read_form(each("-1", "+1", "1e3", "3,5", "1.2.3", ".", "x")) fails NotARating { .. }
 expect read_mark("67.25") == 67.25
-expect read_mark(each("", "-1", "1000001", "0.00001", "67%")) == none
+expect read_mark(each("", "-1", "1000001", "0.00001", "67%", "67,5")) == none
 expect show(60) == "60" and show(0) == "0" and show(62.5) == "62.5"

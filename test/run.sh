@@ -1,6 +1,6 @@
 #!/bin/sh
 # Runs the built program, $PROGRAM, on a very large course and a very large team, and checks the
-# totals and limits in what it prints.
+# totals and limits in what it prints. Last, it checks the exit code on a full disk.
 set -e
 
 # Prints a course of $1 teams of $2. Every rating is multiplied by $3, and $4 is each self-rating.
@@ -44,3 +44,12 @@ check() {
 
 check 10000 5
 check 1 120
+
+# A report that couldn't be written isn't taken for a success.
+if [ -w /dev/full ]; then
+  course 1 3 1 0 > course.txt
+  status=0
+  "$PROGRAM" course.txt > /dev/full 2> error.txt || status=$?
+  [ "$status" = 3 ]
+  grep -q 'the output is incomplete' error.txt
+fi
