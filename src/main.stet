@@ -22,6 +22,19 @@ fn complain(exit_code: u8, message: Str) -> u8 {
 }
 
 fn main() -> u8 {
+  // Only the proved results of the course that was read are laid out.
+  claim before results.of(input) {
+    any course.read(_) returned read { identical(input, read) }
+  }
+
+  claim before report.text(teams) {
+    any results.of(_) returned found { identical(teams, found) }
+  }
+
+  claim before report.spreadsheet(teams) {
+    any results.of(_) returned found { identical(teams, found) }
+  }
+
   options = cli.read<Options>("peermarks") catch e { return cli.report(e) }
   bytes = io.reader_or_stdin(options.file.path()).read_all() catch e { return complain(2, "{e}") }
   text = bytes.utf8() else return complain(1, "the file isn't UTF-8 text. Save it as UTF-8")
