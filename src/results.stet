@@ -125,27 +125,17 @@ fn team_result(rules: Rules, course_grades: Grades, team: Team) -> TeamResult {
     influence.swings(rules, course_grades, team.mark, team.forms, divided, rater)
   })
 
-  students = List.filled_by(divided.size, student => {
-    mark = divided[student]
-    var notes = List<Note>()
-    if mark == highest { notes.push(:at_upper_limit) }
-    if mark == lowest { notes.push(:at_lower_limit) }
-    if tie_winner(team_scores, divided, student) is some(winner) {
-      notes.push(:lost_tie(team.students[winner]))
-    }
-
-    if form_note(team.forms[student], student) is some(note) { notes.push(note) }
-
-    StudentResult {
-      name: team.students[student],
-      score: team_scores.rounded(student),
-      mark,
-      grade: course_grades.band_of(mark)?.name,
-      notes,
-      swings: swings_of(rules, course_grades, team, swings_by_rater, student),
-    }
+  students = List.filled_by(divided.size, student => StudentResult {
+    name: team.students[student],
+    score: team_scores.rounded(student),
+    mark: divided[student],
+    grade: course_grades.band_of(divided[student])?.name,
+    notes: notes_of(team, team_scores, divided, student, lowest, highest),
+    swings: swings_of(rules, course_grades, team, swings_by_rater, student),
   })
 
+  // Each part of the claims is easier on its own.
+  prove every at, student in students { reports_student(rules, course_grades, team, at, student) }
   prove students.map(student => student.mark) == divided
   TeamResult { name: team.name, mark: team.mark, lowest, highest, step: rules.step, students }
 }
@@ -178,6 +168,25 @@ fn swings_of(
   }
 
   swings
+}
+
+fn notes_of(
+  team: Team,
+  team_scores: scores.Scores,
+  divided: [Points],
+  student: Size,
+  lowest: Points,
+  highest: Points,
+) -> List<Note> {
+  var notes = List<Note>()
+  if divided[student] == highest { notes.push(:at_upper_limit) }
+  if divided[student] == lowest { notes.push(:at_lower_limit) }
+  if tie_winner(team_scores, divided, student) is some(winner) {
+    notes.push(:lost_tie(team.students[winner]))
+  }
+
+  if form_note(team.forms[student], student) is some(note) { notes.push(note) }
+  notes
 }
 
 // Finds a teammate who has exactly this student's score, but got a step that they didn't.
