@@ -1,6 +1,5 @@
 // Proves that the marks do no harm that a student would notice, whatever the method is taken to
 // say. Nothing here runs.
-import big
 import ./allocation { Limits }
 import ./forms { Form, part, whole }
 import ./marks { Mark, Rules }
@@ -39,10 +38,8 @@ pub proof fn equal_scores_get_equal_marks(
     method.marks_due_are_settled(team, total, limits)
     equal_scores_settle_alike(team, total, limits, due, first, second)
     prove 0
-        <= rules.mark_due(team_mark, team, first) - rules.mark_due(team_mark, team, second)
-        <= rules.step.units by {
-      cases due[first] == due[second]
-    }
+      <= rules.mark_due(team_mark, team, first) - rules.mark_due(team_mark, team, second)
+      <= rules.step.units
   }
 }
 
@@ -74,6 +71,8 @@ pub proof fn marks_are_near_targets(rules: Rules, team_mark: Mark, team: [Form],
       shortfall(team, total, member, limits.high) <= 0 <= shortfall(team, total, member, limits.low)
     } by {
       shortfall_in_points(rules.step.units, team_mark.units, team, total, member, limits.low)
+
+      // The upper limit goes the same way.
       shortfall_in_points(rules.step.units, team_mark.units, team, total, member, limits.high)
     }
 
@@ -94,6 +93,7 @@ proof fn equal_scores_settle_alike(
   require numerator(team, team.size, first) == numerator(team, team.size, second)
   claim 0 <= steps[first] - steps[second] <= 1
 
+  // Either way, one of the two would hold a step that the other has more right to.
   if steps[first] < steps[second] {
     prove method.goes_first(team, total, first, steps[first], second, steps[second] - 1)
   } else if steps[first] > steps[second] + 1 {
@@ -117,9 +117,8 @@ proof fn shortfall_in_points(
   claim (in_steps >= 0) == (in_points >= 0) and (in_steps <= 0) == (in_points <= 0)
   claim if -divisor(team) < in_steps < divisor(team) { -step_size < in_points < step_size }
 
-  big.multiply_both_sides(numerator(team, team.size, student), total * step, team_mark * team.size)
+  // The two differ only by a positive factor.
   prove in_steps * step == in_points * team.size
-  prove divisor(team) * step == step_size * team.size
 }
 
 // The shortfalls add up to nothing, so one of a whole step would leave a teammate with a surplus

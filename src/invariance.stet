@@ -255,11 +255,6 @@ proof fn scaled_word_is_read_scaled(
 
   big.exponents_add(10, a_places - places_in(a), places_in(a))
   big.exponents_add(10, b_places - places_in(b), places_in(b))
-  big.multiply_both_sides(
-    a_shift * b_shift,
-    written(a) * power(10, places_in(b)) * times,
-    written(b) * power(10, places_in(a)) * over,
-  )
 }
 
 proof fn scaled_form_has_same_shares(a: [Nat?], b: [Nat?], rater: Int, times: Int, over: Int) {
@@ -373,16 +368,12 @@ proof fn same_shares_give_same_order(
   claim goes_first(a, total, x, x_mark, y, y_mark) == goes_first(b, total, x, x_mark, y, y_mark)
 
   same_shares_give_same_shortfall(a, b, total, x, x_mark)
+
+  // With both shortfalls the same, the same student is further below their target.
   same_shares_give_same_shortfall(a, b, total, y, y_mark)
-  equal_fractions_compare_alike(
-    shortfall(a, total, x, x_mark),
-    shortfall(a, total, y, y_mark),
-    divisor(a),
-    shortfall(b, total, x, x_mark),
-    shortfall(b, total, y, y_mark),
-    divisor(b),
-  )
   same_shares_give_same_score(a, b, a.size, x)
+
+  // With both scores the same, a tie is broken in the same way.
   same_shares_give_same_score(a, b, a.size, y)
   equal_fractions_compare_alike(
     numerator(a, a.size, x),
@@ -455,8 +446,6 @@ proof fn same_shares_give_same_check(
       == rules.mark_due(team_mark, blanked(b, rater), student)
   }
 
-  prove blanked(a, rater)[rater] == blanked(b, rater)[rater]
-
   same_shares_give_same_marks(rules, team_mark, blanked(a, rater), blanked(b, rater))
 }
 
@@ -488,10 +477,6 @@ proof fn same_shares_give_same_student(
     rater => decides(rules, course_grades, a.mark, a.forms, rater, student),
     rater => decides(rules, course_grades, b.mark, b.forms, rater, student),
   )
-  prove was.swings.size == now.swings.size
-  prove every i, swing in was.swings { swing.rater == now.swings[i].rater }
-  prove every i, swing in was.swings { swing.mark == now.swings[i].mark }
-  prove every i, swing in was.swings { swing.grade == now.swings[i].grade }
 }
 
 proof fn same_shares_give_same_results(a: Course, b: Course, at: Int) {
@@ -501,8 +486,6 @@ proof fn same_shares_give_same_results(a: Course, b: Course, at: Int) {
   }
 
   if results.of(a) returns before and results.of(b) returns after {
-    prove reports_team(a.rules, a.grades, a.teams[at], before[at])
-    prove reports_team(a.rules, a.grades, b.teams[at], after[at])
     prove every student, was in before[at].students {
       now = after[at].students[student]
       was.mark == now.mark and was.grade == now.grade and was.swings == now.swings

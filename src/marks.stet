@@ -159,8 +159,6 @@ proof fn allocated_marks_are_settled(
       }
     }
   } by {
-    prove total > 0
-    prove not allocation.is_owed_a_step(wanted, steps, taker, giver)
     targets.ranks_follow_fractions(team, total, taker, giver)
     method.shortfalls_compare_by_parts(team, total, taker, steps[taker], giver, steps[giver] - 1)
   }

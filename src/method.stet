@@ -82,7 +82,6 @@ pub proof fn settled_marks_are_due(team: [Form], total: Int, limits: Limits, mar
   require team.size > 0, is_settled(team, total, limits, marks), marks.sum() == total
   claim marks == marks_due(team, total, limits)
 
-  sum_bounds(marks, mark => mark, limits.low, limits.high)
   marks_due_are_settled(team, total, limits)
   spec due = marks_due(team, total, limits)
   prove every student in 0..team.size { marks[student] == due[student] } by {
@@ -102,8 +101,6 @@ proof fn handing_out_stays_settled(team: [Form], total: Int, limits: Limits, cou
     if next_in_line(team, total, limits.high, marks, marks.size) is none {
       sum_bounds(marks, mark => mark, limits.high, limits.high)
     }
-  } else {
-    sum_bounds(handed_out(team, total, limits, count), mark => mark, limits.low, limits.low)
   }
 }
 
@@ -118,14 +115,11 @@ proof fn none_is_lower(team: [Form], total: Int, limits: Limits, a: [Int], b: [I
     prove every other in 0..team.size { a[other] <= b[other] } by {
       if a[other] > b[other] {
         prove not goes_first(team, total, student, a[student], other, a[other] - 1)
+
+        // In `b` it's the other way round, and both can't hold.
         prove not goes_first(team, total, other, b[other], student, b[student] - 1)
-        prove shortfall(team, total, student, a[student])
-          >= shortfall(team, total, student, b[student] - 1)
-        prove shortfall(team, total, other, b[other]) >= shortfall(team, total, other, a[other] - 1)
       }
     }
-
-    prove a.sum() < b.sum()
   }
 }
 
@@ -148,6 +142,4 @@ pub proof fn shortfalls_compare_by_parts(
     is_higher(team, a, b) == (whole_steps(team, total, a) > whole_steps(team, total, b))
       and is_higher(team, b, a) == (whole_steps(team, total, b) > whole_steps(team, total, a))
   }
-
-  prove lead == whole_lead * divisor(team) + fraction_lead
 }

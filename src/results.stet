@@ -134,9 +134,8 @@ fn team_result(rules: Rules, course_grades: Grades, team: Team) -> TeamResult {
     swings: swings_of(rules, course_grades, team, swings_by_rater, student),
   })
 
-  // Each part of the claims is easier on its own.
+  // Without this step, `reports_team` takes a long search.
   prove every at, student in students { reports_student(rules, course_grades, team, at, student) }
-  prove students.map(student => student.mark) == divided
   TeamResult { name: team.name, mark: team.mark, lowest, highest, step: rules.step, students }
 }
 
@@ -157,6 +156,7 @@ fn swings_of(
 
   var swings = List<Swing>()
   for rater, name in team.students {
+    // No rater so far has been passed over.
     invariant reports_swings(rules, course_grades, team, student, rater, swings)
 
     otherwise = by_rater[rater][student] else continue
