@@ -14,12 +14,14 @@
 ## Rules that must always hold
 1. My team's marks average exactly to the team's mark.
 2. My mark is within the limits, on the marking scale and on the marking step.
-3. What I say about myself never counts.
-4. Multiplying all my ratings by the same positive number changes nobody's mark.
+3. What I say about myself never counts, toward a mark or a flag.
+4. Multiplying all my ratings by the same positive number changes nobody's mark or flag.
 5. I never get a lower mark than a teammate who was rated below me.
 6. My grade is flagged exactly when leaving out one person's form would change it.
 7. What I call my grades changes nobody's mark, and not who is flagged.
 8. When my file is refused, no earlier line has a mistake, apart from README.md's three exceptions.
+9. Unless someone's target is past a limit, my mark is less than a step from my target.
+10. A teammate with the same score as mine is at most a step from my mark.
 
 ## Other rules
 - A missing form counts as rating every teammate equally. It pulls the team toward its mark, and the

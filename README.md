@@ -74,21 +74,45 @@ All of the arithmetic is exact. A course of 100,000 students in teams of five ta
 and a single team of 500 about half a minute.
 
 ## What's proved, and what's tested
-Proved of the calculation, whenever it returns, for teams of any size and any ratings:
-- A team's marks average exactly to its mark.
+The proofs start from the course that was read, and end at the results that are handed to the report
+or the CSV. They cover courses and teams of any size, whenever the calculation returns.
+
+Proved of every team's results:
+- The marks average exactly to the team's mark.
 - Every mark is within the limits, between 0 and the top mark, and on the step.
-- A team's mark is refused as indivisible only if no such marks exist.
-- Changing a self-rating changes nobody's mark, and nor does multiplying all of one student's
-  ratings by the same positive number.
-- Each rater's shares add up to one point.
-- Nobody gets a lower mark than a teammate with a lower score.
-- The check of one rater flags a student exactly when their mark without that form is in another
-  grade. Renaming the grades doesn't change what it finds.
+- Each rater's shares add up to one point, and the team's scores average 1.
+- The marks are exactly those you'd get by starting everyone at the lower limit, and giving each
+  step to whoever is then furthest below their target and not at the upper limit. Ties go as in
+  step 4. src/method.stet says this in full.
+- Nobody gets a lower mark than a teammate with a lower score. Teammates with equal scores are at
+  most a step apart, and that step goes to the one who's listed first.
+- If no target in the team is past a limit, every mark is less than a step from its target.
+- Each student has their own name and mark, and the grade whose band that mark is in.
+- A student is flagged for just those raters without whose form they'd get another grade. Each flag
+  has that rater's name, and the mark and grade that the student would get.
+- No mark, grade or flag changes if a student changes their self-rating, or multiplies their ratings
+  by the same positive number. Nor do the other teams' marks and ratings change any.
+- Renaming the grades changes no mark, and not who is flagged for whose form.
+
+Proved of reading:
+- A row of ratings is accepted exactly when each word is a dash or a decimal number, and is read
+  with no rounding. So the rule about self-ratings and multiplying holds of the numbers as they're
+  written in a row. Finding each student's row in the file is only tested.
+- Every team's mark in a course that was accepted can be divided, so the calculation refuses none.
+- The check of a team's mark fails only if no allowed marks average to it. That it's given the right
+  mark, settings and team size is only tested.
 
 Only tested:
-- Reading the file, including turning decimal ratings into whole numbers in the same proportions,
-  and that names are kept as written and change no mark.
+- The rest of reading the file: its lines, settings, team marks and grades, and that names are kept
+  as written.
 - That the earliest mistake is the one reported. This is compared with a model on generated files.
-- That the marks are exactly those of steps 1 to 4, and that every rater is checked and each flag is
-  put by the right names. These are compared with a separate, plain model on generated teams.
-- The notes, the layout of the report and the CSV, and that the program doesn't crash.
+- That handing out steps one at a time gives the same marks as steps 3 and 4 above. A separate,
+  plain model follows those steps, on generated courses of up to four teams of up to six, with
+  fractional steps, limits and marks, and with various top marks and grades.
+- The notes, the scores and limits as they're shown, and turning the results into the report and the
+  CSV. All that's printed for generated courses is compared with the model. Names that aren't plain
+  letters and digits are only printed in a few fixed examples.
+- The exit codes, and that the program finishes and doesn't crash.
+
+Checked at run time: overflow, indexes, and that each team has a full set of forms. If one of those
+checks failed, the program would stop before it printed any mark.
