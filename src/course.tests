@@ -74,6 +74,14 @@ test "control characters and direction marks are refused on both sides of the co
   expect mistake_in("grades: F{char}ail 0\n{limits}team A: 60\nAnn: -") == "1: {complaint}"
 }
 
+test "a line that ends in a lone CR doesn't swallow the lines after it" {
+  complaint = "this line has an invisible control character"
+  team = "team A: 60\nAnn: -"
+  expect mistake_in("{limits}# half marks\rstep: 0.5\n{team}") == "3: {complaint}"
+  expect mistake_in("{limits}{team}\n# Tuesday\rteam B: 70\rBob: -\r") == "5: {complaint}"
+  expect mistake_in("{limits}{team}\rteam B: 70\rBob: -\r") == "4: {complaint}"
+}
+
 test "mistakes in the settings" {
   team = "team A: 60\nAnn: -"
   expect mistake_in("") == "1: the file has no line such as 'team Red: 68'"
