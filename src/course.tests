@@ -82,6 +82,39 @@ test "a line that ends in a lone CR doesn't swallow the lines after it" {
   expect mistake_in("{limits}{team}\rteam B: 70\rBob: -\r") == "4: {complaint}"
 }
 
+const every_kind_of_line: List<Text> = [
+  "# a note",
+  "max up: 10",
+  "max down: 15",
+  "grades: Upper second 60, F 0",
+  "team Red: 60",
+  "Ann Lee: - 1",
+  "# a note",
+  "grades: Bob: missing",
+  "team Deep Blue: 70",
+  "Cy: -",
+]
+
+test "a control character inside any line gets that line refused" {
+  // These are the controls other than tab and LF, then the separators and the direction marks.
+  for (first, last) in [(0, 8), (0xb, 0x1f), (0x7f, 0x9f), (0x2028, 0x202e), (0x200e, 0x200f)] {
+    for code in first..=last {
+      expect_refusal_inside_each_line(Char.of(u32(code)) else panic("it's a character"))
+    }
+  }
+}
+
+fn expect_refusal_inside_each_line(control: Char) {
+  for index, line in every_kind_of_line {
+    for at in 1..line.size {
+      var lines = copy every_kind_of_line
+      lines[index].insert(at, "{control}")
+      expect (lines[index], mistake_in(lines.join("\n")))
+        == (lines[index], "{index + 1}: this line has an invisible control character")
+    }
+  }
+}
+
 test "mistakes in the settings" {
   team = "team A: 60\nAnn: -"
   expect mistake_in("") == "1: the file has no line such as 'team Red: 68'"
