@@ -79,12 +79,16 @@ fn read_entries(text: Str) -> List<Entry> {
   for index, raw in text.trim_prefix("\u{feff}").lines() {
     line = index + 1
     content = unicode.trim(raw)
-    if content.is_empty() or content.starts_with("#") { continue }
 
-    entry = read_entry(line, content, is_in_team) catch mistake {
-      Entry { line, label: "", value: content, flaw: mistake.message }
+    // This goes for comments too, since an editor may show what follows a control as a new line.
+    if content.chars.any(char => char != '\t' and char.is_unsafe_to_print()) {
+      entries.push(flawed_entry(line, content, "this line has an invisible control character"))
+      continue
     }
 
+    if content.is_empty() or content.starts_with("#") { continue }
+
+    entry = read_entry(line, content, is_in_team)
     if entry.team_name() is not none { is_in_team = true }
     entries.push(entry)
   }
@@ -94,15 +98,18 @@ fn read_entries(text: Str) -> List<Entry> {
 
 fn read_entry(line: Int, content: Str, is_in_team: Bool) -> Entry {
   (before, some(after)) = cut_label(content, is_in_team)
-    else fail Mistake { line, message: "expected a name and a colon, as in 'Ann: - 4 3'" }
+    else return flawed_entry(line, content, "expected a name and a colon, as in 'Ann: - 4 3'")
 
-  entry = Entry { line, label: tidy(before), value: tidy(after) }
-  if entry.label.is_empty() { fail entry.mistake("there's no name before the colon") }
-  if "{entry.label}{entry.value}".chars.any(char => char.is_unsafe_to_print()) {
-    fail entry.mistake("this line has an invisible control character")
+  label = tidy(before)
+  if label.is_empty() {
+    return flawed_entry(line, content, "there's no name before the colon")
   }
 
-  entry
+  Entry { line, label, value: tidy(after) }
+}
+
+fn flawed_entry(line: Int, content: Str, flaw: Str) -> Entry {
+  Entry { line, label: "", value: content, flaw }
 }
 
 // Any name may have colons. A team's or a student's comes before the colon that ends the label, but
