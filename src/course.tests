@@ -47,6 +47,12 @@ test "spaces of any kind may surround a name, a value or a comment" {
   expect found.teams[0].forms == forms_of(["- 1", "1 -"])
 }
 
+test "a no-break space hides neither a repeated student nor a team's heading" {
+  expect mistake_in("{limits}team A: 60\nAnn Lee: -\nteam B: 70\nAnn\u{a0}Lee: -")
+    .starts_with("6: 'Ann\u{a0}Lee' is already on line 4")
+  expect mistake_in("{limits}team A: 60\nAnn: -\nteam\u{a0}B: 70\nBob: -") == "no mistake"
+}
+
 test "'missing' may be in any case" {
   found = read("{limits}team A: 60\nAnn: {each("Missing", "MISSING")}\nBob: 1 -")
   expect found.teams[0].forms == forms_of(["- -", "1 -"])
