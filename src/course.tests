@@ -1,3 +1,4 @@
+import random
 import ./helpers { forms_of }
 
 const limits = "max up: 10\nmax down: 15\n"
@@ -100,6 +101,61 @@ const every_kind_of_line: List<Text> = [
   "team Deep Blue: 70",
   "Cy: -",
 ]
+
+// Replaces each space with one or two of any of Unicode's spaces.
+fn respaced(text: Str, edit rng: random.Rng) -> Text {
+  codes = List.filled_by(11, at => 0x2000 + at) + [0x20, 0xa0, 0x1680, 0x202f, 0x205f, 0x3000]
+  var changed = ""
+  for char in text.chars {
+    if char != ' ' {
+      changed.push_char(char)
+      continue
+    }
+
+    for _ in 0..=rng.below(2) {
+      changed.push_char(Char.of(u32(codes[rng.below(codes.size)])) else panic("it's a character"))
+    }
+  }
+
+  changed
+}
+
+test "the kind of space between words changes nothing that's read" (seed: u64) {
+  var rng = random.new(seed)
+  text = every_kind_of_line.join("\n")
+  plain = read(text)
+  found = read(respaced(text, edit rng))
+
+  expect found.rules == plain.rules
+  expect found.grades.bands.map(band => (unicode.words(band.name).join(" "), band.lowest))
+    == plain.grades.bands.map(band => (band.name, band.lowest))
+  expect found.teams.map(team => (unicode.words(team.name).join(" "), team.mark, team.forms))
+    == plain.teams.map(team => (team.name, team.mark, team.forms))
+}
+
+test "the kind of space between words hides no repeated name" (seed: u64) {
+  var rng = random.new(seed)
+  cases: List<(Text, Text)> = [
+    ("{limits}team A: 60\nAnn Lee: - 1\nAnn Lee: 1 -", "is already on line 4"),
+    ("{limits}team Deep Blue: 60\nAnn: -\nteam Deep Blue: 60\nBob: -", "is already on line 3"),
+    ("{limits}max up: 5\nteam A: 60\nAnn: -", "is already on line 1"),
+    ("{limits}grades: Low pass 40, Low pass 0\nteam A: 60\nAnn: -", "repeats the name"),
+  ]
+
+  for (text, complaint) in cases {
+    expect mistake_in(respaced(text, edit rng)).contains(complaint)
+  }
+}
+
+// A gradebook may look a name up by its exact spelling.
+test "a name keeps the kind of space that's inside it, and loses those around it" {
+  gap = each("\u{a0}", "\u{3000}")
+  name = "山田{gap}太郎"
+  padded = " {gap}{name}{gap} "
+  found = read("{limits}grades: A 70,{padded}0\nteam{padded}: 60\n{padded}: -")
+  expect found.grades.bands[1].name == name
+  expect found.teams[0].name == name and found.teams[0].students == [name]
+}
 
 test "a control character inside any line gets that line refused" {
   // These are the controls other than tab and LF, then the separators and the direction marks.
