@@ -40,6 +40,8 @@
 - Marks, limits and the step run from 0 to 1,000,000, with up to four decimal places. Ratings have
   no limit on their size or places, but take no sign, exponent or decimal comma.
 - A student's name may appear only once in a file, and so may a team's, whatever its case.
+- Any kind of space separates words, and names that differ only in the kind or length of their
+  spaces are the same. A no-break or a wide space inside a name is printed as it was written.
 - A student can't have the name of a setting, or one whose first word is "team" or begins with `#`.
 - The file has to be UTF-8, and control characters, including text direction marks, are refused,
   even in a comment. Tabs are allowed, and so is any white space at either end of a line.

@@ -123,23 +123,30 @@ fn cut_label(content: Str, is_in_team: Bool) -> (Str, Str?) {
 
 // Tells a student's line such as `grades: Ann: - 1 0` from a misplaced `grades: 2:1 60, 2:2 0`.
 fn is_name_and_form(text: Str) -> Bool {
-  (name, some(form)) = tidy(text).cut_last(':') else return false
+  (name, some(form)) = with_plain_spaces(text).cut_last(':') else return false
   if name.has(',') or not form.starts_with(" ") { return false }
   _ = numbers.read_form(form) catch _ { return form.trim().equals_no_case_ascii("missing") }
   true
 }
 
+// This keeps a no-break or a wide space between words, since it's part of how a name is spelled.
 fn tidy(text: Str) -> Text { unicode.trim(text).words().list().join(" ") }
+
+// Wherever words are read or compared, one kind of space is as good as another.
+fn with_plain_spaces(text: Str) -> Text { unicode.words(text).join(" ") }
+
+fn name_key(name: Str) -> Text { unicode.name_key(with_plain_spaces(name)) }
 
 fn Entry.mistake(self, message: Str) -> Mistake { Mistake { line: @line, message } }
 
 fn Entry.team_name(self) -> Text? {
-  (keyword, name) = @label.cut(' ')
-  if keyword.equals_no_case_ascii("team") { name else "" } else { none }
+  (keyword, name) = unicode.split_prefix_where(@label, char => not char.is_space())
+  if keyword.equals_no_case_ascii("team") { unicode.trim(name) } else { none }
 }
 
 fn Entry.setting(self) -> Setting? {
-  Setting.all.first_where(setting => @label.equals_no_case_ascii(setting.label))
+  label = with_plain_spaces(@label)
+  Setting.all.first_where(setting => label.equals_no_case_ascii(setting.label))
 }
 
 fn Entry.number(self) -> Mark {
@@ -152,7 +159,7 @@ fn Entry.number(self) -> Mark {
 type Names { lines: Map<Text, Int> = Map() }
 
 fn Names.add(edit self, entry: Entry, advice: Str) {
-  key = unicode.name_key(entry.label)
+  key = name_key(entry.label)
   if @lines.get(key) is some(earlier) {
     fail entry.mistake("'{entry.label}' is already on line {earlier}{advice}")
   }
@@ -201,8 +208,7 @@ fn Entry.looks_like_top_mark(self) -> Bool {
 fn read_grades(entry: Entry, out_of: Mark?) -> Grades {
   var bands = List<Band>()
   for item in entry.value.split(',') {
-    (name, number) = item.trim().cut_last(' ')
-    lowest = numbers.read_mark(number else "") else fail entry.mistake(
+    Band { name, lowest } = read_band(item) else fail entry.mistake(
       "expected each grade's name and lowest mark, as in 'grades: A 70, B 60, F 0'"
     )
 
@@ -210,9 +216,7 @@ fn read_grades(entry: Entry, out_of: Mark?) -> Grades {
       fail entry.mistake("grade {name} is above the top mark, {numbers.show(top)}")
     }
 
-    if bands.any(
-      band => band.lowest == lowest or unicode.name_key(band.name) == unicode.name_key(name)
-    ) {
+    if bands.any(band => band.lowest == lowest or name_key(band.name) == name_key(name)) {
       fail entry.mistake("'{item.trim()}' repeats the name or the mark of another grade")
     }
 
@@ -224,6 +228,12 @@ fn read_grades(entry: Entry, out_of: Mark?) -> Grades {
   }
 
   Grades { bands }
+}
+
+fn read_band(item: Str) -> Band? {
+  (name, number) = unicode.split_suffix_where(unicode.trim(item), char => not char.is_space())
+  if name.is_empty() { return none }
+  Band { name: unicode.trim(name), lowest: try numbers.read_mark(number) }
 }
 
 fn read_team(heading: Entry, members: [Entry], rules: Rules, edit student_names: Names) -> Team {
@@ -280,7 +290,7 @@ fn add_students(members: [Entry], edit student_names: Names) {
 fn read_ratings(member: Entry) -> Form? {
   if member.value.equals_no_case_ascii("missing") { return none }
 
-  numbers.read_form(member.value) catch e {
+  numbers.read_form(with_plain_spaces(member.value)) catch e {
     fail member.mistake(
       "'{e.word}' isn't a rating. Write a number such as 4 or 2.5, or - for a blank"
     )
