@@ -41,6 +41,11 @@ test "accepts a byte-order mark, CR LF and tabs" {
   expect found.teams[0].forms == forms_of(["1 2", "3 4"])
 }
 
+test "files that each begin with a byte-order mark can be joined" {
+  files: List<Str> = [limits, "team A: 60\nAnn: - 1\nBob: 1 -\n", "team B: 70\nCy: -\n"]
+  expect mistake_in(files.map(file => "\u{feff}{file}").join("")) == "no mistake"
+}
+
 test "spaces of any kind may surround a name, a value or a comment" {
   gap = each(" ", "\t", "\u{a0}", "\u{3000}")
   found = read("{limits}{gap}\n{gap}# note\nteam A:{gap}60\n{gap}Ann{gap}:{gap}- 1{gap}\nBob: 1 -")
