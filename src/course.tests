@@ -107,6 +107,13 @@ const every_kind_of_line: List<Text> = [
   "Cy: -",
 ]
 
+test "a byte-order mark at either end of any line changes nothing" {
+  index = each(0..every_kind_of_line.size)
+  var lines = copy every_kind_of_line
+  lines[index].insert(each(0, every_kind_of_line[index].size), "\u{feff}")
+  expect read(lines.join("\n")) == read(every_kind_of_line.join("\n"))
+}
+
 // Replaces each space with one or two of any of Unicode's spaces.
 fn respaced(text: Str, edit rng: random.Rng) -> Text {
   codes = List.filled_by(11, at => 0x2000 + at) + [0x20, 0xa0, 0x1680, 0x202f, 0x205f, 0x3000]
