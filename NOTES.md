@@ -45,6 +45,7 @@
 - A student can't have the name of a setting, or one whose first word is "team" or begins with `#`.
 - The file has to be UTF-8, and control characters, including text direction marks, are refused,
   even in a comment. Tabs are allowed, and so is any white space at either end of a line.
+- A byte-order mark at either end of any line is ignored, so files that have one can be joined.
 - A file that isn't UTF-8 is refused as a whole, with no line, whatever else is wrong with it.
 - A file with no team has that mistake on its last line, and a missing limit is one on the first
   team's line.

@@ -45,6 +45,9 @@ table Setting | label: Str {
   grades      | "grades"
 }
 
+// Files that were joined together may each have begun with one of these.
+const byte_order_mark: Char = '\u{feff}'
+
 pub fn read(text: Str) -> Course {
   entries = read_entries(text)
   starts = List.filled_by(entries.size, at => at).filter(at => entries[at].team_name() is not none)
@@ -76,9 +79,9 @@ fn mistake_without_teams(entries: [Entry], last_line: Int) -> Mistake {
 
 fn read_entries(text: Str) -> List<Entry> {
   var entries = List<Entry>(), is_in_team = false
-  for index, raw in text.trim_prefix("\u{feff}").lines() {
+  for index, raw in text.lines() {
     line = index + 1
-    content = unicode.trim(raw)
+    content = unicode.trim_where(raw, char => char.is_space() or char == byte_order_mark)
 
     // This goes for comments too, since an editor may show what follows a control as a new line.
     if content.chars.any(char => char != '\t' and char.is_unsafe_to_print()) {
