@@ -9,10 +9,12 @@ hang on one person's opinion are flagged.
     tmp/main --csv example.txt   # a row for each student, for a spreadsheet
 
 Give `-` as the file to read standard input. It exits with 1 for a mistake in the file, with 2 for a
-wrong command line or a file that can't be read, and with 3 if output was lost.
+wrong command line or a file that can't be read, and with 3 if output was lost. If a pipe is closed
+early, as by `| head`, it stops quietly with 141.
 
 ## The course file
 example.txt is a whole one. Settings come first, and a line that begins with `#` is a comment.
+A `#` later in a line doesn't start one.
 
     step: 0.5
     max up: 10
@@ -70,8 +72,8 @@ that one slip doesn't get a correct line blamed, there are three exceptions:
 5. This is all done again as if each form in turn were missing. A line with `!` shows a grade that
    would change. Your own form can move your mark, through steps 3 and 4, so it's tried too.
 
-All of the arithmetic is exact. A course of 100,000 students in teams of five takes under a second,
-and a single team of 500 about half a minute.
+All of the arithmetic is exact. A course of 100,000 students in teams of five takes about a second,
+and a single team of 500 up to a minute.
 
 ## What's proved, and what's tested
 The proofs start from the course that was read, and end at the results that are handed to the report
@@ -86,7 +88,8 @@ Proved of every team's results:
   step 4. src/method.stet says this in full.
 - Nobody gets a lower mark than a teammate with a lower score. Teammates with equal scores are at
   most a step apart, and that step goes to the one who's listed first.
-- If no target in the team is past a limit, every mark is less than a step from its target.
+- If no target in the team is past a limit, every mark is less than a step from its target. The
+  limits here are those in the report, which are rounded to the step and stop at the top mark.
 - Each student has their own name and mark, and the grade whose band that mark is in.
 - A student is flagged for just those raters without whose form they'd get another grade. Each flag
   has that rater's name, and the mark and grade that the student would get.
