@@ -1,15 +1,32 @@
 # Notes
 
 ## Open questions about the spec
+- **Should a note at the end of a line be a comment, or be refused?** Names may have `#` and colons,
+  so `team Red: 67  # was: 62` is the team "Red: 67 # was" with a mark of 62, and there's no
+  warning. Refusing ` #` after a colon would catch it, but also a name such as `team 3: Car #2`.
+- **Should a missed comma between grades be refused?** Names may have spaces and numbers, so
+  `grades: A 70 B 60 F 0`, or the same with semicolons, is one grade, and nobody is flagged.
+  Refusing a number between a name's words would catch it, but also `Level 2 pass`.
+- **Should the CSV protect names from Excel?** They're written as they are, with no byte-order mark,
+  so Excel may turn the grade 2:1 into a time and the student 00123 into 123, and garble Zoë. A ' in
+  front and a byte-order mark would stop that, but a gradebook that imports the file would get them.
+- **Should a mistyped heading put a team's size in doubt?** `Team2: 60` is a student of the team
+  above, whose first form is then blamed for its count of ratings. A student written as `#12 Cy` or
+  `Team lead Cy` gets a correct form blamed too. A fourth exception could cover these.
+- **Should a grade that a tie decided be flagged?** Two students with 69.5 get 70 and 69 by the order
+  of their lines, even if an A starts at 70. There's a note, but no `!`, since no form decided it.
+- **Which other spellings are the same name?** `Işık` and `IŞIK` count as two students, and so do
+  names that differ by a zero-width character. Merging them could refuse two real people.
 - **In a team, is a line that begins `grades:` and has another colon a student or a misplaced
   setting?** `grades: Ann: 1 0` could be either. It's a student if it has no comma and ends in a
-  colon, a space and a form. Otherwise it's the setting.
+  colon, a space and a form. Otherwise it's the setting. So a misplaced `grades: Pass: 0` is a
+  student, and gets a correct form blamed for its count.
 - **Which lines are a top mark that can't be read?** An `out of` with a bad number, or, if there's
   no `out of`, a line whose letters begin that way, such as `out of 200` or `outof: 200`. After any
   other slip, such as `top: 200`, the grades are judged against 100.
 - **Does a misplaced or repeated setting count as one that can't be read?** No. Earlier lines are
   judged against the first setting above the teams, or the default. So a `step: 0.5` at the end of
-  the file can get an earlier team's 67.5 refused first.
+  the file can get an earlier team's 67.5 refused first, and an `out of: 200` a mark of 150.
 
 ## Rules that must always hold
 1. My team's marks average exactly to the team's mark.
@@ -20,7 +37,8 @@
 6. My grade is flagged exactly when leaving out one person's form would change it.
 7. What I call my grades changes nobody's mark, and not who is flagged.
 8. When my file is refused, no earlier line has a mistake, apart from README.md's three exceptions.
-9. Unless someone's target is past a limit, my mark is less than a step from my target.
+9. Unless someone's target is past a limit in the report, my mark is less than a step from my
+   target.
 10. A teammate with the same score as mine is at most a step from my mark.
 
 ## Other rules
