@@ -165,6 +165,51 @@ test "grades with colons are a misplaced setting after the first team" with scen
   })
 }
 
+const red_forms = "Ann: - 5 4\nBob: 5 - 4\nCy: 5 5 -\n"
+
+test "an old mark in a note isn't taken for the team's mark" with scenarios {
+  with_tool(() => {
+    input = "{limits}grades: A 70, B 60, C 50, F 0\nteam Red: 67  # was: 62\n{red_forms}"
+    expect run_command("-", input: input) == printed("""
+      Team Red: 67 (limits 52 to 77)
+      Student  Score  Mark  Grade  Notes
+      Ann      1.056    71  A
+      Bob      1.056    71  A
+      Cy       0.889    59  C
+      ! Ann has 71 (A), but would get 67 (B) without Bob's form
+      ! Bob has 71 (A), but would get 67 (B) without Ann's form
+      ! Cy has 59 (C), but would get 63 (B) without Ann's form, 63 (B) without Bob's form
+
+      Grades that hang on one person's form: 3 of 3
+      """)
+  })
+}
+
+test "settings, headings and forms may end in a comment, and names keep their #" with scenarios {
+  with_tool(() => {
+    input = """
+      step: 0.5 # as last year
+      max up: 10\t#was: 5
+      max down: 15 #
+      grades: Pass 50, Fail 0 # later: Merit 60, Top 70
+      team Car #2: 60
+      Ann #17: - 11 9 # was: 5 5 5
+      Bob: 1 - 1
+      Cy: missing # ill
+      team 3: C# tools: 62.5 # agreed
+      Di: -
+      """
+
+    expect run_command("--csv -", input: input) == printed("""
+      Team,Team mark,Student,Score,Mark,Grade,Hangs on,Notes
+      Car #2,60,Ann #17,1.000,60,Pass,,
+      Car #2,60,Bob,1.050,63,Pass,,
+      Car #2,60,Cy,0.950,57,Pass,,rated no teammates
+      3: C# tools,62.5,Di,1.000,62.5,Pass,,
+      """)
+  })
+}
+
 test "a mark that can't be divided is refused, and no team is printed" with scenarios {
   with_tool(() => {
     teams = "team A: 60\nAnn: -\nteam B: 67.5\nBob: missing\nCy: missing\n"
