@@ -114,9 +114,13 @@ test "a byte-order mark at either end of any line changes nothing" {
   expect read(lines.join("\n")) == read(every_kind_of_line.join("\n"))
 }
 
+fn any_space(edit rng: random.Rng) -> Char {
+  codes = List.filled_by(11, at => 0x2000 + at) + [0x20, 0xa0, 0x1680, 0x202f, 0x205f, 0x3000]
+  Char.of(u32(codes[rng.below(codes.size)])) else panic("it's a character")
+}
+
 // Replaces each space with one or two of any of Unicode's spaces.
 fn respaced(text: Str, edit rng: random.Rng) -> Text {
-  codes = List.filled_by(11, at => 0x2000 + at) + [0x20, 0xa0, 0x1680, 0x202f, 0x205f, 0x3000]
   var changed = ""
   for char in text.chars {
     if char != ' ' {
@@ -124,9 +128,7 @@ fn respaced(text: Str, edit rng: random.Rng) -> Text {
       continue
     }
 
-    for _ in 0..=rng.below(2) {
-      changed.push_char(Char.of(u32(codes[rng.below(codes.size)])) else panic("it's a character"))
-    }
+    for _ in 0..=rng.below(2) { changed.push_char(any_space(edit rng)) }
   }
 
   changed
@@ -169,6 +171,70 @@ test "a name keeps the kind of space that's inside it, and loses those around it
   expect found.teams[0].name == name and found.teams[0].students == [name]
 }
 
+// All that's printed comes from one of these.
+type Reading = accepted(Course) | refused(Mistake)
+
+fn reading_of(lines: [Text]) -> Reading {
+  :accepted(read(lines.join("\n")) catch mistake { return :refused(mistake) })
+}
+
+// Each of these is a mistake in some places, or is nearly read as something else.
+const odd_lines: List<Text> = [
+  "step: 0.5",
+  "step: x",
+  "out of: 50",
+  "grades: 2:1 60, 2:2 0",
+  "grades: Pass: 0",
+  "grades:#1 0",
+  "team 3: C# tools: 62",
+  "team Car #2: 67.5",
+  "team Red:",
+  "Ann #17: - 1",
+  "Di:",
+  ": 1 -",
+  "D\u{1b}i: 1 -",
+  "# step: 2",
+]
+
+// Comments are drawn from what has a meaning elsewhere in a line.
+const comment_pieces: List<Text> = [" ", "\t", "#", ":", ": 5", ",", ";", " 1 -", "was", "missing"]
+
+fn draw_comment(edit rng: random.Rng) -> Text {
+  gap = if rng.below(4) == 0 { '\t' } else { any_space(edit rng) }
+  var comment = "{gap}#"
+  for _ in 0..rng.below(5) { comment.add(comment_pieces[rng.below(comment_pieces.size)]) }
+  comment
+}
+
+test "a comment on a line that has a colon changes nothing that's read or refused" (seed: u64) {
+  var rng = random.new(seed)
+  endings: List<Str> = ["", "", " ", "\u{a0}", "\u{feff}", "\r", "\u{c}"]
+  for _ in 0..20 {
+    var lines = copy every_kind_of_line
+    for _ in 0..rng.below(3) {
+      lines[rng.below(lines.size)] = odd_lines[rng.below(odd_lines.size)]
+    }
+
+    var commented = copy lines
+    for at in 0..lines.size {
+      ending = endings[rng.below(endings.size)]
+      lines[at].add(ending)
+      commented[at].add(ending)
+      if lines[at].has(':') and rng.below(2) == 0 { commented[at].add(draw_comment(edit rng)) }
+    }
+
+    expect (commented, reading_of(commented)) == (commented, reading_of(lines))
+  }
+}
+
+test "a # begins a comment only after a colon and then a space" {
+  expect mistake_in("{limits}team 3: Car #2: 60\nAnn: -")
+    == "3: expected a number from 0 to 1000000 with at most 4 decimal places, not 'Car'"
+  expect mistake_in("{limits}team A: 60# was 62\nAnn: -").ends_with("not '60# was 62'")
+  expect mistake_in("{limits}team A: 60\nAnn:# ill").starts_with("4: '#' isn't a rating")
+  expect mistake_in("{limits}team A: 60\nAnn - # ill").starts_with("4: expected a name and a colon")
+}
+
 test "a control character inside any line gets that line refused" {
   // These are the controls other than tab and LF, then the separators and the direction marks.
   for (first, last) in [(0, 8), (0xb, 0x1f), (0x7f, 0x9f), (0x2028, 0x202e), (0x200e, 0x200f)] {
@@ -181,12 +247,19 @@ test "a control character inside any line gets that line refused" {
 fn expect_refusal_inside_each_line(control: Char) {
   for index, line in every_kind_of_line {
     for at in 1..line.size {
-      var lines = copy every_kind_of_line
-      lines[index].insert(at, "{control}")
-      expect (lines[index], mistake_in(lines.join("\n")))
-        == (lines[index], "{index + 1}: this line has an invisible control character")
+      expect_refusal_of(index, "{line[..at]}{control}{line[at..]}")
     }
+
+    expect_refusal_of(index, "{line} {control}# note")
+    expect_refusal_of(index, "{line} # note{control}step: 0.5")
   }
+}
+
+fn expect_refusal_of(index: Size, line: Str) {
+  var lines = copy every_kind_of_line
+  lines[index] = line
+  expect (line, mistake_in(lines.join("\n")))
+    == (line, "{index + 1}: this line has an invisible control character")
 }
 
 test "mistakes in the settings" {
