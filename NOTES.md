@@ -1,9 +1,6 @@
 # Notes
 
 ## Open questions about the spec
-- **Should a note at the end of a line be a comment, or be refused?** Names may have `#` and colons,
-  so `team Red: 67  # was: 62` is the team "Red: 67 # was" with a mark of 62, and there's no
-  warning. Refusing ` #` after a colon would catch it, but also a name such as `team 3: Car #2`.
 - **Should a missed comma between grades be refused?** Names may have spaces and numbers, so
   `grades: A 70 B 60 F 0`, or the same with semicolons, is one grade, and nobody is flagged.
   Refusing a number between a name's words would catch it, but also `Level 2 pass`.
@@ -40,6 +37,7 @@
 9. Unless someone's target is past a limit in the report, my mark is less than a step from my
    target.
 10. A teammate with the same score as mine is at most a step from my mark.
+11. Adding a comment to a line that has a colon changes nothing that's printed.
 
 ## Other rules
 - A missing form counts as rating every teammate equally. It pulls the team toward its mark, and the
@@ -62,7 +60,8 @@
   spaces are the same. A no-break or a wide space inside a name is printed as it was written.
 - A student can't have the name of a setting, or one whose first word is "team" or begins with `#`.
 - The file has to be UTF-8, and control characters, including text direction marks, are refused,
-  even in a comment. Tabs are allowed, and so is any white space at either end of a line.
+  even in a comment. Tabs are allowed, and so is any white space at either end of a line, or before
+  the space that begins a comment.
 - A byte-order mark at either end of any line is ignored, so files that have one can be joined.
 - A file that isn't UTF-8 is refused as a whole, with no line, whatever else is wrong with it.
 - A file with no team has that mistake on its last line, and a missing limit is one on the first

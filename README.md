@@ -14,7 +14,8 @@ early, as by `| head`, it stops quietly with 141.
 
 ## The course file
 example.txt is a whole one. Settings come first, and a line that begins with `#` is a comment.
-A `#` later in a line doesn't start one.
+After a line's first colon, a `#` that follows any kind of space begins a comment too, as in
+`team Red: 67  # was: 62`.
 
     step: 0.5
     max up: 10
@@ -35,7 +36,9 @@ A `#` later in a line doesn't start one.
 | `grades` | Each grade's name and lowest mark. One has to start at 0 | Each mark is its own grade |
 
 The name of a grade, a team or a student may have colons, as in `grades: 1st 70, 2:1 60, Fail 0` or
-`team 3: Solar car: 65`.
+`team 3: Solar car: 65`. It may have a `#` too, as in `team Car #2: 60`, `team 3: C# tools: 60` or
+`Ann #17: - 1 1`, but not one that would begin a comment. So `team 3: Car #2: 60` is a mistake,
+since "Car" isn't a mark.
 
 Under a team's name and mark, each line is one student's form. **Its columns are the team's members,
 in the order of the lines,** so above, Ann gave herself 5, Bob 5, Chloe 4 and Dev 2. A rating is any

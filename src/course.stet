@@ -81,10 +81,10 @@ fn read_entries(text: Str) -> List<Entry> {
   var entries = List<Entry>(), is_in_team = false
   for index, raw in text.lines() {
     line = index + 1
-    content = unicode.trim_where(raw, char => char.is_space() or char == byte_order_mark)
+    (content, comment) = cut_comment(trim_line(raw))
 
     // This goes for comments too, since an editor may show what follows a control as a new line.
-    if content.chars.any(char => char != '\t' and char.is_unsafe_to_print()) {
+    if has_control(content) or has_control(comment) {
       entries.push(flawed_entry(line, content, "this line has an invisible control character"))
       continue
     }
@@ -97,6 +97,27 @@ fn read_entries(text: Str) -> List<Entry> {
   }
 
   entries
+}
+
+fn trim_line(text: Str) -> Str {
+  unicode.trim_where(text, char => char.is_space() or char == byte_order_mark)
+}
+
+// After a line's first colon, a space and a `#` begin a comment. What's before them is trimmed as
+// it would be with no comment.
+fn cut_comment(line: Str) -> (Str, Str) {
+  colon = line.find(':') else return (line, "")
+  for (at, char) in unicode.char_indices(line) {
+    if at > colon and char.is_space() and line[at + char.utf8_size()..].starts_with("#") {
+      return (trim_line(line[..at]), line[at..])
+    }
+  }
+
+  (line, "")
+}
+
+fn has_control(text: Str) -> Bool {
+  text.chars.any(char => char != '\t' and char.is_unsafe_to_print())
 }
 
 fn read_entry(line: Int, content: Str, is_in_team: Bool) -> Entry {

@@ -128,6 +128,14 @@ fn name_of(number: Int, pieces: [Piece]) -> Text {
   "{number}{pieces.map(piece => piece.text).join("")}".words().list().join(" ")
 }
 
+// After a line's first colon, a space and a # would begin a comment.
+fn after_colon(text: Str) -> Text { text.replace(" #", "#") }
+
+fn as_label(name: Str) -> Text {
+  (before, some(after)) = name.cut(':') else return name
+  "{before}:{after_colon(after)}"
+}
+
 fn named_file(grade_names: [Text], team_name: Str, students: [Text]) -> Text {
   """
     max up: 10
@@ -143,7 +151,8 @@ fn named_file(grade_names: [Text], team_name: Str, students: [Text]) -> Text {
 test "grades, teams and students keep their names, which change no mark and no flag" (
   pieces: [List<Piece>; 7],
 ) {
-  names = List.filled_by(7, at => name_of(at, pieces[at]))
+  drawn = List.filled_by(7, at => name_of(at, pieces[at]))
+  names = drawn[..3].map(name => after_colon(name)) + drawn[3..].map(name => as_label(name))
   [top, middle, bottom, team_name, ann, bob, cy] = names else panic("there are seven names")
   team = of(course.read(named_file(names[..3], team_name, names[4..])))[0]
 
