@@ -210,6 +210,30 @@ test "settings, headings and forms may end in a comment, and names keep their #"
   })
 }
 
+test "grades that have lost a comma are refused" with scenarios {
+  with_tool(() => {
+    list = each("A 70 B 60, C 50, F 0", "A 70; B 60; F 0", "A 70;B 60;F 0", "Level 2 pass 50, F 0")
+    expect run_command("-", input: "{limits}grades: {list}\nteam Red: 67\n{red_forms}") == refused(
+      1,
+      "line 3: put a comma between grades, as in 'grades: A 70, B 60, F 0'. "
+        + "If a number is inside a name, join it on, as in 'Level-2 pass'",
+    )
+  })
+}
+
+test "a grade's name may begin or end with a number, or have one joined on" with scenarios {
+  with_tool(() => {
+    grades = "grades: Level 2 70, Upper 2nd class 60, Level-2 pass 50, 5 0\n"
+    both = "63 (Upper 2nd class) without Ann's form, 63 (Upper 2nd class) without Bob's form"
+    expect run_command("--csv -", input: "{limits}{grades}team Red: 67\n{red_forms}") == printed("""
+      Team,Team mark,Student,Score,Mark,Grade,Hangs on,Notes
+      Red,67,Ann,1.056,71,Level 2,67 (Upper 2nd class) without Bob's form,
+      Red,67,Bob,1.056,71,Level 2,67 (Upper 2nd class) without Ann's form,
+      Red,67,Cy,0.889,59,Level-2 pass,"{both}",
+      """)
+  })
+}
+
 test "a mark that can't be divided is refused, and no team is printed" with scenarios {
   with_tool(() => {
     teams = "team A: 60\nAnn: -\nteam B: 67.5\nBob: missing\nCy: missing\n"
