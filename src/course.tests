@@ -282,6 +282,43 @@ test "reads grades in any order, with spaces in their names" {
     == ["Fail=0", "First=70", "Upper second=59.5"]
 }
 
+const grade_names: List<Text> = [
+  "A", "5", "2:1", "Level 2", "2 Fair", "7 8", "Upper 2nd class", "C#",
+]
+
+// Each grade's name and mark as they're written, in any order. The marks are 0, 10, 20 and so on.
+fn draw_grades(edit rng: random.Rng) -> List<Text> {
+  var names = copy grade_names
+  rng.shuffle(edit names)
+  endings: List<Str> = ["", "", ".", ".0000"]
+  var items = List.filled_by(2 + rng.below(4), at => {
+    respaced("{names[at]} {10 * at}{endings[rng.below(endings.size)]}", edit rng)
+  })
+
+  rng.shuffle(edit items)
+  items
+}
+
+test "grades are accepted with all their commas, and refused without any one" (seed: u64) {
+  var rng = random.new(seed)
+  items = draw_grades(edit rng)
+  rest = "\n{limits}team A: 60\nAnn: -"
+  expect read("grades: {items.join(",")}{rest}").grades.bands.size == items.size
+
+  // Each bit of `lost` says whether one comma is left out.
+  slips: List<Str> = [" ", "\t", ";", "; ", " ; "]
+  for lost in 1..1 << (items.size - 1) {
+    var line = "grades: {items[0]}"
+    for at, item in items[1..] {
+      gap = if (lost >> at) & 1 == 1 { slips[rng.below(slips.size)] } else { ", " }
+      line.add("{respaced(gap, edit rng)}{item}")
+    }
+
+    expect (line, mistake_in("{line}{rest}").starts_with("1: put a comma between grades"))
+      == (line, true)
+  }
+}
+
 test "a colon may be anywhere in a grade's name" {
   name = each("2:1", ":", "Fail:", ":F", "Fail: resit", "grades: F")
   found = read("{limits}{each("grades", "GRADES ")}: {name} 0\nteam A: 60\nAnn: -")
