@@ -1,9 +1,11 @@
 # Notes
 
 ## Open questions about the spec
-- **Should a missed comma between grades be refused?** Names may have spaces and numbers, so
-  `grades: A 70 B 60 F 0`, or the same with semicolons, is one grade, and nobody is flagged.
-  Refusing a number between a name's words would catch it, but also `Level 2 pass`.
+- **Should a grade's name be allowed to begin with `#`?** It is, as in `grades: F 0,#1 90`. But with
+  a space for that comma, `#1 90` is a comment, so the file is accepted without that grade. Rules 11
+  and 12 clash there, and 11 wins. Refusing such names would make both hold.
+- **Should other separators between grades be refused?** `grades: A 70/B 60/F 0`, or the same with
+  full-width commas, is still one grade, and nobody is flagged, since `70/B` doesn't read as a mark.
 - **Should the CSV protect names from Excel?** They're written as they are, with no byte-order mark,
   so Excel may turn the grade 2:1 into a time and the student 00123 into 123, and garble Zoë. A ' in
   front and a byte-order mark would stop that, but a gradebook that imports the file would get them.
@@ -38,6 +40,8 @@
    target.
 10. A teammate with the same score as mine is at most a step from my mark.
 11. Adding a comment to a line that has a colon changes nothing that's printed.
+12. If I leave out any of the commas between my grades, keeping a space there, the file is refused,
+    unless a `#` after that space begins a comment.
 
 ## Other rules
 - A missing form counts as rating every teammate equally. It pulls the team toward its mark, and the

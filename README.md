@@ -40,6 +40,10 @@ The name of a grade, a team or a student may have colons, as in `grades: 1st 70,
 `Ann #17: - 1 1`, but not one that would begin a comment. So `team 3: Car #2: 60` is a mistake,
 since "Car" isn't a mark.
 
+Put commas between the grades. So that a lost one is noticed, a grade's name can't have a semicolon,
+or a word that reads as a mark between two other words. `Level 2`, `Upper 2nd class` and `2:1` are
+accepted, but `Level 2 pass` isn't, so write `Level-2 pass`.
+
 Under a team's name and mark, each line is one student's form. **Its columns are the team's members,
 in the order of the lines,** so above, Ann gave herself 5, Bob 5, Chloe 4 and Dev 2. A rating is any
 number from 0 up, and `-` is a blank. Write `missing` for a student who handed in no form.

@@ -236,6 +236,13 @@ fn read_grades(entry: Entry, out_of: Mark?) -> Grades {
       "expected each grade's name and lowest mark, as in 'grades: A 70, B 60, F 0'"
     )
 
+    if is_run_together(name) {
+      fail entry.mistake(
+        "put a comma between grades, as in 'grades: A 70, B 60, F 0'. "
+          + "If a number is inside a name, join it on, as in 'Level-2 pass'"
+      )
+    }
+
     if out_of is some(top) and lowest > top {
       fail entry.mistake("grade {name} is above the top mark, {numbers.show(top)}")
     }
@@ -258,6 +265,13 @@ fn read_band(item: Str) -> Band? {
   (name, number) = unicode.split_suffix_where(unicode.trim(item), char => not char.is_space())
   if name.is_empty() { return none }
   Band { name: unicode.trim(name), lowest: try numbers.read_mark(number) }
+}
+
+// A lost comma leaves one grade's mark inside the next one's name, as in "A 70 B" or "A 70;B".
+fn is_run_together(name: Str) -> Bool {
+  if name.has(';') { return true }
+  words = unicode.words(name)
+  words.size > 2 and words[1..words.size - 1].any(word => numbers.read_mark(word) is not none)
 }
 
 fn read_team(heading: Entry, members: [Entry], rules: Rules, edit student_names: Names) -> Team {

@@ -136,6 +136,19 @@ fn as_label(name: Str) -> Text {
   "{before}:{after_colon(after)}"
 }
 
+// A mark between two words is refused, so it's joined on, as README.md advises.
+fn as_grade_name(name: Str) -> Text {
+  text = after_colon(name)
+  words = text.words().list()
+  var joined: Text = words[0]
+  for at in 1..words.size {
+    is_inner_mark = at < words.size - 1 and words[at].to_int() is some(0..=1_000_000)
+    joined.add(if is_inner_mark { "-{words[at]}" } else { " {words[at]}" })
+  }
+
+  joined
+}
+
 fn named_file(grade_names: [Text], team_name: Str, students: [Text]) -> Text {
   """
     max up: 10
@@ -152,7 +165,7 @@ test "grades, teams and students keep their names, which change no mark and no f
   pieces: [List<Piece>; 7],
 ) {
   drawn = List.filled_by(7, at => name_of(at, pieces[at]))
-  names = drawn[..3].map(name => after_colon(name)) + drawn[3..].map(name => as_label(name))
+  names = drawn[..3].map(name => as_grade_name(name)) + drawn[3..].map(name => as_label(name))
   [top, middle, bottom, team_name, ann, bob, cy] = names else panic("there are seven names")
   team = of(course.read(named_file(names[..3], team_name, names[4..])))[0]
 
