@@ -271,6 +271,20 @@ test "the mistake on the earliest line is reported, whatever its kind" with scen
   })
 }
 
+test "a misplaced setting gets no correct mark or grade blamed" with scenarios {
+  with_tool(() => {
+    halves = "team Red: 67.5\n{red_forms}team Blue: 60\nDi: -\n"
+    expect run_command("-", input: "{limits}{halves}step: 0.5\n")
+      == refused(1, "line 9: settings go before the first team")
+
+    high = "grades: A 140, F 0\nteam Red: 150\n{red_forms}team Blue: 120\n"
+    expect run_command("-", input: "{limits}{high}Di: -\nout of: 200\n")
+      == refused(1, "line 10: settings go before the first team")
+    expect run_command("-", input: "{limits}{high}Di: x\nout of: 200\n")
+      == refused(1, "line 9: 'x' isn't a rating. Write a number such as 4 or 2.5, or - for a blank")
+  })
+}
+
 test "a heading that can't be read gets no line of the team above blamed" with scenarios {
   with_tool(() => {
     teams = "team A: 67.5\nAnn: - 1\nBob: 1 -\nteam B 60\nCy: - 1\nDi: 1 -\n"
