@@ -2,6 +2,7 @@
 // model knows what it wrote on each line, so it lists every mistake without reading the file.
 import random
 import ./course { Mistake }
+import ./courses
 import ./results
 
 // `sets` is the setting that the line names, and `complaint` is part of the message that it earns.
@@ -35,10 +36,14 @@ type Member =
   | no_form
   | short
   | bad_rating
-  | misplaced
+  | misplaced_grades
+  | misplaced_step
+  | misplaced_top
   | colonless
   | nameless
   | control
+
+fn Member.is_setting(self) -> Bool { self is :misplaced_grades | :misplaced_step | :misplaced_top }
 
 type Draft {
   lines: List<Text> = [],
@@ -46,9 +51,27 @@ type Draft {
   settings: List<SettingLine> = [],
   has_twin_team: Bool = false,
   has_twin_student: Bool = false,
+  has_misplaced_setting: Bool = false,
 }
 
 fn Draft.note(edit self, line: Int, message: Str) { @mistakes.push(Mistake { line, message }) }
+
+const too_high_grade = "is above the top mark"
+const too_high_mark = "but marks are out of 100"
+const indivisible_mark = "can't average 67.5"
+
+fn Draft.earliest_mistake(self) -> Mistake? {
+  excused: List<Str> = if @has_misplaced_setting {
+    [too_high_grade, too_high_mark, indivisible_mark]
+  } else {
+    []
+  }
+
+  @mistakes
+    .filter(mistake => not excused.has(mistake.message))
+    .sorted_by(mistake => mistake.line)
+    .first()
+}
 
 fn Draft.setting(self, name: Str) -> SettingLine? {
   @settings.first_where(line => line.sets == name)
@@ -73,7 +96,7 @@ fn Draft.write_settings(edit self, settings: [SettingLine]) {
     }
 
     if setting.complaint != "" { @note(at + 1, setting.complaint) }
-    if setting is :high_grades and @top_mark() == 100 { @note(at + 1, "is above the top mark") }
+    if setting is :high_grades and @top_mark() == 100 { @note(at + 1, too_high_grade) }
   }
 }
 
@@ -85,7 +108,7 @@ fn Draft.write_team(edit self, heading: Heading, members: [Member]) {
   if heading is :nameless { @note(line, "the team needs a name") }
   if members.is_empty() { @note(line, "has no students") }
   if heading is :bad_mark { @note(line, "expected a number") }
-  if heading is :high_mark and @top_mark() == 100 { @note(line, "but marks are out of 100") }
+  if heading is :high_mark and @top_mark() == 100 { @note(line, too_high_mark) }
   @lines.push(match heading {
     :sound => "team T{line}: 60"
     :twin => "team Twin: 60"
@@ -97,14 +120,15 @@ fn Draft.write_team(edit self, heading: Heading, members: [Member]) {
 
   @write_members(members)
   is_off_step = heading is :half_mark and members.size % 2 == 1 and @setting("step") != :half_step
-  if is_off_step and @mistakes.size == mistakes_above { @note(line, "can't average 67.5") }
+  if is_off_step and @mistakes.size == mistakes_above { @note(line, indivisible_mark) }
 }
 
 fn Draft.write_members(edit self, members: [Member]) {
   twins = members.count(member => member is :twin)
   repeats = if @has_twin_student { twins } else { max(twins - 1, 0) }
-  strays =
-    repeats + members.count(member => member is :misplaced | :colonless | :nameless | :control)
+  strays = repeats
+    + members.count(member => member.is_setting() or member is :colonless | :nameless | :control)
+  if members.any(member => member.is_setting()) { @has_misplaced_setting = true }
 
   // A correct form has no rating for a stray line, so counting that line would get it blamed.
   form = " 1".repeat(members.size - strays)
@@ -117,7 +141,9 @@ fn Draft.write_members(edit self, members: [Member]) {
       :no_form => ("S{line}: missing", "")
       :short => ("S{line}:{form[2..]}", if strays == 0 { "for a team of" } else { "" })
       :bad_rating => ("S{line}: x{form}", "'x' isn't a rating")
-      :misplaced => ("grades: 2:1 60, 2:2 0", "settings go before the first team")
+      :misplaced_grades => ("grades: 2:1 60, 2:2 0", "settings go before the first team")
+      :misplaced_step => ("step: 0.5", "settings go before the first team")
+      :misplaced_top => ("out of: x", "settings go before the first team")
       :colonless => ("team T{line} 60", "expected a name and a colon")
       :nameless => (":{form}", "there's no name before the colon")
       :control => ("S\u{1b}{line}:{form}", "an invisible control character")
@@ -158,7 +184,7 @@ fn draw(edit rng: random.Rng) -> Draft {
 
 fn expect_earliest_mistake(draft: Draft) {
   text = draft.lines.join("\n")
-  earliest = draft.mistakes.sorted_by(mistake => mistake.line).first()
+  earliest = draft.earliest_mistake()
   _ = results.of(course.read(text)) catch found {
     expect (text, earliest?.line) == (text, found.line)
     expect earliest is some(expected) and found.message.contains(expected.message)
@@ -184,4 +210,30 @@ test "the earliest mistake is reported among any three settings" {
       }
     }
   }
+}
+
+// This doesn't use the model above. It starts from courses whose marks need their settings.
+test "wherever a setting is moved among the teams, only its place is blamed" (seed: u64) {
+  var rng = random.new(seed)
+  file = courses.draw(edit rng).file()
+  lines = file.lines()
+  heading = lines.find_where(line => line.starts_with("team ")) else panic("a course has a team")
+  for from in 0..heading {
+    for to in heading..lines.size {
+      var moved = copy lines
+      moved.insert(to, moved.remove(from))
+      expected = if lines[from].starts_with("max ") {
+        Mistake { line: heading, message: "set both 'max up' and 'max down' before the first team" }
+      } else {
+        Mistake { line: to + 1, message: "settings go before the first team" }
+      }
+
+      expect (moved, mistake_in(moved.join("\n"))) == (moved, expected)
+    }
+  }
+}
+
+fn mistake_in(text: Str) -> Mistake? {
+  _ = course.read(text) catch mistake { return mistake }
+  none
 }
