@@ -23,9 +23,6 @@
 - **Which lines are a top mark that can't be read?** An `out of` with a bad number, or, if there's
   no `out of`, a line whose letters begin that way, such as `out of 200` or `outof: 200`. After any
   other slip, such as `top: 200`, the grades are judged against 100.
-- **Does a misplaced or repeated setting count as one that can't be read?** No. Earlier lines are
-  judged against the first setting above the teams, or the default. So a `step: 0.5` at the end of
-  the file can get an earlier team's 67.5 refused first, and an `out of: 200` a mark of 150.
 
 ## Rules that must always hold
 1. My team's marks average exactly to the team's mark.
@@ -35,13 +32,14 @@
 5. I never get a lower mark than a teammate who was rated below me.
 6. My grade is flagged exactly when leaving out one person's form would change it.
 7. What I call my grades changes nobody's mark, and not who is flagged.
-8. When my file is refused, no earlier line has a mistake, apart from README.md's three exceptions.
+8. When my file is refused, no earlier line has a mistake, apart from README.md's four exceptions.
 9. Unless someone's target is past a limit in the report, my mark is less than a step from my
    target.
 10. A teammate with the same score as mine is at most a step from my mark.
 11. Adding a comment to a line that has a colon changes nothing that's printed.
 12. If I leave out any of the commas between my grades, keeping a space there, the file is refused,
     unless a `#` after that space begins a comment.
+13. A setting in the wrong place never gets me told to change a mark.
 
 ## Other rules
 - A missing form counts as rating every teammate equally. It pulls the team toward its mark, and the
@@ -72,5 +70,6 @@
   team's line.
 - A team whose size is in doubt isn't refused for having no students. A repeated name casts doubt on
   the team where it's repeated, and not on an earlier team that has it.
+- If a setting is repeated above the teams, earlier lines are judged against the first of the two.
 - Flags don't change the exit code.
 - In the CSV, a name that a spreadsheet would run as a formula gets a ' in front.

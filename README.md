@@ -49,12 +49,14 @@ in the order of the lines,** so above, Ann gave herself 5, Bob 5, Chloe 4 and De
 number from 0 up, and `-` is a blank. Write `missing` for a student who handed in no form.
 
 If the file has mistakes, the one on the earliest line is reported, and no marks are printed. So
-that one slip doesn't get a correct line blamed, there are three exceptions:
+that one slip doesn't get a correct line blamed, there are four exceptions:
 - A team's size is in doubt if it has a repeated student's name, a misplaced setting, or a line that
   can't be read (no name and colon, or a control character). Its counts of ratings then aren't
   judged.
 - A team's mark is refused as indivisible only if that team has no other mistake.
 - Nothing is judged against a setting that can't be read.
+- While there's any setting below the first team's heading, no team's mark is refused as
+  indivisible, and no mark or grade is refused for being above the top mark.
 
 ## The report
 

@@ -53,16 +53,30 @@ pub fn read(text: Str) -> Course {
   starts = List.filled_by(entries.size, at => at).filter(at => entries[at].team_name() is not none)
   first = starts.first() else fail mistake_without_teams(entries, max(text.lines().size, 1))
 
-  settings = read_settings(entries[..first])
+  // The lines under each heading.
+  rosters = List.filled_by(
+    starts.size,
+    at => entries[starts[at] + 1..(starts.get(at + 1) else entries.size)],
+  )
+
+  // A misplaced setting may be the very one that a mark needs, so no mark is judged by the others.
+  are_rules_in_doubt = rosters.any(members => has_setting(members))
+
+  settings = read_settings(entries[..first], are_rules_in_doubt)
   (some(max_up), some(max_down)) = (settings.max_up, settings.max_down)
     else fail entries[first].mistake("set both 'max up' and 'max down' before the first team")
   rules = Rules { step: settings.step, max_up, max_down, out_of: settings.out_of }
 
   var teams = List<Team>(), team_names = Names {}, student_names = Names {}
-  for at, start in starts {
-    end = starts.get(at + 1) else entries.size
-    team_names.add(entries[start], "")
-    teams.push(read_team(entries[start], entries[start + 1..end], rules, edit student_names))
+  for at, members in rosters {
+    // If the rules are in doubt, the loop never finishes, since it fails at the misplaced setting.
+    invariant every earlier in rosters[..at] { not has_setting(earlier) }
+    invariant are_rules_in_doubt
+      or every team in teams { rules.can_divide(team.mark, team.students.size) }
+
+    heading = entries[starts[at]]
+    team_names.add(heading, "")
+    teams.push(read_team(heading, members, rules, are_rules_in_doubt, edit student_names))
   }
 
   Course { rules, grades: settings.grades, teams }
@@ -70,7 +84,7 @@ pub fn read(text: Str) -> Course {
 
 // The lack of a team is a mistake on the last line, unless that line can't be read.
 fn mistake_without_teams(entries: [Entry], last_line: Int) -> Mistake {
-  _ = read_settings(entries) catch mistake {
+  _ = read_settings(entries, are_rules_in_doubt: false) catch mistake {
     if mistake.line < last_line or entries.last()?.flaw is not none { return mistake }
   }
 
@@ -173,6 +187,8 @@ fn Entry.setting(self) -> Setting? {
   Setting.all.first_where(setting => label.equals_no_case_ascii(setting.label))
 }
 
+fn has_setting(entries: [Entry]) -> Bool { entries.any(entry => entry.setting() is not none) }
+
 fn Entry.number(self) -> Mark {
   numbers.read_mark(@value) else fail @mistake(
     "expected a number from 0 to 1000000 with at most 4 decimal places, not '{@value}'"
@@ -191,7 +207,7 @@ fn Names.add(edit self, entry: Entry, advice: Str) {
   @lines[key] = entry.line
 }
 
-fn read_settings(entries: [Entry]) -> Settings {
+fn read_settings(entries: [Entry], are_rules_in_doubt: Bool) -> Settings {
   var settings = Settings {}, seen = Names {}
   for entry in entries {
     if entry.flaw is some(flaw) { fail entry.mistake(flaw) }
@@ -207,7 +223,8 @@ fn read_settings(entries: [Entry]) -> Settings {
       :max_up => settings.max_up = entry.number()
       :max_down => settings.max_down = entry.number()
       :out_of => settings.out_of = entry.number()
-      :grades => settings.grades = read_grades(entry, top_mark(entries))
+      :grades => settings.grades =
+        read_grades(entry, if are_rules_in_doubt { none } else { top_mark(entries) })
     }
   }
 
@@ -274,8 +291,17 @@ fn is_run_together(name: Str) -> Bool {
   words.size > 2 and words[1..words.size - 1].any(word => numbers.read_mark(word) is not none)
 }
 
-fn read_team(heading: Entry, members: [Entry], rules: Rules, edit student_names: Names) -> Team {
-  claim if succeeds { rules.can_divide(result.mark, result.students.size) }
+fn read_team(
+  heading: Entry,
+  members: [Entry],
+  rules: Rules,
+  are_rules_in_doubt: Bool,
+  edit student_names: Names,
+) -> Team {
+  claim if succeeds { not has_setting(members) }
+  claim if succeeds and not are_rules_in_doubt {
+    rules.can_divide(result.mark, result.students.size)
+  }
 
   name = heading.team_name() else panic("a heading names a team")
   if name.is_empty() {
@@ -285,7 +311,7 @@ fn read_team(heading: Entry, members: [Entry], rules: Rules, edit student_names:
   if members.is_empty() { fail heading.mistake("team {name} has no students") }
 
   mark = heading.number()
-  if mark > rules.out_of {
+  if mark > rules.out_of and not are_rules_in_doubt {
     fail heading.mistake(
       "the mark is {heading.value}, but marks are out of {numbers.show(rules.out_of)}"
     )
@@ -307,6 +333,8 @@ fn read_team(heading: Entry, members: [Entry], rules: Rules, edit student_names:
     forms: members.map(member => read_form(member, members.size)),
   }
 
+  if are_rules_in_doubt { return team }
+
   // This comes after the lines below the heading, since mending one may change the team's size.
   _ = rules.budget(mark, members.size) catch reason {
     fail heading.mistake(explain(reason, rules, team))
@@ -317,6 +345,8 @@ fn read_team(heading: Entry, members: [Entry], rules: Rules, edit student_names:
 
 // Fails at the first line that isn't a new student's.
 fn add_students(members: [Entry], edit student_names: Names) {
+  claim if succeeds { not has_setting(members) }
+
   for member in members {
     if member.flaw is some(flaw) { fail member.mistake(flaw) }
     if member.setting() is not none { fail member.mistake("settings go before the first team") }
