@@ -293,6 +293,22 @@ test "a heading that can't be read gets no line of the team above blamed" with s
   })
 }
 
+test "a mistyped heading shows in the lines that were counted as the team" with scenarios {
+  with_tool(() => {
+    teams = "team Red: 67\n{red_forms}Team2: 60\nDi: - 1\nEd: 1 -\n"
+    expect run_command("-", input: "{limits}{teams}") == refused(
+      1,
+      "line 4: Ann has 3 ratings for a team of 6 (lines 4 to 9). Write one for each member, "
+        + "with - for a blank or a self-rating, or write 'missing'",
+    )
+    expect run_command("-", input: "{limits}team Red: 67\nAnn: - 1\n#12 Cy: 1 -\n") == refused(
+      1,
+      "line 4: Ann has 2 ratings for a team of 1 (line 4). Write one for each member, "
+        + "with - for a blank or a self-rating, or write 'missing'",
+    )
+  })
+}
+
 test "each kind of failure has its exit code" with scenarios {
   with_tool(() => {
     write_file("latin1.txt", [u8(0xe9), u8('\n')])
