@@ -36,6 +36,8 @@ type Member =
   | no_form
   | short
   | bad_rating
+  | after_gap  // a sound form below a blank line and a comment
+  | mistyped_heading
   | misplaced_grades
   | misplaced_step
   | misplaced_top
@@ -131,15 +133,28 @@ fn Draft.write_members(edit self, members: [Member]) {
   if members.any(member => member.is_setting()) { @has_misplaced_setting = true }
 
   // A correct form has no rating for a stray line, so counting that line would get it blamed.
-  form = " 1".repeat(members.size - strays)
+  size = members.size - strays
+  form = " 1".repeat(size)
+  var counted = List<Int>(), miscounts = List<(Int, Text)>()
   for member in members {
+    if member is :after_gap { @lines += ["", "#12 Cy: -"] }
     line = @lines.size + 1
+    counted.push(line)
+    if member is :short {
+      miscounts.push((line, "S{line} has {(size - 1).with_noun("rating", "ratings")}"))
+    }
+
+    if member is :mistyped_heading and size > 1 {
+      miscounts.push((line, "Team{line} has 1 rating"))
+    }
+
     is_repeat = member is :twin and replace(edit @has_twin_student, true)
     (text, complaint): (Text, Str) = match member {
-      :sound => ("S{line}:{form}", "")
+      :sound | :after_gap => ("S{line}:{form}", "")
       :twin => ("Twin:{form}", if is_repeat { "is already on line" } else { "" })
       :no_form => ("S{line}: missing", "")
-      :short => ("S{line}:{form[2..]}", if strays == 0 { "for a team of" } else { "" })
+      :short => ("S{line}:{form[2..]}", "")
+      :mistyped_heading => ("Team{line}: 60", "")
       :bad_rating => ("S{line}: x{form}", "'x' isn't a rating")
       :misplaced_grades => ("grades: 2:1 60, 2:2 0", "settings go before the first team")
       :misplaced_step => ("step: 0.5", "settings go before the first team")
@@ -151,6 +166,12 @@ fn Draft.write_members(edit self, members: [Member]) {
 
     @lines.push(text)
     if complaint != "" { @note(line, complaint) }
+  }
+
+  if strays > 0 { return }
+  for (line, problem) in miscounts {
+    span = if size == 1 { "line {line}" } else { "lines {counted[0]} to {counted[size - 1]}" }
+    @note(line, "{problem} for a team of {size} ({span}). Write one for each member")
   }
 }
 
