@@ -9,9 +9,6 @@
 - **Should the CSV protect names from Excel?** They're written as they are, with no byte-order mark,
   so Excel may turn the grade 2:1 into a time and the student 00123 into 123, and garble Zoë. A ' in
   front and a byte-order mark would stop that, but a gradebook that imports the file would get them.
-- **Should a mistyped heading put a team's size in doubt?** `Team2: 60` is a student of the team
-  above, whose first form is then blamed for its count of ratings. A student written as `#12 Cy` or
-  `Team lead Cy` gets a correct form blamed too. A fourth exception could cover these.
 - **Should a grade that a tie decided be flagged?** Two students with 69.5 get 70 and 69 by the order
   of their lines, even if an A starts at 70. There's a note, but no `!`, since no form decided it.
 - **Which other spellings are the same name?** `Işık` and `IŞIK` count as two students, and so do

@@ -58,6 +58,10 @@ that one slip doesn't get a correct line blamed, there are four exceptions:
 - While there's any setting below the first team's heading, no team's mark is refused as
   indivisible, and no mark or grade is refused for being above the top mark.
 
+A mistyped heading, such as `Team2: 60`, is read as a student of the team above. It shows up as a
+wrong count of ratings there: `Ann has 3 ratings for a team of 6 (lines 4 to 9).` Those are the
+lines of the first and last students who were counted, so look for the heading among them.
+
 ## The report
 
     Team Falcons: 66 (limits 51 to 76)

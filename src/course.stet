@@ -330,7 +330,7 @@ fn read_team(
     name,
     mark,
     students: members.map(member => member.label),
-    forms: members.map(member => read_form(member, members.size)),
+    forms: members.map(member => read_form(member, members)),
   }
 
   if are_rules_in_doubt { return team }
@@ -365,17 +365,25 @@ fn read_ratings(member: Entry) -> Form? {
   }
 }
 
-fn read_form(member: Entry, team_size: Size) -> Form {
-  form = read_ratings(member) else return forms.missing_form(team_size)
-  if form.size != team_size {
+fn read_form(member: Entry, members: [Entry]) -> Form {
+  form = read_ratings(member) else return forms.missing_form(members.size)
+  if form.size != members.size {
     found = form.size.with_noun("rating", "ratings")
     fail member.mistake(
-      "{member.label} has {found} for a team of {team_size}. Write one for each member, "
-        + "with - for a blank or a self-rating, or write 'missing'"
+      "{member.label} has {found} for a team of {members.size} ({lines_of(members)}). "
+        + "Write one for each member, with - for a blank or a self-rating, or write 'missing'"
     )
   }
 
   form
+}
+
+// This shows up a mistyped heading, which is counted as a student of the team above.
+fn lines_of(members: [Entry]) -> Text {
+  require members.size > 0
+
+  (first, last) = (members[0].line, members[members.size - 1].line)
+  if first == last { "line {first}" } else { "lines {first} to {last}" }
 }
 
 fn explain(reason: Indivisible, rules: Rules, team: Team) -> Text {

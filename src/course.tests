@@ -364,8 +364,10 @@ test "mistakes in a student's line" {
   expect mistake_in("{start}B\u{1b}ob: 1 -") == "5: this line has an invisible control character"
   expect mistake_in("{start}Bob: -1 -")
     == "5: '-1' isn't a rating. Write a number such as 4 or 2.5, or - for a blank"
-  expect mistake_in("{start}Bob: 1").starts_with("5: Bob has 1 rating for a team of 2.")
-  expect mistake_in("{start}Bob:").starts_with("5: Bob has 0 ratings for a team of 2.")
+  expect mistake_in("{start}Bob: 1")
+    .starts_with("5: Bob has 1 rating for a team of 2 (lines 4 to 5).")
+  expect mistake_in("{start}Bob:")
+    .starts_with("5: Bob has 0 ratings for a team of 2 (lines 4 to 5).")
   expect mistake_in("{start}Bob: 1 -\nteam B: 50\nANN: -")
     == "7: 'ANN' is already on line 4. If these are two people, add their student numbers"
 }

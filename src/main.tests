@@ -254,7 +254,7 @@ test "the mistake on the earliest line is reported, whatever its kind" with scen
     short = "team A: 60\nAnn: - 1\nBob: 1 - 1\nCy: 1 1 -\n"
     expect run_command("-", input: "{limits}{short}team B: 60\nDi -\n") == refused(
       1,
-      "line 4: Ann has 2 ratings for a team of 3. Write one for each member, "
+      "line 4: Ann has 2 ratings for a team of 3 (lines 4 to 6). Write one for each member, "
         + "with - for a blank or a self-rating, or write 'missing'",
     )
 
