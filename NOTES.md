@@ -6,20 +6,9 @@
   and 12 clash there, and 11 wins. Refusing such names would make both hold.
 - **Should other separators between grades be refused?** `grades: A 70/B 60/F 0`, or the same with
   full-width commas, is still one grade, and nobody is flagged, since `70/B` doesn't read as a mark.
-- **Should the CSV protect names from Excel?** They're written as they are, with no byte-order mark,
-  so Excel may turn the grade 2:1 into a time and the student 00123 into 123, and garble Zoë. A ' in
-  front and a byte-order mark would stop that, but a gradebook that imports the file would get them.
-- **Should a grade that a tie decided be flagged?** Two students with 69.5 get 70 and 69 by the order
-  of their lines, even if an A starts at 70. There's a note, but no `!`, since no form decided it.
-- **Which other spellings are the same name?** `Işık` and `IŞIK` count as two students, and so do
-  names that differ by a zero-width character. Merging them could refuse two real people.
-- **In a team, is a line that begins `grades:` and has another colon a student or a misplaced
-  setting?** `grades: Ann: 1 0` could be either. It's a student if it has no comma and ends in a
-  colon, a space and a form. Otherwise it's the setting. So a misplaced `grades: Pass: 0` is a
-  student, and gets a correct form blamed for its count.
-- **Which lines are a top mark that can't be read?** An `out of` with a bad number, or, if there's
-  no `out of`, a line whose letters begin that way, such as `out of 200` or `outof: 200`. After any
-  other slip, such as `top: 200`, the grades are judged against 100.
+- **Should a heading that has lost its colon, and has a note with one, be refused?** The `#` in
+  `team Red 67 # was: 62` is before the first colon, so that's the team "Red 67 # was" on 62, with
+  no warning. Refusing a `#` that's a word by itself would catch it, but also `team Car # 2: 60`.
 
 ## Rules that must always hold
 1. My team's marks average exactly to the team's mark.
@@ -44,7 +33,8 @@
 - Points that hit a limit go to the teammates who aren't at a limit, in equal amounts. So a
   student's own form can move their mark, and the check without each rater includes it.
 - If equally rated students can't have equal marks, the exact average comes first. The odd step goes
-  to the one who's listed first, and the report says so.
+  to the one who's listed first, and the report says so. A grade that such a tie decided has that
+  note, and no flag.
 - If no marks on the step can average to the team's mark, as with 67.5 for three students and a step
   of 1, the file is refused. The team's mark is never rounded.
 - A grade is a band of marks that the instructor names. If there are no bands, each mark is its own
@@ -57,6 +47,8 @@
 - A student's name may appear only once in a file, and so may a team's, whatever its case.
 - Any kind of space separates words, and names that differ only in the kind or length of their
   spaces are the same. A no-break or a wide space inside a name is printed as it was written.
+- No further spellings count as the same name. `Işık` and `IŞIK` are two students, and so are names
+  that differ by a zero-width character.
 - A student can't have the name of a setting, or one whose first word is "team" or begins with `#`.
 - The file has to be UTF-8, and control characters, including text direction marks, are refused,
   even in a comment. Tabs are allowed, and so is any white space at either end of a line, or before
@@ -67,6 +59,15 @@
   team's line.
 - A team whose size is in doubt isn't refused for having no students. A repeated name casts doubt on
   the team where it's repeated, and not on an earlier team that has it.
+- In a team, a line that begins `grades:` and has another colon is a student if it has no comma and
+  ends in a colon, a space and a form, as `grades: Ann: 1 0` and `grades: Pass: 0` do. Otherwise
+  it's a misplaced setting.
+- A top mark that can't be read is an `out of` with a bad number, or, if there's no `out of`, a line
+  whose letters begin that way, such as `out of 200` or `outof: 200`. After any other slip, such as
+  `top: 200`, the grades are judged against 100.
+- Below the first heading, only a line with a setting's name and a colon is a misplaced setting.
+  `step 0.5` there is a line that can't be read, so an earlier team's mark is still judged.
 - If a setting is repeated above the teams, earlier lines are judged against the first of the two.
 - Flags don't change the exit code.
-- In the CSV, a name that a spreadsheet would run as a formula gets a ' in front.
+- In the CSV, a name that a spreadsheet would run as a formula gets a ' in front. Other names are
+  written as they are, and there's no byte-order mark.

@@ -12,6 +12,9 @@ Give `-` as the file to read standard input. It exits with 1 for a mistake in th
 wrong command line or a file that can't be read, and with 3 if output was lost. If a pipe is closed
 early, as by `| head`, it stops quietly with 141.
 
+In Excel, import the CSV as UTF-8, with the columns of names and grades as text. If it's just opened,
+Excel may turn the grade 2:1 into a time and the student 00123 into 123, and garble Zoë.
+
 ## The course file
 example.txt is a whole one. Settings come first, and a line that begins with `#` is a comment.
 After a line's first colon, a `#` that follows any kind of space begins a comment too, as in
@@ -121,6 +124,8 @@ Proved of reading:
 Only tested:
 - The rest of reading the file: its lines, settings, team marks and grades, and that names are kept
   as written.
+- That a comment changes nothing, that a lost comma between grades is refused, and that a misplaced
+  setting gets no mark blamed. Each is tried on generated files.
 - That the earliest mistake is the one reported. This is compared with a model on generated files.
 - That handing out steps one at a time gives the same marks as steps 3 and 4 above. A separate,
   plain model follows those steps, on generated courses of up to four teams of up to six, with
