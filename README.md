@@ -12,8 +12,8 @@ Give `-` as the file to read standard input. It exits with 1 for a mistake in th
 wrong command line or a file that can't be read, and with 3 if output was lost. If a pipe is closed
 early, as by `| head`, it stops quietly with 141.
 
-In Excel, import the CSV as UTF-8, with the columns of names and grades as text. If it's just opened,
-Excel may turn the grade 2:1 into a time and the student 00123 into 123, and garble Zoë.
+In Excel, import the CSV as UTF-8, with the columns of names and grades as text. Otherwise Excel
+may turn the grade 2:1 into a time and the student 00123 into 123, and garble Zoë.
 
 ## The course file
 example.txt is a whole one. Settings come first, and a line that begins with `#` is a comment.
