@@ -70,6 +70,7 @@ pub proof fn marks_are_near_targets(rules: Rules, team_mark: Mark, team: [Form],
     prove every member in 0..team.size {
       shortfall(team, total, member, limits.high) <= 0 <= shortfall(team, total, member, limits.low)
     } by {
+      // The lower limit is the same bound in steps as it is in points.
       shortfall_in_points(rules.step.units, team_mark.units, team, total, member, limits.low)
 
       // The upper limit goes the same way.
