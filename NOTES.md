@@ -1,36 +1,37 @@
 # Notes
 
 ## Open questions about the spec
-- **Should a grade's name be allowed to begin with `#`?** It is, as in `grades: F 0,#1 90`. But with
-  a space for that comma, `#1 90` is a comment, so the file is accepted without that grade. Rules 11
-  and 12 clash there, and 11 wins. Refusing such names would make both hold.
-- **Should other separators between grades be refused?** `grades: A 70/B 60/F 0`, or the same with
-  full-width commas, is still one grade, and nobody is flagged, since `70/B` doesn't read as a mark.
-- **Should a heading that has lost its colon, and has a note with one, be refused?** The `#` in
-  `team Red 67 # was: 62` is before the first colon, so that's the team "Red 67 # was" on 62, with
-  no warning. Refusing a `#` that's a word by itself would catch it, but also `team Car # 2: 60`.
+- **Should the longest name win in a decision?** The first does, as the ticket says. So below both
+  `17` and `17: Ann`, `moderate 17: Ann: mark 60, viva` is about `17`, and is refused for its action.
+  If `17` is listed first, `17: Ann` can't be moderated until one of them is renamed.
+- **Should a reason be able to hold a ` #`?** Comments work as usual, so `mark 72, see email #12` is
+  printed as `fixed (see email)`, with no warning.
 
 ## Rules that must always hold
-1. My team's marks average exactly to the team's mark.
-2. My mark is within the limits, on the marking scale and on the marking step.
+1. My team's marks average exactly to the team's mark, whatever the instructor decides.
+2. My mark is within the limits, on the marking scale and on the marking step, even if it's fixed.
 3. What I say about myself never counts, toward a mark or a flag.
 4. Multiplying all my ratings by the same positive number changes nobody's mark or flag.
-5. I never get a lower mark than a teammate who was rated below me.
-6. My grade is flagged exactly when leaving out one person's form would change it.
+5. I never get a lower mark than a teammate who was rated below me, unless one of us is fixed.
+6. My grade is flagged exactly when leaving out one person's form would change it, with the fixed
+   marks held.
 7. What I call my grades changes nobody's mark, and not who is flagged.
 8. When my file is refused, no earlier line has a mistake, apart from README.md's four exceptions.
-9. Unless someone's target is past a limit in the report, my mark is less than a step from my
-   target.
-10. A teammate with the same score as mine is at most a step from my mark.
+9. Unless my team has a fixed mark, or someone's target is past a limit in the report, my mark is
+   less than a step from my target.
+10. A teammate with the same score as mine is at most a step from my mark, unless one of us is fixed.
 11. Adding a comment to a line that has a colon changes nothing that's printed.
-12. If I leave out any of the commas between my grades, keeping a space there, the file is refused,
-    unless a `#` after that space begins a comment.
+12. If I leave out any of the commas between my grades, keeping a space there, the file is refused.
 13. A setting in the wrong place never gets me told to change a mark.
+14. A mark that I fix is exactly what I wrote.
+15. Fixing a mark at what it would be anyway changes nobody's mark.
+16. Raising a fixed mark never raises a teammate's.
+17. The ratings on a form that I set aside change no score, mark or flag.
 
 ## Other rules
 - A missing form counts as rating every teammate equally. It pulls the team toward its mark, and the
   student who didn't hand it in isn't penalized.
-- Points that hit a limit go to the teammates who aren't at a limit, in equal amounts. So a
+- Points that hit a limit go to the teammates who aren't fixed or at a limit, in equal amounts. So a
   student's own form can move their mark, and the check without each rater includes it.
 - If equally rated students can't have equal marks, the exact average comes first. The odd step goes
   to the one who's listed first, and the report says so. A grade that such a tie decided has that
@@ -49,7 +50,12 @@
   spaces are the same. A no-break or a wide space inside a name is printed as it was written.
 - No further spellings count as the same name. `Işık` and `IŞIK` are two students, and so are names
   that differ by a zero-width character.
-- A student can't have the name of a setting, or one whose first word is "team" or begins with `#`.
+- A student can't have the name of a setting, or one whose first word is "team" or "moderate", or
+  begins with `#`.
+- Only commas separate grades. `grades: A 70/B 60/F 0`, or the same with full-width commas, is one
+  grade.
+- A `#` before a line's first colon is part of a name, so `team Red 67 # was: 62` is the team
+  "Red 67 # was" on 62.
 - The file has to be UTF-8, and control characters, including text direction marks, are refused,
   even in a comment. Tabs are allowed, and so is any white space at either end of a line, or before
   the space that begins a comment.
@@ -68,6 +74,16 @@
 - Below the first heading, only a line with a setting's name and a colon is a misplaced setting.
   `step 0.5` there is a line that can't be read, so an earlier team's mark is still judged.
 - If a setting is repeated above the teams, earlier lines are judged against the first of the two.
+- A colon ends a line's first word, as a space does, so `moderate: mark 72, viva` is a decision that
+  names nobody.
+- A decision with no colon, or above the first team, is a mistake on its own line, and casts no doubt
+  on a team's size. One with a control character does, like any such line, since it may hide another.
+- A decision may stand between two students' lines. A team with only decisions has no students.
+- A reason is tidied as a name is: tabs and runs of spaces become one space.
+- A confirmed mark that's off the step or outside the limits isn't a mistake. It just lapses.
+- The totals that are offered for a team's fixed marks keep those marks within the limits too. If
+  only one would work, it's given twice, as in `must total 201 to 201`.
+- A fixed mark that's at a limit has that note too.
 - Flags don't change the exit code.
 - In the CSV, a name that a spreadsheet would run as a formula gets a ' in front. Other names are
   written as they are, and there's no byte-order mark.
