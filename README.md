@@ -45,7 +45,7 @@ since "Car" isn't a mark.
 
 Put commas between the grades. So that a lost one is noticed, a grade's name can't have a semicolon,
 or a word that reads as a mark between two other words. `Level 2`, `Upper 2nd class` and `2:1` are
-accepted, but `Level 2 pass` isn't, so write `Level-2 pass`.
+accepted, but `Level 2 pass` isn't, so write `Level-2 pass`. Nor can it begin with `#`.
 
 Under a team's name and mark, each line is one student's form. **Its columns are the team's members,
 in the order of the lines,** so above, Ann gave herself 5, Bob 5, Chloe 4 and Dev 2. A rating is any

@@ -260,6 +260,9 @@ fn read_grades(entry: Entry, out_of: Mark?) -> Grades {
       )
     }
 
+    // With a space in place of the comma before it, this grade would be lost as a comment.
+    if name.starts_with("#") { fail entry.mistake("a grade's name can't begin with #") }
+
     if out_of is some(top) and lowest > top {
       fail entry.mistake("grade {name} is above the top mark, {numbers.show(top)}")
     }

@@ -319,6 +319,12 @@ test "grades are accepted with all their commas, and refused without any one" (s
   }
 }
 
+test "a grade's name can't begin with #, wherever it's listed" {
+  list = each(" F 0,#1 90", "#1 90, F 0", " F 0,# 90", " A 70,#B 60, F 0")
+  expect mistake_in("{limits}grades:{list}\nteam Red: 67\nAnn: - 5 4\nBob: 5 - 4\nCy: 5 5 -\n")
+    == "3: a grade's name can't begin with #"
+}
+
 test "a colon may be anywhere in a grade's name" {
   name = each("2:1", ":", "Fail:", ":F", "Fail: resit", "grades: F")
   found = read("{limits}{each("grades", "GRADES ")}: {name} 0\nteam A: 60\nAnn: -")
