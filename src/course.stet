@@ -3,6 +3,7 @@
 // The mistake on the earliest line is the one to report. So lines are judged from the top down, and
 // whatever looks ahead mustn't fail for a line before those above it have been judged.
 import unicode
+import ./decisions { Decision, Moderation }
 import ./forms { Form }
 import ./grades { Band, Grades }
 import ./marks { Indivisible, Mark, Rules, Step }
@@ -17,15 +18,24 @@ pub type Course {
   // Every team's mark can be divided, so nothing is left to refuse once a file has been read.
   claim every team in @teams { @rules.can_divide(team.mark, team.students.size) }
 
-pub data Team { name: Text, mark: Mark, students: List<Text>, forms: List<Form> }
-  where students.size > 0, forms.size == students.size, scores.is_square(forms)
+// The forms are as they were written, even those that are set aside.
+pub data Team {
+  name: Text,
+  mark: Mark,
+  students: List<Text>,
+  forms: List<Form>,
+  moderation: List<Moderation>,
+} where students.size > 0, forms.size == students.size == moderation.size, scores.is_square(forms)
+
+pub spec fn Team.counted(self) -> [Form] { decisions.counted(@forms, @moderation) }
 
 // Something in the file that the instructor has to mend.
 pub data Mistake { line: Int, message: Text }
 
 // A line of the form `label: value`. One that can't be read has a flaw and no label, and all of it
-// is in the value.
-type Entry { line: Int, label: Text, value: Text, flaw: Text? = none }
+// is in the value. A decision has no label either, and its value is all that follows `moderate`,
+// since it takes the team's names to tell where the student's ends.
+type Entry { line: Int, label: Text, value: Text, flaw: Text? = none, is_decision: Bool = false }
 
 // What the lines before the first team say. The limits have no default, since they're the course's
 // policy.
@@ -60,7 +70,7 @@ pub fn read(text: Str) -> Course {
   )
 
   // A misplaced setting may be the very one that a mark needs, so no mark is judged by the others.
-  are_rules_in_doubt = rosters.any(members => has_setting(members))
+  are_rules_in_doubt = rosters.any(roster => has_setting(roster))
 
   settings = read_settings(entries[..first], are_rules_in_doubt)
   (some(max_up), some(max_down)) = (settings.max_up, settings.max_down)
@@ -68,7 +78,7 @@ pub fn read(text: Str) -> Course {
   rules = Rules { step: settings.step, max_up, max_down, out_of: settings.out_of }
 
   var teams = List<Team>(), team_names = Names {}, student_names = Names {}
-  for at, members in rosters {
+  for at, roster in rosters {
     // If the rules are in doubt, the loop never finishes, since it fails at the misplaced setting.
     invariant every earlier in rosters[..at] { not has_setting(earlier) }
     invariant are_rules_in_doubt
@@ -76,7 +86,7 @@ pub fn read(text: Str) -> Course {
 
     heading = entries[starts[at]]
     team_names.add(heading, "")
-    teams.push(read_team(heading, members, rules, are_rules_in_doubt, edit student_names))
+    teams.push(read_team(heading, roster, rules, are_rules_in_doubt, edit student_names))
   }
 
   Course { rules, grades: settings.grades, teams }
@@ -135,6 +145,11 @@ fn has_control(text: Str) -> Bool {
 }
 
 fn read_entry(line: Int, content: Str, is_in_team: Bool) -> Entry {
+  (keyword, rest) = unicode.split_prefix_where(content, char => not char.is_space() and char != ':')
+  if keyword.equals_no_case_ascii("moderate") {
+    return Entry { line, label: "", value: tidy(rest), is_decision: true }
+  }
+
   (before, some(after)) = cut_label(content, is_in_team)
     else return flawed_entry(line, content, "expected a name and a colon, as in 'Ann: - 4 3'")
 
@@ -211,6 +226,10 @@ fn read_settings(entries: [Entry], are_rules_in_doubt: Bool) -> Settings {
   var settings = Settings {}, seen = Names {}
   for entry in entries {
     if entry.flaw is some(flaw) { fail entry.mistake(flaw) }
+    if entry.is_decision {
+      fail entry.mistake("a decision goes in its team, below its student")
+    }
+
     setting = entry.setting() else {
       known = Setting.all.map(setting => setting.label).join(", ")
       fail entry.mistake("'{entry.label}' isn't a team or a setting ({known})")
@@ -296,12 +315,12 @@ fn is_run_together(name: Str) -> Bool {
 
 fn read_team(
   heading: Entry,
-  members: [Entry],
+  roster: [Entry],
   rules: Rules,
   are_rules_in_doubt: Bool,
   edit student_names: Names,
 ) -> Team {
-  claim if succeeds { not has_setting(members) }
+  claim if succeeds { not has_setting(roster) }
   claim if succeeds and not are_rules_in_doubt {
     rules.can_divide(result.mark, result.students.size)
   }
@@ -311,6 +330,7 @@ fn read_team(
     fail heading.mistake("the team needs a name, as in 'team Red: 68'")
   }
 
+  members = roster.filter(entry => not entry.is_decision)
   if members.is_empty() { fail heading.mistake("team {name} has no students") }
 
   mark = heading.number()
@@ -320,20 +340,19 @@ fn read_team(
     )
   }
 
-  add_students(members, edit student_names) catch stray {
-    // The team's size is in doubt, so the ratings above this line are judged, but not counted.
-    for member in members {
-      if member.line < stray.line { _ = read_ratings(member) }
-    }
-
-    fail stray
+  written = read_forms(members, edit student_names) catch mistake {
+    // A decision above that line may have an earlier mistake.
+    _ = read_decisions(roster.filter(entry => entry.line < mistake.line), members, student_names)
+    fail mistake
   }
 
+  decided = read_decisions(roster, members, student_names)
   team = Team {
     name,
     mark,
     students: members.map(member => member.label),
-    forms: members.map(member => read_form(member, members)),
+    forms: written,
+    moderation: decisions.by_student(decided, members.size),
   }
 
   if are_rules_in_doubt { return team }
@@ -344,6 +363,21 @@ fn read_team(
   }
 
   team
+}
+
+fn read_forms(members: [Entry], edit student_names: Names) -> List<Form> {
+  claim if succeeds { not has_setting(members) }
+
+  add_students(members, edit student_names) catch stray {
+    // The team's size is in doubt, so the ratings above this line are judged, but not counted.
+    for member in members {
+      if member.line < stray.line { _ = read_ratings(member) }
+    }
+
+    fail stray
+  }
+
+  members.map(member => read_form(member, members))
 }
 
 // Fails at the first line that isn't a new student's.
@@ -387,6 +421,41 @@ fn lines_of(members: [Entry]) -> Text {
 
   (first, last) = (members[0].line, members[members.size - 1].line)
   if first == last { "line {first}" } else { "lines {first} to {last}" }
+}
+
+fn read_decisions(roster: [Entry], members: [Entry], student_names: Names) -> List<Decision> {
+  var decided = List<Decision>()
+  for entry in roster {
+    if not entry.is_decision { continue }
+    (student, text) = cut_student(entry, members, student_names) else fail entry.mistake(
+      "expected the name of a student above this line in the team, and a colon, "
+        + "as in '{decisions.example}'"
+    )
+
+    decision = decisions.read(entry.line, student, text) catch e { fail entry.mistake(e.message) }
+    if decided.first_where(earlier => earlier.student == student) is some(earlier) {
+      fail entry.mistake(
+        "{members[student].label}'s form is already set aside on line {earlier.line}"
+      )
+    }
+
+    decided.push(decision)
+  }
+
+  decided
+}
+
+// Returns the position of the student that a decision names, and what follows their name's colon.
+fn cut_student(entry: Entry, members: [Entry], student_names: Names) -> (Size, Str)? {
+  for at, byte in entry.value.bytes {
+    if byte != ':' { continue }
+    line = student_names.lines.get(name_key(entry.value[..at])) else continue
+    if line < entry.line and members.find_where(member => member.line == line) is some(student) {
+      return (student, entry.value[at + 1..])
+    }
+  }
+
+  none
 }
 
 fn explain(reason: Indivisible, rules: Rules, team: Team) -> Text {

@@ -101,6 +101,7 @@ const every_kind_of_line: List<Text> = [
   "grades: Upper second 60, F 0",
   "team Red: 60",
   "Ann Lee: - 1",
+  "moderate Ann Lee: set aside, sent at 14:20",
   "# a note",
   "grades: Bob: missing",
   "team Deep Blue: 70",
@@ -145,6 +146,8 @@ test "the kind of space between words changes nothing that's read" (seed: u64) {
     == plain.grades.bands.map(band => (band.name, band.lowest))
   expect found.teams.map(team => (unicode.words(team.name).join(" "), team.mark, team.forms))
     == plain.teams.map(team => (team.name, team.mark, team.forms))
+  expect found.teams[0].moderation[0].set_aside_for.map(reason => with_plain_spaces(reason))
+    == "sent at 14:20"
 }
 
 test "the kind of space between words hides no repeated name" (seed: u64) {
@@ -190,6 +193,8 @@ const odd_lines: List<Text> = [
   "team Car #2: 67.5",
   "team Red:",
   "Ann #17: - 1",
+  "moderate Ann Lee: set aside,",
+  "moderate Di:",
   "Di:",
   ": 1 -",
   "D\u{1b}i: 1 -",
@@ -390,4 +395,61 @@ test "grades aren't judged against a top mark that can't be read" {
   rest = "\n{slip}\n{limits}team A: 150\nAnn: -"
   expect mistake_in("grades: A 150, F 0{rest}").starts_with("2: ")
   expect mistake_in("grades: A 150, B 60{rest}") == "1: the lowest grade has to start at 0"
+}
+
+const pair = "{limits}team A: 60\nAnn: - 1\nBob: 1 -\n"
+
+fn moderation_in(text: Str) -> List<Moderation> { read(text).teams[0].moderation }
+
+test "a decision is matched whatever its case, and isn't counted as a student" {
+  decision = each("moderate zoë lee: set aside", "MODERATE\tZOË  LEE :Set\u{a0} Aside ")
+  expect moderation_in("{limits}team A: 60\nZoë Lee: - 1\n{decision}, late\nBob: 1 -")
+    == [Moderation { set_aside_for: "late" }, Moderation {}]
+}
+
+test "a reason may have commas and colons, and ends at a comment" {
+  expect moderation_in("{pair}moderate Bob: set aside,  see Ann: 1,2,\tand C# # or not")[1]
+    == Moderation { set_aside_for: "see Ann: 1,2, and C#" }
+}
+
+test "a decision's name ends at the first colon that completes one above it in the team" {
+  decision = "moderate 17: Ann: set aside, late"
+  late = Moderation { set_aside_for: "late" }
+  expect moderation_in("{limits}team A: 60\n17: Ann: - 1\n{decision}\n17: 1 -")[0] == late
+  expect read("{limits}team A: 60\n17: -\nteam B: 60\n17: Ann: -\n{decision}").teams[1].moderation
+    == [late]
+  expect mistake_in("{limits}team A: 60\n17: Ann: - 1\n17: 1 -\n{decision}")
+    .ends_with("not 'Ann: set aside'")
+}
+
+test "only a whole first word makes a line a decision" {
+  name = each("Moderated", "moderate-2", "Ann moderate")
+  expect read("{limits}team A: 60\n{name}: -").teams[0].students == [name]
+}
+
+test "a decision has to name a student who's above it in its team" {
+  complaint = "expected the name of a student above this line in the team, and a colon"
+  line = each("moderate Cy: set aside, x", "moderate: set aside, x", "moderate Bob", "moderate")
+  expect mistake_in("{pair}{line}").starts_with("6: {complaint}")
+
+  decision = "moderate Bob: set aside, late"
+  expect mistake_in("{limits}team A: 60\nAnn: - 1\n{decision}\nBob: 1 -")
+    .starts_with("5: {complaint}")
+  expect mistake_in("{pair}team B: 60\nCy: -\n{decision}").starts_with("8: {complaint}")
+  expect mistake_in("{decision}\n{pair}") == "1: a decision goes in its team, below its student"
+  expect mistake_in("{limits}team A: 60\n{decision}") == "3: team A has no students"
+}
+
+test "a decision needs a known action and a reason" {
+  expect mistake_in("{pair}moderate Bob: {each("", "ignore, x", "set aside x", "set aside,x")}")
+    .starts_with("6: expected '")
+  expect mistake_in("{pair}moderate Bob: set aside{each("", ",", ",\u{a0}", ", # late")}")
+    .starts_with("6: give a reason after a comma and a space")
+}
+
+test "a form is set aside only once, and still has to be valid" {
+  decision = "moderate Bob: set aside, late\n"
+  expect mistake_in("{pair}{decision}{decision}") == "7: Bob's form is already set aside on line 6"
+  expect mistake_in("{limits}team A: 60\nAnn: - 1\nBob: 1\n{decision}")
+    .starts_with("5: Bob has 1 rating for a team of 2 (lines 4 to 5).")
 }

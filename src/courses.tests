@@ -26,12 +26,18 @@ pub fn Scale.row(self, form: [Int?]) -> Text {
 pub data DrawnCourse { tick: Int, policy: Policy, bands: List<DrawnBand>, teams: List<DrawnTeam> }
 pub data DrawnBand { name: Text, lowest: Int }
 pub data DrawnTeam { name: Text, mark: Int, students: List<DrawnStudent> }
-pub data DrawnStudent { name: Text, form: List<Int?>, row: Text }
+pub data DrawnStudent { name: Text, form: List<Int?>, row: Text, is_set_aside: Bool = false }
 
-// A student's mark, and the one that they'd get without each rater who decides their grade.
-pub data Outcome { mark: Int, swings: List<(Text, Int)> }
+// A student's mark, the one that they'd get with no decisions, and the one that they'd get without
+// each rater who decides their grade.
+pub data Outcome { mark: Int, unmoderated: Int, swings: List<(Text, Int)> }
 
-pub fn DrawnTeam.forms(self) -> List<List<Int?>> { @students.map(student => student.form) }
+// The forms that count.
+pub fn DrawnTeam.forms(self) -> List<List<Int?>> {
+  @students.map(student => {
+    if student.is_set_aside { List<Int?>.filled(@students.size, none) } else { student.form }
+  })
+}
 
 pub fn DrawnCourse.shown(self, ticks: Int) -> Text {
   decimal.text(i128(ticks) * @tick, 4).without_trailing_zeros()
@@ -44,7 +50,11 @@ pub fn DrawnCourse.grade(self, mark: Int) -> Text? {
 // This is none if the team's mark can't be divided.
 pub fn DrawnCourse.outcomes(self, team: DrawnTeam) -> List<Outcome>? {
   marks = try model.marks_of(team.forms(), team.mark, @policy)
-  var outcomes = marks.map(mark => Outcome { mark, swings: [] })
+  unmoderated = try model.marks_of(team.students.map(student => student.form), team.mark, @policy)
+  var outcomes = List.filled_by(marks.size, at => {
+    Outcome { mark: marks[at], unmoderated: unmoderated[at], swings: [] }
+  })
+
   for rater, student in team.students {
     var forms = team.forms()
     forms[rater] = List<Int?>.filled(forms.size, none)
@@ -75,7 +85,10 @@ pub fn DrawnCourse.file(self) -> Text {
   if not bands.is_empty() { lines.push("grades: {bands.join(", ")}") }
   for team in @teams {
     lines.push("team {team.name}: {@shown(team.mark)}")
-    for student in team.students { lines.push("{student.name}: {student.row}") }
+    for student in team.students {
+      lines.push("{student.name}: {student.row}")
+      if student.is_set_aside { lines.push("moderate {student.name}: set aside, late") }
+    }
   }
 
   lines.join("\n")
@@ -118,7 +131,13 @@ fn draw_team(edit rng: random.Rng, number: Int, policy: Policy) -> DrawnTeam {
 
   mark = grain * rng.below(1 + policy.out_of / grain)
   students = List.filled_by(size, at => draw_student(edit rng, "s{number}.{at}", size))
-  DrawnTeam { name: "t{number}", mark, students }
+  var team = DrawnTeam { name: "t{number}", mark, students }
+  if rng.below(2) == 0 { draw_decisions(edit rng, edit team) }
+  team
+}
+
+fn draw_decisions(edit rng: random.Rng, edit team: DrawnTeam) {
+  for edit student in team.students { student.is_set_aside = rng.below(4) == 0 }
 }
 
 fn draw_student(edit rng: random.Rng, name: Str, team_size: Size) -> DrawnStudent {

@@ -1,7 +1,7 @@
 // Writes out what the program should print for a drawn course, from the model and README.md. It
 // calls none of the program's code.
 import random
-import ./courses { DrawnCourse, DrawnTeam }
+import ./courses { DrawnCourse, DrawnTeam, Outcome }
 import ./model { Fraction }
 
 // All that's said of one student.
@@ -18,7 +18,11 @@ fn rows_of(drawn: DrawnCourse, team: DrawnTeam) -> List<Row> {
     hangs_on: outcomes[at].swings
       .map(((rater, mark)) => "{graded(drawn, mark)} without {rater}'s form")
       .join(", "),
-    notes: (mark_notes(drawn, team, scores, marks, at) + form_notes(team, at)).join("; "),
+    notes: (
+      mark_notes(drawn, team, scores, marks, at)
+        + form_notes(team, at)
+        + decision_notes(drawn, outcomes[at])
+    ).join("; "),
   })
 }
 
@@ -63,6 +67,7 @@ fn form_notes(team: DrawnTeam, rater: Int) -> List<Text> {
     if rating is some(number) { given.push(number) } else { blanks += 1 }
   }
 
+  if team.students[rater].is_set_aside { return ["form set aside (late)"] }
   if team.students.size == 1 { return [] }
   if given.is_empty() { return ["rated no teammates"] }
   if given.sum() == 0 { return ["gave only zeros, counted as equal"] }
@@ -71,6 +76,12 @@ fn form_notes(team: DrawnTeam, rater: Int) -> List<Text> {
     1 => ["left 1 teammate unrated"]
     else => ["left {blanks} teammates unrated"]
   }
+}
+
+fn decision_notes(drawn: DrawnCourse, outcome: Outcome) -> List<Text> {
+  var notes = List<Text>()
+  if outcome.unmoderated != outcome.mark { notes.push("was {graded(drawn, outcome.unmoderated)}") }
+  notes
 }
 
 // A mark in the table has as many decimal places as the step.
@@ -173,6 +184,8 @@ test "drawn courses are often accepted, and have every kind of line" {
     "gave only zeros",
     "1 teammate unrated",
     "2 teammates unrated",
+    "form set aside",
+    "; was ",
     "team of two",
     "Mark  Notes",
     ") without",

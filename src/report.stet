@@ -82,5 +82,7 @@ fn note_text(note: Note) -> Text {
     :no_form => "rated no teammates"
     :gave_only_zeros => "gave only zeros, counted as equal"
     :left_blanks(count) => "left {count.with_noun("teammate", "teammates")} unrated"
+    :set_aside(reason) => "form set aside ({reason})"
+    :was(mark, grade) => "was {outcome(mark, grade)}"
   }
 }

@@ -1,5 +1,6 @@
 // Gathers all that's reported about each student.
 import ./course { Course, Team }
+import ./decisions
 import ./forms
 import ./grades { Grades }
 import ./influence
@@ -35,6 +36,8 @@ pub type Note =
   | no_form
   | gave_only_zeros
   | left_blanks(count: Int)
+  | set_aside(reason: Text)
+  | was(mark: Points, grade: Text?)  // with no decisions at all
 
 // True if `found` has a swing for just those of the first `end` raters whose form decides this
 // student's grade, in order, and each has the rater's name and the mark and grade without them.
@@ -46,12 +49,13 @@ pub spec fn reports_swings(
   end: Int,
   found: [Swing],
 ) -> Bool {
-  raters = range_list(0, end)
-    .filter(rater => influence.decides(rules, course_grades, team.mark, team.forms, rater, student))
+  raters = range_list(0, end).filter(
+    rater => influence.decides(rules, course_grades, team.mark, team.counted(), rater, student)
+  )
   found.size == raters.size and every at, swing in found {
     team.students.get(raters[at]) == swing.rater
       and swing.mark.units
-        == rules.mark_due(team.mark, influence.blanked(team.forms, raters[at]), student)
+        == rules.mark_due(team.mark, influence.blanked(team.counted(), raters[at]), student)
       and swing.grade == course_grades.band_of(swing.mark)?.name
   }
 }
@@ -66,7 +70,7 @@ pub spec fn reports_student(
   found: StudentResult,
 ) -> Bool {
   team.students.get(student) == found.name
-    and found.mark.units == rules.mark_due(team.mark, team.forms, student)
+    and found.mark.units == rules.mark_due(team.mark, team.counted(), student)
     and found.grade == course_grades.band_of(found.mark)?.name
     and reports_swings(rules, course_grades, team, student, team.students.size, found.swings)
 }
@@ -90,7 +94,7 @@ pub spec fn keeps_the_rules(rules: Rules, team: Team, found: TeamResult) -> Bool
   rules.is_division(team.mark, team.students.size, found.students.map(student => student.mark))
     and every a, higher in found.students {
       every b, lower in found.students {
-        if scores.is_higher(team.forms, a, b) { higher.mark >= lower.mark }
+        if scores.is_higher(team.counted(), a, b) { higher.mark >= lower.mark }
       }
     }
 }
@@ -115,14 +119,21 @@ fn team_result(rules: Rules, course_grades: Grades, team: Team) -> TeamResult {
   claim if succeeds { reports_team(rules, course_grades, team, result) }
   claim if succeeds { keeps_the_rules(rules, team, result) }
 
-  divided = marks.divide(rules, team.mark, team.forms)
-  team_scores = scores.of(team.forms)
+  counted = decisions.forms_that_count(team.forms, team.moderation)
+  divided = marks.divide(rules, team.mark, counted)
+  unmoderated = if team.moderation.all(student => student == decisions.Moderation {}) {
+    copy divided
+  } else {
+    marks.divide(rules, team.mark, team.forms)
+  }
+
+  team_scores = scores.of(counted)
   limits = rules.limits(team.mark)
   lowest = Points(rules.step) * limits.low
   highest = Points(rules.step) * limits.high
 
   swings_by_rater = List.filled_by(divided.size, rater => {
-    influence.swings(rules, course_grades, team.mark, team.forms, divided, rater)
+    influence.swings(rules, course_grades, team.mark, counted, divided, rater)
   })
 
   students = List.filled_by(divided.size, student => StudentResult {
@@ -130,7 +141,8 @@ fn team_result(rules: Rules, course_grades: Grades, team: Team) -> TeamResult {
     score: team_scores.rounded(student),
     mark: divided[student],
     grade: course_grades.band_of(divided[student])?.name,
-    notes: notes_of(team, team_scores, divided, student, lowest, highest),
+    notes: notes_of(team, team_scores, divided, student, lowest, highest)
+      + decision_notes(course_grades, divided[student], unmoderated[student]),
     swings: swings_of(rules, course_grades, team, swings_by_rater, student),
   })
 
@@ -149,7 +161,7 @@ fn swings_of(
 ) -> List<Swing> {
   require by_rater.size == team.students.size, student < team.students.size
   proved require every rater, found in by_rater {
-    influence.is_check_of(rules, course_grades, team.mark, team.forms, rater, found)
+    influence.is_check_of(rules, course_grades, team.mark, team.counted(), rater, found)
   }
 
   claim reports_swings(rules, course_grades, team, student, team.students.size, result)
@@ -185,7 +197,21 @@ fn notes_of(
     notes.push(:lost_tie(team.students[winner]))
   }
 
-  if form_note(team.forms[student], student) is some(note) { notes.push(note) }
+  if team.moderation[student].set_aside_for is some(reason) {
+    notes.push(:set_aside(reason))
+  } else if form_note(team.forms[student], student) is some(note) {
+    notes.push(note)
+  }
+
+  notes
+}
+
+fn decision_notes(course_grades: Grades, mark: Points, unmoderated: Points) -> List<Note> {
+  var notes = List<Note>()
+  if mark != unmoderated {
+    notes.push(:was(unmoderated, course_grades.band_of(unmoderated)?.name))
+  }
+
   notes
 }
 

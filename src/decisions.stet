@@ -1,0 +1,76 @@
+// The instructor's decisions about students, and what they do to a team's forms.
+import unicode
+import ./forms { Form }
+
+pub type Action = set_aside
+
+// One line of the course file. `student` is a position in the team.
+pub data Decision { line: Int, student: Size, action: Action, reason: Text }
+
+// All that was decided about one student.
+pub data Moderation { set_aside_for: Text? = none }
+
+pub data Unreadable { message: Text }
+
+// Reads what follows the student's name, such as "set aside, rated out of spite".
+pub fn read(line: Int, student: Size, text: Str) -> Decision {
+  (wording, reason) = cut_reason(text)
+  action = read_action(wording)
+  if reason.is_empty() {
+    fail Unreadable { message: "give a reason after a comma and a space, as in '{example}'" }
+  }
+
+  Decision { line, student, action, reason }
+}
+
+pub const example = "moderate Bob: set aside, rated out of spite"
+
+fn cut_reason(text: Str) -> (Str, Str) {
+  for (at, char) in unicode.char_indices(text) {
+    if char.is_space() and text[..at].ends_with(",") {
+      return (text[..at - 1], unicode.trim(text[at..]))
+    }
+  }
+
+  (text.trim_suffix(","), "")
+}
+
+fn read_action(wording: Str) -> Action {
+  plain = unicode.words(wording).join(" ")
+  if plain.equals_no_case_ascii("set aside") { return :set_aside }
+  fail Unreadable { message: "expected 'set aside', then a comma and a space, not '{plain}'" }
+}
+
+pub fn by_student(decided: [Decision], team_size: Size) -> List<Moderation> {
+  claim result.size == team_size
+
+  var moderation = List.filled(team_size, Moderation {})
+  for decision in decided {
+    edit student = moderation[decision.student]
+    match decision.action {
+      :set_aside => student.set_aside_for = decision.reason
+    }
+  }
+
+  moderation
+}
+
+// The team's forms, with those that are set aside all blank.
+pub spec fn counted(team: [Form], moderation: [Moderation]) -> [Form] {
+  range_list(0, min(team.size, moderation.size)).map(rater => {
+    if moderation[rater].set_aside_for is none { team[rater] } else { team.map(_ => none) }
+  })
+}
+
+pub fn forms_that_count(team: [Form], moderation: [Moderation]) -> List<Form> {
+  require moderation.size == team.size
+  claim result == counted(team, moderation)
+
+  List.filled_by(team.size, rater => {
+    if moderation[rater].set_aside_for is none {
+      team[rater]
+    } else {
+      forms.missing_form(team.size)
+    }
+  })
+}
