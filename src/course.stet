@@ -433,10 +433,12 @@ fn read_decisions(roster: [Entry], members: [Entry], student_names: Names) -> Li
     )
 
     decision = decisions.read(entry.line, student, text) catch e { fail entry.mistake(e.message) }
-    if decided.first_where(earlier => earlier.student == student) is some(earlier) {
-      fail entry.mistake(
-        "{members[student].label}'s form is already set aside on line {earlier.line}"
-      )
+    for earlier in decided {
+      is_about_form = earlier.action.is_about_form()
+      if earlier.student == student and is_about_form == decision.action.is_about_form() {
+        repeat = if is_about_form { "form is already set aside" } else { "mark is already decided" }
+        fail entry.mistake("{members[student].label}'s {repeat} on line {earlier.line}")
+      }
     }
 
     decided.push(decision)

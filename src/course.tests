@@ -453,3 +453,16 @@ test "a form is set aside only once, and still has to be valid" {
   expect mistake_in("{limits}team A: 60\nAnn: - 1\nBob: 1\n{decision}")
     .starts_with("5: Bob has 1 rating for a team of 2 (lines 4 to 5).")
 }
+
+test "a mark in a decision has to be readable" {
+  mark = each("", "x", "-1", "67,5", "60 61", "60,logs", "0.00001", "1000001")
+  expect mistake_in("{pair}moderate Bob: confirm {mark}, logs")
+    == "6: expected a mark such as 67.5, then a comma and a space, not '{mark}'"
+}
+
+test "any mark can be confirmed, but only one for each student" {
+  decision = "moderate Bob: CONFIRM 100.25, logs\n"
+  expect moderation_in("{pair}{decision}moderate Bob: set aside, late")[1]
+    == Moderation { set_aside_for: "late", verdict: :confirmed(100.25, "logs") }
+  expect mistake_in("{pair}{decision}{decision}") == "7: Bob's mark is already decided on line 6"
+}

@@ -26,7 +26,14 @@ pub fn Scale.row(self, form: [Int?]) -> Text {
 pub data DrawnCourse { tick: Int, policy: Policy, bands: List<DrawnBand>, teams: List<DrawnTeam> }
 pub data DrawnBand { name: Text, lowest: Int }
 pub data DrawnTeam { name: Text, mark: Int, students: List<DrawnStudent> }
-pub data DrawnStudent { name: Text, form: List<Int?>, row: Text, is_set_aside: Bool = false }
+
+pub data DrawnStudent {
+  name: Text,
+  form: List<Int?>,
+  row: Text,
+  is_set_aside: Bool = false,
+  confirmed: Int? = none,
+}
 
 // A student's mark, the one that they'd get with no decisions, and the one that they'd get without
 // each rater who decides their grade.
@@ -88,6 +95,9 @@ pub fn DrawnCourse.file(self) -> Text {
     for student in team.students {
       lines.push("{student.name}: {student.row}")
       if student.is_set_aside { lines.push("moderate {student.name}: set aside, late") }
+      if student.confirmed is some(mark) {
+        lines.push("moderate {student.name}: confirm {@shown(mark)}, logs")
+      }
     }
   }
 
@@ -132,12 +142,19 @@ fn draw_team(edit rng: random.Rng, number: Int, policy: Policy) -> DrawnTeam {
   mark = grain * rng.below(1 + policy.out_of / grain)
   students = List.filled_by(size, at => draw_student(edit rng, "s{number}.{at}", size))
   var team = DrawnTeam { name: "t{number}", mark, students }
-  if rng.below(2) == 0 { draw_decisions(edit rng, edit team) }
+  if rng.below(2) == 0 { draw_decisions(edit rng, edit team, policy) }
   team
 }
 
-fn draw_decisions(edit rng: random.Rng, edit team: DrawnTeam) {
+fn draw_decisions(edit rng: random.Rng, edit team: DrawnTeam, policy: Policy) {
   for edit student in team.students { student.is_set_aside = rng.below(4) == 0 }
+
+  marks = model.marks_of(team.forms(), team.mark, policy) else return
+  for at, mark in marks {
+    if rng.below(3) == 0 {
+      team.students[at].confirmed = pick(edit rng, [mark, mark, mark, (mark - 1).abs()])
+    }
+  }
 }
 
 fn draw_student(edit rng: random.Rng, name: Str, team_size: Size) -> DrawnStudent {

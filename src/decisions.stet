@@ -1,14 +1,21 @@
 // The instructor's decisions about students, and what they do to a team's forms.
 import unicode
 import ./forms { Form }
+import ./marks { Mark }
+import ./numbers
 
-pub type Action = set_aside
+pub type Action = set_aside | confirm(Mark)
+
+// A student may have one decision about their form, and one about their mark.
+pub fn Action.is_about_form(self) -> Bool { self is :set_aside }
 
 // One line of the course file. `student` is a position in the team.
 pub data Decision { line: Int, student: Size, action: Action, reason: Text }
 
 // All that was decided about one student.
-pub data Moderation { set_aside_for: Text? = none }
+pub data Moderation { set_aside_for: Text? = none, verdict: Verdict? = none }
+
+pub type Verdict = confirmed(mark: Mark, reason: Text)
 
 pub data Unreadable { message: Text }
 
@@ -38,7 +45,17 @@ fn cut_reason(text: Str) -> (Str, Str) {
 fn read_action(wording: Str) -> Action {
   plain = unicode.words(wording).join(" ")
   if plain.equals_no_case_ascii("set aside") { return :set_aside }
-  fail Unreadable { message: "expected 'set aside', then a comma and a space, not '{plain}'" }
+  (keyword, number) = plain.cut(' ')
+  if keyword.equals_no_case_ascii("confirm") { return :confirm(read_mark(number else "")) }
+  fail Unreadable {
+    message: "expected 'set aside' or 'confirm', then a comma and a space, not '{plain}'",
+  }
+}
+
+fn read_mark(text: Str) -> Mark {
+  numbers.read_mark(text) else fail Unreadable {
+    message: "expected a mark such as 67.5, then a comma and a space, not '{text}'",
+  }
 }
 
 pub fn by_student(decided: [Decision], team_size: Size) -> List<Moderation> {
@@ -49,6 +66,7 @@ pub fn by_student(decided: [Decision], team_size: Size) -> List<Moderation> {
     edit student = moderation[decision.student]
     match decision.action {
       :set_aside => student.set_aside_for = decision.reason
+      :confirm(mark) => student.verdict = :confirmed(mark, decision.reason)
     }
   }
 

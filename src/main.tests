@@ -320,3 +320,42 @@ test "each kind of failure has its exit code" with scenarios {
     expect run_command("--help").stdout.contains("usage")
   })
 }
+
+const letter_grades = "grades: A 70, B 60, C 50, F 0\n"
+
+test "a form that's set aside counts as missing, and a confirmed flag shows =" with scenarios {
+  with_tool(() => {
+    owls = """
+      team Owls: 64
+      Eve: - 5 5 4
+      Fay: 5 - 5 4
+      Gus: 5 5 - 5
+      Hal: 1 - 5 -
+      moderate Hal: set aside, rated out of spite
+      moderate Hal: confirm 58, read the logs
+      moderate Eve: confirm 66, agreed
+      """
+
+    input = "{limits}{letter_grades}{owls}\nteam Red: 67\n{red_forms}"
+    expect run_command("-", input: input) == printed("""
+      Team Owls: 64 (limits 49 to 74)
+      Student  Score  Mark  Grade  Notes
+      Eve      1.024    66  B      confirmed (agreed); was 54 (C)
+      Fay      1.024    65  B      tied with Eve, who's listed first; was 68 (B)
+      Gus      1.048    67  B      was 74 (A)
+      Hal      0.905    58  C      form set aside (rated out of spite); confirmed (read the logs); was 60 (B)
+      = Hal has 58 (C), but would get 61 (B) without Eve's form, 61 (B) without Fay's form
+
+      Team Red: 67 (limits 52 to 77)
+      Student  Score  Mark  Grade  Notes
+      Ann      1.056    71  A
+      Bob      1.056    71  A
+      Cy       0.889    59  C
+      ! Ann has 71 (A), but would get 67 (B) without Bob's form
+      ! Bob has 71 (A), but would get 67 (B) without Ann's form
+      ! Cy has 59 (C), but would get 63 (B) without Ann's form, 63 (B) without Bob's form
+
+      Grades that hang on one person's form: 4 of 7 (1 confirmed)
+      """)
+  })
+}

@@ -1,11 +1,11 @@
 // Writes out what the program should print for a drawn course, from the model and README.md. It
 // calls none of the program's code.
 import random
-import ./courses { DrawnCourse, DrawnTeam, Outcome }
+import ./courses { DrawnCourse, DrawnStudent, DrawnTeam, Outcome }
 import ./model { Fraction }
 
 // All that's said of one student.
-type Row { name: Text, score: Text, mark: Int, hangs_on: Text, notes: Text }
+type Row { name: Text, score: Text, mark: Int, hangs_on: Text, is_confirmed: Bool, notes: Text }
 
 fn rows_of(drawn: DrawnCourse, team: DrawnTeam) -> List<Row> {
   outcomes = drawn.outcomes(team) else panic("a refused course isn't printed")
@@ -18,10 +18,11 @@ fn rows_of(drawn: DrawnCourse, team: DrawnTeam) -> List<Row> {
     hangs_on: outcomes[at].swings
       .map(((rater, mark)) => "{graded(drawn, mark)} without {rater}'s form")
       .join(", "),
+    is_confirmed: team.students[at].confirmed == marks[at],
     notes: (
       mark_notes(drawn, team, scores, marks, at)
         + form_notes(team, at)
-        + decision_notes(drawn, outcomes[at])
+        + decision_notes(drawn, team.students[at], outcomes[at])
     ).join("; "),
   })
 }
@@ -78,8 +79,14 @@ fn form_notes(team: DrawnTeam, rater: Int) -> List<Text> {
   }
 }
 
-fn decision_notes(drawn: DrawnCourse, outcome: Outcome) -> List<Text> {
+fn decision_notes(drawn: DrawnCourse, student: DrawnStudent, outcome: Outcome) -> List<Text> {
   var notes = List<Text>()
+  if student.confirmed == outcome.mark {
+    notes.push("confirmed (logs)")
+  } else if student.confirmed is some(mark) {
+    notes.push("confirmation of {drawn.shown(mark)} lapsed")
+  }
+
   if outcome.unmoderated != outcome.mark { notes.push("was {graded(drawn, outcome.unmoderated)}") }
   notes
 }
@@ -130,22 +137,25 @@ fn section(drawn: DrawnCourse, team: DrawnTeam, rows: [Row]) -> List<Text> {
   if rows.size == 2 { lines.push("Ratings can't move marks in a team of two.") }
   for row in rows {
     if row.hangs_on == "" { continue }
-    lines.push("! {row.name} has {graded(drawn, row.mark)}, but would get {row.hangs_on}")
+    sign = if row.is_confirmed { "=" } else { "!" }
+    lines.push("{sign} {row.name} has {graded(drawn, row.mark)}, but would get {row.hangs_on}")
   }
 
   lines
 }
 
 pub fn report(drawn: DrawnCourse) -> Text {
-  var text = "", flagged = 0, students = 0
+  var text = "", flagged = 0, confirmed = 0, students = 0
   for team in drawn.teams {
     rows = rows_of(drawn, team)
     text.add("{section(drawn, team, rows).join("\n")}\n\n")
     flagged += rows.count(row => row.hangs_on != "")
+    confirmed += rows.count(row => row.hangs_on != "" and row.is_confirmed)
     students += rows.size
   }
 
-  "{text}Grades that hang on one person's form: {flagged} of {students}\n"
+  text.add("Grades that hang on one person's form: {flagged} of {students}")
+  if confirmed == 0 { "{text}\n" } else { "{text} ({confirmed} confirmed)\n" }
 }
 
 pub fn spreadsheet(drawn: DrawnCourse) -> List<List<Text>> {
@@ -185,6 +195,9 @@ test "drawn courses are often accepted, and have every kind of line" {
     "1 teammate unrated",
     "2 teammates unrated",
     "form set aside",
+    "confirmed (logs)",
+    "lapsed",
+    "\n= ",
     "; was ",
     "team of two",
     "Mark  Notes",

@@ -33,7 +33,12 @@ pub fn spreadsheet(teams: [TeamResult]) -> Text {
 fn summary(teams: [TeamResult]) -> Text {
   total = teams.sum(team => team.students.size)
   flagged = teams.sum(team => team.students.count(student => not student.swings.is_empty()))
-  "Grades that hang on one person's form: {flagged} of {total}\n"
+  confirmed = teams.sum(team => {
+    team.students.count(student => not student.swings.is_empty() and student.is_confirmed())
+  })
+
+  aside = if confirmed > 0 { " ({confirmed} confirmed)" } else { "" }
+  "Grades that hang on one person's form: {flagged} of {total}{aside}\n"
 }
 
 fn team_text(team: TeamResult) -> Text {
@@ -52,8 +57,9 @@ fn team_text(team: TeamResult) -> Text {
   if team.students.size == 2 { section.add("Ratings can't move marks in a team of two.\n") }
   for student in team.students {
     if student.swings.is_empty() { continue }
+    sign = if student.is_confirmed() { "=" } else { "!" }
     section.add(
-      "! {student.name} has {outcome(student.mark, student.grade)}, but would get {swings_text(student)}\n"
+      "{sign} {student.name} has {outcome(student.mark, student.grade)}, but would get {swings_text(student)}\n"
     )
   }
 
@@ -83,6 +89,8 @@ fn note_text(note: Note) -> Text {
     :gave_only_zeros => "gave only zeros, counted as equal"
     :left_blanks(count) => "left {count.with_noun("teammate", "teammates")} unrated"
     :set_aside(reason) => "form set aside ({reason})"
+    :confirmed(reason) => "confirmed ({reason})"
+    :confirmation_lapsed(mark) => "confirmation of {show(mark)} lapsed"
     :was(mark, grade) => "was {outcome(mark, grade)}"
   }
 }

@@ -1,6 +1,6 @@
 // Gathers all that's reported about each student.
 import ./course { Course, Team }
-import ./decisions
+import ./decisions { Moderation }
 import ./forms
 import ./grades { Grades }
 import ./influence
@@ -25,6 +25,8 @@ pub data StudentResult {
   swings: List<Swing>,
 }
 
+pub fn StudentResult.is_confirmed(self) -> Bool { @notes.any(note => note is :confirmed(_)) }
+
 // Without this rater's form, the student would get this mark, which is a different grade.
 pub data Swing { rater: Text, mark: Points, grade: Text? }
 
@@ -37,6 +39,8 @@ pub type Note =
   | gave_only_zeros
   | left_blanks(count: Int)
   | set_aside(reason: Text)
+  | confirmed(reason: Text)
+  | confirmation_lapsed(mark: Points)
   | was(mark: Points, grade: Text?)  // with no decisions at all
 
 // True if `found` has a swing for just those of the first `end` raters whose form decides this
@@ -121,7 +125,7 @@ fn team_result(rules: Rules, course_grades: Grades, team: Team) -> TeamResult {
 
   counted = decisions.forms_that_count(team.forms, team.moderation)
   divided = marks.divide(rules, team.mark, counted)
-  unmoderated = if team.moderation.all(student => student == decisions.Moderation {}) {
+  unmoderated = if team.moderation.all(student => student == Moderation {}) {
     copy divided
   } else {
     marks.divide(rules, team.mark, team.forms)
@@ -141,8 +145,12 @@ fn team_result(rules: Rules, course_grades: Grades, team: Team) -> TeamResult {
     score: team_scores.rounded(student),
     mark: divided[student],
     grade: course_grades.band_of(divided[student])?.name,
-    notes: notes_of(team, team_scores, divided, student, lowest, highest)
-      + decision_notes(course_grades, divided[student], unmoderated[student]),
+    notes: notes_of(team, team_scores, divided, student, lowest, highest) + decision_notes(
+      course_grades,
+      team.moderation[student],
+      divided[student],
+      unmoderated[student],
+    ),
     swings: swings_of(rules, course_grades, team, swings_by_rater, student),
   })
 
@@ -206,8 +214,19 @@ fn notes_of(
   notes
 }
 
-fn decision_notes(course_grades: Grades, mark: Points, unmoderated: Points) -> List<Note> {
+fn decision_notes(
+  course_grades: Grades,
+  moderation: Moderation,
+  mark: Points,
+  unmoderated: Points,
+) -> List<Note> {
   var notes = List<Note>()
+  match moderation.verdict {
+    some(:confirmed(checked, reason)) if checked == mark => notes.push(:confirmed(reason))
+    some(:confirmed(checked, _)) => notes.push(:confirmation_lapsed(checked))
+    none => {}
+  }
+
   if mark != unmoderated {
     notes.push(:was(unmoderated, course_grades.band_of(unmoderated)?.name))
   }
