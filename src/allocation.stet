@@ -1,9 +1,9 @@
 // Hands out a team's total in whole marking steps, as near to each student's target as the limits
 // allow. All marks here are counts of steps.
 //
-// Every target is shifted by the same amount and then held within the limits, which shares the
-// points that hit a limit equally among the other students. The steps that are left after rounding
-// down go to the largest fractions.
+// Every target is shifted by the same amount and then held within that student's limits, which
+// shares the points that hit a limit equally among the other students. The steps that are left
+// after rounding down go to the largest fractions.
 
 // The mark that a student would get with no limits and no rounding. Only the order of the fractions
 // matters, so a larger fraction of a step has a larger `fraction_rank`.
@@ -14,6 +14,19 @@ pub data Limits { low: Int, high: Int }
 // True if marks within the limits can add up to `total`.
 pub fn Limits.can_hold(self, total: Int, team_size: Size) -> Bool {
   i128(@low) * team_size <= total <= i128(@high) * team_size
+}
+
+// The same, where each student has their own limits.
+pub spec fn have_room(limits: [Limits], total: Int) -> Bool {
+  every own in limits { own.low <= own.high }
+    and limits.sum(own => own.low) <= total <= limits.sum(own => own.high)
+}
+
+pub fn can_reach(limits: [Limits], total: Int) -> Bool {
+  claim result == have_room(limits, total)
+
+  limits.all(own => own.low <= own.high)
+    and limits.sum(own => own.low) <= total <= limits.sum(own => own.high)
 }
 
 // True if moving a step from `giver` to `taker` would bring the two nearer to their targets, or
@@ -40,14 +53,14 @@ pub spec fn rounds_up_first(targets: [Target], a: Int, b: Int) -> Bool {
   }
 }
 
-pub fn allocate(targets: [Target], total: Int, limits: Limits) -> List<Int> {
-  require targets.size > 0, limits.can_hold(total, targets.size)
+pub fn allocate(targets: [Target], total: Int, limits: [Limits]) -> List<Int> {
+  require targets.size > 0, limits.size == targets.size, can_reach(limits, total)
   claim result.size == targets.size
   claim result.sum() == total
-  claim every mark in result { limits.low <= mark <= limits.high }
+  claim every student, mark in result { limits[student].low <= mark <= limits[student].high }
   claim every taker in 0..targets.size {
     every giver in 0..targets.size {
-      if result[taker] < limits.high and result[giver] > limits.low {
+      if result[taker] < limits[taker].high and result[giver] > limits[giver].low {
         not is_owed_a_step(targets, result, taker, giver)
       }
     }
@@ -62,31 +75,33 @@ pub fn allocate(targets: [Target], total: Int, limits: Limits) -> List<Int> {
   )
 }
 
-fn shifted(targets: [Target], shift: Int, limits: Limits) -> List<Int> {
-  require limits.low <= limits.high
+fn shifted(targets: [Target], shift: Int, limits: [Limits]) -> List<Int> {
+  require limits.size == targets.size
+  claim result == held(targets, shift, limits)
 
-  targets.map(target => (target.whole_steps + shift).clamp(limits.low, limits.high))
+  List.filled_by(targets.size, student => {
+    max(limits[student].low, min(targets[student].whole_steps + shift, limits[student].high))
+  })
 }
 
-spec fn shifted_total(targets: [Target], shift: Int, limits: Limits) -> Int {
-  targets.sum(target => max(limits.low, min(target.whole_steps + shift, limits.high)))
+spec fn held(targets: [Target], shift: Int, limits: [Limits]) -> [Int] {
+  range_list(0, min(targets.size, limits.size)).map(student => {
+    max(limits[student].low, min(targets[student].whole_steps + shift, limits[student].high))
+  })
 }
 
 // Finds by bisection the whole number of steps that the exact shift rounds down to.
-fn find_shift(targets: [Target], total: Int, limits: Limits) -> Int {
-  require targets.size > 0, limits.can_hold(total, targets.size)
-  claim shifted_total(targets, result, limits)
-    <= total
-    <= shifted_total(targets, result + 1, limits)
+fn find_shift(targets: [Target], total: Int, limits: [Limits]) -> Int {
+  require targets.size > 0, limits.size == targets.size, can_reach(limits, total)
+  claim held(targets, result, limits).sum() <= total <= held(targets, result + 1, limits).sum()
 
-  // These start with everyone at the low limit, and with everyone at the high one.
-  wholes = targets.map(target => target.whole_steps)
-  var below = limits.low - (wholes.max() else panic("the team isn't empty"))
-  var above = limits.high - (wholes.min() else panic("the team isn't empty")) + 1
+  // These start with everyone at their low limit, and with everyone at their high one.
+  to_low = List.filled_by(targets.size, at => limits[at].low - targets[at].whole_steps)
+  to_high = List.filled_by(targets.size, at => limits[at].high - targets[at].whole_steps)
+  var below = to_low.min() else panic("the team isn't empty")
+  var above = (to_high.max() else panic("the team isn't empty")) + 1
   while above - below > 1 {
-    invariant shifted_total(targets, below, limits)
-      <= total
-      <= shifted_total(targets, above, limits)
+    invariant held(targets, below, limits).sum() <= total <= held(targets, above, limits).sum()
 
     middle = below + (above - below) / 2
     if shifted(targets, middle, limits).sum() <= total { below = middle } else { above = middle }

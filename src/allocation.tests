@@ -1,7 +1,7 @@
 // Takes targets in tenths of a step.
 fn allocated(tenths: [Int], total: Int, low: Int, high: Int) -> List<Int> {
   targets = tenths.map(target => Target { whole_steps: target / 10, fraction_rank: target % 10 })
-  allocate(targets, total, Limits { low, high })
+  allocate(targets, total, targets.map(_ => Limits { low, high }))
 }
 
 test "spare steps go to the largest fractions" {

@@ -16,7 +16,7 @@ pub type Course {
   pub readonly teams: List<Team>,
 }
   // Every team's mark can be divided, so nothing is left to refuse once a file has been read.
-  claim every team in @teams { @rules.can_divide(team.mark, team.students.size) }
+  claim every team in @teams { @rules.can_divide(team.mark, team.fixed()) }
 
 // The forms are as they were written, even those that are set aside.
 pub data Team {
@@ -28,6 +28,8 @@ pub data Team {
 } where students.size > 0, forms.size == students.size == moderation.size, scores.is_square(forms)
 
 pub spec fn Team.counted(self) -> [Form] { decisions.counted(@forms, @moderation) }
+
+pub fn Team.fixed(self) -> List<Mark?> { @moderation.map(student => student.fixed_mark()) }
 
 // Something in the file that the instructor has to mend.
 pub data Mistake { line: Int, message: Text }
@@ -82,7 +84,7 @@ pub fn read(text: Str) -> Course {
     // If the rules are in doubt, the loop never finishes, since it fails at the misplaced setting.
     invariant every earlier in rosters[..at] { not has_setting(earlier) }
     invariant are_rules_in_doubt
-      or every team in teams { rules.can_divide(team.mark, team.students.size) }
+      or every team in teams { rules.can_divide(team.mark, team.fixed()) }
 
     heading = entries[starts[at]]
     team_names.add(heading, "")
@@ -321,9 +323,7 @@ fn read_team(
   edit student_names: Names,
 ) -> Team {
   claim if succeeds { not has_setting(roster) }
-  claim if succeeds and not are_rules_in_doubt {
-    rules.can_divide(result.mark, result.students.size)
-  }
+  claim if succeeds and not are_rules_in_doubt { rules.can_divide(result.mark, result.fixed()) }
 
   name = heading.team_name() else panic("a heading names a team")
   if name.is_empty() {
@@ -358,7 +358,7 @@ fn read_team(
   if are_rules_in_doubt { return team }
 
   // This comes after the lines below the heading, since mending one may change the team's size.
-  _ = rules.budget(mark, members.size) catch reason {
+  _ = rules.budget(mark, team.fixed()) catch reason {
     fail heading.mistake(explain(reason, rules, team))
   }
 
@@ -465,7 +465,7 @@ fn explain(reason: Indivisible, rules: Rules, team: Team) -> Text {
   problem = "{count} in steps of {numbers.show(rules.step)} can't average {numbers.show(team.mark)}"
   match reason {
     :total_is_off_step => "{problem}. Change the team's mark or the step"
-    :limits_are_too_tight =>
+    :limits_are_too_tight | :fixed_marks_do_not_fit =>
       "{problem} within the limits. Change the team's mark, the step or the limits"
   }
 }

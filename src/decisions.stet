@@ -15,7 +15,11 @@ pub data Decision { line: Int, student: Size, action: Action, reason: Text }
 // All that was decided about one student.
 pub data Moderation { set_aside_for: Text? = none, verdict: Verdict? = none }
 
-pub type Verdict = confirmed(mark: Mark, reason: Text)
+pub type Verdict = fixed(mark: Mark, reason: Text) | confirmed(mark: Mark, reason: Text)
+
+pub fn Moderation.fixed_mark(self) -> Mark? {
+  if @verdict is some(:fixed(mark, _)) { mark } else { none }
+}
 
 pub data Unreadable { message: Text }
 

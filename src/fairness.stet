@@ -16,37 +16,47 @@ pub proof fn scores_average_one(team: [Form]) {
   each_form_adds_one_point(team, team.size)
 }
 
-// Teammates with the same score are at most a step apart, and that step goes to the one who's
-// listed first.
+// Unless one is fixed, teammates with the same score are at most a step apart, and that step goes
+// to the one who's listed first.
 pub proof fn equal_scores_get_equal_marks(
   rules: Rules,
   team_mark: Mark,
   team: [Form],
+  fixed: [Mark?],
   first: Size,
   second: Size,
 ) {
-  require scores.is_square(team), first < second < team.size
+  require scores.is_square(team), first < second < team.size == fixed.size
+  require fixed[first] is none, fixed[second] is none
   require numerator(team, team.size, first) == numerator(team, team.size, second)
-  claim if marks.divide(rules, team_mark, team) returns divided {
+  claim if marks.divide(rules, team_mark, team, fixed) returns divided {
     0 <= divided[first].units - divided[second].units <= rules.step.units
   }
 
-  if rules.can_divide(team_mark, team.size) {
+  if rules.can_divide(team_mark, fixed) {
     spec total = rules.total_steps(team_mark, team.size)
-    spec limits = rules.limits(team_mark)
+    spec limits = rules.limits_by_student(team_mark, fixed)
     spec due = method.marks_due(team, total, limits)
     method.marks_due_are_settled(team, total, limits)
     equal_scores_settle_alike(team, total, limits, due, first, second)
     prove 0
-      <= rules.mark_due(team_mark, team, first) - rules.mark_due(team_mark, team, second)
+      <= rules.mark_due(team_mark, team, fixed, first)
+        - rules.mark_due(team_mark, team, fixed, second)
       <= rules.step.units
   }
 }
 
-// If no target in a team is past a limit, each mark is less than a step from the team's mark times
-// the student's score.
-pub proof fn marks_are_near_targets(rules: Rules, team_mark: Mark, team: [Form], student: Size) {
-  require scores.is_square(team), student < team.size
+// If a team has no fixed mark and no target past a limit, each mark is less than a step from the
+// team's mark times the student's score.
+pub proof fn marks_are_near_targets(
+  rules: Rules,
+  team_mark: Mark,
+  team: [Form],
+  fixed: [Mark?],
+  student: Size,
+) {
+  require scores.is_square(team), student < team.size == fixed.size
+  require every mark in fixed { mark is none }
 
   // Multiplying by this makes a target, in the units of Points, a whole number.
   spec scale = denominator(team, team.size)
@@ -57,16 +67,17 @@ pub proof fn marks_are_near_targets(rules: Rules, team_mark: Mark, team: [Form],
     limits.low * step <= team_mark.units * numerator(team, team.size, member) <= limits.high * step
   }
 
-  claim if marks.divide(rules, team_mark, team) returns divided {
+  claim if marks.divide(rules, team_mark, team, fixed) returns divided {
     -step
       < divided[student].units * scale - team_mark.units * numerator(team, team.size, student)
       < step
   }
 
-  if rules.can_divide(team_mark, team.size) {
+  if rules.can_divide(team_mark, fixed) {
     spec total = rules.total_steps(team_mark, team.size)
-    spec due = method.marks_due(team, total, limits)
-    method.marks_due_are_settled(team, total, limits)
+    spec by_student = rules.limits_by_student(team_mark, fixed)
+    spec due = method.marks_due(team, total, by_student)
+    method.marks_due_are_settled(team, total, by_student)
     prove every member in 0..team.size {
       shortfall(team, total, member, limits.high) <= 0 <= shortfall(team, total, member, limits.low)
     } by {
@@ -77,7 +88,7 @@ pub proof fn marks_are_near_targets(rules: Rules, team_mark: Mark, team: [Form],
       shortfall_in_points(rules.step.units, team_mark.units, team, total, member, limits.high)
     }
 
-    settled_marks_are_near_targets(team, total, limits, due, student)
+    settled_marks_are_near_targets(team, total, by_student, due, student)
     shortfall_in_points(rules.step.units, team_mark.units, team, total, student, due[student])
   }
 }
@@ -85,12 +96,13 @@ pub proof fn marks_are_near_targets(rules: Rules, team_mark: Mark, team: [Form],
 proof fn equal_scores_settle_alike(
   team: [Form],
   total: Int,
-  limits: Limits,
+  limits: [Limits],
   steps: [Int],
   first: Int,
   second: Int,
 ) {
   require is_settled(team, total, limits, steps), 0 <= first < second < team.size
+  require limits[first] == limits[second]
   require numerator(team, team.size, first) == numerator(team, team.size, second)
   claim 0 <= steps[first] - steps[second] <= 1
 
@@ -127,14 +139,16 @@ proof fn shortfall_in_points(
 proof fn settled_marks_are_near_targets(
   team: [Form],
   total: Int,
-  limits: Limits,
+  limits: [Limits],
   steps: [Int],
   student: Int,
 ) {
   require every form in team { form.size == team.size }
   require is_settled(team, total, limits, steps), steps.sum() == total, 0 <= student < team.size
   require every member in 0..team.size {
-    shortfall(team, total, member, limits.high) <= 0 <= shortfall(team, total, member, limits.low)
+    shortfall(team, total, member, limits[member].high)
+      <= 0
+      <= shortfall(team, total, member, limits[member].low)
   }
 
   claim -divisor(team) < shortfall(team, total, student, steps[student]) < divisor(team)
@@ -144,18 +158,18 @@ proof fn settled_marks_are_near_targets(
   spec members = range_list(0, team.size)
   prove members.sum(member => shortfall(team, total, member, steps.get(member) else 0)) == 0
   if shortfall(team, total, student, steps[student]) >= divisor(team) {
-    prove steps[student] < limits.high
+    prove steps[student] < limits[student].high
     prove every member in 0..team.size { shortfall(team, total, member, steps[member]) >= 0 } by {
-      if steps[member] > limits.low {
+      if steps[member] > limits[member].low {
         prove not method.goes_first(team, total, student, steps[student], member, steps[member] - 1)
       }
     }
 
     prove members.sum(member => shortfall(team, total, member, steps.get(member) else 0)) > 0
   } else if shortfall(team, total, student, steps[student]) <= -divisor(team) {
-    prove steps[student] > limits.low
+    prove steps[student] > limits[student].low
     prove every member in 0..team.size { shortfall(team, total, member, steps[member]) <= 0 } by {
-      if steps[member] < limits.high {
+      if steps[member] < limits[member].high {
         prove not method.goes_first(team, total, member, steps[member], student, steps[student] - 1)
       }
     }

@@ -1,5 +1,6 @@
 // Finds the grades that hang on one person's opinion, by dividing the team's mark again as if each
-// rater in turn had handed in no form. That student stays in the team, and is still rated.
+// rater in turn had handed in no form. That student stays in the team, and is still rated. Fixed
+// marks are held throughout.
 import ./forms { Form }
 import ./grades { Grades }
 import ./marks { Mark, Points, Rules }
@@ -16,12 +17,13 @@ pub spec fn decides(
   course_grades: Grades,
   team_mark: Mark,
   team: [Form],
+  fixed: [Mark?],
   rater: Int,
   student: Int,
 ) -> Bool {
   course_grades.separates(
-    rules.mark_due(team_mark, team, student),
-    rules.mark_due(team_mark, blanked(team, rater), student),
+    rules.mark_due(team_mark, team, fixed, student),
+    rules.mark_due(team_mark, blanked(team, rater), fixed, student),
   )
 }
 
@@ -31,13 +33,14 @@ pub spec fn is_check_of(
   course_grades: Grades,
   team_mark: Mark,
   team: [Form],
+  fixed: [Mark?],
   rater: Int,
   found: [Points?],
 ) -> Bool {
   found.size == team.size and every student, swing in found {
-    (swing is not none) == decides(rules, course_grades, team_mark, team, rater, student)
+    (swing is not none) == decides(rules, course_grades, team_mark, team, fixed, rater, student)
       and if swing is some(mark) {
-        mark.units == rules.mark_due(team_mark, blanked(team, rater), student)
+        mark.units == rules.mark_due(team_mark, blanked(team, rater), fixed, student)
       }
   }
 }
@@ -49,13 +52,14 @@ pub fn swings(
   course_grades: Grades,
   team_mark: Mark,
   team: [Form],
+  fixed: [Mark?],
   actual: [Points],
   rater: Size,
 ) -> List<Points?> {
-  require scores.is_square(team), rater < team.size, actual.size == team.size
+  require scores.is_square(team), rater < team.size, actual.size == team.size == fixed.size
   claim if succeeds { result.size == team.size }
   claim if succeeds
-      and marks.divide(rules, team_mark, without_form(team, rater)) returns otherwise {
+      and marks.divide(rules, team_mark, without_form(team, rater), fixed) returns otherwise {
     every student in 0..team.size {
       if course_grades.differ(actual[student], otherwise[student]) {
         result[student] == otherwise[student]
@@ -65,16 +69,17 @@ pub fn swings(
     }
   }
 
-  claim if succeeds
-      and every student, mark in actual { mark.units == rules.mark_due(team_mark, team, student) } {
-    is_check_of(rules, course_grades, team_mark, team, rater, result)
+  claim if succeeds and every student, mark in actual {
+    mark.units == rules.mark_due(team_mark, team, fixed, student)
+  } {
+    is_check_of(rules, course_grades, team_mark, team, fixed, rater, result)
   }
 
   // If the mark could be divided with the form, it can be divided without it.
-  claim if rules.is_division(team_mark, team.size, actual) { succeeds }
-  claim succeeds == rules.can_divide(team_mark, team.size)
+  claim if rules.is_division(team_mark, fixed, actual) { succeeds }
+  claim succeeds == rules.can_divide(team_mark, fixed)
 
-  recomputed = marks.divide(rules, team_mark, without_form(team, rater))
+  recomputed = marks.divide(rules, team_mark, without_form(team, rater), fixed)
   List<Points?>.filled_by(team.size, student => {
     if course_grades.differ(actual[student], recomputed[student]) {
       recomputed[student]
@@ -91,15 +96,16 @@ pub proof fn grade_names_change_no_flag(
   renamed: Grades,
   team_mark: Mark,
   team: [Form],
+  fixed: [Mark?],
   actual: [Points],
   rater: Size,
 ) {
-  require scores.is_square(team), rater < team.size, actual.size == team.size
+  require scores.is_square(team), rater < team.size, actual.size == team.size == fixed.size
   require named.bands.size == renamed.bands.size
   require every at, band in named.bands { band.lowest == renamed.bands[at].lowest }
 
-  claim if swings(rules, named, team_mark, team, actual, rater) returns before
-      and swings(rules, renamed, team_mark, team, actual, rater) returns after {
+  claim if swings(rules, named, team_mark, team, fixed, actual, rater) returns before
+      and swings(rules, renamed, team_mark, team, fixed, actual, rater) returns after {
     before == after
   }
 }

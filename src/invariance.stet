@@ -92,8 +92,24 @@ pub proof fn grade_names_change_no_result(named: Course, renamed: Course, at: Si
   spec team = named.teams[at]
   filter_same(
     range_list(0, team.students.size),
-    rater => decides(named.rules, named.grades, team.mark, team.forms, rater, student),
-    rater => decides(named.rules, renamed.grades, team.mark, team.forms, rater, student),
+    rater => decides(
+      named.rules,
+      named.grades,
+      team.mark,
+      team.counted(),
+      team.fixed(),
+      rater,
+      student,
+    ),
+    rater => decides(
+      named.rules,
+      renamed.grades,
+      team.mark,
+      team.counted(),
+      team.fixed(),
+      rater,
+      student,
+    ),
   )
 }
 
@@ -101,46 +117,49 @@ pub proof fn grade_names_change_no_result(named: Course, renamed: Course, at: Si
 pub proof fn scale_changes_no_mark(
   rules: Rules,
   team_mark: Mark,
+  fixed: [Mark?],
   team: [Form],
   scaled: [Form],
   rater: Size,
   times: Nat,
   over: Nat,
 ) {
-  require differ_in_one_form(team, scaled, rater), times.value() > 0, over.value() > 0
+  require differ_in_one_form(team, scaled, rater), fixed.size == team.size
+  require times.value() > 0, over.value() > 0
   require every student in 0..team.size {
     is_scaled(team[rater][student], scaled[rater][student], times.value(), over.value())
   }
 
-  claim if marks.divide(rules, team_mark, team) returns before
-      and marks.divide(rules, team_mark, scaled) returns after {
+  claim if marks.divide(rules, team_mark, team, fixed) returns before
+      and marks.divide(rules, team_mark, scaled, fixed) returns after {
     before == after
   }
 
   scaled_form_has_same_shares(team[rater], scaled[rater], rater, times.value(), over.value())
-  same_shares_give_same_marks(rules, team_mark, team, scaled)
+  same_shares_give_same_marks(rules, team_mark, fixed, team, scaled)
 }
 
 // Changing a self-rating, or leaving it blank, changes nobody's mark.
 pub proof fn self_rating_changes_no_mark(
   rules: Rules,
   team_mark: Mark,
+  fixed: [Mark?],
   team: [Form],
   changed: [Form],
   rater: Size,
 ) {
-  require differ_in_one_form(team, changed, rater)
+  require differ_in_one_form(team, changed, rater), fixed.size == team.size
   require every student in 0..team.size {
     student == rater or team[rater][student] == changed[rater][student]
   }
 
-  claim if marks.divide(rules, team_mark, team) returns before
-      and marks.divide(rules, team_mark, changed) returns after {
+  claim if marks.divide(rules, team_mark, team, fixed) returns before
+      and marks.divide(rules, team_mark, changed, fixed) returns after {
     before == after
   }
 
   scaled_form_has_same_shares(team[rater], changed[rater], rater, 1, 1)
-  same_shares_give_same_marks(rules, team_mark, team, changed)
+  same_shares_give_same_marks(rules, team_mark, fixed, team, changed)
 }
 
 // True if the courses have the same settings, and their teams at `at` differ only in one form.
@@ -154,6 +173,7 @@ pub spec fn differ_in_forms(a: Course, b: Course, at: Int) -> Bool {
     and 0 <= at < min(a.teams.size, b.teams.size)
     and a.teams[at].mark == b.teams[at].mark
     and a.teams[at].students == b.teams[at].students
+    and a.teams[at].moderation == b.teams[at].moderation
 }
 
 pub spec fn have_same_outcomes(a: TeamResult, b: TeamResult) -> Bool {
@@ -389,64 +409,70 @@ proof fn same_shares_give_same_turn(
   a: [Form],
   b: [Form],
   total: Int,
-  high: Int,
+  limits: [Limits],
   marks: [Int],
   end: Int,
 ) {
-  require all_have_same_shares(a, b), marks.size == a.size
-  claim next_in_line(a, total, high, marks, end) == next_in_line(b, total, high, marks, end)
+  require all_have_same_shares(a, b), marks.size == a.size == limits.size
+  claim next_in_line(a, total, limits, marks, end) == next_in_line(b, total, limits, marks, end)
 
   if 0 < end <= marks.size {
     last = end - 1
-    same_shares_give_same_turn(a, b, total, high, marks, last)
-    if next_in_line(a, total, high, marks, last) is some(leader) {
+    same_shares_give_same_turn(a, b, total, limits, marks, last)
+    if next_in_line(a, total, limits, marks, last) is some(leader) {
       same_shares_give_same_order(a, b, total, last, marks[last], leader, marks[leader])
     }
   }
 }
 
-proof fn same_shares_give_same_steps(a: [Form], b: [Form], total: Int, limits: Limits, count: Int) {
-  require all_have_same_shares(a, b)
+proof fn same_shares_give_same_steps(
+  a: [Form],
+  b: [Form],
+  total: Int,
+  limits: [Limits],
+  count: Int,
+) {
+  require all_have_same_shares(a, b), limits.size == a.size
   claim handed_out(a, total, limits, count) == handed_out(b, total, limits, count)
 
   if count > 0 {
     same_shares_give_same_steps(a, b, total, limits, count - 1)
-    same_shares_give_same_turn(
-      a,
-      b,
-      total,
-      limits.high,
-      handed_out(a, total, limits, count - 1),
-      a.size,
-    )
+    same_shares_give_same_turn(a, b, total, limits, handed_out(a, total, limits, count - 1), a.size)
   }
 }
 
-proof fn same_shares_give_same_marks(rules: Rules, team_mark: Mark, a: [Form], b: [Form]) {
-  require all_have_same_shares(a, b)
+proof fn same_shares_give_same_marks(
+  rules: Rules,
+  team_mark: Mark,
+  fixed: [Mark?],
+  a: [Form],
+  b: [Form],
+) {
+  require all_have_same_shares(a, b), fixed.size == a.size
   claim every student in 0..a.size {
-    rules.mark_due(team_mark, a, student) == rules.mark_due(team_mark, b, student)
+    rules.mark_due(team_mark, a, fixed, student) == rules.mark_due(team_mark, b, fixed, student)
   }
 
   spec total = rules.total_steps(team_mark, a.size)
-  spec limits = rules.limits(team_mark)
-  same_shares_give_same_steps(a, b, total, limits, total - limits.low * a.size)
+  spec limits = rules.limits_by_student(team_mark, fixed)
+  same_shares_give_same_steps(a, b, total, limits, total - limits.sum(own => own.low))
 }
 
 proof fn same_shares_give_same_check(
   rules: Rules,
   team_mark: Mark,
+  fixed: [Mark?],
   a: [Form],
   b: [Form],
   rater: Int,
 ) {
-  require all_have_same_shares(a, b), 0 <= rater < a.size
+  require all_have_same_shares(a, b), 0 <= rater < a.size == fixed.size
   claim every student in 0..a.size {
-    rules.mark_due(team_mark, blanked(a, rater), student)
-      == rules.mark_due(team_mark, blanked(b, rater), student)
+    rules.mark_due(team_mark, blanked(a, rater), fixed, student)
+      == rules.mark_due(team_mark, blanked(b, rater), fixed, student)
   }
 
-  same_shares_give_same_marks(rules, team_mark, blanked(a, rater), blanked(b, rater))
+  same_shares_give_same_marks(rules, team_mark, fixed, blanked(a, rater), blanked(b, rater))
 }
 
 proof fn same_shares_give_same_student(
@@ -458,29 +484,31 @@ proof fn same_shares_give_same_student(
   was: results.StudentResult,
   now: results.StudentResult,
 ) {
-  require all_have_same_shares(a.forms, b.forms), a.mark == b.mark, a.students == b.students
-  require 0 <= student < a.students.size
+  require all_have_same_shares(a.counted(), b.counted()), a.mark == b.mark, a.students == b.students
+  require a.fixed() == b.fixed(), 0 <= student < a.students.size
   require results.reports_student(rules, course_grades, a, student, was)
   require results.reports_student(rules, course_grades, b, student, now)
   claim was.mark == now.mark and was.grade == now.grade and was.swings == now.swings
 
-  same_shares_give_same_marks(rules, a.mark, a.forms, b.forms)
+  spec fixed = a.fixed()
+  same_shares_give_same_marks(rules, a.mark, fixed, a.counted(), b.counted())
   prove every rater in 0..a.students.size {
-    rules.mark_due(a.mark, blanked(a.forms, rater), student)
-      == rules.mark_due(b.mark, blanked(b.forms, rater), student)
+    rules.mark_due(a.mark, blanked(a.counted(), rater), fixed, student)
+      == rules.mark_due(b.mark, blanked(b.counted(), rater), fixed, student)
   } by {
-    same_shares_give_same_check(rules, a.mark, a.forms, b.forms, rater)
+    same_shares_give_same_check(rules, a.mark, fixed, a.counted(), b.counted(), rater)
   }
 
   filter_same(
     range_list(0, a.students.size),
-    rater => decides(rules, course_grades, a.mark, a.forms, rater, student),
-    rater => decides(rules, course_grades, b.mark, b.forms, rater, student),
+    rater => decides(rules, course_grades, a.mark, a.counted(), fixed, rater, student),
+    rater => decides(rules, course_grades, b.mark, b.counted(), fixed, rater, student),
   )
 }
 
 proof fn same_shares_give_same_results(a: Course, b: Course, at: Int) {
-  require differ_in_forms(a, b, at), all_have_same_shares(a.teams[at].forms, b.teams[at].forms)
+  require differ_in_forms(a, b, at),
+    all_have_same_shares(a.teams[at].counted(), b.teams[at].counted())
   claim if results.of(a) returns before and results.of(b) returns after {
     have_same_outcomes(before[at], after[at])
   }

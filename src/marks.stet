@@ -1,5 +1,5 @@
 // Works out a team's individual marks.
-import ./allocation { Limits, Target }
+import ./allocation { Limits, Target, have_room }
 import ./forms { Form }
 import ./method
 import ./scores
@@ -13,11 +13,12 @@ pub type Step = Mark where it > 0
 // `max_up` and `max_down` are how far anyone may move from their team's mark.
 pub data Rules { step: Step, max_up: Mark, max_down: Mark, out_of: Mark }
 
-// No marks that the rules allow average to the team's mark.
-pub type Indivisible = total_is_off_step | limits_are_too_tight
+// No marks that the rules allow average to the team's mark. In the last case some would, but none
+// that keep the fixed marks.
+pub type Indivisible = total_is_off_step | limits_are_too_tight | fixed_marks_do_not_fit
 
-// What a team has to share out, counted in steps.
-pub data Budget { total: Int, limits: Limits }
+// What a team has to share out, and each student's limits, counted in steps.
+pub data Budget { total: Int, limits: List<Limits> }
 
 pub spec fn Rules.allows(self, team_mark: Mark, mark: Points) -> Bool {
   0 <= mark <= @out_of
@@ -39,34 +40,53 @@ pub fn Rules.limits(self, team_mark: Mark) -> Limits {
   }
 }
 
-// True if the rules allow each of these marks, and they average to the team's mark.
-pub spec fn Rules.is_division(self, team_mark: Mark, team_size: Size, marks: [Points]) -> Bool {
-  marks.size == team_size
-    and marks.sum(mark => mark.units) == team_mark.units * team_size
+// A fixed mark narrows a student's limits to that mark, or to nothing if the rules don't allow it.
+fn Rules.own_limits(self, team_mark: Mark, fixed: Mark?) -> Limits {
+  limits = @limits(team_mark)
+  mark = fixed else return limits
+  Limits {
+    low: max(limits.low, mark.units.ceil_div(@step.units)),
+    high: min(limits.high, mark.units / @step.units),
+  }
+}
+
+// Here and below, `fixed` has a place for each student, which is none unless their mark is fixed.
+pub spec fn Rules.limits_by_student(self, team_mark: Mark, fixed: [Mark?]) -> [Limits] {
+  fixed.map(mark => @own_limits(team_mark, mark))
+}
+
+// True if the rules allow each of these marks, they average to the team's mark, and those that are
+// fixed are exactly as written.
+pub spec fn Rules.is_division(self, team_mark: Mark, fixed: [Mark?], marks: [Points]) -> Bool {
+  marks.size == fixed.size
+    and marks.sum(mark => mark.units) == team_mark.units * fixed.size
     and every mark in marks { @allows(team_mark, mark) }
+    and every student, mark in marks {
+      if fixed[student] is some(written) { mark == written }
+    }
 }
 
 // True if the team's total is a whole number of steps, and is one that the limits can hold.
-pub spec fn Rules.can_divide(self, team_mark: Mark, team_size: Int) -> Bool {
-  total = team_mark.units * team_size
-  limits = @limits(team_mark)
-  total % @step.units == 0
-    and limits.low * team_size <= total / @step.units <= limits.high * team_size
+pub spec fn Rules.can_divide(self, team_mark: Mark, fixed: [Mark?]) -> Bool {
+  team_mark.units * fixed.size % @step.units == 0
+    and have_room(@limits_by_student(team_mark, fixed), @total_steps(team_mark, fixed.size))
 }
 
-pub fn Rules.budget(self, team_mark: Mark, team_size: Size) -> Budget {
-  claim succeeds == @can_divide(team_mark, team_size)
+pub fn Rules.budget(self, team_mark: Mark, fixed: [Mark?]) -> Budget {
+  claim succeeds == @can_divide(team_mark, fixed)
   claim every marks: List<Points> {
-    if @is_division(team_mark, team_size, marks) { succeeds }
+    if @is_division(team_mark, fixed, marks) { succeeds }
   } by {
     allowed_marks_fit_the_budget(self, team_mark, marks)
   }
 
-  total = team_mark.units * team_size
-  if total % @step.units != 0 { fail Indivisible.total_is_off_step }
-  budget = Budget { total: total / @step.units, limits: @limits(team_mark) }
-  if not budget.limits.can_hold(budget.total, team_size) { fail Indivisible.limits_are_too_tight }
-  budget
+  units = team_mark.units * fixed.size
+  if units % @step.units != 0 { fail Indivisible.total_is_off_step }
+  total = units / @step.units
+  if not @limits(team_mark).can_hold(total, fixed.size) { fail Indivisible.limits_are_too_tight }
+  limits = fixed.map(mark => @own_limits(team_mark, mark))
+  if not allocation.can_reach(limits, total) { fail Indivisible.fixed_marks_do_not_fit }
+  Budget { total, limits }
 }
 
 pub spec fn Rules.total_steps(self, team_mark: Mark, team_size: Int) -> Int {
@@ -74,49 +94,63 @@ pub spec fn Rules.total_steps(self, team_mark: Mark, team_size: Int) -> Int {
 }
 
 // The mark that the method gives this student, in the units of Points.
-pub spec fn Rules.mark_due(self, team_mark: Mark, team: [Form], student: Int) -> Int {
+pub spec fn Rules.mark_due(
+  self,
+  team_mark: Mark,
+  team: [Form],
+  fixed: [Mark?],
+  student: Int,
+) -> Int {
   opaque
 
   total = @total_steps(team_mark, team.size)
-  (method.marks_due(team, total, @limits(team_mark)).get(student) else 0) * @step.units
+  limits = @limits_by_student(team_mark, fixed)
+  (method.marks_due(team, total, limits).get(student) else 0) * @step.units
 }
 
-pub fn divide(rules: Rules, team_mark: Mark, team: [Form]) -> List<Points> {
-  require team.size > 0, scores.is_square(team)
-  claim if succeeds { rules.is_division(team_mark, team.size, result) }
+pub fn divide(rules: Rules, team_mark: Mark, team: [Form], fixed: [Mark?]) -> List<Points> {
+  require team.size > 0, scores.is_square(team), fixed.size == team.size
+  claim if succeeds { rules.is_division(team_mark, fixed, result) }
   claim if succeeds {
-    every student, mark in result { mark.units == rules.mark_due(team_mark, team, student) }
+    every student, mark in result {
+      mark.units == rules.mark_due(team_mark, team, fixed, student)
+    }
   }
 
   // A team is only refused if there's no way to divide its mark.
-  claim succeeds == rules.can_divide(team_mark, team.size)
+  claim succeeds == rules.can_divide(team_mark, fixed)
   claim every marks: List<Points> {
-    if rules.is_division(team_mark, team.size, marks) { succeeds }
+    if rules.is_division(team_mark, fixed, marks) { succeeds }
   }
 
-  // Nobody gets a lower mark than a teammate who was rated below them.
+  // Fixed marks aside, nobody gets a lower mark than a teammate who was rated below them.
   claim if succeeds {
     every a in 0..team.size {
       every b in 0..team.size {
-        if scores.is_higher(team, a, b) { result[a] >= result[b] }
+        if fixed[a] is none and fixed[b] is none and scores.is_higher(team, a, b) {
+          result[a] >= result[b]
+        }
       }
     }
   }
 
-  budget = rules.budget(team_mark, team.size)
+  budget = rules.budget(team_mark, fixed)
   steps = share_out(budget, team)
   steps.map(count => Points.units(count * rules.step.units))
 }
 
 fn share_out(budget: Budget, team: [Form]) -> List<Int> {
   require team.size > 0, scores.is_square(team)
-  require budget.limits.low >= 0, budget.limits.can_hold(budget.total, team.size)
+  require budget.limits.size == team.size, allocation.can_reach(budget.limits, budget.total)
+  require budget.limits.all(own => own.low >= 0)
   claim result.size == team.size and result.sum() == budget.total
-  claim every mark in result { budget.limits.low <= mark <= budget.limits.high }
+  claim every at, mark in result { budget.limits[at].low <= mark <= budget.limits[at].high }
   claim result == method.marks_due(team, budget.total, budget.limits)
   claim every a in 0..team.size {
     every b in 0..team.size {
-      if scores.is_higher(team, a, b) { result[a] >= result[b] }
+      if budget.limits[a] == budget.limits[b] and scores.is_higher(team, a, b) {
+        result[a] >= result[b]
+      }
     }
   }
 
@@ -131,20 +165,21 @@ fn share_out(budget: Budget, team: [Form]) -> List<Int> {
 proof fn allocated_marks_are_settled(
   team: [Form],
   total: Int,
-  limits: Limits,
+  limits: [Limits],
   wanted: [Target],
   steps: [Int],
 ) {
-  require wanted.size == team.size, steps.size == team.size, steps.sum() == total, limits.low >= 0
+  require wanted.size == team.size, steps.size == team.size, steps.sum() == total
+  require limits.size == team.size, every own in limits { own.low >= 0 }
   require every student, target in wanted {
     target.whole_steps == targets.whole_steps(team, total, student)
       and target.fraction_rank == targets.fraction_rank(team, total, student)
   }
 
-  require every mark in steps { limits.low <= mark <= limits.high }
+  require every student, mark in steps { limits[student].low <= mark <= limits[student].high }
   require every taker in 0..team.size {
     every giver in 0..team.size {
-      if steps[taker] < limits.high and steps[giver] > limits.low {
+      if steps[taker] < limits[taker].high and steps[giver] > limits[giver].low {
         not allocation.is_owed_a_step(wanted, steps, taker, giver)
       }
     }
@@ -154,7 +189,7 @@ proof fn allocated_marks_are_settled(
 
   prove every taker in 0..team.size {
     every giver in 0..team.size {
-      if steps[taker] < limits.high and steps[giver] > limits.low {
+      if steps[taker] < limits[taker].high and steps[giver] > limits[giver].low {
         not method.goes_first(team, total, taker, steps[taker], giver, steps[giver] - 1)
       }
     }

@@ -7,7 +7,11 @@ const usual = Rules { step: 1, max_up: 10, max_down: 15, out_of: 100 }
 const lopsided: List<Text> = ["- 1 0", "1 - 0", "9 1 -"]
 
 fn divided(rules: Rules, team_mark: Mark, rows: [Text]) -> Text {
-  marks = divide(rules, team_mark, forms_of(rows.map(row => row[..])))
+  divided_with(rules, team_mark, rows, List<Mark?>.filled(rows.size, none))
+}
+
+fn divided_with(rules: Rules, team_mark: Mark, rows: [Text], fixed: [Mark?]) -> Text {
+  marks = divide(rules, team_mark, forms_of(rows.map(row => row[..])), fixed)
   marks.map(mark => mark.text().without_trailing_zeros()).join(" ")
 }
 
@@ -39,7 +43,25 @@ test "a team's mark may be between steps if its total isn't" {
   expect divided(Rules { ..usual, max_up: 0.25 }, 67.5, ["- 1", "1 -"]) fails :limits_are_too_tight
 }
 
-fn expect_to_match_model(sample: Sample) {
+test "the others share what a fixed mark leaves, from their usual targets" {
+  rows: List<Text> = ["- 11 9", "1 - 1", "1 1 -"]
+  expect divided_with(usual, 60, rows, [50, none, none]) == "50 68 62"
+  expect divided_with(usual, 60, rows, [45, none, none]) == "45 70 65"
+  expect divided_with(usual, 60, rows, [55, 55, 70]) == "55 55 70"
+}
+
+test "a fixed mark is never moved to make it fit" {
+  rows: List<Text> = ["- 11 9", "1 - 1", "1 1 -"]
+  expect divided_with(usual, 60, rows, [
+    each(44, 60.5, 71),
+    none,
+    none,
+  ]) fails :fixed_marks_do_not_fit
+  expect divided_with(usual, 60, rows, [54, 55, none]) fails :fixed_marks_do_not_fit
+}
+
+fn expect_to_match_model(sample: Sample, fixed: [Int?]) {
+  expected = model.marks_with(sample.team(), fixed, sample.mark, sample.policy())
   rules = Rules {
     step: Points(sample.step),
     max_up: Points(sample.up),
@@ -48,18 +70,41 @@ fn expect_to_match_model(sample: Sample) {
   }
 
   team = sample.team().map(form => form.map(rating => rating.map(given => nat(given))))
-  found = divide(rules, Points(sample.mark), team) catch _ {
-    expect sample.marks() == none
+  found = divide(
+    rules,
+    Points(sample.mark),
+    team,
+    fixed.map(place => place.map(mark => Mark(mark))),
+  ) catch _ {
+    expect expected == none
     return
   }
 
-  expect sample.marks()?.map(mark => Points(mark)) == found
+  expect expected?.map(mark => Points(mark)) == found
 }
 
-test "marks match the model" (sample: Sample) { expect_to_match_model(sample) }
+fn none_fixed(sample: Sample) -> List<Int?> { List<Int?>.filled(sample.size, none) }
+
+test "marks match the model" (sample: Sample) { expect_to_match_model(sample, none_fixed(sample)) }
 
 // Generated values lean toward the ends of their ranges, where there's little to divide.
 test "marks match the model for teams with ordinary marks and limits" {
   var rng = random.new(1)
-  for _ in 0..2000 { expect_to_match_model(model.ordinary_sample(edit rng)) }
+  for _ in 0..2000 {
+    sample = model.ordinary_sample(edit rng)
+    expect_to_match_model(sample, none_fixed(sample))
+  }
+}
+
+test "marks match the model when some are fixed, whether or not those fit" (seed: u64) {
+  var rng = random.new(seed)
+  for _ in 0..20 {
+    sample = model.ordinary_sample(edit rng)
+    fixed = List<Int?>.filled_by(sample.size, _ => {
+      if rng.below(3) > 0 { return none }
+      sample.mark - sample.down - 1 + rng.below(sample.down + sample.up + 3)
+    })
+
+    expect_to_match_model(sample, fixed)
+  }
 }

@@ -2,8 +2,9 @@
 // and each step goes to the student who's then furthest below their target. The program takes a
 // faster way, which is proved to end in the same place. Nothing here runs.
 //
-// All marks here are counts of steps, and `total` is the team's.
-import ./allocation { Limits }
+// All marks here are counts of steps, and `total` is the team's. Each student has their own limits.
+// They're the team's, unless the student's mark is fixed, and then both are that mark.
+import ./allocation { Limits, have_room }
 import ./forms { Form }
 import ./scores { is_higher, numerator }
 import ./targets { divisor, leftover, whole_steps }
@@ -21,64 +22,73 @@ pub spec fn goes_first(team: [Form], total: Int, a: Int, a_mark: Int, b: Int, b_
 }
 
 // Who gets the next step, of the first `end` students. It's none if they're all at the limit.
-pub spec fn next_in_line(team: [Form], total: Int, high: Int, marks: [Int], end: Int) -> Int? {
-  claim if result is some(next) { 0 <= next < end <= marks.size and marks[next] < high }
-  claim if end <= marks.size {
+pub spec fn next_in_line(
+  team: [Form],
+  total: Int,
+  limits: [Limits],
+  marks: [Int],
+  end: Int,
+) -> Int? {
+  claim if result is some(next) {
+    0 <= next < end <= marks.size == limits.size and marks[next] < limits[next].high
+  }
+
+  claim if end <= marks.size == limits.size {
     every other in 0..end {
-      if marks[other] < high {
+      if marks[other] < limits[other].high {
         result is some(next) and not goes_first(team, total, other, marks[other], next, marks[next])
       }
     }
   }
 
-  if not 0 < end <= marks.size { return none }
+  if not 0 < end <= marks.size == limits.size { return none }
   last = end - 1
-  earlier = next_in_line(team, total, high, marks, last)
-  if marks[last] >= high { return earlier }
+  earlier = next_in_line(team, total, limits, marks, last)
+  if marks[last] >= limits[last].high { return earlier }
   leader = earlier else return last
   if goes_first(team, total, last, marks[last], leader, marks[leader]) { last } else { leader }
 }
 
 // The marks once `count` steps have been handed out.
-pub spec fn handed_out(team: [Form], total: Int, limits: Limits, count: Int) -> [Int] {
-  claim result.size == team.size
+pub spec fn handed_out(team: [Form], total: Int, limits: [Limits], count: Int) -> [Int] {
+  claim result.size == limits.size
 
-  if count <= 0 { return team.map(_ => limits.low) }
+  if count <= 0 { return limits.map(own => own.low) }
   marks = handed_out(team, total, limits, count - 1)
-  next = next_in_line(team, total, limits.high, marks, marks.size) else return marks
+  next = next_in_line(team, total, limits, marks, marks.size) else return marks
   marks.with_item_at(next, marks[next] + 1)
 }
 
-pub spec fn marks_due(team: [Form], total: Int, limits: Limits) -> [Int] {
-  claim result.size == team.size
+pub spec fn marks_due(team: [Form], total: Int, limits: [Limits]) -> [Int] {
+  claim result.size == limits.size
 
-  handed_out(team, total, limits, total - limits.low * team.size)
+  handed_out(team, total, limits, total - limits.sum(own => own.low))
 }
 
 // True if the marks are within the limits, and nobody holds a step that a teammate who could take
 // it has more right to.
-pub spec fn is_settled(team: [Form], total: Int, limits: Limits, marks: [Int]) -> Bool {
-  marks.size == team.size
-    and every mark in marks { limits.low <= mark <= limits.high }
+pub spec fn is_settled(team: [Form], total: Int, limits: [Limits], marks: [Int]) -> Bool {
+  marks.size == team.size == limits.size
+    and every student, mark in marks { limits[student].low <= mark <= limits[student].high }
     and every taker in 0..marks.size {
       every giver in 0..marks.size {
-        if marks[taker] < limits.high and marks[giver] > limits.low {
+        if marks[taker] < limits[taker].high and marks[giver] > limits[giver].low {
           not goes_first(team, total, taker, marks[taker], giver, marks[giver] - 1)
         }
       }
     }
 }
 
-pub proof fn marks_due_are_settled(team: [Form], total: Int, limits: Limits) {
-  require team.size > 0, limits.low * team.size <= total <= limits.high * team.size
+pub proof fn marks_due_are_settled(team: [Form], total: Int, limits: [Limits]) {
+  require limits.size == team.size, have_room(limits, total)
   claim is_settled(team, total, limits, marks_due(team, total, limits))
   claim marks_due(team, total, limits).sum() == total
 
-  handing_out_stays_settled(team, total, limits, total - limits.low * team.size)
+  handing_out_stays_settled(team, total, limits, total - limits.sum(own => own.low))
 }
 
 // However settled marks with the right total were found, they're the ones that are due.
-pub proof fn settled_marks_are_due(team: [Form], total: Int, limits: Limits, marks: [Int]) {
+pub proof fn settled_marks_are_due(team: [Form], total: Int, limits: [Limits], marks: [Int]) {
   require team.size > 0, is_settled(team, total, limits, marks), marks.sum() == total
   claim marks == marks_due(team, total, limits)
 
@@ -90,23 +100,24 @@ pub proof fn settled_marks_are_due(team: [Form], total: Int, limits: Limits, mar
   }
 }
 
-proof fn handing_out_stays_settled(team: [Form], total: Int, limits: Limits, count: Int) {
-  require limits.low <= limits.high, 0 <= count <= (limits.high - limits.low) * team.size
+proof fn handing_out_stays_settled(team: [Form], total: Int, limits: [Limits], count: Int) {
+  require limits.size == team.size, have_room(limits, limits.sum(own => own.low) + count)
   claim is_settled(team, total, limits, handed_out(team, total, limits, count))
-  claim handed_out(team, total, limits, count).sum() == limits.low * team.size + count
+  claim handed_out(team, total, limits, count).sum() == limits.sum(own => own.low) + count
 
-  if count > 0 {
-    handing_out_stays_settled(team, total, limits, count - 1)
-    spec marks = handed_out(team, total, limits, count - 1)
-    if next_in_line(team, total, limits.high, marks, marks.size) is none {
-      sum_bounds(marks, mark => mark, limits.high, limits.high)
-    }
-  }
+  if count > 0 { handing_out_stays_settled(team, total, limits, count - 1) }
 }
 
 // If a student had less in `a`, a teammate would have more, and one of the two would hold a step
 // that the other has more right to.
-proof fn none_is_lower(team: [Form], total: Int, limits: Limits, a: [Int], b: [Int], student: Int) {
+proof fn none_is_lower(
+  team: [Form],
+  total: Int,
+  limits: [Limits],
+  a: [Int],
+  b: [Int],
+  student: Int,
+) {
   require is_settled(team, total, limits, a), is_settled(team, total, limits, b)
   require a.sum() == b.sum(), 0 <= student < team.size
   claim a[student] >= b[student]

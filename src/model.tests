@@ -79,15 +79,38 @@ pub fn scores_of(team: [List<Int?>]) -> List<Fraction> {
   })
 }
 
-// Returns none if the mark can't be divided.
-pub fn marks_of(team: [List<Int?>], team_mark: Int, policy: Policy) -> List<Int>? {
+// Returns none if the mark can't be divided, or not with these fixed marks. The students who aren't
+// fixed share the rest of the total.
+pub fn marks_with(team: [List<Int?>], fixed: [Int?], team_mark: Int, policy: Policy) -> List<Int>? {
   size = team.size
   step = policy.step
   (low, high) = policy.limits(team_mark)
   if team_mark * size % step != 0 or not low <= team_mark <= high { return none }
 
-  targets = scores_of(team).map(score => score.times(team_mark))
-  exact = redistributed(targets, team_mark * size, low, high)
+  written = fixed.filter_map(mark => mark)
+  if written.any(mark => mark % step != 0 or not low <= mark <= high) { return none }
+
+  others = List.filled_by(size, student => student).filter(student => fixed[student] is none)
+  rest = team_mark * size - written.sum()
+  if not low * others.size <= rest <= high * others.size { return none }
+  if others.is_empty() { return written }
+
+  scores = scores_of(team)
+  shares =
+    shared_out(others.map(student => scores[student].times(team_mark)), rest, low, high, step)
+  var marks = fixed.map(mark => mark else 0)
+  for at, student in others { marks[student] = shares[at] }
+  marks
+}
+
+pub fn marks_of(team: [List<Int?>], team_mark: Int, policy: Policy) -> List<Int>? {
+  marks_with(team, List<Int?>.filled(team.size, none), team_mark, policy)
+}
+
+// Steps 3 and 4 in README.md.
+fn shared_out(targets: [Fraction], total: Int, low: Int, high: Int, step: Int) -> List<Int> {
+  size = targets.size
+  exact = redistributed(targets, total, low, high)
   var marks = exact.map(mark => mark.over(step).floor() * step)
   remainders = List.filled_by(size, student => exact[student].minus(fraction(marks[student])))
 
@@ -95,7 +118,7 @@ pub fn marks_of(team: [List<Int?>], team_mark: Int, policy: Policy) -> List<Int>
   var queue = List.filled_by(size, student => student)
   queue.sort_with((a, b) => targets[b].is_below(targets[a]))
   queue.sort_with((a, b) => remainders[b].is_below(remainders[a]))
-  for student in queue[..(team_mark * size - marks.sum()) / step] { marks[student] += step }
+  for student in queue[..(total - marks.sum()) / step] { marks[student] += step }
   marks
 }
 
@@ -121,9 +144,9 @@ pub fn Sample.team(self) -> List<List<Int?>> {
   })
 }
 
-pub fn Sample.marks(self) -> List<Int>? {
-  marks_of(@team(), @mark, Policy { step: @step, up: @up, down: @down, out_of: 100 })
-}
+pub fn Sample.policy(self) -> Policy { Policy { step: @step, up: @up, down: @down, out_of: 100 } }
+
+pub fn Sample.marks(self) -> List<Int>? { marks_of(@team(), @mark, @policy()) }
 
 pub fn ordinary_sample(edit rng: random.Rng) -> Sample {
   var ratings: [[Rating?; 6]; 6] = [[none; 6]; 6]

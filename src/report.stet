@@ -89,6 +89,7 @@ fn note_text(note: Note) -> Text {
     :gave_only_zeros => "gave only zeros, counted as equal"
     :left_blanks(count) => "left {count.with_noun("teammate", "teammates")} unrated"
     :set_aside(reason) => "form set aside ({reason})"
+    :fixed(reason) => "fixed ({reason})"
     :confirmed(reason) => "confirmed ({reason})"
     :confirmation_lapsed(mark) => "confirmation of {show(mark)} lapsed"
     :was(mark, grade) => "was {outcome(mark, grade)}"

@@ -4,7 +4,7 @@ import ./decisions { Moderation }
 import ./forms
 import ./grades { Grades }
 import ./influence
-import ./marks { Points, Rules, Step }
+import ./marks { Mark, Points, Rules, Step }
 import ./scores
 
 pub data TeamResult {
@@ -39,6 +39,7 @@ pub type Note =
   | gave_only_zeros
   | left_blanks(count: Int)
   | set_aside(reason: Text)
+  | fixed(reason: Text)
   | confirmed(reason: Text)
   | confirmation_lapsed(mark: Points)
   | was(mark: Points, grade: Text?)  // with no decisions at all
@@ -54,12 +55,24 @@ pub spec fn reports_swings(
   found: [Swing],
 ) -> Bool {
   raters = range_list(0, end).filter(
-    rater => influence.decides(rules, course_grades, team.mark, team.counted(), rater, student)
+    rater => influence.decides(
+      rules,
+      course_grades,
+      team.mark,
+      team.counted(),
+      team.fixed(),
+      rater,
+      student,
+    )
   )
   found.size == raters.size and every at, swing in found {
     team.students.get(raters[at]) == swing.rater
-      and swing.mark.units
-        == rules.mark_due(team.mark, influence.blanked(team.counted(), raters[at]), student)
+      and swing.mark.units == rules.mark_due(
+        team.mark,
+        influence.blanked(team.counted(), raters[at]),
+        team.fixed(),
+        student,
+      )
       and swing.grade == course_grades.band_of(swing.mark)?.name
   }
 }
@@ -74,7 +87,7 @@ pub spec fn reports_student(
   found: StudentResult,
 ) -> Bool {
   team.students.get(student) == found.name
-    and found.mark.units == rules.mark_due(team.mark, team.counted(), student)
+    and found.mark.units == rules.mark_due(team.mark, team.counted(), team.fixed(), student)
     and found.grade == course_grades.band_of(found.mark)?.name
     and reports_swings(rules, course_grades, team, student, team.students.size, found.swings)
 }
@@ -93,12 +106,17 @@ pub spec fn reports_team(
     }
 }
 
-// True if the marks in `found` average to the team's mark, are allowed, and follow the scores.
+// True if the marks in `found` average to the team's mark and are allowed. Those that are fixed are
+// as written, and the others follow the scores.
 pub spec fn keeps_the_rules(rules: Rules, team: Team, found: TeamResult) -> Bool {
-  rules.is_division(team.mark, team.students.size, found.students.map(student => student.mark))
+  rules.is_division(team.mark, team.fixed(), found.students.map(student => student.mark))
     and every a, higher in found.students {
       every b, lower in found.students {
-        if scores.is_higher(team.counted(), a, b) { higher.mark >= lower.mark }
+        if team.fixed()[a] is none
+            and team.fixed()[b] is none
+            and scores.is_higher(team.counted(), a, b) {
+          higher.mark >= lower.mark
+        }
       }
     }
 }
@@ -119,16 +137,17 @@ pub fn of(input: Course) -> List<TeamResult> {
 }
 
 fn team_result(rules: Rules, course_grades: Grades, team: Team) -> TeamResult {
-  claim succeeds == rules.can_divide(team.mark, team.students.size)
+  claim succeeds == rules.can_divide(team.mark, team.fixed())
   claim if succeeds { reports_team(rules, course_grades, team, result) }
   claim if succeeds { keeps_the_rules(rules, team, result) }
 
   counted = decisions.forms_that_count(team.forms, team.moderation)
-  divided = marks.divide(rules, team.mark, counted)
+  fixed = team.fixed()
+  divided = marks.divide(rules, team.mark, counted, fixed)
   unmoderated = if team.moderation.all(student => student == Moderation {}) {
     copy divided
   } else {
-    marks.divide(rules, team.mark, team.forms)
+    marks.divide(rules, team.mark, team.forms, List<Mark?>.filled(fixed.size, none))
   }
 
   team_scores = scores.of(counted)
@@ -137,7 +156,7 @@ fn team_result(rules: Rules, course_grades: Grades, team: Team) -> TeamResult {
   highest = Points(rules.step) * limits.high
 
   swings_by_rater = List.filled_by(divided.size, rater => {
-    influence.swings(rules, course_grades, team.mark, counted, divided, rater)
+    influence.swings(rules, course_grades, team.mark, counted, fixed, divided, rater)
   })
 
   students = List.filled_by(divided.size, student => StudentResult {
@@ -169,7 +188,15 @@ fn swings_of(
 ) -> List<Swing> {
   require by_rater.size == team.students.size, student < team.students.size
   proved require every rater, found in by_rater {
-    influence.is_check_of(rules, course_grades, team.mark, team.counted(), rater, found)
+    influence.is_check_of(
+      rules,
+      course_grades,
+      team.mark,
+      team.counted(),
+      team.fixed(),
+      rater,
+      found,
+    )
   }
 
   claim reports_swings(rules, course_grades, team, student, team.students.size, result)
@@ -222,6 +249,7 @@ fn decision_notes(
 ) -> List<Note> {
   var notes = List<Note>()
   match moderation.verdict {
+    some(:fixed(_, reason)) => notes.push(:fixed(reason))
     some(:confirmed(checked, reason)) if checked == mark => notes.push(:confirmed(reason))
     some(:confirmed(checked, _)) => notes.push(:confirmation_lapsed(checked))
     none => {}
