@@ -6,6 +6,10 @@
   If `17` is listed first, `17: Ann` can't be moderated until one of them is renamed.
 - **Should a reason be able to hold a ` #`?** Comments work as usual, so `mark 72, see email #12` is
   printed as `fixed (see email)`, with no warning.
+- **Should a CSV with no decisions be quoted as lightly as one that has some?** With none, a row that
+  has a semicolon, as between two notes, has every cell in quotes, as it always has. The ticket's
+  example has such a row with quotes only where they're needed, so a file with decisions gets that.
+  The cells are the same either way.
 
 ## Rules that must always hold
 1. My team's marks average exactly to the team's mark, whatever the instructor decides.
@@ -85,5 +89,5 @@
   only one would work, it's given twice, as in `must total 201 to 201`.
 - A fixed mark that's at a limit has that note too.
 - Flags don't change the exit code.
-- In the CSV, a name that a spreadsheet would run as a formula gets a ' in front. Other names are
-  written as they are, and there's no byte-order mark.
+- In the CSV, a name or a part of a reason that a spreadsheet would run as a formula gets a ' in
+  front. Other names are written as they are, and there's no byte-order mark.

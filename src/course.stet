@@ -3,6 +3,7 @@
 // The mistake on the earliest line is the one to report. So lines are judged from the top down, and
 // whatever looks ahead mustn't fail for a line before those above it have been judged.
 import unicode
+import ./allocation { Limits }
 import ./decisions { Decision, Moderation }
 import ./forms { Form }
 import ./grades { Band, Grades }
@@ -340,13 +341,15 @@ fn read_team(
     )
   }
 
+  sure_rules: Rules? = if are_rules_in_doubt { none } else { rules }
   written = read_forms(members, edit student_names) catch mistake {
     // A decision above that line may have an earlier mistake.
-    _ = read_decisions(roster.filter(entry => entry.line < mistake.line), members, student_names)
+    above = roster.filter(entry => entry.line < mistake.line)
+    _ = read_decisions(above, members, student_names, sure_rules, mark)
     fail mistake
   }
 
-  decided = read_decisions(roster, members, student_names)
+  decided = read_decisions(roster, members, student_names, sure_rules, mark)
   team = Team {
     name,
     mark,
@@ -359,7 +362,10 @@ fn read_team(
 
   // This comes after the lines below the heading, since mending one may change the team's size.
   _ = rules.budget(mark, team.fixed()) catch reason {
-    fail heading.mistake(explain(reason, rules, team))
+    message = explain(reason, rules, team)
+    if reason is not :fixed_marks_do_not_fit { fail heading.mistake(message) }
+    last = decided.last_where(decision => decision.action is :fix(_)) else panic("a mark is fixed")
+    fail Mistake { line: last.line, message }
   }
 
   team
@@ -423,7 +429,14 @@ fn lines_of(members: [Entry]) -> Text {
   if first == last { "line {first}" } else { "lines {first} to {last}" }
 }
 
-fn read_decisions(roster: [Entry], members: [Entry], student_names: Names) -> List<Decision> {
+// `rules` is none while they're in doubt.
+fn read_decisions(
+  roster: [Entry],
+  members: [Entry],
+  student_names: Names,
+  rules: Rules?,
+  team_mark: Mark,
+) -> List<Decision> {
   var decided = List<Decision>()
   for entry in roster {
     if not entry.is_decision { continue }
@@ -441,10 +454,32 @@ fn read_decisions(roster: [Entry], members: [Entry], student_names: Names) -> Li
       }
     }
 
+    if decision.action is :fix(mark) and rules is some(sure) {
+      check_fixed_mark(entry, mark, sure, team_mark)
+    }
+
     decided.push(decision)
   }
 
   decided
+}
+
+fn check_fixed_mark(entry: Entry, mark: Mark, rules: Rules, team_mark: Mark) {
+  claim succeeds == rules.allows(team_mark, mark)
+
+  shown = numbers.show(mark)
+  if mark.units % rules.step.units != 0 {
+    fail entry.mistake("{shown} isn't a multiple of the step, {numbers.show(rules.step)}")
+  }
+
+  limits = rules.limits(team_mark)
+  if not limits.low <= mark.units / rules.step.units <= limits.high {
+    fail entry.mistake("{shown} is outside the team's limits, {show_range(rules, limits)}")
+  }
+}
+
+fn show_range(rules: Rules, steps: Limits) -> Text {
+  "{numbers.show(rules.in_points(steps.low))} to {numbers.show(rules.in_points(steps.high))}"
 }
 
 // Returns the position of the student that a decision names, and what follows their name's colon.
@@ -465,7 +500,11 @@ fn explain(reason: Indivisible, rules: Rules, team: Team) -> Text {
   problem = "{count} in steps of {numbers.show(rules.step)} can't average {numbers.show(team.mark)}"
   match reason {
     :total_is_off_step => "{problem}. Change the team's mark or the step"
-    :limits_are_too_tight | :fixed_marks_do_not_fit =>
+    :limits_are_too_tight =>
       "{problem} within the limits. Change the team's mark, the step or the limits"
+    :fixed_marks_do_not_fit => {
+      totals = show_range(rules, rules.fixed_totals(team.mark, team.fixed()))
+      "for the team to average {numbers.show(team.mark)}, its fixed marks must total {totals}"
+    }
   }
 }

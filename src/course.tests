@@ -466,3 +466,42 @@ test "any mark can be confirmed, but only one for each student" {
     == Moderation { set_aside_for: "late", verdict: :confirmed(100.25, "logs") }
   expect mistake_in("{pair}{decision}{decision}") == "7: Bob's mark is already decided on line 6"
 }
+
+const red = "{limits}team Red: 67\nAnn: - 5 4\nBob: 5 - 4\nCy: 5 5 -\n"
+
+test "a fixed mark has to be on the step and within the team's limits" {
+  expect mistake_in("{red}moderate Cy: mark {each(52, 77)}, viva") == "no mistake"
+  expect mistake_in("{red}moderate Cy: mark 60.5, viva")
+    == "7: 60.5 isn't a multiple of the step, 1"
+  mark = each(51, 78)
+  expect mistake_in("{red}moderate Cy: mark {mark}, absent\nmoderate Di: set aside, late")
+    == "7: {mark} is outside the team's limits, 52 to 77"
+}
+
+test "a student has one line that's a mark or a confirmation" {
+  lines = List.filled_by(2, _ => "moderate Cy: {each("mark", "confirm")} 60, viva\n")
+  expect mistake_in("{red}{lines.join("")}") == "8: Cy's mark is already decided on line 7"
+}
+
+test "fixed marks that leave too much or too little are refused on the last of them" {
+  complaint = "for the team to average 67, its fixed marks must total"
+  two = "{red}moderate Cy: mark 52, absent\nmoderate Bob: mark 60, viva\n"
+  expect mistake_in("{two}moderate Ann: confirm 77, agreed") == "8: {complaint} 124 to 149"
+  expect mistake_in("{two}moderate Ann: mark 77, agreed") == "9: {complaint} 201 to 201"
+
+  // Bob could make up the rest from 45, but Ann can't have more than 70.
+  expect mistake_in("{pair}moderate Ann: mark 49, absent").ends_with("must total 50 to 70")
+}
+
+test "the total of the fixed marks is judged last" {
+  two = "moderate Cy: mark 53, absent\nmoderate Bob: mark 60, viva\n"
+  expect mistake_in("{red}{two}moderate Ann: confirm 77").starts_with("9: give a reason")
+  expect mistake_in("{red.replace("67", "67.5")}{two}").starts_with("3: 3 marks in steps of 1")
+}
+
+test "no fixed mark is judged while a setting is misplaced" {
+  first = each("60.5", "51", "52")
+  two = "moderate Cy: mark {first}, viva\nmoderate Bob: mark 60, viva\n"
+  expect mistake_in("{red}{two}team Blue: 60\nDi: -\nstep: 0.5")
+    == "11: settings go before the first team"
+}

@@ -4,7 +4,7 @@ import ./forms { Form }
 import ./marks { Mark }
 import ./numbers
 
-pub type Action = set_aside | confirm(Mark)
+pub type Action = set_aside | fix(Mark) | confirm(Mark)
 
 // A student may have one decision about their form, and one about their mark.
 pub fn Action.is_about_form(self) -> Bool { self is :set_aside }
@@ -34,7 +34,7 @@ pub fn read(line: Int, student: Size, text: Str) -> Decision {
   Decision { line, student, action, reason }
 }
 
-pub const example = "moderate Bob: set aside, rated out of spite"
+pub const example = "moderate Bob: mark 72, viva on 3 May"
 
 fn cut_reason(text: Str) -> (Str, Str) {
   for (at, char) in unicode.char_indices(text) {
@@ -50,9 +50,10 @@ fn read_action(wording: Str) -> Action {
   plain = unicode.words(wording).join(" ")
   if plain.equals_no_case_ascii("set aside") { return :set_aside }
   (keyword, number) = plain.cut(' ')
+  if keyword.equals_no_case_ascii("mark") { return :fix(read_mark(number else "")) }
   if keyword.equals_no_case_ascii("confirm") { return :confirm(read_mark(number else "")) }
   fail Unreadable {
-    message: "expected 'set aside' or 'confirm', then a comma and a space, not '{plain}'",
+    message: "expected 'mark', 'set aside' or 'confirm', then a comma and a space, not '{plain}'",
   }
 }
 
@@ -70,6 +71,7 @@ pub fn by_student(decided: [Decision], team_size: Size) -> List<Moderation> {
     edit student = moderation[decision.student]
     match decision.action {
       :set_aside => student.set_aside_for = decision.reason
+      :fix(mark) => student.verdict = :fixed(mark, decision.reason)
       :confirm(mark) => student.verdict = :confirmed(mark, decision.reason)
     }
   }

@@ -359,3 +359,124 @@ test "a form that's set aside counts as missing, and a confirmed flag shows =" w
       """)
   })
 }
+
+test "a fixed mark moves the teammates', and a confirmation lapses" with scenarios {
+  with_tool(() => {
+    falcons = """
+      team Falcons: 66
+      Ann: 5 5 4 2
+      Bob: 90 80 80 30
+      Chloe: 4 3 - 2
+      Dev: missing
+      moderate Bob: mark 72, viva on 3 May
+      moderate Chloe: confirm 67.5, read the logs
+      """
+
+    expect run_command("-", input: "step: 0.5\n{limits}{letter_grades}{falcons}") == printed("""
+      Team Falcons: 66 (limits 51 to 76)
+      Student  Score  Mark  Grade  Notes
+      Ann      1.228  75.0  A      was 76 (A)
+      Bob      1.121  72.0  A      fixed (viva on 3 May); was 69.5 (B)
+      Chloe    1.097  66.0  B      confirmation of 67.5 lapsed; was 67.5 (B)
+      Dev      0.554  51.0  C      at the lower limit; rated no teammates
+      ! Chloe has 66 (B), but would get 70 (A) without Chloe's form
+
+      Grades that hang on one person's form: 1 of 4
+      """)
+  })
+}
+
+test "the CSV has the decisions about a student whose name has a colon" with scenarios {
+  with_tool(() => {
+    team = """
+      team Red: 67
+      17: Ann Lee: - 5 4
+      MODERATE 17:  ann lee: Mark 77, email of 3 May, 14:20: she led it  # keep
+      Bob: 5 - 4
+      Cy: 5 5 -
+      moderate 17: Ann Lee: Set  Aside, late
+      """
+
+    decided = "form set aside (late); fixed (email of 3 May, 14:20: she led it)"
+    expect run_command("--csv -", input: "{limits}{team}") == printed("""
+      Team,Team mark,Student,Score,Mark,Grade,Hangs on,Notes
+      Red,67,17: Ann Lee,1.056,77,,,"at the upper limit; {decided}; was 71"
+      Red,67,Bob,1.000,64,,62 without Bob's form,was 71
+      Red,67,Cy,0.944,60,,62 without Bob's form,was 59
+      """)
+  })
+}
+
+test "a fixed mark is in no tie, and may be in a team of two or one" with scenarios {
+  with_tool(() => {
+    teams = """
+      team Even: 60
+      Ann: missing
+      Bob: 1 - 1
+      Cy: 1 1 -
+      moderate Ann: mark 65, led the team
+      team Pair: 55
+      Di: - 1
+      Ed: 1 -
+      moderate Ed: mark 45, absent
+      team Solo: 70
+      Flo: -
+      moderate Flo: mark 70, checked
+      """
+
+    expect run_command("-", input: "{limits}{letter_grades}{teams}") == printed("""
+      Team Even: 60 (limits 45 to 70)
+      Student  Score  Mark  Grade  Notes
+      Ann      1.000    65  B      rated no teammates; fixed (led the team); was 60 (B)
+      Bob      1.000    58  C      was 60 (B)
+      Cy       1.000    57  C      tied with Bob, who's listed first; was 60 (B)
+
+      Team Pair: 55 (limits 40 to 65)
+      Student  Score  Mark  Grade  Notes
+      Di       1.000    65  B      at the upper limit; was 55 (C)
+      Ed       1.000    45  F      fixed (absent); was 55 (C)
+      Ratings can't move marks in a team of two.
+
+      Team Solo: 70 (limits 55 to 80)
+      Student  Score  Mark  Grade  Notes
+      Flo      1.000    70  A      fixed (checked)
+
+      Grades that hang on one person's form: 0 of 6
+      """)
+  })
+}
+
+test "a fixed mark that can't stand is refused, and nothing is printed" with scenarios {
+  with_tool(() => {
+    red = "{limits}team Red: 67\n{red_forms}"
+    low = "moderate Cy: mark 52, absent\nmoderate Bob: mark 60, viva\n"
+    expect run_command("-", input: "{red}{low}moderate Ann: confirm 77, agreed\n")
+      == refused(1, "line 8: for the team to average 67, its fixed marks must total 124 to 149")
+    expect run_command(
+      "-",
+      input: "{red}moderate Cy: mark 60.5, viva\nteam Blue: 60\nDi: -\nstep: 0.5\n",
+    ) == refused(1, "line 10: settings go before the first team")
+  })
+}
+
+test "with no decisions, a row that has two notes is all in quotes" with scenarios {
+  with_tool(() => {
+    expect run_command("--csv -", input: "{limits}team Top: 100\nAnn: missing\nBob: 1 -")
+      == printed("""
+        Team,Team mark,Student,Score,Mark,Grade,Hangs on,Notes
+        "Top","100","Ann","1.000","100","","","at the upper limit; rated no teammates"
+        Top,100,Bob,1.000,100,,,at the upper limit
+        """)
+  })
+}
+
+test "with decisions, no name or reason can run as a formula" with scenarios {
+  with_tool(() => {
+    team = "team A: 60\n=Ann: - 1\nBob: 1 -\nmoderate Bob: mark 61, viva;=1+1"
+    expect run_command("--csv -", input: "{limits}{team}") == printed("""
+      Team,Team mark,Student,Score,Mark,Grade,Hangs on,Notes
+      "A","60","'=Ann","1.000","59","","","was 60"
+      "A","60","Bob","1.000","61","","","fixed (viva;'=1+1); was 60"
+      """)
+  })
+}

@@ -89,6 +89,19 @@ pub fn Rules.budget(self, team_mark: Mark, fixed: [Mark?]) -> Budget {
   Budget { total, limits }
 }
 
+// The lowest and the highest total, in steps, that the marks which are fixed could have.
+pub fn Rules.fixed_totals(self, team_mark: Mark, fixed: [Mark?]) -> Limits {
+  limits = @limits(team_mark)
+  total = team_mark.units * fixed.size / @step.units
+  others = fixed.count(mark => mark is none)
+  Limits {
+    low: max(total - others * limits.high, (fixed.size - others) * limits.low),
+    high: min(total - others * limits.low, (fixed.size - others) * limits.high),
+  }
+}
+
+pub fn Rules.in_points(self, steps: Int) -> Points { Points(@step) * steps }
+
 pub spec fn Rules.total_steps(self, team_mark: Mark, team_size: Int) -> Int {
   team_mark.units * team_size / @step.units
 }

@@ -13,6 +13,7 @@ pub data TeamResult {
   lowest: Points,
   highest: Points,
   step: Step,
+  is_moderated: Bool,
   students: List<StudentResult>,
 }
 
@@ -144,16 +145,17 @@ fn team_result(rules: Rules, course_grades: Grades, team: Team) -> TeamResult {
   counted = decisions.forms_that_count(team.forms, team.moderation)
   fixed = team.fixed()
   divided = marks.divide(rules, team.mark, counted, fixed)
-  unmoderated = if team.moderation.all(student => student == Moderation {}) {
-    copy divided
-  } else {
+  is_moderated = team.moderation.any(student => student != Moderation {})
+  unmoderated = if is_moderated {
     marks.divide(rules, team.mark, team.forms, List<Mark?>.filled(fixed.size, none))
+  } else {
+    copy divided
   }
 
   team_scores = scores.of(counted)
   limits = rules.limits(team.mark)
-  lowest = Points(rules.step) * limits.low
-  highest = Points(rules.step) * limits.high
+  lowest = rules.in_points(limits.low)
+  highest = rules.in_points(limits.high)
 
   swings_by_rater = List.filled_by(divided.size, rater => {
     influence.swings(rules, course_grades, team.mark, counted, fixed, divided, rater)
@@ -175,7 +177,15 @@ fn team_result(rules: Rules, course_grades: Grades, team: Team) -> TeamResult {
 
   // Without this step, `reports_team` takes a long search.
   prove every at, student in students { reports_student(rules, course_grades, team, at, student) }
-  TeamResult { name: team.name, mark: team.mark, lowest, highest, step: rules.step, students }
+  TeamResult {
+    name: team.name,
+    mark: team.mark,
+    lowest,
+    highest,
+    step: rules.step,
+    is_moderated,
+    students,
+  }
 }
 
 // Picks out one student's swings from what the check of each rater found.
@@ -228,7 +238,7 @@ fn notes_of(
   var notes = List<Note>()
   if divided[student] == highest { notes.push(:at_upper_limit) }
   if divided[student] == lowest { notes.push(:at_lower_limit) }
-  if tie_winner(team_scores, divided, student) is some(winner) {
+  if tie_winner(team_scores, team.moderation, divided, student) is some(winner) {
     notes.push(:lost_tie(team.students[winner]))
   }
 
@@ -262,9 +272,17 @@ fn decision_notes(
   notes
 }
 
-// Finds a teammate who has exactly this student's score, but got a step that they didn't.
-fn tie_winner(team_scores: scores.Scores, divided: [Points], student: Size) -> Size? {
+// Finds a teammate who has exactly this student's score, but got a step that they didn't. A
+// fixed mark neither wins a tie nor loses one.
+fn tie_winner(
+  team_scores: scores.Scores,
+  moderation: [Moderation],
+  divided: [Points],
+  student: Size,
+) -> Size? {
+  if moderation[student].fixed_mark() is not none { return none }
   for other, mark in divided {
+    if moderation[other].fixed_mark() is not none { continue }
     if mark > divided[student] and team_scores.are_equal(other, student) { return other }
   }
 
