@@ -32,6 +32,7 @@ pub data DrawnStudent {
   form: List<Int?>,
   row: Text,
   is_set_aside: Bool = false,
+  fixed: Int? = none,
   confirmed: Int? = none,
 }
 
@@ -46,6 +47,8 @@ pub fn DrawnTeam.forms(self) -> List<List<Int?>> {
   })
 }
 
+pub fn DrawnTeam.fixed(self) -> List<Int?> { @students.map(student => student.fixed) }
+
 pub fn DrawnCourse.shown(self, ticks: Int) -> Text {
   decimal.text(i128(ticks) * @tick, 4).without_trailing_zeros()
 }
@@ -56,7 +59,7 @@ pub fn DrawnCourse.grade(self, mark: Int) -> Text? {
 
 // This is none if the team's mark can't be divided.
 pub fn DrawnCourse.outcomes(self, team: DrawnTeam) -> List<Outcome>? {
-  marks = try model.marks_of(team.forms(), team.mark, @policy)
+  marks = try model.marks_with(team.forms(), team.fixed(), team.mark, @policy)
   unmoderated = try model.marks_of(team.students.map(student => student.form), team.mark, @policy)
   var outcomes = List.filled_by(marks.size, at => {
     Outcome { mark: marks[at], unmoderated: unmoderated[at], swings: [] }
@@ -65,7 +68,8 @@ pub fn DrawnCourse.outcomes(self, team: DrawnTeam) -> List<Outcome>? {
   for rater, student in team.students {
     var forms = team.forms()
     forms[rater] = List<Int?>.filled(forms.size, none)
-    others = model.marks_of(forms, team.mark, @policy) else panic("ratings don't decide that")
+    others = model.marks_with(forms, team.fixed(), team.mark, @policy)
+      else panic("ratings don't decide that")
     for at, other in others {
       is_same = if @bands.is_empty() {
         other == marks[at]
@@ -95,6 +99,10 @@ pub fn DrawnCourse.file(self) -> Text {
     for student in team.students {
       lines.push("{student.name}: {student.row}")
       if student.is_set_aside { lines.push("moderate {student.name}: set aside, late") }
+      if student.fixed is some(mark) {
+        lines.push("moderate {student.name}: mark {@shown(mark)}, viva")
+      }
+
       if student.confirmed is some(mark) {
         lines.push("moderate {student.name}: confirm {@shown(mark)}, logs")
       }
@@ -104,10 +112,24 @@ pub fn DrawnCourse.file(self) -> Text {
   lines.join("\n")
 }
 
-// The line of the first team whose mark can't be divided.
-pub fn DrawnCourse.refused_line(self) -> Int? {
-  team = try @teams.first_where(team => model.marks_of(team.forms(), team.mark, @policy) is none)
-  @file().lines().find_where(line => line.starts_with("team {team.name}:")).map(at => at + 1)
+// The line that's blamed for the first team whose mark can't be divided, and part of the message.
+pub fn DrawnCourse.refusal(self) -> (Int, Text)? {
+  for team in @teams {
+    if model.marks_of(team.forms(), team.mark, @policy) is none {
+      return (@line_of("team {team.name}:"), "can't average")
+    }
+
+    if model.marks_with(team.forms(), team.fixed(), team.mark, @policy) is none {
+      last = team.students.last_where(student => student.fixed is not none) else panic("one is")
+      return (@line_of("moderate {last.name}: mark"), "must total")
+    }
+  }
+
+  none
+}
+
+fn DrawnCourse.line_of(self, start: Str) -> Int {
+  1 + (@file().lines().find_where(line => line.starts_with(start)) else panic("it was written"))
 }
 
 fn pick(edit rng: random.Rng, numbers: [Int]) -> Int { numbers[rng.below(numbers.size)] }
@@ -149,9 +171,17 @@ fn draw_team(edit rng: random.Rng, number: Int, policy: Policy) -> DrawnTeam {
 fn draw_decisions(edit rng: random.Rng, edit team: DrawnTeam, policy: Policy) {
   for edit student in team.students { student.is_set_aside = rng.below(4) == 0 }
 
-  marks = model.marks_of(team.forms(), team.mark, policy) else return
+  usual = model.marks_of(team.forms(), team.mark, policy) else return
+  (low, high) = policy.limits(team.mark)
+  for at, mark in usual {
+    if rng.below(4) > 0 { continue }
+    near = (mark + (rng.below(5) - 2) * policy.step).clamp(low, high)
+    team.students[at].fixed = pick(edit rng, [mark, near, near, near, low, high])
+  }
+
+  marks = model.marks_with(team.forms(), team.fixed(), team.mark, policy) else return
   for at, mark in marks {
-    if rng.below(3) == 0 {
+    if team.students[at].fixed is none and rng.below(3) == 0 {
       team.students[at].confirmed = pick(edit rng, [mark, mark, mark, (mark - 1).abs()])
     }
   }

@@ -107,7 +107,7 @@ test "--csv prints a row for each student, and no name can run as a formula" wit
 fn expect_printouts_to_match_model(drawn: DrawnCourse) {
   as_text = run_command("-", input: drawn.file())
   as_csv = run_command("--csv -", input: drawn.file())
-  if drawn.refused_line() is some(line) {
+  if drawn.refusal() is some((line, _)) {
     expect as_text.exit_code == 1 and as_text.stdout == ""
     expect as_text.stderr.starts_with("peermarks: line {line}: ") and as_csv == as_text
     return

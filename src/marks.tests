@@ -108,3 +108,26 @@ test "marks match the model when some are fixed, whether or not those fit" (seed
     expect_to_match_model(sample, fixed)
   }
 }
+
+test "the totals that are offered for fixed marks are the least and the most that work" {
+  rules = Rules { step: 0.5, max_up: each(0.5, 1.25), max_down: each(0.5, 2), out_of: 61 }
+  choices: List<Mark?> = [none, 58, 58.5, 59, 59.5, 60, 60.5, 61]
+  var totals = Map<Int, List<Int>>()  // for each count of fixed marks
+  var offered = Map<Int, Limits>()
+  for a in choices {
+    for b in choices {
+      for c in choices {
+        fixed: List<Mark?> = [a, b, c]
+        _ = rules.budget(60, fixed) catch _ { continue }
+        written = fixed.filter_map(mark => mark)
+        totals.get_or_insert(written.size, []).push(written.sum(mark => mark.units / 5000))
+        offered[written.size] = rules.fixed_totals(60, fixed)
+      }
+    }
+  }
+
+  expect totals.size == 4
+  for count, worked in totals {
+    expect (offered.get(count)?.low, offered.get(count)?.high) == (worked.min(), worked.max())
+  }
+}

@@ -53,6 +53,7 @@ fn mark_notes(
 
   // Only those above are looked at, since the note says that the winner is listed first.
   for above in 0..at {
+    if team.students[above].fixed is not none or team.students[at].fixed is not none { continue }
     if scores[above] == scores[at] and marks[above] != marks[at] {
       return notes + ["tied with {team.students[above].name}, who's listed first"]
     }
@@ -81,6 +82,7 @@ fn form_notes(team: DrawnTeam, rater: Int) -> List<Text> {
 
 fn decision_notes(drawn: DrawnCourse, student: DrawnStudent, outcome: Outcome) -> List<Text> {
   var notes = List<Text>()
+  if student.fixed is not none { notes.push("fixed (viva)") }
   if student.confirmed == outcome.mark {
     notes.push("confirmed (logs)")
   } else if student.confirmed is some(mark) {
@@ -184,7 +186,7 @@ pub fn spreadsheet(drawn: DrawnCourse) -> List<List<Text>> {
 test "drawn courses are often accepted, and have every kind of line" {
   var rng = random.new(3)
   drawn = List.filled_by(200, _ => courses.draw(edit rng))
-  reports = drawn.filter(course => course.refused_line() is none).map(course => report(course))
+  reports = drawn.filter(course => course.refusal() is none).map(course => report(course))
   expect 100 <= reports.size <= 190
   for words in [
     "at the upper limit",
@@ -197,6 +199,7 @@ test "drawn courses are often accepted, and have every kind of line" {
     "form set aside",
     "confirmed (logs)",
     "lapsed",
+    "fixed (viva)",
     "\n= ",
     "; was ",
     "team of two",

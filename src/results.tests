@@ -58,9 +58,9 @@ test "marks and flags match the model for teams with ordinary marks and limits" 
 }
 
 fn expect_course_to_match_model(drawn: DrawnCourse) {
-  if drawn.refused_line() is some(line) {
+  if drawn.refusal() is some((line, complaint)) {
     _ = course.read(drawn.file()) catch mistake {
-      expect mistake.line == line and mistake.message.contains("can't average")
+      expect mistake.line == line and mistake.message.contains(complaint)
       return
     }
 
@@ -89,6 +89,31 @@ fn expect_course_to_match_model(drawn: DrawnCourse) {
 test "whole courses match the model, with any step, limits, top mark and grades" (seed: u64) {
   var rng = random.new(seed)
   for _ in 0..10 { expect_course_to_match_model(courses.draw(edit rng)) }
+}
+
+test "the ratings on a form that's set aside change no score, mark or flag" (seed: u64) {
+  var rng = random.new(seed)
+  for _ in 0..10 {
+    drawn = courses.draw(edit rng)
+    if drawn.refusal() is not none { continue }
+
+    var changed = copy drawn
+    for edit team in changed.teams {
+      for edit student in team.students {
+        if student.is_set_aside {
+          student.row = student.form.map(_ => "{rng.below(9)}").join(" ")
+        }
+      }
+    }
+
+    expect without_notes(changed) == without_notes(drawn)
+  }
+}
+
+// The note on what a mark was comes from every form, even one that's set aside.
+fn without_notes(drawn: DrawnCourse) -> List<StudentResult> {
+  of(course.read(drawn.file()))
+    .flat_map(team => team.students.map(student => StudentResult { ..student, notes: [] }))
 }
 
 test "the finest step on the longest scale matches the model" {
