@@ -3,6 +3,7 @@
 import random
 import ./course { Mistake }
 import ./courses
+import ./model { Policy }
 import ./results
 
 // `sets` is the setting that the line names, and `complaint` is part of the message that it earns.
@@ -24,6 +25,7 @@ table SettingLine | text: Str             | sets: Str  | complaint: Str {
   grades          | "grades: 2:1 60, F 0" | "grades"   | ""
   high_grades     | "grades: A 150, F 0"  | "grades"   | ""
   floorless       | "grades: A 70, B 60"  | "grades"   | "the lowest grade has to start at 0"
+  decision        | "moderate S: mark 1"  | ""         | "a decision goes in its team"
   unknown         | "cap: 5"              | ""         | "isn't a team or a setting"
 }
 
@@ -47,10 +49,30 @@ type Member =
 
 fn Member.is_setting(self) -> Bool { self is :misplaced_grades | :misplaced_step | :misplaced_top }
 
+// These are about the student above them. `fixes` is a mark in half points.
+table DecisionLine | text: Str              | fixes: Int? | complaint: Str {
+  set_aside        | ": set aside, late"    | none        | ""
+  confirm          | ": confirm 0.25, logs" | none        | ""
+  usual_mark       | ": mark 60, viva"      | 120         | ""
+  low_mark         | ": mark 53, viva"      | 106         | ""
+  half_mark        | ": mark 60.5, viva"    | 121         | ""
+  far_mark         | ": mark 5, viva"       | 10          | ""
+  stranger         | "x: set aside, late"   | none        | unknown_name
+  colonless        | " mark 60, viva"       | none        | unknown_name
+  bad_action       | ": raise 5, viva"      | none        | "expected 'mark', 'set aside' or 'confirm'"
+  bad_mark         | ": mark x, viva"       | none        | "expected a mark"
+  no_reason        | ": mark 60"            | none        | "give a reason"
+}
+
+// A line of a team, and the decisions that follow it.
+type Paragraph { member: Member, decisions: List<DecisionLine> = [] }
+
 type Draft {
   lines: List<Text> = [],
   mistakes: List<Mistake> = [],  // Of two on one line, the one that's noted first is reported.
   settings: List<SettingLine> = [],
+  fixed: List<Int?> = [],  // for each line of the latest team, apart from decisions
+  last_fixed_line: Int = 0,
   has_twin_team: Bool = false,
   has_twin_student: Bool = false,
   has_misplaced_setting: Bool = false,
@@ -61,10 +83,14 @@ fn Draft.note(edit self, line: Int, message: Str) { @mistakes.push(Mistake { lin
 const too_high_grade = "is above the top mark"
 const too_high_mark = "but marks are out of 100"
 const indivisible_mark = "can't average 67.5"
+const off_step = "isn't a multiple of the step"
+const outside_limits = "is outside the team's limits"
+const wrong_total = "must total"
+const unknown_name = "expected the name of a student"
 
 fn Draft.earliest_mistake(self) -> Mistake? {
   excused: List<Str> = if @has_misplaced_setting {
-    [too_high_grade, too_high_mark, indivisible_mark]
+    [too_high_grade, too_high_mark, indivisible_mark, off_step, outside_limits, wrong_total]
   } else {
     []
   }
@@ -102,7 +128,8 @@ fn Draft.write_settings(edit self, settings: [SettingLine]) {
   }
 }
 
-fn Draft.write_team(edit self, heading: Heading, members: [Member]) {
+fn Draft.write_team(edit self, heading: Heading, paragraphs: [Paragraph]) {
+  members = paragraphs.map(paragraph => paragraph.member)
   line = @lines.size + 1
   mistakes_above = @mistakes.size
   if @setting("max up") is none or @setting("max down") is none { @note(line, "set both") }
@@ -120,12 +147,54 @@ fn Draft.write_team(edit self, heading: Heading, members: [Member]) {
     :nameless => "team: 60"
   })
 
-  @write_members(members)
+  // These are in half points.
+  mark = match heading {
+    :half_mark => 135
+    :high_mark => 300
+    else => 120
+  }
+
+  step = if @setting("step") == :half_step { 1 } else { 2 }
+  policy = Policy { step, up: 20, down: 30, out_of: 2 * (@top_mark() else 100) }
+  @write_members(paragraphs, policy, mark)
   is_off_step = heading is :half_mark and members.size % 2 == 1 and @setting("step") != :half_step
   if is_off_step and @mistakes.size == mistakes_above { @note(line, indivisible_mark) }
+
+  if @fixed.all(fixed => fixed is none) { return }
+  no_forms = members.map(_ => List<Int?>.filled(members.size, none))
+  if @mistakes.size == mistakes_above and model.marks_with(no_forms, @fixed, mark, policy) is none {
+    @note(@last_fixed_line, wrong_total)
+  }
 }
 
-fn Draft.write_members(edit self, members: [Member]) {
+fn Draft.write_decisions(
+  edit self,
+  name: Str,
+  decisions: [DecisionLine],
+  policy: Policy,
+  team_mark: Int,
+) {
+  (low, high) = policy.limits(team_mark)
+  for at, decision in decisions {
+    @lines.push("moderate {name}{decision.text}")
+    line = @lines.size
+    if decision.complaint != "" { @note(line, decision.complaint) }
+    if decisions[..at].any(above => (above is :set_aside) == (decision is :set_aside)) {
+      @note(line, "is already")
+    }
+
+    mark = decision.fixes else continue
+    if mark % policy.step != 0 { @note(line, off_step) }
+    if not low <= mark <= high { @note(line, outside_limits) }
+    @last_fixed_line = line
+  }
+
+  @fixed.push(decisions.filter_map(decision => decision.fixes).first())
+}
+
+fn Draft.write_members(edit self, paragraphs: [Paragraph], policy: Policy, team_mark: Int) {
+  members = paragraphs.map(paragraph => paragraph.member)
+  @fixed = []
   twins = members.count(member => member is :twin)
   repeats = if @has_twin_student { twins } else { max(twins - 1, 0) }
   strays = repeats
@@ -136,7 +205,7 @@ fn Draft.write_members(edit self, members: [Member]) {
   size = members.size - strays
   form = " 1".repeat(size)
   var counted = List<Int>(), miscounts = List<(Int, Text)>()
-  for member in members {
+  for Paragraph { member, decisions } in paragraphs {
     if member is :after_gap { @lines += ["", "#12 Cy: -"] }
     line = @lines.size + 1
     counted.push(line)
@@ -166,6 +235,7 @@ fn Draft.write_members(edit self, members: [Member]) {
 
     @lines.push(text)
     if complaint != "" { @note(line, complaint) }
+    @write_decisions(text.cut(':').0.replace("\u{1b}", ""), decisions, policy, team_mark)
   }
 
   if strays > 0 { return }
@@ -176,6 +246,17 @@ fn Draft.write_members(edit self, members: [Member]) {
 }
 
 fn one_of<T: Copy>(edit rng: random.Rng, items: [T]) -> T { items[rng.below(items.size)] }
+
+fn draw_decisions(edit rng: random.Rng) -> List<DecisionLine> {
+  var decisions = List<DecisionLine>()
+  while rng.below(5) == 0 {
+    decisions.push(
+      one_of(edit rng, if rng.below(3) == 0 { DecisionLine.all } else { DecisionLine.all[..5] })
+    )
+  }
+
+  decisions
+}
 
 // Most lines are sound, so that the earliest mistake is often far down.
 fn draw(edit rng: random.Rng) -> Draft {
@@ -192,12 +273,13 @@ fn draw(edit rng: random.Rng) -> Draft {
   draft.write_settings(settings)
   for _ in 0..1 + rng.below(3) {
     heading = one_of(edit rng, if rng.below(3) == 0 { Heading.all } else { Heading.all[..3] })
-    var members = List<Member>()
+    var paragraphs = List<Paragraph>()
     for _ in 0..(if rng.below(20) == 0 { 0 } else { 1 + rng.below(4) }) {
-      members.push(if rng.below(3) == 0 { one_of(edit rng, Member.all) } else { :sound })
+      member = if rng.below(3) == 0 { one_of(edit rng, Member.all) } else { :sound }
+      paragraphs.push(Paragraph { member, decisions: draw_decisions(edit rng) })
     }
 
-    draft.write_team(heading, members)
+    draft.write_team(heading, paragraphs)
   }
 
   draft
@@ -220,13 +302,31 @@ test "a file is refused for its earliest mistake, and only if it has one" (seed:
   for _ in 0..50 { expect_earliest_mistake(draw(edit rng)) }
 }
 
+test "the earliest mistake is reported among any two decisions, and any line between them" {
+  heading = each(Heading.sound, :half_mark)
+  for first in DecisionLine.all {
+    for between in Member.all {
+      for second in DecisionLine.all {
+        var draft = Draft {}
+        draft.write_settings([:up, :down])
+        draft.write_team(heading, [
+          Paragraph { member: :sound, decisions: [first] },
+          Paragraph { member: between },
+          Paragraph { member: :sound, decisions: [second] },
+        ])
+        expect_earliest_mistake(draft)
+      }
+    }
+  }
+}
+
 test "the earliest mistake is reported among any three settings" {
   for first in SettingLine.all {
     for second in SettingLine.all {
       for third in SettingLine.all {
         var draft = Draft {}
         draft.write_settings([first, second, third, :up, :down])
-        draft.write_team(:high_mark, [:sound])
+        draft.write_team(:high_mark, [Paragraph { member: :sound }])
         expect_earliest_mistake(draft)
       }
     }
