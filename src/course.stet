@@ -201,6 +201,7 @@ fn Entry.team_name(self) -> Text? {
 }
 
 fn Entry.setting(self) -> Setting? {
+  if @is_decision { return none }
   label = with_plain_spaces(@label)
   Setting.all.first_where(setting => label.equals_no_case_ascii(setting.label))
 }

@@ -64,6 +64,7 @@ fn read_mark(text: Str) -> Mark {
 }
 
 pub fn by_student(decided: [Decision], team_size: Size) -> List<Moderation> {
+  require decided.all(decision => decision.student < team_size)
   claim result.size == team_size
 
   var moderation = List.filled(team_size, Moderation {})

@@ -42,6 +42,11 @@ pub fn Rules.limits(self, team_mark: Mark) -> Limits {
 
 // A fixed mark narrows a student's limits to that mark, or to nothing if the rules don't allow it.
 fn Rules.own_limits(self, team_mark: Mark, fixed: Mark?) -> Limits {
+  claim every mark: Points {
+    (@allows(team_mark, mark) and (fixed is none or fixed == mark))
+      == (mark.units % @step.units == 0 and result.low <= mark.units / @step.units <= result.high)
+  }
+
   limits = @limits(team_mark)
   mark = fixed else return limits
   Limits {
@@ -77,9 +82,12 @@ pub fn Rules.budget(self, team_mark: Mark, fixed: [Mark?]) -> Budget {
   claim every marks: List<Points> {
     if @is_division(team_mark, fixed, marks) { succeeds }
   } by {
-    allowed_marks_fit_the_budget(self, team_mark, marks)
+    if @is_division(team_mark, fixed, marks) {
+      allowed_marks_fit_the_budget(self, team_mark, fixed, marks)
+    }
   }
 
+  proof own_limits_are_within_the_teams(self, team_mark, fixed)
   units = team_mark.units * fixed.size
   if units % @step.units != 0 { fail Indivisible.total_is_off_step }
   total = units / @step.units
@@ -149,7 +157,15 @@ pub fn divide(rules: Rules, team_mark: Mark, team: [Form], fixed: [Mark?]) -> Li
 
   budget = rules.budget(team_mark, fixed)
   steps = share_out(budget, team)
-  steps.map(count => Points.units(count * rules.step.units))
+  divided = steps.map(count => Points.units(count * rules.step.units))
+
+  // Without these steps, `is_division` takes a long search.
+  prove divided.sum(mark => mark.units) == team_mark.units * fixed.size
+  prove every student, mark in divided {
+    rules.allows(team_mark, mark) and (fixed[student] is none or fixed[student] == mark)
+  }
+
+  divided
 }
 
 fn share_out(budget: Budget, team: [Form]) -> List<Int> {
@@ -212,15 +228,40 @@ proof fn allocated_marks_are_settled(
   }
 }
 
-proof fn allowed_marks_fit_the_budget(rules: Rules, team_mark: Mark, marks: [Points]) {
-  require every mark in marks { rules.allows(team_mark, mark) }
+proof fn own_limits_are_within_the_teams(rules: Rules, team_mark: Mark, fixed: [Mark?]) {
+  spec limits = rules.limits(team_mark)
+  spec by_student = rules.limits_by_student(team_mark, fixed)
+  spec total = rules.total_steps(team_mark, fixed.size)
+  claim if have_room(by_student, total) {
+    limits.low * fixed.size <= total <= limits.high * fixed.size
+  }
+
+  if have_room(by_student, total) {
+    sum_bounds(by_student, own => own.low, limits.low, limits.high)
+    sum_bounds(by_student, own => own.high, limits.low, limits.high)
+  }
+}
+
+proof fn allowed_marks_fit_the_budget(
+  rules: Rules,
+  team_mark: Mark,
+  fixed: [Mark?],
+  marks: [Points],
+) {
+  require rules.is_division(team_mark, fixed, marks)
+  claim rules.can_divide(team_mark, fixed)
 
   spec step = rules.step.units
-  spec limits = rules.limits(team_mark)
-  spec total = marks.sum(mark => mark.units)
-  claim total % step == 0
-  claim limits.low * marks.size <= total / step <= limits.high * marks.size
-
   sum_scaled(marks, step, mark => mark.units / step, mark => mark.units)
-  sum_bounds(marks, mark => mark.units / step, limits.low, limits.high)
+  marks_within_limits_have_room(rules.limits_by_student(team_mark, fixed), marks, step)
+}
+
+proof fn marks_within_limits_have_room(limits: [Limits], marks: [Points], step: Int) {
+  require step > 0, limits.size == marks.size
+  require every at, mark in marks { limits[at].low <= mark.units / step <= limits[at].high }
+  claim have_room(limits, marks.sum(mark => mark.units / step))
+
+  if marks.size > 0 {
+    marks_within_limits_have_room(limits[..limits.size - 1], marks[..marks.size - 1], step)
+  }
 }
