@@ -164,16 +164,18 @@ pub proof fn self_rating_changes_no_mark(
 
 // True if the courses have the same settings, and their teams at `at` differ only in one form.
 pub spec fn differ_in_one_rater(a: Course, b: Course, at: Int, rater: Int) -> Bool {
-  differ_in_forms(a, b, at) and differ_in_one_form(a.teams[at].forms, b.teams[at].forms, rater)
+  have_same_team(a, b, at)
+    and a.teams[at].moderation == b.teams[at].moderation
+    and differ_in_one_form(a.teams[at].forms, b.teams[at].forms, rater)
 }
 
-pub spec fn differ_in_forms(a: Course, b: Course, at: Int) -> Bool {
+// The team's forms, and the decisions about it, may differ.
+pub spec fn have_same_team(a: Course, b: Course, at: Int) -> Bool {
   a.rules == b.rules
     and a.grades == b.grades
     and 0 <= at < min(a.teams.size, b.teams.size)
     and a.teams[at].mark == b.teams[at].mark
     and a.teams[at].students == b.teams[at].students
-    and a.teams[at].moderation == b.teams[at].moderation
 }
 
 pub spec fn have_same_outcomes(a: TeamResult, b: TeamResult) -> Bool {
@@ -207,13 +209,13 @@ pub spec fn is_word_scaled(a: [u8], b: [u8], times: Int, over: Int) -> Bool {
   written(a) * power(10, places_in(b)) * times == written(b) * power(10, places_in(a)) * over
 }
 
-spec fn has_same_shares(a: [Nat?], b: [Nat?], rater: Int) -> Bool {
+pub spec fn has_same_shares(a: [Nat?], b: [Nat?], rater: Int) -> Bool {
   every student in 0..a.size {
     part(a, rater, student) * whole(b, rater) == part(b, rater, student) * whole(a, rater)
   }
 }
 
-spec fn all_have_same_shares(a: [Form], b: [Form]) -> Bool {
+pub spec fn all_have_same_shares(a: [Form], b: [Form]) -> Bool {
   a.size == b.size and every rater in 0..a.size {
     a[rater].size == a.size
       and b[rater].size == a.size
@@ -506,9 +508,9 @@ proof fn same_shares_give_same_student(
   )
 }
 
-proof fn same_shares_give_same_results(a: Course, b: Course, at: Int) {
-  require differ_in_forms(a, b, at),
-    all_have_same_shares(a.teams[at].counted(), b.teams[at].counted())
+pub proof fn same_shares_give_same_results(a: Course, b: Course, at: Int) {
+  require have_same_team(a, b, at), a.teams[at].fixed() == b.teams[at].fixed()
+  require all_have_same_shares(a.teams[at].counted(), b.teams[at].counted())
   claim if results.of(a) returns before and results.of(b) returns after {
     have_same_outcomes(before[at], after[at])
   }

@@ -95,8 +95,8 @@ pub proof fn settled_marks_are_due(team: [Form], total: Int, limits: [Limits], m
   marks_due_are_settled(team, total, limits)
   spec due = marks_due(team, total, limits)
   prove every student in 0..team.size { marks[student] == due[student] } by {
-    none_is_lower(team, total, limits, marks, due, student)
-    none_is_lower(team, total, limits, due, marks, student)
+    none_is_lower(team, total, limits, limits, marks, due, student)
+    none_is_lower(team, total, limits, limits, due, marks, student)
   }
 }
 
@@ -109,17 +109,20 @@ proof fn handing_out_stays_settled(team: [Form], total: Int, limits: [Limits], c
 }
 
 // If a student had less in `a`, a teammate would have more, and one of the two would hold a step
-// that the other has more right to.
-proof fn none_is_lower(
+// that the other has more right to. That teammate can't be one whose limits differ, since those
+// have no more in `a`.
+pub proof fn none_is_lower(
   team: [Form],
   total: Int,
-  limits: [Limits],
+  a_limits: [Limits],
+  b_limits: [Limits],
   a: [Int],
   b: [Int],
   student: Int,
 ) {
-  require is_settled(team, total, limits, a), is_settled(team, total, limits, b)
-  require a.sum() == b.sum(), 0 <= student < team.size
+  require is_settled(team, total, a_limits, a), is_settled(team, total, b_limits, b)
+  require a.sum() == b.sum(), 0 <= student < team.size, a_limits[student] == b_limits[student]
+  require every other in 0..team.size { a_limits[other] == b_limits[other] or a[other] <= b[other] }
   claim a[student] >= b[student]
 
   if a[student] < b[student] {
