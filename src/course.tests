@@ -456,7 +456,7 @@ test "a form is set aside only once, and still has to be valid" {
 
 test "a mark in a decision has to be readable" {
   mark = each("", "x", "-1", "67,5", "60 61", "60,logs", "0.00001", "1000001")
-  expect mistake_in("{pair}moderate Bob: confirm {mark}, logs")
+  expect mistake_in("{pair}moderate Bob: {each("mark", "confirm")} {mark}, logs")
     == "6: expected a mark such as 67.5, then a comma and a space, not '{mark}'"
 }
 

@@ -1,6 +1,7 @@
 #!/bin/sh
-# Runs the built program, $PROGRAM, on a very large course and a very large team, and checks the
-# totals and limits in what it prints. Last, it checks the exit code on a full disk.
+# Runs the built program, $PROGRAM, on a very large course and a very large team, with and without
+# decisions, and checks the totals and limits in what it prints. Last, it checks the exit code on a
+# full disk.
 set -e
 
 # Prints a course of $1 teams of $2. Every rating is multiplied by $3, and $4 is each self-rating.
@@ -21,12 +22,10 @@ course() {
   }'
 }
 
-check() {
-  course "$1" "$2" 1 0 > course.txt
-  "$PROGRAM" --csv course.txt > marks.csv
-
+# Checks the totals and limits in the CSV $1, which should have $2 students.
+check_marks() {
   # Quarters are exact in awk's arithmetic. The first five cells have no commas in them.
-  tr -d '"' < marks.csv | awk -F, -v rows="$(($1 * $2))" '
+  tr -d '"' < "$1" | awk -F, -v rows="$2" '
     NR > 1 {
       move = $5 - $2
       total[$1] += move
@@ -37,6 +36,29 @@ check() {
       if (NR != rows + 1) { print "wrong number of rows: " NR; bad = 1 }
       exit bad
     }'
+}
+
+# Adds a decision about every student. Of each five, the first is fixed a point above the team's
+# mark, the second has their form set aside, and the rest have the team's mark confirmed.
+moderate() {
+  awk -F': ' '
+    { print }
+    /^team / { mark = $2; place = 0 }
+    /^s[0-9]/ {
+      turn = place++ % 5
+      action = turn == 0 ? "mark " (mark + 1) : turn == 1 ? "set aside" : "confirm " mark
+      print "moderate " $1 ": " action ", viva"
+    }'
+}
+
+check() {
+  course "$1" "$2" 1 0 > course.txt
+  "$PROGRAM" --csv course.txt > marks.csv
+  check_marks marks.csv "$(($1 * $2))"
+
+  moderate < course.txt | "$PROGRAM" --csv - > moderated.csv
+  check_marks moderated.csv "$(($1 * $2))"
+  [ "$(awk -F, '/fixed [(]viva[)]/ && $5 == $2 + 1' moderated.csv | wc -l)" -eq "$(($1 * $2 / 5))" ]
 
   course "$1" "$2" 0.375 1000 | "$PROGRAM" --csv - > rescaled.csv
   cmp marks.csv rescaled.csv
