@@ -374,6 +374,9 @@ fn read_team(
 
 fn read_forms(members: [Entry], edit student_names: Names) -> List<Form> {
   claim if succeeds { not has_setting(members) }
+  claim if succeeds {
+    result.size == members.size and every form in result { form.size == members.size }
+  }
 
   add_students(members, edit student_names) catch stray {
     // The team's size is in doubt, so the ratings above this line are judged, but not counted.
