@@ -2,7 +2,7 @@
 
 Divides each team's mark among its members, according to how they rated each other. Marks stay
 within your limits, fall on your marking step and average exactly to the team's mark. Grades that
-hang on one person's opinion are flagged.
+hang on one person's opinion are flagged, and you can record what you decide about them.
 
     stet build                   # writes tmp/main
     tmp/main example.txt         # a report to read
@@ -55,11 +55,13 @@ If the file has mistakes, the one on the earliest line is reported, and no marks
 that one slip doesn't get a correct line blamed, there are four exceptions:
 - A team's size is in doubt if it has a repeated student's name, a misplaced setting, or a line that
   can't be read (no name and colon, or a control character). Its counts of ratings then aren't
-  judged.
-- A team's mark is refused as indivisible only if that team has no other mistake.
+  judged. A decision casts no doubt, unless it has a control character.
+- A team's mark is refused as indivisible only if that team has no other mistake. The total of its
+  fixed marks is judged after that.
 - Nothing is judged against a setting that can't be read.
 - While there's any setting below the first team's heading, no team's mark is refused as
-  indivisible, and no mark or grade is refused for being above the top mark.
+  indivisible, no mark or grade is refused for being above the top mark, and no fixed mark is judged
+  by the step, the limits or the total.
 
 A mistyped heading, such as `Team2: 60`, is read as a student of the team above. It shows up as a
 wrong count of ratings there: `Ann has 3 ratings for a team of 6 (lines 4 to 9).` Those are the
@@ -91,48 +93,85 @@ lines of the first and last students who were counted, so look for the heading a
 All of the arithmetic is exact. A course of 100,000 students in teams of five takes about a second,
 and a single team of 500 up to a minute.
 
+## Moderating
+A line whose first word is `moderate` is a decision. It goes in the student's team, anywhere below
+their line, and ends with a comma, a space and your reason.
+
+    moderate Bob: mark 72, viva on 3 May
+    moderate Dev: set aside, rated out of spite
+    moderate Chloe: confirm 67.5, read the logs
+
+| Action | What it does | Its note |
+|-|-|-|
+| `mark` | Fixes the student's mark. Their form still counts, and no score changes. The others share the rest of the total by steps 3 and 4, from their usual targets | `fixed (REASON)` |
+| `set aside` | Counts the student's form as missing. It still has to be a valid form | `form set aside (REASON)` |
+| `confirm` | Records that you've checked that mark, and changes no mark or flag. It lapses if that isn't the student's mark | `confirmed (REASON)` or `confirmation of 67.5 lapsed` |
+
+Keywords and names match whatever their case. The name ends at the first colon that completes the
+name of a student above it in the team. A reason may have commas and colons, but a space and a `#`
+begin a comment as usual. A student can have one `set aside`, and one `mark` or `confirm`.
+
+A fixed mark has to be on the step and within the team's limits. If a team's fixed marks leave a
+rest that the others can't make up, its last `mark` line is refused, with the totals that would work:
+`for the team to average 67, its fixed marks must total 124 to 149`.
+
+Flags are worked out with the fixed marks held, so a fixed student has none. A confirmed student's
+flag begins with `=` instead of `!`, and the last line counts those: `3 of 5 (1 confirmed)`. One
+decision can change a teammate's grade, so anyone whose mark would differ with no decisions at all
+has a note such as `was 69.5 (B)`.
+
 ## What's proved, and what's tested
 The proofs start from the course that was read, and end at the results that are handed to the report
 or the CSV. They cover courses and teams of any size, whenever the calculation returns.
 
-Proved of every team's results:
+Proved of every team's results, whatever was decided:
 - The marks average exactly to the team's mark.
 - Every mark is within the limits, between 0 and the top mark, and on the step.
 - Each rater's shares add up to one point, and the team's scores average 1.
-- The marks are exactly those you'd get by starting everyone at the lower limit, and giving each
-  step to whoever is then furthest below their target and not at the upper limit. Ties go as in
-  step 4. src/method.stet says this in full.
-- Nobody gets a lower mark than a teammate with a lower score. Teammates with equal scores are at
-  most a step apart, and that step goes to the one who's listed first.
-- If no target in the team is past a limit, every mark is less than a step from its target. The
-  limits here are those in the report, which are rounded to the step and stop at the top mark.
+- A student whose mark is fixed gets exactly that mark, and has no flag.
+- The other marks are exactly those you'd get by starting those students at the lower limit, and
+  giving each step to whoever is then furthest below their target and not at the upper limit. Ties
+  go as in step 4, and a form that's set aside is blank. src/method.stet says this in full.
+- Among students who aren't fixed, nobody gets a lower mark than a teammate with a lower score.
+  Those with equal scores are at most a step apart, and that step goes to the one who's listed first.
+- If the team has no fixed mark and no target past a limit, every mark is less than a step from its
+  target. The limits here are those in the report, which are rounded to the step and stop at the top
+  mark.
 - Each student has their own name and mark, and the grade whose band that mark is in.
-- A student is flagged for just those raters without whose form they'd get another grade. Each flag
-  has that rater's name, and the mark and grade that the student would get.
+- A student is flagged for just those raters without whose form they'd get another grade, with the
+  fixed marks held. Each flag has that rater's name, and the mark and grade that the student would
+  get.
 - No mark, grade or flag changes if a student changes their self-rating, or multiplies their ratings
   by the same positive number. Nor do the other teams' marks and ratings change any.
 - Renaming the grades changes no mark, and not who is flagged for whose form.
+- Fixing a mark at what it would be anyway changes nobody's mark, and raising a fixed mark never
+  raises a teammate's.
+- The ratings on a form that's set aside change no mark, grade or flag, and nor does a confirmation.
+  That they change no score as it's shown is only tested.
 
 Proved of reading:
 - A row of ratings is accepted exactly when each word is a dash or a decimal number, and is read
   with no rounding. So the rule about self-ratings and multiplying holds of the numbers as they're
   written in a row. Finding each student's row in the file is only tested.
-- Every team's mark in a course that was accepted can be divided, so the calculation refuses none.
-- The check of a team's mark fails only if no allowed marks average to it. That it's given the right
-  mark, settings and team size is only tested.
+- Every team's mark in a course that was accepted can be divided around its fixed marks, so the
+  calculation refuses none.
+- The check of a team's mark fails only if no allowed marks average to it and keep the fixed ones.
+  That it's given the right marks, settings and team size is only tested.
 
 Only tested:
-- The rest of reading the file: its lines, settings, team marks and grades, and that names are kept
-  as written.
+- The rest of reading the file: its lines, settings, team marks, grades and decisions, and that names
+  are kept as written. That includes which student a decision is about, and the mark in it.
+- That the totals offered for fixed marks are the least and the most that work.
 - That a comment changes nothing, that a lost comma between grades is refused, and that a misplaced
   setting gets no mark blamed. Each is tried on generated files.
 - That the earliest mistake is the one reported. This is compared with a model on generated files.
 - That handing out steps one at a time gives the same marks as steps 3 and 4 above. A separate,
   plain model follows those steps, on generated courses of up to four teams of up to six, with
-  fractional steps, limits and marks, and with various top marks and grades.
-- The notes, the scores and limits as they're shown, and turning the results into the report and the
-  CSV. All that's printed for generated courses is compared with the model. Names that aren't plain
-  letters and digits are only printed in a few fixed examples.
+  fractional steps, limits and marks, and with various top marks, grades and decisions.
+- The notes, including `was` and whether a confirmation has lapsed, the scores and limits as they're
+  shown, and turning the results into the report and the CSV. All that's printed for generated
+  courses is compared with the model. Names and reasons that aren't plain letters and digits are only
+  printed in a few fixed examples.
 - The exit codes, and that the program finishes and doesn't crash.
 
 Checked at run time: overflow, indexes, and that each team has a full set of forms. If one of those
