@@ -157,6 +157,9 @@ proof fn settled_marks_are_near_targets(
   first_shortfalls_add_up(team, total, steps, team.size)
   spec members = range_list(0, team.size)
   prove members.sum(member => shortfall(team, total, member, steps.get(member) else 0)) == 0
+
+  // Without this step, each case below takes a long search.
+  one_shortfall_shows_in_the_sum(team, total, steps, student, team.size)
   if shortfall(team, total, student, steps[student]) >= divisor(team) {
     prove steps[student] < limits[student].high
     prove every member in 0..team.size { shortfall(team, total, member, steps[member]) >= 0 } by {
@@ -164,8 +167,6 @@ proof fn settled_marks_are_near_targets(
         prove not method.goes_first(team, total, student, steps[student], member, steps[member] - 1)
       }
     }
-
-    prove members.sum(member => shortfall(team, total, member, steps.get(member) else 0)) > 0
   } else if shortfall(team, total, student, steps[student]) <= -divisor(team) {
     prove steps[student] > limits[student].low
     prove every member in 0..team.size { shortfall(team, total, member, steps[member]) <= 0 } by {
@@ -173,8 +174,27 @@ proof fn settled_marks_are_near_targets(
         prove not method.goes_first(team, total, member, steps[member], student, steps[student] - 1)
       }
     }
+  }
+}
 
-    prove members.sum(member => shortfall(team, total, member, steps.get(member) else 0)) < 0
+// If the shortfalls all lean one way, their sum leans at least as far as any one of them.
+proof fn one_shortfall_shows_in_the_sum(
+  team: [Form],
+  total: Int,
+  steps: [Int],
+  student: Int,
+  end: Int,
+) {
+  require 0 <= end <= steps.size, 0 <= student < steps.size
+
+  spec sum =
+    range_list(0, end).sum(member => shortfall(team, total, member, steps.get(member) else 0))
+  spec own = if student < end { shortfall(team, total, student, steps[student]) } else { 0 }
+  claim if every member, mark in steps { shortfall(team, total, member, mark) >= 0 } { sum >= own }
+  claim if every member, mark in steps { shortfall(team, total, member, mark) <= 0 } { sum <= own }
+
+  if end > 0 {
+    one_shortfall_shows_in_the_sum(team, total, steps, student, end - 1)
   }
 }
 

@@ -223,6 +223,7 @@ proof fn allocated_marks_are_settled(
       }
     }
   } by {
+    // The ranks stand in for the fractions, which decide between equal whole steps.
     targets.ranks_follow_fractions(team, total, taker, giver)
     method.shortfalls_compare_by_parts(team, total, taker, steps[taker], giver, steps[giver] - 1)
   }

@@ -128,6 +128,7 @@ pub proof fn none_is_lower(
   if a[student] < b[student] {
     prove every other in 0..team.size { a[other] <= b[other] } by {
       if a[other] > b[other] {
+        // In `a`, the teammate's last step goes ahead of the student's next.
         prove not goes_first(team, total, student, a[student], other, a[other] - 1)
 
         // In `b` it's the other way round, and both can't hold.

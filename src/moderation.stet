@@ -30,6 +30,8 @@ pub proof fn fixed_mark_is_final(input: Course, at: Size, student: Size) {
       )
     } by {
       fixed_mark_is_due(input.rules, team.mark, team.counted(), team.fixed(), student)
+
+      // The same mark is due without the rater's form.
       fixed_mark_is_due(
         input.rules,
         team.mark,
@@ -127,8 +129,6 @@ pub proof fn form_set_aside_changes_no_result(
     have_same_outcomes(before[at], after[at])
   }
 
-  prove original.teams[at].counted() == changed.teams[at].counted()
-
   invariance.same_shares_give_same_results(original, changed, at)
 }
 
@@ -153,7 +153,6 @@ pub proof fn confirming_changes_no_result(
     have_same_outcomes(before[at], after[at])
   }
 
-  prove original.teams[at].counted() == changed.teams[at].counted()
   invariance.same_shares_give_same_results(original, changed, at)
 }
 
