@@ -2,14 +2,14 @@
 
 ## Open questions about the spec
 - **Should the longest name win in a decision?** The first does, as the ticket says. So below both
-  `17` and `17: Ann`, `moderate 17: Ann: mark 60, viva` is about `17`, and is refused for its action.
-  If `17` is listed first, `17: Ann` can't be moderated until one of them is renamed.
+  `17` and `17: Ann`, `moderate 17: Ann: mark 60, viva` is about `17`, and is refused for its
+  action. If `17` is listed first, `17: Ann` can't be moderated until one of them is renamed.
 - **Should a reason be able to hold a ` #`?** Comments work as usual, so `mark 72, see email #12` is
   printed as `fixed (see email)`, with no warning.
-- **Should a CSV with no decisions be quoted as lightly as one that has some?** With none, a row that
-  has a semicolon, as between two notes, has every cell in quotes, as it always has. The ticket's
-  example has such a row with quotes only where they're needed, so a file with decisions gets that.
-  The cells are the same either way.
+- **Should a CSV with no decisions be quoted as lightly as one that has some?** With none, a row
+  that has a semicolon, as between two notes, has every cell in quotes, as it always has. The
+  ticket's example has such a row with quotes only where they're needed, so a file with decisions
+  gets that. The cells are the same either way.
 
 ## Rules that must always hold
 1. My team's marks average exactly to the team's mark, whatever the instructor decides.
@@ -23,7 +23,8 @@
 8. When my file is refused, no earlier line has a mistake, apart from README.md's four exceptions.
 9. Unless my team has a fixed mark, or someone's target is past a limit in the report, my mark is
    less than a step from my target.
-10. A teammate with the same score as mine is at most a step from my mark, unless one of us is fixed.
+10. A teammate with the same score as mine is at most a step from my mark, unless one of us is
+    fixed.
 11. Adding a comment to a line that has a colon changes nothing that's printed.
 12. If I leave out any of the commas between my grades, keeping a space there, the file is refused.
 13. A setting in the wrong place never gets me told to change a mark.
@@ -45,7 +46,8 @@
 - A grade is a band of marks that the instructor names. If there are no bands, each mark is its own
   grade, so any change is flagged.
 - A limit that falls between steps is rounded toward the team's mark.
-- A team's mark may be between steps if the team's total isn't, as with 67.5 for two and a step of 1.
+- A team's mark may be between steps if the team's total isn't, as with 67.5 for two and a step of
+  1.
 - Ratings can't move marks in a team of one or two, since each rater has at most one teammate.
 - Marks, limits and the step run from 0 to 1,000,000, with up to four decimal places. Ratings have
   no limit on their size or places, but take no sign, exponent or decimal comma.
@@ -80,8 +82,9 @@
 - If a setting is repeated above the teams, earlier lines are judged against the first of the two.
 - A colon ends a line's first word, as a space does, so `moderate: mark 72, viva` is a decision that
   names nobody.
-- A decision with no colon, or above the first team, is a mistake on its own line, and casts no doubt
-  on a team's size. One with a control character does, like any such line, since it may hide another.
+- A decision with no colon, or above the first team, is a mistake on its own line, and casts no
+  doubt on a team's size. One with a control character does, like any such line, since it may hide
+  another.
 - A decision may stand between two students' lines. A team with only decisions has no students.
 - A reason is tidied as a name is: tabs and runs of spaces become one space.
 - A confirmed mark that's off the step or outside the limits isn't a mistake. It just lapses.

@@ -112,8 +112,8 @@ name of a student above it in the team. A reason may have commas and colons, but
 begin a comment as usual. A student can have one `set aside`, and one `mark` or `confirm`.
 
 A fixed mark has to be on the step and within the team's limits. If a team's fixed marks leave a
-rest that the others can't make up, its last `mark` line is refused, with the totals that would work:
-`for the team to average 67, its fixed marks must total 124 to 149`.
+rest that the others can't make up, its last `mark` line is refused, with the totals that would
+work: `for the team to average 67, its fixed marks must total 124 to 149`.
 
 Flags are worked out with the fixed marks held, so a fixed student has none. A confirmed student's
 flag begins with `=` instead of `!`, and the last line counts those: `3 of 5 (1 confirmed)`. One
@@ -133,7 +133,8 @@ Proved of every team's results, whatever was decided:
   giving each step to whoever is then furthest below their target and not at the upper limit. Ties
   go as in step 4, and a form that's set aside is blank. src/method.stet says this in full.
 - Among students who aren't fixed, nobody gets a lower mark than a teammate with a lower score.
-  Those with equal scores are at most a step apart, and that step goes to the one who's listed first.
+  Those with equal scores are at most a step apart, and that step goes to the one who's listed
+  first.
 - If the team has no fixed mark and no target past a limit, every mark is less than a step from its
   target. The limits here are those in the report, which are rounded to the step and stop at the top
   mark.
@@ -159,8 +160,8 @@ Proved of reading:
   That it's given the right marks, settings and team size is only tested.
 
 Only tested:
-- The rest of reading the file: its lines, settings, team marks, grades and decisions, and that names
-  are kept as written. That includes which student a decision is about, and the mark in it.
+- The rest of reading the file: its lines, settings, team marks, grades and decisions, and that
+  names are kept as written. That includes which student a decision is about, and the mark in it.
 - That the totals offered for fixed marks are the least and the most that work.
 - That a comment changes nothing, that a lost comma between grades is refused, and that a misplaced
   setting gets no mark blamed. Each is tried on generated files.
@@ -170,8 +171,8 @@ Only tested:
   fractional steps, limits and marks, and with various top marks, grades and decisions.
 - The notes, including `was` and whether a confirmation has lapsed, the scores and limits as they're
   shown, and turning the results into the report and the CSV. All that's printed for generated
-  courses is compared with the model. Names and reasons that aren't plain letters and digits are only
-  printed in a few fixed examples.
+  courses is compared with the model. Names and reasons that aren't plain letters and digits are
+  only printed in a few fixed examples.
 - The exit codes, and that the program finishes and doesn't crash.
 
 Checked at run time: overflow, indexes, and that each team has a full set of forms. If one of those
