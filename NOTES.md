@@ -1,15 +1,16 @@
 # Notes
 
 ## Open questions about the spec
-- **Should the longest name win in a decision?** The first does, as the ticket says. So below both
-  `17` and `17: Ann`, `moderate 17: Ann: mark 60, viva` is about `17`, and is refused for its
-  action. If `17` is listed first, `17: Ann` can't be moderated until one of them is renamed.
-- **Should a reason be able to hold a ` #`?** Comments work as usual, so `mark 72, see email #12` is
-  printed as `fixed (see email)`, with no warning.
-- **Should a CSV with no decisions be quoted as lightly as one that has some?** With none, a row
-  that has a semicolon, as between two notes, has every cell in quotes, as it always has. The
-  ticket's example has such a row with quotes only where they're needed, so a file with decisions
-  gets that. The cells are the same either way.
+- **Should the pass mark protect anyone in a team whose own mark is below it?** It doesn't, since
+  not all of that team can pass, and it prints as with no pass mark. But a student there might have
+  passed with no ratings, and ratings can still fail them:
+  - A low fixed mark may leave enough for all the others to pass. Holding them at the pass mark
+    would break rule 15: on 48, with marks of 58, 48 and 38, fixing the 38 would give 56 and 50.
+  - On 49.5, with a step of 1, equal ratings give half the team 50. Keeping that for a student who's
+    rated lowest would break rule 1 or 5.
+- **Should a high fixed mark be able to take teammates below the pass mark?** It's refused, as it is
+  if it would take them below the lower limit. So in a team of three on 52, with a pass mark of 50,
+  one mark can be fixed at 56 at most. To go higher, fix the mark of whoever is to fail as well.
 
 ## Rules that must always hold
 1. My team's marks average exactly to the team's mark, whatever the instructor decides.
@@ -21,8 +22,8 @@
    marks held.
 7. What I call my grades changes nobody's mark, and not who is flagged.
 8. When my file is refused, no earlier line has a mistake, apart from README.md's four exceptions.
-9. Unless my team has a fixed mark, or someone's target is past a limit in the report, my mark is
-   less than a step from my target.
+9. Unless my team has a fixed mark, or someone's target is past a limit or below the pass mark in
+   its heading, my mark is less than a step from my target.
 10. A teammate with the same score as mine is at most a step from my mark, unless one of us is
     fixed.
 11. Adding a comment to a line that has a colon changes nothing that's printed.
@@ -32,6 +33,9 @@
 15. Fixing a mark at what it would be anyway changes nobody's mark.
 16. Raising a fixed mark never raises a teammate's.
 17. The ratings on a form that I set aside change no score, mark or flag.
+18. Ratings never turn my pass into a fail: if my team's mark reaches the pass mark, as rounded up
+    to the step, so does mine, unless it's fixed.
+19. Setting a pass mark changes nobody's mark in a team where everyone already reaches it.
 
 ## Other rules
 - A missing form counts as rating every teammate equally. It pulls the team toward its mark, and the
@@ -46,6 +50,11 @@
 - A grade is a band of marks that the instructor names. If there are no bands, each mark is its own
   grade, so any change is flagged.
 - A limit that falls between steps is rounded toward the team's mark.
+- A team's mark is compared with the pass mark as rounded. So with `pass mark: 49.2` and a step of
+  1, a team on 49.5 is below it. A pass mark that's only above the top mark once it's rounded is
+  accepted, and no team reaches it.
+- A team of one or two shows the pass mark just as a larger one does.
+- The pass mark needn't be where a grade starts, and changes no grade's band.
 - A team's mark may be between steps if the team's total isn't, as with 67.5 for two and a step of
   1.
 - Ratings can't move marks in a team of one or two, since each rater has at most one teammate.
@@ -76,7 +85,7 @@
   it's a misplaced setting.
 - A top mark that can't be read is an `out of` with a bad number, or, if there's no `out of`, a line
   whose letters begin that way, such as `out of 200` or `outof: 200`. After any other slip, such as
-  `top: 200`, the grades are judged against 100.
+  `top: 200`, the grades and the pass mark are judged against 100.
 - Below the first heading, only a line with a setting's name and a colon is a misplaced setting.
   `step 0.5` there is a line that can't be read, so an earlier team's mark is still judged.
 - If a setting is repeated above the teams, earlier lines are judged against the first of the two.
@@ -85,12 +94,17 @@
 - A decision with no colon, or above the first team, is a mistake on its own line, and casts no
   doubt on a team's size. One with a control character does, like any such line, since it may hide
   another.
+- If `17` is listed above `17: Ann`, a decision is always about `17`, so the other can't be
+  moderated until one of them is renamed.
 - A decision may stand between two students' lines. A team with only decisions has no students.
-- A reason is tidied as a name is: tabs and runs of spaces become one space.
+- A reason is tidied as a name is: tabs and runs of spaces become one space. One that has a ` #`
+  ends there, with no warning.
 - A confirmed mark that's off the step or outside the limits isn't a mistake. It just lapses.
-- The totals that are offered for a team's fixed marks keep those marks within the limits too. If
-  only one would work, it's given twice, as in `must total 201 to 201`.
-- A fixed mark that's at a limit has that note too.
+- The totals that are offered for a team's fixed marks keep those marks within the limits too, and
+  the others at or above any pass mark in its heading. If only one would work, it's given twice, as
+  in `must total 201 to 201`.
+- A fixed mark that's at a limit, or at the pass mark in its team's heading, has that note too.
 - Flags don't change the exit code.
 - In the CSV, a name or a part of a reason that a spreadsheet would run as a formula gets a ' in
   front. Other names are written as they are, and there's no byte-order mark.
+- A row of the CSV that has a semicolon, as between two notes, has every cell in quotes.
