@@ -400,7 +400,7 @@ test "the CSV has the decisions about a student whose name has a colon" with sce
     decided = "form set aside (late); fixed (email of 3 May, 14:20: she led it)"
     expect run_command("--csv -", input: "{limits}{team}") == printed("""
       Team,Team mark,Student,Score,Mark,Grade,Hangs on,Notes
-      Red,67,17: Ann Lee,1.056,77,,,"at the upper limit; {decided}; was 71"
+      "Red","67","17: Ann Lee","1.056","77","","","at the upper limit; {decided}; was 71"
       Red,67,Bob,1.000,64,,62 without Bob's form,was 71
       Red,67,Cy,0.944,60,,62 without Bob's form,was 59
       """)
@@ -459,7 +459,7 @@ test "a fixed mark that can't stand is refused, and nothing is printed" with sce
   })
 }
 
-test "with no decisions, a row that has two notes is all in quotes" with scenarios {
+test "a row that has two notes is all in quotes" with scenarios {
   with_tool(() => {
     expect run_command("--csv -", input: "{limits}team Top: 100\nAnn: missing\nBob: 1 -")
       == printed("""

@@ -10,12 +10,12 @@ pub fn text(teams: [TeamResult]) -> Text {
 }
 
 pub fn spreadsheet(teams: [TeamResult]) -> Text {
-  is_moderated = teams.any(team => team.is_moderated)
-  var sheet =
-    guarded_row(["Team", "Team mark", "Student", "Score", "Mark", "Grade", "Hangs on", "Notes"])
+  // No cell can run as a formula. If one has a semicolon, its whole row is put in quotes.
+  var writer = csv.Writer.for_people(',', line_ending: :lf)
+  writer.write_row(["Team", "Team mark", "Student", "Score", "Mark", "Grade", "Hangs on", "Notes"])
   for team in teams {
     for student in team.students {
-      cells: List<Text> = [
+      writer.write_row([
         team.name,
         show(team.mark),
         student.name,
@@ -24,36 +24,10 @@ pub fn spreadsheet(teams: [TeamResult]) -> Text {
         student.grade else "",
         swings_text(student),
         notes_text(student),
-      ]
-
-      sheet.add(
-        if is_moderated and is_harmless(cells) { plain_row(cells) } else { guarded_row(cells) }
-      )
+      ])
     }
   }
 
-  sheet
-}
-
-// No cell of this row can run as a formula. If one has a semicolon, they're all put in quotes,
-// which a moderated course's rows shouldn't be just for having several notes.
-fn guarded_row(cells: [Text]) -> Text {
-  written(csv.Writer.for_people(',', line_ending: :lf), cells)
-}
-
-fn plain_row(cells: [Text]) -> Text {
-  written(csv.Writer.for_programs(',', line_ending: :lf), cells)
-}
-
-// True if the row has no formula to guard against. The library looks for one after a comma just as
-// it does after a semicolon, but doesn't quote a whole row for a comma alone.
-fn is_harmless(cells: [Text]) -> Bool {
-  with_commas = cells.map(cell => cell.replace(";", ","))
-  guarded_row(with_commas) == plain_row(with_commas)
-}
-
-fn written(take writer: csv.Writer, cells: [Text]) -> Text {
-  writer.write_row(cells)
   writer.take_text()
 }
 

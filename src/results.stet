@@ -13,7 +13,6 @@ pub data TeamResult {
   lowest: Points,
   highest: Points,
   step: Step,
-  is_moderated: Bool,
   students: List<StudentResult>,
 }
 
@@ -177,15 +176,7 @@ fn team_result(rules: Rules, course_grades: Grades, team: Team) -> TeamResult {
 
   // Without this step, `reports_team` takes a long search.
   prove every at, student in students { reports_student(rules, course_grades, team, at, student) }
-  TeamResult {
-    name: team.name,
-    mark: team.mark,
-    lowest,
-    highest,
-    step: rules.step,
-    is_moderated,
-    students,
-  }
+  TeamResult { name: team.name, mark: team.mark, lowest, highest, step: rules.step, students }
 }
 
 // Picks out one student's swings from what the check of each rater found.
