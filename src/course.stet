@@ -47,6 +47,7 @@ type Settings {
   out_of: Mark = 100,
   max_up: Mark? = none,
   max_down: Mark? = none,
+  pass_mark: Mark? = none,
   grades: Grades = Grades {},
 }
 
@@ -56,6 +57,7 @@ table Setting | label: Str {
   max_down    | "max down"
   out_of      | "out of"
   grades      | "grades"
+  pass_mark   | "pass mark"
 }
 
 // Files that were joined together may each have begun with one of these.
@@ -78,7 +80,13 @@ pub fn read(text: Str) -> Course {
   settings = read_settings(entries[..first], are_rules_in_doubt)
   (some(max_up), some(max_down)) = (settings.max_up, settings.max_down)
     else fail entries[first].mistake("set both 'max up' and 'max down' before the first team")
-  rules = Rules { step: settings.step, max_up, max_down, out_of: settings.out_of }
+  rules = Rules {
+    step: settings.step,
+    max_up,
+    max_down,
+    out_of: settings.out_of,
+    pass_mark: settings.pass_mark,
+  }
 
   var teams = List<Team>(), team_names = Names {}, student_names = Names {}
   for at, roster in rosters {
@@ -227,6 +235,7 @@ fn Names.add(edit self, entry: Entry, advice: Str) {
 }
 
 fn read_settings(entries: [Entry], are_rules_in_doubt: Bool) -> Settings {
+  out_of = if are_rules_in_doubt { none } else { top_mark(entries) }
   var settings = Settings {}, seen = Names {}
   for entry in entries {
     if entry.flaw is some(flaw) { fail entry.mistake(flaw) }
@@ -246,15 +255,16 @@ fn read_settings(entries: [Entry], are_rules_in_doubt: Bool) -> Settings {
       :max_up => settings.max_up = entry.number()
       :max_down => settings.max_down = entry.number()
       :out_of => settings.out_of = entry.number()
-      :grades => settings.grades =
-        read_grades(entry, if are_rules_in_doubt { none } else { top_mark(entries) })
+      :grades => settings.grades = read_grades(entry, out_of)
+      :pass_mark => settings.pass_mark = read_pass_mark(entry, out_of)
     }
   }
 
   settings
 }
 
-// Looks ahead for the top mark, which may be set below the grades. It's none if it can't be read.
+// Looks ahead for the top mark, which may be set below the grades or the pass mark. It's none if it
+// can't be read.
 fn top_mark(entries: [Entry]) -> Mark? {
   if entries.first_where(entry => entry.setting() == :out_of) is some(entry) {
     return numbers.read_mark(entry.value)
@@ -267,6 +277,15 @@ fn top_mark(entries: [Entry]) -> Mark? {
 fn Entry.looks_like_top_mark(self) -> Bool {
   letters = "{@label}{@value}".bytes.filter(byte => byte.is_letter())
   letters.lower_ascii().starts_with("outof")
+}
+
+fn read_pass_mark(entry: Entry, out_of: Mark?) -> Mark {
+  mark = entry.number()
+  if out_of is some(top) and mark > top {
+    fail entry.mistake("the pass mark is above the top mark, {numbers.show(top)}")
+  }
+
+  mark
 }
 
 fn read_grades(entry: Entry, out_of: Mark?) -> Grades {

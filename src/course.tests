@@ -98,6 +98,7 @@ const every_kind_of_line: List<Text> = [
   "# a note",
   "max up: 10",
   "max down: 15",
+  "pass mark: 50",
   "grades: Upper second 60, F 0",
   "team Red: 60",
   "Ann Lee: - 1",
@@ -277,7 +278,7 @@ test "mistakes in the settings" {
   expect mistake_in("max down: -5\n{team}")
     == "1: expected a number from 0 to 1000000 with at most 4 decimal places, not '-5'"
   expect mistake_in("cap: 5\n{team}")
-    == "1: 'cap' isn't a team or a setting (step, max up, max down, out of, grades)"
+    == "1: 'cap' isn't a team or a setting (step, max up, max down, out of, grades, pass mark)"
   expect mistake_in("{limits}{team}\nstep: 2") == "5: settings go before the first team"
 }
 
@@ -504,4 +505,39 @@ test "no fixed mark is judged while a setting is misplaced" {
   two = "moderate Cy: mark {first}, viva\nmoderate Bob: mark 60, viva\n"
   expect mistake_in("{red}{two}team Blue: 60\nDi: -\nstep: 0.5")
     == "11: settings go before the first team"
+}
+
+test "a pass mark is read as the other settings are" {
+  team = "team A: 60\nAnn: -"
+  expect read("Pass  Mark: 49.2 # as agreed\n{limits}{team}").rules.pass_mark == 49.2
+  expect mistake_in("pass mark: 50%\n{limits}{team}").starts_with("1: expected a number")
+  expect mistake_in("pass mark: 50\n{limits}pass mark: 40\n{team}")
+    == "4: 'pass mark' is already on line 1"
+  expect mistake_in("{limits}{team}\npass mark: 50") == "5: settings go before the first team"
+}
+
+test "a pass mark can't be above the top mark as it's written, but may be once it's rounded" {
+  team = "team Red: 12\nAnn: - 6 4\nBob: 6 - 4\nCy: 5 5 -\n"
+  expect mistake_in("{limits}pass mark: 50\nout of: 20\n{team}")
+    == "3: the pass mark is above the top mark, 20"
+  expect mistake_in("{limits}pass mark: 100.0001\n{team}")
+    == "3: the pass mark is above the top mark, 100"
+  expect mistake_in("{limits}pass mark: 100\nstep: 3\n{team}") == "no mistake"
+}
+
+test "a pass mark isn't judged against a top mark that's misplaced or can't be read" {
+  start = "pass mark: 120\n{limits}"
+  expect mistake_in("{start}{each("out of: x", "outof: 200")}\nteam A: 60\nAnn: -")
+    .starts_with("4: ")
+  expect mistake_in("{start}team A: 60\nAnn: -\nout of: 200")
+    == "6: settings go before the first team"
+}
+
+test "a fixed mark is judged by the limits, and the total that it leaves by the pass mark" {
+  team = "{limits}pass mark: 50\nteam Red: 58\nAnn: - 6 4\nBob: 6 - 4\nCy: 5 5 -\n"
+  expect mistake_in("{team}moderate Cy: mark 44, viva on 3 May") == "no mistake"
+  expect mistake_in("{team}moderate Cy: mark 42, viva on 3 May")
+    == "8: 42 is outside the team's limits, 43 to 68"
+  expect mistake_in("{team}moderate Ann: mark 68, viva\nmoderate Bob: mark 60, viva")
+    == "9: for the team to average 58, its fixed marks must total 106 to 124"
 }

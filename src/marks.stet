@@ -10,8 +10,9 @@ pub type Mark = Points where 0 <= it <= 1_000_000
 pub type Points = Decimal(4)
 pub type Step = Mark where it > 0
 
-// `max_up` and `max_down` are how far anyone may move from their team's mark.
-pub data Rules { step: Step, max_up: Mark, max_down: Mark, out_of: Mark }
+// `max_up` and `max_down` are how far anyone may move from their team's mark. `pass_mark` is as it
+// was written, so it may be between steps.
+pub data Rules { step: Step, max_up: Mark, max_down: Mark, out_of: Mark, pass_mark: Mark? = none }
 
 // No marks that the rules allow average to the team's mark. In the last case some would, but none
 // that keep the fixed marks.
@@ -24,6 +25,13 @@ pub spec fn Rules.allows(self, team_mark: Mark, mark: Points) -> Bool {
   0 <= mark <= @out_of
     and -@max_down.units <= mark.units - team_mark.units <= @max_up.units
     and mark.units % @step.units == 0
+}
+
+// True if the team passes and this mark doesn't, so that only the instructor may give it. A team
+// passes if the step at or below its mark does.
+pub spec fn Rules.turns_pass_into_fail(self, team_mark: Mark, mark: Points) -> Bool {
+  @pass_mark is some(pass)
+    and mark.units < pass.units <= team_mark.units / @step.units * @step.units
 }
 
 // The lowest and highest marks that are allowed, in steps. A limit that's between steps is rounded
@@ -40,15 +48,44 @@ pub fn Rules.limits(self, team_mark: Mark) -> Limits {
   }
 }
 
-// A fixed mark narrows a student's limits to that mark, or to nothing if the rules don't allow it.
-fn Rules.own_limits(self, team_mark: Mark, fixed: Mark?) -> Limits {
+// The pass mark, rounded up to whole steps, if it's what stops ratings in this team. It's none if
+// the lower limit does, or if the team's own mark is below it.
+pub fn Rules.pass_steps(self, team_mark: Mark) -> Int? {
+  pass = (try @pass_mark).units.ceil_div(@step.units)
+  if @limits(team_mark).low < pass and pass * @step.units <= team_mark.units { pass } else { none }
+}
+
+// How far ratings may move a student who isn't fixed.
+pub fn Rules.rated_limits(self, team_mark: Mark) -> Limits {
   claim every mark: Points {
-    (@allows(team_mark, mark) and (fixed is none or fixed == mark))
+    @may_give(team_mark, none, mark)
       == (mark.units % @step.units == 0 and result.low <= mark.units / @step.units <= result.high)
   }
 
   limits = @limits(team_mark)
-  mark = fixed else return limits
+  Limits { ..limits, low: @pass_steps(team_mark) else limits.low }
+}
+
+// True if the rules allow this mark, and it's the student's fixed mark or one that ratings may
+// give.
+pub spec fn Rules.may_give(self, team_mark: Mark, fixed: Mark?, mark: Points) -> Bool {
+  @allows(team_mark, mark)
+    and if fixed is some(written) {
+      mark == written
+    } else {
+      not @turns_pass_into_fail(team_mark, mark)
+    }
+}
+
+// A fixed mark narrows a student's limits to that mark, or to nothing if the rules don't allow it.
+fn Rules.own_limits(self, team_mark: Mark, fixed: Mark?) -> Limits {
+  claim every mark: Points {
+    @may_give(team_mark, fixed, mark)
+      == (mark.units % @step.units == 0 and result.low <= mark.units / @step.units <= result.high)
+  }
+
+  mark = fixed else return @rated_limits(team_mark)
+  limits = @limits(team_mark)
   Limits {
     low: max(limits.low, mark.units.ceil_div(@step.units)),
     high: min(limits.high, mark.units / @step.units),
@@ -60,15 +97,12 @@ pub spec fn Rules.limits_by_student(self, team_mark: Mark, fixed: [Mark?]) -> [L
   fixed.map(mark => @own_limits(team_mark, mark))
 }
 
-// True if the rules allow each of these marks, they average to the team's mark, and those that are
-// fixed are exactly as written.
+// True if the rules allow each of these marks, they average to the team's mark, those that are
+// fixed are exactly as written, and no other turns a pass into a fail.
 pub spec fn Rules.is_division(self, team_mark: Mark, fixed: [Mark?], marks: [Points]) -> Bool {
   marks.size == fixed.size
     and marks.sum(mark => mark.units) == team_mark.units * fixed.size
-    and every mark in marks { @allows(team_mark, mark) }
-    and every student, mark in marks {
-      if fixed[student] is some(written) { mark == written }
-    }
+    and every student, mark in marks { @may_give(team_mark, fixed[student], mark) }
 }
 
 // True if the team's total is a whole number of steps, and is one that the limits can hold.
@@ -100,11 +134,12 @@ pub fn Rules.budget(self, team_mark: Mark, fixed: [Mark?]) -> Budget {
 // The lowest and the highest total, in steps, that the marks which are fixed could have.
 pub fn Rules.fixed_totals(self, team_mark: Mark, fixed: [Mark?]) -> Limits {
   limits = @limits(team_mark)
+  rated = @rated_limits(team_mark)
   total = team_mark.units * fixed.size / @step.units
   others = fixed.count(mark => mark is none)
   Limits {
-    low: max(total - others * limits.high, (fixed.size - others) * limits.low),
-    high: min(total - others * limits.low, (fixed.size - others) * limits.high),
+    low: max(total - others * rated.high, (fixed.size - others) * limits.low),
+    high: min(total - others * rated.low, (fixed.size - others) * limits.high),
   }
 }
 
@@ -161,9 +196,7 @@ pub fn divide(rules: Rules, team_mark: Mark, team: [Form], fixed: [Mark?]) -> Li
 
   // Without these steps, `is_division` takes a long search.
   prove divided.sum(mark => mark.units) == team_mark.units * fixed.size
-  prove every student, mark in divided {
-    rules.allows(team_mark, mark) and (fixed[student] is none or fixed[student] == mark)
-  }
+  prove every student, mark in divided { rules.may_give(team_mark, fixed[student], mark) }
 
   divided
 }

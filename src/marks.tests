@@ -60,6 +60,37 @@ test "a fixed mark is never moved to make it fit" {
   expect divided_with(usual, 60, rows, [54, 55, none]) fails :fixed_marks_do_not_fit
 }
 
+const passing = Rules { ..usual, pass_mark: 50 }
+
+test "ratings stop at the pass mark, and teammates give up the points that it saves" {
+  expect divided(usual, 58, lopsided) == "68 63 43"
+  expect divided(passing, 58, lopsided) == "68 56 50"
+  expect divided(passing, 50, lopsided) == "50 50 50"
+}
+
+test "the pass mark is rounded up to the step" {
+  expect divided(Rules { ..usual, step: 0.5, pass_mark: 49.2 }, 58, lopsided) == "68 56.5 49.5"
+}
+
+test "the pass mark changes nothing if the team is below it, or the lower limit isn't" {
+  team_mark: Mark = each(0, 49, 65, 66, 100)
+  expect divided(passing, team_mark, lopsided) == divided(usual, team_mark, lopsided)
+  expect divided(Rules { ..usual, pass_mark: 49.2 }, 49.5, ["- 1", "1 -"]) == "50 49"
+}
+
+test "in a team below the pass mark, fixing a mark where it is changes nothing" {
+  rules = Rules { ..passing, max_down: 10 }
+  expect divided(rules, 48, lopsided) == "58 48 38"
+  expect divided_with(rules, 48, lopsided, [none, none, 38]) == "58 48 38"
+}
+
+test "a fixed mark may be below the pass mark, but can't take a teammate below it" {
+  expect divided_with(passing, 58, lopsided, [44, none, none]) == "44 68 62"
+  expect divided_with(passing, 52, lopsided, [none, none, 56]) == "50 50 56"
+  expect divided_with(passing, 52, lopsided, [none, none, 57]) fails :fixed_marks_do_not_fit
+  expect divided_with(passing, 52, lopsided, [none, 44, 62]) == "50 44 62"
+}
+
 fn expect_to_match_model(sample: Sample, fixed: [Int?]) {
   expected = model.marks_with(sample.team(), fixed, sample.mark, sample.policy())
   rules = Rules {
@@ -67,6 +98,7 @@ fn expect_to_match_model(sample: Sample, fixed: [Int?]) {
     max_up: Points(sample.up),
     max_down: Points(sample.down),
     out_of: 100,
+    pass_mark: sample.pass.map(mark => Mark(mark)),
   }
 
   team = sample.team().map(form => form.map(rating => rating.map(given => nat(given))))
@@ -110,7 +142,15 @@ test "marks match the model when some are fixed, whether or not those fit" (seed
 }
 
 test "the totals that are offered for fixed marks are the least and the most that work" {
-  rules = Rules { step: 0.5, max_up: each(0.5, 1.25), max_down: each(0.5, 2), out_of: 61 }
+  pass_marks: List<Mark?> = [none, 58.75, 59.5, 60, 60.5]
+  rules = Rules {
+    step: 0.5,
+    max_up: each(0.5, 1.25),
+    max_down: each(0.5, 2),
+    out_of: 61,
+    pass_mark: pass_marks[each(0..pass_marks.size)],
+  }
+
   choices: List<Mark?> = [none, 58, 58.5, 59, 59.5, 60, 60.5, 61]
   var totals = Map<Int, List<Int>>()  // for each count of fixed marks
   var offered = Map<Int, Limits>()

@@ -3,7 +3,8 @@
 // faster way, which is proved to end in the same place. Nothing here runs.
 //
 // All marks here are counts of steps, and `total` is the team's. Each student has their own limits.
-// They're the team's, unless the student's mark is fixed, and then both are that mark.
+// They're the team's, with the pass mark as the lower one if it's in the team's heading. If the
+// student's mark is fixed, both are that mark.
 import ./allocation { Limits, have_room }
 import ./forms { Form }
 import ./scores { is_higher, numerator }

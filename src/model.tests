@@ -62,7 +62,7 @@ fn redistributed(targets: [Fraction], total: Int, low: Int, high: Int) -> List<F
 }
 
 // A course's settings, as whole numbers of whatever unit its marks are counted in.
-pub data Policy { step: Int, up: Int, down: Int, out_of: Int }
+pub data Policy { step: Int, up: Int, down: Int, out_of: Int, pass: Int? = none }
 
 // The lowest and the highest mark that anyone in the team may get.
 pub fn Policy.limits(self, team_mark: Int) -> (Int, Int) {
@@ -70,6 +70,14 @@ pub fn Policy.limits(self, team_mark: Int) -> (Int, Int) {
   while low % @step != 0 { low += 1 }
   while high % @step != 0 { high -= 1 }
   (low, high)
+}
+
+// The pass mark as it's rounded, if `down` would let ratings pull this team's students past it.
+pub fn Policy.pass_for(self, team_mark: Int) -> Int? {
+  var pass = try @pass
+  while pass % @step != 0 { pass += 1 }
+  (low, _) = @limits(team_mark)
+  if low < pass <= team_mark { pass } else { none }
 }
 
 pub fn scores_of(team: [List<Int?>]) -> List<Fraction> {
@@ -92,12 +100,13 @@ pub fn marks_with(team: [List<Int?>], fixed: [Int?], team_mark: Int, policy: Pol
 
   others = List.filled_by(size, student => student).filter(student => fixed[student] is none)
   rest = team_mark * size - written.sum()
-  if not low * others.size <= rest <= high * others.size { return none }
+  least = policy.pass_for(team_mark) else low
+  if not least * others.size <= rest <= high * others.size { return none }
   if others.is_empty() { return written }
 
   scores = scores_of(team)
   shares =
-    shared_out(others.map(student => scores[student].times(team_mark)), rest, low, high, step)
+    shared_out(others.map(student => scores[student].times(team_mark)), rest, least, high, step)
   var marks = fixed.map(mark => mark else 0)
   for at, student in others { marks[student] = shares[at] }
   marks
@@ -136,6 +145,7 @@ pub data Sample {
   step: WholeStep,
   up: Percent,
   down: Percent,
+  pass: Percent? = none,
 }
 
 pub fn Sample.team(self) -> List<List<Int?>> {
@@ -144,7 +154,9 @@ pub fn Sample.team(self) -> List<List<Int?>> {
   })
 }
 
-pub fn Sample.policy(self) -> Policy { Policy { step: @step, up: @up, down: @down, out_of: 100 } }
+pub fn Sample.policy(self) -> Policy {
+  Policy { step: @step, up: @up, down: @down, out_of: 100, pass: @pass.map(mark => Int(mark)) }
+}
 
 pub fn Sample.marks(self) -> List<Int>? { marks_of(@team(), @mark, @policy()) }
 
@@ -154,7 +166,7 @@ pub fn ordinary_sample(edit rng: random.Rng) -> Sample {
     for edit rating in form { rating = Rating.of(rng.below(6)) }  // One in six is blank.
   }
 
-  Sample {
+  var sample = Sample {
     size: 3 + rng.below(4),
     ratings,
     mark: 30 + rng.below(70),
@@ -162,4 +174,7 @@ pub fn ordinary_sample(edit rng: random.Rng) -> Sample {
     up: rng.below(30),
     down: rng.below(30),
   }
+
+  if rng.below(2) == 0 { sample.pass = Percent.of(sample.mark + 2 - rng.below(20)) }
+  sample
 }

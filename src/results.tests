@@ -5,6 +5,7 @@ import ./model { Sample }
 
 fn file_of(sample: Sample, scales: [Scale; 6]) -> Text {
   var text = "step: {sample.step}\nmax up: {sample.up}\nmax down: {sample.down}\n"
+  text.add(if sample.pass is some(mark) { "pass mark: {mark}\n" } else { "\n" })
   text.add("grades: B 55, F 0, A 70\nteam T: {sample.mark}\n")
   for rater, form in sample.team() { text.add("s{rater}: {scales[rater].row(form)}\n") }
   text
@@ -19,7 +20,7 @@ table letter(mark: Int) -> Str {
 fn expect_to_match_model(sample: Sample, scales: [Scale; 6]) {
   text = file_of(sample, scales)
   expected = sample.marks() else {
-    expect course.read(text) fails course.Mistake { line: 5, .. }
+    expect course.read(text) fails course.Mistake { line: 6, .. }
     return
   }
 
