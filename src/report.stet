@@ -52,8 +52,10 @@ fn team_text(team: TeamResult) -> Text {
     rows.push(row + [notes_text(student)])
   }
 
-  var section =
-    "Team {team.name}: {show(team.mark)} (limits {show(team.lowest)} to {show(team.highest)})\n"
+  var limits = "limits {show(team.lowest)} to {show(team.highest)}"
+  if team.pass_mark is some(mark) { limits.add(", pass mark {show(mark)}") }
+
+  var section = "Team {team.name}: {show(team.mark)} ({limits})\n"
   section.add(unicode.format_table(rows, [:left, :right, :right]))
   if team.students.size == 2 { section.add("Ratings can't move marks in a team of two.\n") }
   for student in team.students {
@@ -85,6 +87,7 @@ fn note_text(note: Note) -> Text {
   match note {
     :at_upper_limit => "at the upper limit"
     :at_lower_limit => "at the lower limit"
+    :at_pass_mark => "at the pass mark"
     :lost_tie(winner) => "tied with {winner}, who's listed first"
     :no_form => "rated no teammates"
     :gave_only_zeros => "gave only zeros, counted as equal"

@@ -12,6 +12,7 @@ pub data TeamResult {
   mark: Points,
   lowest: Points,
   highest: Points,
+  pass_mark: Points?,  // as it's rounded, and only if it's what stops ratings in this team
   step: Step,
   students: List<StudentResult>,
 }
@@ -34,6 +35,7 @@ pub data Swing { rater: Text, mark: Points, grade: Text? }
 pub type Note =
   | at_upper_limit
   | at_lower_limit
+  | at_pass_mark
   | lost_tie(winner: Text)
   | no_form
   | gave_only_zeros
@@ -155,6 +157,7 @@ fn team_result(rules: Rules, course_grades: Grades, team: Team) -> TeamResult {
   limits = rules.limits(team.mark)
   lowest = rules.in_points(limits.low)
   highest = rules.in_points(limits.high)
+  pass_mark = rules.pass_steps(team.mark).map(steps => rules.in_points(steps))
 
   swings_by_rater = List.filled_by(divided.size, rater => {
     influence.swings(rules, course_grades, team.mark, counted, fixed, divided, rater)
@@ -165,18 +168,27 @@ fn team_result(rules: Rules, course_grades: Grades, team: Team) -> TeamResult {
     score: team_scores.rounded(student),
     mark: divided[student],
     grade: course_grades.band_of(divided[student])?.name,
-    notes: notes_of(team, team_scores, divided, student, lowest, highest) + decision_notes(
-      course_grades,
-      team.moderation[student],
-      divided[student],
-      unmoderated[student],
-    ),
+    notes: notes_of(team, team_scores, divided, student, lowest, highest, pass_mark)
+      + decision_notes(
+        course_grades,
+        team.moderation[student],
+        divided[student],
+        unmoderated[student],
+      ),
     swings: swings_of(rules, course_grades, team, swings_by_rater, student),
   })
 
   // Without this step, `reports_team` takes a long search.
   prove every at, student in students { reports_student(rules, course_grades, team, at, student) }
-  TeamResult { name: team.name, mark: team.mark, lowest, highest, step: rules.step, students }
+  TeamResult {
+    name: team.name,
+    mark: team.mark,
+    lowest,
+    highest,
+    pass_mark,
+    step: rules.step,
+    students,
+  }
 }
 
 // Picks out one student's swings from what the check of each rater found.
@@ -225,10 +237,12 @@ fn notes_of(
   student: Size,
   lowest: Points,
   highest: Points,
+  pass_mark: Points?,
 ) -> List<Note> {
   var notes = List<Note>()
   if divided[student] == highest { notes.push(:at_upper_limit) }
   if divided[student] == lowest { notes.push(:at_lower_limit) }
+  if divided[student] == pass_mark { notes.push(:at_pass_mark) }
   if tie_winner(team_scores, team.moderation, divided, student) is some(winner) {
     notes.push(:lost_tie(team.students[winner]))
   }
