@@ -92,6 +92,8 @@ pub fn DrawnCourse.file(self) -> Text {
     "out of: {@shown(@policy.out_of)}",
   ]
 
+  if @policy.pass is some(mark) { lines.push("pass mark: {@shown(mark)}") }
+
   bands = @bands.map(band => "{band.name} {@shown(band.lowest)}")
   if not bands.is_empty() { lines.push("grades: {bands.join(", ")}") }
   for team in @teams {
@@ -145,6 +147,7 @@ pub fn draw(edit rng: random.Rng) -> DrawnCourse {
     up: rng.below(1 + out_of / pick(edit rng, [1, 4, 20])),
     down: rng.below(1 + out_of / pick(edit rng, [1, 4, 20])),
     out_of,
+    pass: if rng.below(2) == 0 { none } else { rng.below(1 + out_of) },
   }
 
   teams = List.filled_by(1 + rng.below(4), number => draw_team(edit rng, number, policy))
@@ -161,7 +164,13 @@ fn draw_team(edit rng: random.Rng, number: Int, policy: Policy) -> DrawnTeam {
     else => policy.step
   }
 
-  mark = grain * rng.below(1 + policy.out_of / grain)
+  var mark = grain * rng.below(1 + policy.out_of / grain)
+
+  // Many are so near the pass mark that ratings could take a student below it.
+  if policy.pass is some(pass) and rng.below(2) == 0 {
+    mark = min(pass + rng.below(policy.step + policy.down), policy.out_of) / grain * grain
+  }
+
   students = List.filled_by(size, at => draw_student(edit rng, "s{number}.{at}", size))
   var team = DrawnTeam { name: "t{number}", mark, students }
   if rng.below(2) == 0 { draw_decisions(edit rng, edit team, policy) }

@@ -7,26 +7,29 @@ import ./model { Policy }
 import ./results
 
 // `sets` is the setting that the line names, and `complaint` is part of the message that it earns.
-table SettingLine | text: Str             | sets: Str  | complaint: Str {
-  comment         | "# note"              | ""         | ""
-  whole_step      | "step: 1"             | "step"     | ""
-  half_step       | "step: 0.5"           | "step"     | ""
-  zero_step       | "step: 0"             | "step"     | "the step can't be 0"
-  bad_step        | "step: x"             | "step"     | "expected a number"
-  colonless_step  | "step 1"              | ""         | "expected a name and a colon"
-  up              | "max up: 10"          | "max up"   | ""
-  down            | "max down: 15"        | "max down" | ""
-  bad_down        | "max down: -15"       | "max down" | "expected a number"
-  low_top         | "out of: 100"         | "out of"   | ""
-  high_top        | "out of: 200"         | "out of"   | ""
-  bad_top         | "out of: x"           | "out of"   | "expected a number"
-  colonless_top   | "out of 200"          | ""         | "expected a name and a colon"
-  misspelled_top  | "outof: 200"          | ""         | "isn't a team or a setting"
-  grades          | "grades: 2:1 60, F 0" | "grades"   | ""
-  high_grades     | "grades: A 150, F 0"  | "grades"   | ""
-  floorless       | "grades: A 70, B 60"  | "grades"   | "the lowest grade has to start at 0"
-  decision        | "moderate S: mark 1"  | ""         | "a decision goes in its team"
-  unknown         | "cap: 5"              | ""         | "isn't a team or a setting"
+table SettingLine | text: Str             | sets: Str   | complaint: Str {
+  comment         | "# note"              | ""          | ""
+  whole_step      | "step: 1"             | "step"      | ""
+  half_step       | "step: 0.5"           | "step"      | ""
+  zero_step       | "step: 0"             | "step"      | "the step can't be 0"
+  bad_step        | "step: x"             | "step"      | "expected a number"
+  colonless_step  | "step 1"              | ""          | "expected a name and a colon"
+  up              | "max up: 10"          | "max up"    | ""
+  down            | "max down: 15"        | "max down"  | ""
+  bad_down        | "max down: -15"       | "max down"  | "expected a number"
+  low_top         | "out of: 100"         | "out of"    | ""
+  high_top        | "out of: 200"         | "out of"    | ""
+  bad_top         | "out of: x"           | "out of"    | "expected a number"
+  colonless_top   | "out of 200"          | ""          | "expected a name and a colon"
+  misspelled_top  | "outof: 200"          | ""          | "isn't a team or a setting"
+  grades          | "grades: 2:1 60, F 0" | "grades"    | ""
+  high_grades     | "grades: A 150, F 0"  | "grades"    | ""
+  floorless       | "grades: A 70, B 60"  | "grades"    | "the lowest grade has to start at 0"
+  pass            | "pass mark: 58"       | "pass mark" | ""
+  high_pass       | "pass mark: 145"      | "pass mark" | ""
+  bad_pass        | "pass mark: x"        | "pass mark" | "expected a number"
+  decision        | "moderate S: mark 1"  | ""          | "a decision goes in its team"
+  unknown         | "cap: 5"              | ""          | "isn't a team or a setting"
 }
 
 // Everything that's a twin has the same name, so all but the first are repeats.
@@ -43,11 +46,14 @@ type Member =
   | misplaced_grades
   | misplaced_step
   | misplaced_top
+  | misplaced_pass
   | colonless
   | nameless
   | control
 
-fn Member.is_setting(self) -> Bool { self is :misplaced_grades | :misplaced_step | :misplaced_top }
+fn Member.is_setting(self) -> Bool {
+  self is :misplaced_grades | :misplaced_step | :misplaced_top | :misplaced_pass
+}
 
 // These are about the student above them. `fixes` is a mark in half points.
 table DecisionLine | text: Str              | fixes: Int? | complaint: Str {
@@ -80,7 +86,7 @@ type Draft {
 
 fn Draft.note(edit self, line: Int, message: Str) { @mistakes.push(Mistake { line, message }) }
 
-const too_high_grade = "is above the top mark"
+const too_high_setting = "is above the top mark"
 const too_high_mark = "but marks are out of 100"
 const indivisible_mark = "can't average 67.5"
 const off_step = "isn't a multiple of the step"
@@ -90,7 +96,7 @@ const unknown_name = "expected the name of a student"
 
 fn Draft.earliest_mistake(self) -> Mistake? {
   excused: List<Str> = if @has_misplaced_setting {
-    [too_high_grade, too_high_mark, indivisible_mark, off_step, outside_limits, wrong_total]
+    [too_high_setting, too_high_mark, indivisible_mark, off_step, outside_limits, wrong_total]
   } else {
     []
   }
@@ -124,7 +130,9 @@ fn Draft.write_settings(edit self, settings: [SettingLine]) {
     }
 
     if setting.complaint != "" { @note(at + 1, setting.complaint) }
-    if setting is :high_grades and @top_mark() == 100 { @note(at + 1, too_high_grade) }
+    if setting is :high_grades | :high_pass and @top_mark() == 100 {
+      @note(at + 1, too_high_setting)
+    }
   }
 }
 
@@ -155,7 +163,13 @@ fn Draft.write_team(edit self, heading: Heading, paragraphs: [Paragraph]) {
   }
 
   step = if @setting("step") == :half_step { 1 } else { 2 }
-  policy = Policy { step, up: 20, down: 30, out_of: 2 * (@top_mark() else 100) }
+  pass: Int? = match @setting("pass mark") {
+    some(:pass) => 116
+    some(:high_pass) => 290
+    else => none
+  }
+
+  policy = Policy { step, up: 20, down: 30, out_of: 2 * (@top_mark() else 100), pass }
   @write_members(paragraphs, policy, mark)
   is_off_step = heading is :half_mark and members.size % 2 == 1 and @setting("step") != :half_step
   if is_off_step and @mistakes.size == mistakes_above { @note(line, indivisible_mark) }
@@ -228,6 +242,7 @@ fn Draft.write_members(edit self, paragraphs: [Paragraph], policy: Policy, team_
       :misplaced_grades => ("grades: 2:1 60, 2:2 0", "settings go before the first team")
       :misplaced_step => ("step: 0.5", "settings go before the first team")
       :misplaced_top => ("out of: x", "settings go before the first team")
+      :misplaced_pass => ("pass mark: 50", "settings go before the first team")
       :colonless => ("team T{line} 60", "expected a name and a colon")
       :nameless => (":{form}", "there's no name before the colon")
       :control => ("S\u{1b}{line}:{form}", "an invisible control character")
@@ -263,7 +278,7 @@ fn draw(edit rng: random.Rng) -> Draft {
   var settings: List<SettingLine> = [:up, :down]
   if rng.below(20) == 0 { settings.remove(rng.below(2)) }
   if rng.below(3) == 0 {
-    settings.push(one_of(edit rng, [SettingLine.half_step, :high_grades]))
+    settings.push(one_of(edit rng, [SettingLine.half_step, :high_grades, :pass, :high_pass]))
   }
 
   while rng.below(5) < 2 { settings.push(one_of(edit rng, SettingLine.all)) }

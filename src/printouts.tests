@@ -50,6 +50,7 @@ fn mark_notes(
   var notes = List<Text>()
   if marks[at] == high { notes.push("at the upper limit") }
   if marks[at] == low { notes.push("at the lower limit") }
+  if marks[at] == drawn.policy.pass_for(team.mark) { notes.push("at the pass mark") }
 
   // Only those above are looked at, since the note says that the winner is listed first.
   for above in 0..at {
@@ -133,7 +134,8 @@ fn section(drawn: DrawnCourse, team: DrawnTeam, rows: [Row]) -> List<Text> {
   }
 
   (low, high) = drawn.policy.limits(team.mark)
-  limits = "limits {drawn.shown(low)} to {drawn.shown(high)}"
+  pass = drawn.policy.pass_for(team.mark).map(mark => ", pass mark {drawn.shown(mark)}") else ""
+  limits = "limits {drawn.shown(low)} to {drawn.shown(high)}{pass}"
   var lines: List<Text> = ["Team {team.name}: {drawn.shown(team.mark)} ({limits})"]
   lines.append(lined_up(cells))
   if rows.size == 2 { lines.push("Ratings can't move marks in a team of two.") }
@@ -191,6 +193,7 @@ test "drawn courses are often accepted, and have every kind of line" {
   for words in [
     "at the upper limit",
     "at the lower limit",
+    "at the pass mark",
     "tied with",
     "rated no teammates",
     "gave only zeros",
