@@ -46,8 +46,8 @@ pub proof fn equal_scores_get_equal_marks(
   }
 }
 
-// If a team has no fixed mark and no target past a limit, each mark is less than a step from the
-// team's mark times the student's score.
+// If a team has no fixed mark, and no target past a limit or below the pass mark in its heading,
+// each mark is less than a step from the team's mark times the student's score.
 pub proof fn marks_are_near_targets(
   rules: Rules,
   team_mark: Mark,
@@ -61,7 +61,7 @@ pub proof fn marks_are_near_targets(
   // Multiplying by this makes a target, in the units of Points, a whole number.
   spec scale = denominator(team, team.size)
   spec step = rules.step.units * scale
-  spec limits = rules.limits(team_mark)
+  spec limits = rules.rated_limits(team_mark)
 
   require every member in 0..team.size {
     limits.low * step <= team_mark.units * numerator(team, team.size, member) <= limits.high * step

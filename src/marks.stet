@@ -262,6 +262,23 @@ proof fn allocated_marks_are_settled(
   }
 }
 
+// If a team's mark can be divided around some fixed marks, it can be divided with none. Those marks
+// may be below the pass mark, but the team's own isn't.
+pub proof fn no_mark_has_to_be_fixed(rules: Rules, team_mark: Mark, fixed: [Mark?], free: [Mark?]) {
+  require rules.can_divide(team_mark, fixed), free.size == fixed.size
+  require every mark in free { mark is none }
+  claim rules.can_divide(team_mark, free)
+
+  spec rated = rules.rated_limits(team_mark)
+  spec by_student = rules.limits_by_student(team_mark, free)
+  own_limits_are_within_the_teams(rules, team_mark, fixed)
+  prove rated.low * fixed.size
+    <= rules.total_steps(team_mark, fixed.size)
+    <= rated.high * fixed.size
+  sum_bounds(by_student, own => own.low, rated.low, rated.low)
+  sum_bounds(by_student, own => own.high, rated.high, rated.high)
+}
+
 proof fn own_limits_are_within_the_teams(rules: Rules, team_mark: Mark, fixed: [Mark?]) {
   spec limits = rules.limits(team_mark)
   spec by_student = rules.limits_by_student(team_mark, fixed)

@@ -148,7 +148,9 @@ fn team_result(rules: Rules, course_grades: Grades, team: Team) -> TeamResult {
   divided = marks.divide(rules, team.mark, counted, fixed)
   is_moderated = team.moderation.any(student => student != Moderation {})
   unmoderated = if is_moderated {
-    marks.divide(rules, team.mark, team.forms, List<Mark?>.filled(fixed.size, none))
+    none_fixed = List<Mark?>.filled(fixed.size, none)
+    proof marks.no_mark_has_to_be_fixed(rules, team.mark, fixed, none_fixed)
+    marks.divide(rules, team.mark, team.forms, none_fixed)
   } else {
     copy divided
   }
