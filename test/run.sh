@@ -1,7 +1,7 @@
 #!/bin/sh
 # Runs the built program, $PROGRAM, on a very large course and a very large team, with and without
-# decisions, and checks the totals and limits in what it prints. Last, it checks the exit code on a
-# full disk.
+# decisions and a pass mark, and checks the totals and limits in what it prints. Last, it checks the
+# exit code on a full disk.
 set -e
 
 # Prints a course of $1 teams of $2. Every rating is multiplied by $3, and $4 is each self-rating.
@@ -51,6 +51,11 @@ moderate() {
     }'
 }
 
+# Prints how many students in the CSV $1 have less than 54.
+count_fails() {
+  tr -d '"' < "$1" | awk -F, 'NR > 1 && $5 < 54 { fails++ } END { print fails + 0 }'
+}
+
 check() {
   course "$1" "$2" 1 0 > course.txt
   "$PROGRAM" --csv course.txt > marks.csv
@@ -59,6 +64,12 @@ check() {
   moderate < course.txt | "$PROGRAM" --csv - > moderated.csv
   check_marks moderated.csv "$(($1 * $2))"
   [ "$(awk -F, '/fixed [(]viva[)]/ && $5 == $2 + 1' moderated.csv | wc -l)" -eq "$(($1 * $2 / 5))" ]
+
+  # Every team has at least 55, and ratings take some students below 54 unless that's the pass mark.
+  { echo "pass mark: 54"; cat course.txt; } | "$PROGRAM" --csv - > passed.csv
+  check_marks passed.csv "$(($1 * $2))"
+  [ "$(count_fails marks.csv)" -gt 0 ]
+  [ "$(count_fails passed.csv)" -eq 0 ]
 
   course "$1" "$2" 0.375 1000 | "$PROGRAM" --csv - > rescaled.csv
   cmp marks.csv rescaled.csv
