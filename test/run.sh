@@ -63,7 +63,8 @@ check() {
 
   moderate < course.txt | "$PROGRAM" --csv - > moderated.csv
   check_marks moderated.csv "$(($1 * $2))"
-  [ "$(awk -F, '/fixed [(]viva[)]/ && $5 == $2 + 1' moderated.csv | wc -l)" -eq "$(($1 * $2 / 5))" ]
+  fixed=$(tr -d '"' < moderated.csv | awk -F, '/fixed [(]viva[)]/ && $5 == $2 + 1' | wc -l)
+  [ "$fixed" -eq "$(($1 * $2 / 5))" ]
 
   # Every team has at least 55, and ratings take some students below 54 unless that's the pass mark.
   { echo "pass mark: 54"; cat course.txt; } | "$PROGRAM" --csv - > passed.csv
