@@ -155,20 +155,20 @@ proof fn settled_marks_are_near_targets(
 
   scores_average_one(team)
   first_shortfalls_add_up(team, total, steps, team.size)
+
+  // What some students are short of their targets, the others have over theirs.
   spec members = range_list(0, team.size)
   prove members.sum(member => shortfall(team, total, member, steps.get(member) else 0)) == 0
 
   // Without this step, each case below takes a long search.
   one_shortfall_shows_in_the_sum(team, total, steps, student, team.size)
   if shortfall(team, total, student, steps[student]) >= divisor(team) {
-    prove steps[student] < limits[student].high
     prove every member in 0..team.size { shortfall(team, total, member, steps[member]) >= 0 } by {
       if steps[member] > limits[member].low {
         prove not method.goes_first(team, total, student, steps[student], member, steps[member] - 1)
       }
     }
   } else if shortfall(team, total, student, steps[student]) <= -divisor(team) {
-    prove steps[student] > limits[student].low
     prove every member in 0..team.size { shortfall(team, total, member, steps[member]) <= 0 } by {
       if steps[member] < limits[member].high {
         prove not method.goes_first(team, total, member, steps[member], student, steps[student] - 1)
