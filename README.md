@@ -37,6 +37,7 @@ After a line's first colon, a `#` that follows any kind of space begins a commen
 | `step` | Every mark is a multiple of this | 1 |
 | `out of` | The top mark. The bottom one is 0 | 100 |
 | `grades` | Each grade's name and lowest mark. One has to start at 0 | Each mark is its own grade |
+| `pass mark` | Ratings take nobody below this, if their team reaches it. It can't be above the top mark | Only `max down` stops them |
 
 The name of a grade, a team or a student may have colons, as in `grades: 1st 70, 2:1 60, Fail 0` or
 `team 3: Solar car: 65`. It may have a `#` too, as in `team Car #2: 60`, `team 3: C# tools: 60` or
@@ -60,8 +61,8 @@ that one slip doesn't get a correct line blamed, there are four exceptions:
   fixed marks is judged after that.
 - Nothing is judged against a setting that can't be read.
 - While there's any setting below the first team's heading, no team's mark is refused as
-  indivisible, no mark or grade is refused for being above the top mark, and no fixed mark is judged
-  by the step, the limits or the total.
+  indivisible, no mark, grade or pass mark is refused for being above the top mark, and no fixed
+  mark is judged by the step, the limits or the total.
 
 A mistyped heading, such as `Team2: 60`, is read as a student of the team above. It shows up as a
 wrong count of ratings there: `Ann has 3 ratings for a team of 6 (lines 4 to 9).` Those are the
@@ -92,6 +93,24 @@ lines of the first and last students who were counted, so look for the heading a
 
 All of the arithmetic is exact. A course of 100,000 students in teams of five takes about a second,
 and a single team of 500 up to a minute.
+
+## The pass mark
+With `pass mark: 50`, ratings can't be what fails a student whose team has passed. The pass mark is
+rounded up to the step. If it's above a team's lower limit, and not above the team's mark, the
+heading shows it:
+
+    Team Red: 58 (limits 43 to 68, pass mark 50)
+    Student  Score  Mark  Grade  Notes
+    Ann      1.100    62  B
+    Bob      1.100    62  B
+    Cy       0.800    50  C      at the pass mark
+
+For students who aren't fixed, it then takes the place of the lower limit, so teammates give up the
+points that it saves. That goes for the flags and the `was` notes too, and no score changes. Any
+other team prints as it would with no pass mark, including one whose own mark is below it.
+
+You can still fail a student yourself, by fixing their mark anywhere within the limits. But the
+fixed marks have to leave enough for the others in that team to pass.
 
 ## Moderating
 A line whose first word is `moderate` is a decision. It goes in the student's team, anywhere below
@@ -129,15 +148,20 @@ Proved of every team's results, whatever was decided:
 - Every mark is within the limits, between 0 and the top mark, and on the step.
 - Each rater's shares add up to one point, and the team's scores average 1.
 - A student whose mark is fixed gets exactly that mark, and has no flag.
-- The other marks are exactly those you'd get by starting those students at the lower limit, and
-  giving each step to whoever is then furthest below their target and not at the upper limit. Ties
-  go as in step 4, and a form that's set aside is blank. src/method.stet says this in full.
+- If the team's mark reaches the pass mark, as rounded, so does every mark that isn't fixed, and
+  every mark in a flag.
+- Setting a pass mark changes nobody's mark, and doesn't get the team refused, if everyone in it
+  already reaches the pass mark, or if the team's own mark doesn't.
+- The marks that aren't fixed are exactly those you'd get by starting those students at the lower
+  limit, or at the pass mark where that takes its place, and giving each step to whoever is then
+  furthest below their target and not at the upper limit. Ties go as in step 4, and a form that's
+  set aside is blank. src/method.stet says this in full.
 - Among students who aren't fixed, nobody gets a lower mark than a teammate with a lower score.
   Those with equal scores are at most a step apart, and that step goes to the one who's listed
   first.
 - If the team has no fixed mark and no target past a limit, every mark is less than a step from its
   target. The limits here are those in the report, which are rounded to the step and stop at the top
-  mark.
+  mark. A pass mark in the team's heading counts as one.
 - Each student has their own name and mark, and the grade whose band that mark is in.
 - A student is flagged for just those raters without whose form they'd get another grade, with the
   fixed marks held. Each flag has that rater's name, and the mark and grade that the student would
@@ -156,8 +180,9 @@ Proved of reading:
   written in a row. Finding each student's row in the file is only tested.
 - Every team's mark in a course that was accepted can be divided around its fixed marks, so the
   calculation refuses none.
-- The check of a team's mark fails only if no allowed marks average to it and keep the fixed ones.
-  That it's given the right marks, settings and team size is only tested.
+- The check of a team's mark fails only if no allowed marks average to it, keep the fixed ones and,
+  if the team reaches the pass mark, let the others pass. That it's given the right marks, settings
+  and team size is only tested.
 
 Only tested:
 - The rest of reading the file: its lines, settings, team marks, grades and decisions, and that
@@ -168,11 +193,11 @@ Only tested:
 - That the earliest mistake is the one reported. This is compared with a model on generated files.
 - That handing out steps one at a time gives the same marks as steps 3 and 4 above. A separate,
   plain model follows those steps, on generated courses of up to four teams of up to six, with
-  fractional steps, limits and marks, and with various top marks, grades and decisions.
-- The notes, including `was` and whether a confirmation has lapsed, the scores and limits as they're
-  shown, and turning the results into the report and the CSV. All that's printed for generated
-  courses is compared with the model. Names and reasons that aren't plain letters and digits are
-  only printed in a few fixed examples.
+  fractional steps, limits and marks, and with various top marks, pass marks, grades and decisions.
+- The notes, including `was` and whether a confirmation has lapsed, the scores, limits and pass mark
+  as they're shown, and turning the results into the report and the CSV. All that's printed for
+  generated courses is compared with the model. Names and reasons that aren't plain letters and
+  digits are only printed in a few fixed examples.
 - The exit codes, and that the program finishes and doesn't crash.
 
 Checked at run time: overflow, indexes, and that each team has a full set of forms. If one of those
