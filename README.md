@@ -37,7 +37,7 @@ After a line's first colon, a `#` that follows any kind of space begins a commen
 | `step` | Every mark is a multiple of this | 1 |
 | `out of` | The top mark. The bottom one is 0 | 100 |
 | `grades` | Each grade's name and lowest mark. One has to start at 0 | Each mark is its own grade |
-| `pass mark` | Ratings take nobody below this, if their team reaches it. It can't be above the top mark | Only `max down` stops them |
+| `pass mark` | Rounded up to the step. If a team reaches that, ratings take nobody in it below. It can't be above the top mark | Only `max down` stops them |
 
 The name of a grade, a team or a student may have colons, as in `grades: 1st 70, 2:1 60, Fail 0` or
 `team 3: Solar car: 65`. It may have a `#` too, as in `team Car #2: 60`, `team 3: C# tools: 60` or
@@ -141,52 +141,55 @@ has a note such as `was 69.5 (B)`.
 
 ## What's proved, and what's tested
 The proofs start from the course that was read, and end at the results that are handed to the report
-or the CSV. They cover courses and teams of any size, whenever the calculation returns.
+or the CSV. They cover courses and teams of any size, whenever the calculation finishes.
+
+Below, a score is the exact one, so two that are both shown as 1.000 may not be equal. The limits
+are those in the report, which are rounded to the step and stop at 0 and the top mark. The pass mark
+is the one you wrote, rounded up to the step.
 
 Proved of every team's results, whatever was decided:
 - The marks average exactly to the team's mark.
 - Every mark is within the limits, between 0 and the top mark, and on the step.
 - Each rater's shares add up to one point, and the team's scores average 1.
 - A student whose mark is fixed gets exactly that mark, and has no flag.
-- If the team's mark reaches the pass mark, as rounded, so does every mark that isn't fixed, and
-  every mark in a flag.
-- Setting a pass mark changes nobody's mark, and doesn't get the team refused, if everyone in it
-  already reaches the pass mark, or if the team's own mark doesn't.
-- The marks that aren't fixed are exactly those you'd get by starting those students at the lower
-  limit, or at the pass mark where that takes its place, and giving each step to whoever is then
-  furthest below their target and not at the upper limit. Ties go as in step 4, and a form that's
-  set aside is blank. src/method.stet says this in full.
+- If the team's mark reaches the pass mark, so does every mark that isn't fixed, and every mark in a
+  flag.
+- If the team's mark is below the pass mark, setting one changes nobody's mark. So in that team,
+  ratings can still fail a student who would have passed without them.
+- If everyone in the team already reaches the pass mark, setting it changes nobody's mark.
+- The marks that aren't fixed are exactly those you'd get as follows. Start those students at the
+  lower limit, or at the pass mark if it's in the team's heading. Then hand out the rest of the
+  total a step at a time, to whoever is furthest below their target and not at the upper limit. Ties
+  go as in step 4, and a form that's set aside is blank. src/method.stet says this in full.
 - Among students who aren't fixed, nobody gets a lower mark than a teammate with a lower score.
   Those with equal scores are at most a step apart, and that step goes to the one who's listed
   first.
 - If the team has no fixed mark and no target past a limit, every mark is less than a step from its
-  target. The limits here are those in the report, which are rounded to the step and stop at the top
-  mark. A pass mark in the team's heading counts as one.
+  target. A pass mark in the team's heading counts as a limit here.
 - Each student has their own name and mark, and the grade whose band that mark is in.
 - A student is flagged for just those raters without whose form they'd get another grade, with the
   fixed marks held. Each flag has that rater's name, and the mark and grade that the student would
   get.
 - No mark, grade or flag changes if a student changes their self-rating, or multiplies their ratings
-  by the same positive number. Nor do the other teams' marks and ratings change any.
+  by the same positive number.
+- One team's mark and ratings change no mark, grade or flag in another team.
 - Renaming the grades changes no mark, and not who is flagged for whose form.
 - Fixing a mark at what it would be anyway changes nobody's mark, and raising a fixed mark never
   raises a teammate's.
-- The ratings on a form that's set aside change no mark, grade or flag, and nor does a confirmation.
-  That they change no score as it's shown is only tested.
+- The ratings on a form that's set aside change no mark, grade or flag. Nor does a confirmation.
 
 Proved of reading:
-- A row of ratings is accepted exactly when each word is a dash or a decimal number, and is read
-  with no rounding. So the rule about self-ratings and multiplying holds of the numbers as they're
-  written in a row. Finding each student's row in the file is only tested.
-- Every team's mark in a course that was accepted can be divided around its fixed marks, so the
-  calculation refuses none.
-- The check of a team's mark fails only if no allowed marks average to it, keep the fixed ones and,
-  if the team reaches the pass mark, let the others pass. That it's given the right marks, settings
-  and team size is only tested.
+- A rating can be read exactly when it's a dash or a decimal number, and it's never rounded. So the
+  rule about self-ratings and multiplying holds of the numbers as you wrote them.
+- Once a file is accepted, every team's mark can be divided, with its fixed marks kept.
+- The check that a team's mark can be divided fails only if there's no way to do it within the
+  limits, step, fixed marks and pass mark. Setting a pass mark never makes it fail for a team that's
+  below the pass mark, or one where everyone already reaches it.
 
 Only tested:
-- The rest of reading the file: its lines, settings, team marks, grades and decisions, and that
-  names are kept as written. That includes which student a decision is about, and the mark in it.
+- That a correct file is accepted, and that what you wrote is what reaches the proved checks and the
+  calculation. That covers the settings, grades, teams and names, each student's row and its number
+  of ratings, `missing`, and each decision's student and mark.
 - That the totals offered for fixed marks are the least and the most that work.
 - That a comment changes nothing, that a lost comma between grades is refused, and that a misplaced
   setting gets no mark blamed. Each is tried on generated files.
