@@ -51,3 +51,57 @@ README.md or NOTES.md names each of these. The worst is first. The examples have
 Earlier tickets settled these two as built, and they still give a wrong result with no warning:
 - `team Red 58 # was: 62` and `team Red: 58# was: 62` are both marked from 62.
 - `grades: A 70/B 60/F 0`, or the same with full-width commas, is one grade, so nobody is flagged.
+
+## 2027-01-07, of a7f8493
+**No bug was found.** This review looked where the one above didn't, and adds some gaps to its list.
+
+### What was tried
+- The cases of every earlier ticket. All still hold, apart from the one whose CSV quoting the last
+  ticket changed.
+- 8,814 single slips in one file: a character dropped, swapped, changed or added at each place, and
+  each line dropped, doubled, joined or moved. I looked at which ones change a mark without being
+  refused, and which get an earlier line blamed. None broke a rule in README.md or NOTES.md.
+- 3,000 generated teams, each compared with itself. With quotes, colons, signs, keywords and
+  invisible characters in every name and reason, the CSV read back the same, and no cell began like
+  a formula. Setting a form aside gave the mark that its flag foretold, and taking out the decisions
+  gave the `was` mark. Listing the team backward changed no mark, unless a tie was noted.
+- About 50 command lines, with odd options and file names, named pipes and closed streams. Also
+  input from a terminal, non-blocking pipes, stopping and resuming, a limit on the output's size, a
+  file replaced while it's read, and files in UTF-16 or Windows-1252.
+- Other kinds of size: 1,000 grades, a step of 0.0001, 300 teams of 30, a team of 300 with few or no
+  ratings, ratings of 10,000 digits, long reasons, and large files with no line ends or headings.
+  None took 5 s.
+
+### Gaps for the owner to decide
+An owner could fairly have wanted each of these, but each could hurt a user. The worst is first. The
+examples have `max up: 10`, `max down: 15`, a step of 1 and `grades: A 70, B 60, C 50, F 0`.
+
+1. **A flag that nobody has seen can be shown as confirmed.** A confirmation is of the mark alone.
+
+       team Red: 60
+       Ann: - 5 5
+       Bob: 9 - 1
+       Cy: 9 1 -
+       moderate Ann: confirm 70, read the logs
+
+   Ann has no flag. After `moderate Cy: set aside, late`, her A hangs on Bob's form, but the new
+   flag begins with `=` and is counted as confirmed.
+2. **A second action on a decision's line is taken for its reason.**
+   `moderate Cy: set aside, mark 55, absent` fixes no mark. Its note is
+   `form set aside (mark 55, absent)`, which reads as if it had.
+3. **A student who rates only the teammate they're complaining about has no effect.** In a team of
+   three on 60, with `Ann: - - 1`, `Bob: - - 1` and `Cy: 5 5 -`, everyone gets 60, with no flag. A 0
+   in place of each 1 does the same. The only sign is a note on each of the two raters.
+4. **A dropped digit can put the grades out of order, with no warning.** With
+   `grades: A 70, B 6, C 50, F 0`, 48 is a B and 66 is a C.
+5. **Whether a student is flagged can depend on the order of the lines, with no note of a tie.** On
+   65, with `Ann: - 4 3`, `Bob: 4 - 3` and `Cy: 5 0 -`, Ann has 75 and no flag. With the same
+   ratings and Bob listed first, she's flagged. The tie only arises without Cy's form.
+6. **A misplaced setting that has an invisible character can still get a correct mark blamed.** With
+   a team of three on 67.5, a second team, and then `step: 0.5` followed by U+200E, the message is
+   "Change the team's mark or the step". NOTES.md's rule 13 says "never". It isn't counted as a bug,
+   since README.md calls that a line that can't be read, and NOTES.md treats `step 0.5` the same.
+
+These are more ways into the two gaps that earlier tickets settled, and give no warning either:
+- `team Red: 67, presented 14:20` is marked from 20.
+- `grades: A 70% B 60% F 0` is one grade, and `grades: A 69,5 B 59,5 F 0` has a grade "5 B" from 59.
