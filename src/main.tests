@@ -579,3 +579,40 @@ test "a mark that's fixed at the pass mark or the lower limit has that note" wit
       """)
   })
 }
+
+test "a second action isn't taken for a reason" with scenarios {
+  with_tool(() => {
+    (decision, second) = each(
+      ("set aside, mark 55, absent", "mark 55"),
+      ("mark 55, absent, Set Aside # both", "Set Aside"),
+    )
+
+    input = "{limits}{letter_grades}team Red: 60\n{red_forms}moderate Cy: {decision}\n"
+    expect run_command("-", input: input) == refused(
+      1,
+      "line 8: put each action on its own line. Here, '{second}' would only be part of the reason",
+    )
+  })
+}
+
+test "a reason may mention an action" with scenarios {
+  with_tool(() => {
+    team = """
+      team 3: Solar car: 60
+      id:17 Ann: - 11 9
+      Bob: 1 - 1
+      Cy: 9 1 -
+      moderate Cy: set aside, late, mark 55 was agreed
+      moderate Cy: mark 55, form set aside
+      """
+
+    input = "Grades: Fail 0, 2:2 50, 2:1 60\n{limits}pass mark: 50.0\n{team}\n"
+    decided = "form set aside (late, mark 55 was agreed); fixed (form set aside)"
+    expect run_command("--csv -", input: input) == printed("""
+      Team,Team mark,Student,Score,Mark,Grade,Hangs on,Notes
+      3: Solar car,60,id:17 Ann,1.000,61,2:1,,was 70 (2:1)
+      3: Solar car,60,Bob,1.050,64,2:1,,was 50 (2:2)
+      "3: Solar car","60","Cy","0.950","55","2:2","","{decided}; was 60 (2:1)"
+      """)
+  })
+}
