@@ -479,6 +479,45 @@ test "a fixed mark has to be on the step and within the team's limits" {
     == "7: {mark} is outside the team's limits, 52 to 77"
 }
 
+const actions: List<Text> = ["set aside", "Set Aside", "mark 60", "MARK 60.0", "confirm 0.25"]
+
+const remarks: List<Text> = [
+  "late", "mark 55 was agreed", "form set aside", "mark", "confirm by email", "55", "set aside: no",
+]
+
+test "a decision is accepted only if the one action that's written is carried out" (seed: u64) {
+  var rng = random.new(seed)
+  commas: List<Str> = [",", ", ", " , ", ",\t", ",, "]
+  for _ in 0..20 {
+    parts = List.filled_by(1 + rng.below(4), _ => {
+      choices = if rng.below(4) == 0 { actions } else { remarks }
+      choices[rng.below(choices.size)]
+    })
+
+    var line = "moderate Cy: {actions[rng.below(actions.size)]}, {parts[0]}"
+    for part in parts[1..] { line.add("{commas[rng.below(commas.size)]}{part}") }
+    line = respaced(line, edit rng)
+    expected = if parts.any(part => actions.has(part)) {
+      "7: put each action on its own line"
+    } else {
+      "no mistake"
+    }
+
+    expect (line, mistake_in("{red}{line}").cut('.').0) == (line, expected)
+  }
+}
+
+test "a line with a second action is refused for any other mistake that it has" {
+  (lines, complaint) = each(
+    ("moderate Cy: mark 60.5", "7: 60.5 isn't a multiple of the step"),
+    ("moderate Cy: mark 51", "7: 51 is outside the team's limits"),
+    ("moderate Cy: mark 60, viva\nmoderate Cy: confirm 60", "8: Cy's mark is already decided"),
+    ("moderate Cy: mark 52, viva\nmoderate Bob: mark 60", "8: for the team to average 67"),
+  )
+
+  expect mistake_in("{red}{lines}, set aside, late").starts_with(complaint)
+}
+
 test "a student has one line that's a mark or a confirmation" {
   lines = List.filled_by(2, _ => "moderate Cy: {each("mark", "confirm")} 60, viva\n")
   expect mistake_in("{red}{lines.join("")}") == "8: Cy's mark is already decided on line 7"

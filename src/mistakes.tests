@@ -68,6 +68,8 @@ table DecisionLine | text: Str              | fixes: Int? | complaint: Str {
   bad_action       | ": raise 5, viva"      | none        | "expected 'mark', 'set aside' or 'confirm'"
   bad_mark         | ": mark x, viva"       | none        | "expected a mark"
   no_reason        | ": mark 60"            | none        | "give a reason"
+  confirm_and_more | ": confirm 1, mark 60" | none        | second_action
+  low_and_more     | ": mark 53, set aside" | 106         | second_action
 }
 
 // A line of a team, and the decisions that follow it.
@@ -93,6 +95,7 @@ const off_step = "isn't a multiple of the step"
 const outside_limits = "is outside the team's limits"
 const wrong_total = "must total"
 const unknown_name = "expected the name of a student"
+const second_action = "put each action on its own line"
 
 fn Draft.earliest_mistake(self) -> Mistake? {
   excused: List<Str> = if @has_misplaced_setting {
@@ -174,10 +177,15 @@ fn Draft.write_team(edit self, heading: Heading, paragraphs: [Paragraph]) {
   is_off_step = heading is :half_mark and members.size % 2 == 1 and @setting("step") != :half_step
   if is_off_step and @mistakes.size == mistakes_above { @note(line, indivisible_mark) }
 
-  if @fixed.all(fixed => fixed is none) { return }
+  if is_off_step or @fixed.all(fixed => fixed is none) { return }
+
+  // Any other mistake in the team excuses the total, apart from a second action on the same line.
+  others = @mistakes[mistakes_above..]
+  if others.any(other => other.message != second_action) { return }
+  if others.first() is some(first) and first.line != @last_fixed_line { return }
   no_forms = members.map(_ => List<Int?>.filled(members.size, none))
-  if @mistakes.size == mistakes_above and model.marks_with(no_forms, @fixed, mark, policy) is none {
-    @note(@last_fixed_line, wrong_total)
+  if model.marks_with(no_forms, @fixed, mark, policy) is none {
+    @mistakes.insert(mistakes_above, Mistake { line: @last_fixed_line, message: wrong_total })
   }
 }
 
@@ -192,15 +200,21 @@ fn Draft.write_decisions(
   for at, decision in decisions {
     @lines.push("moderate {name}{decision.text}")
     line = @lines.size
-    if decision.complaint != "" { @note(line, decision.complaint) }
+    if decision.complaint != "" and decision.complaint != second_action {
+      @note(line, decision.complaint)
+    }
+
     if decisions[..at].any(above => (above is :set_aside) == (decision is :set_aside)) {
       @note(line, "is already")
     }
 
-    mark = decision.fixes else continue
-    if mark % policy.step != 0 { @note(line, off_step) }
-    if not low <= mark <= high { @note(line, outside_limits) }
-    @last_fixed_line = line
+    if decision.fixes is some(mark) {
+      if mark % policy.step != 0 { @note(line, off_step) }
+      if not low <= mark <= high { @note(line, outside_limits) }
+      @last_fixed_line = line
+    }
+
+    if decision.complaint == second_action { @note(line, second_action) }
   }
 
   @fixed.push(decisions.filter_map(decision => decision.fixes).first())
