@@ -99,6 +99,9 @@
 - A decision may stand between two students' lines. A team with only decisions has no students.
 - A reason is tidied as a name is: tabs and runs of spaces become one space. One that has a ` #`
   ends there, with no warning.
+- Any other mistake on a decision's line is reported ahead of a second action, even a wrong total of
+  fixed marks. But a second action on another line of the team goes ahead of that total, and of an
+  indivisible mark, as any mistake in the team does.
 - A confirmed mark that's off the step or outside the limits isn't a mistake. It just lapses.
 - The totals that are offered for a team's fixed marks keep those marks within the limits too, and
   the others at or above any pass mark in its heading. If only one would work, it's given twice, as

@@ -130,6 +130,10 @@ Keywords and names match whatever their case. The name ends at the first colon t
 name of a student above it in the team. A reason may have commas and colons, but a space and a `#`
 begin a comment as usual. A student can have one `set aside`, and one `mark` or `confirm`.
 
+Put each action on its own line. A decision is refused if any comma-separated part of its reason
+reads as a whole action, as in `set aside, mark 55, absent`. `mark 55 was agreed` and
+`form set aside` are reasons.
+
 A fixed mark has to be on the step and within the team's limits. If a team's fixed marks leave a
 rest that the others can't make up, its last `mark` line is refused, with the totals that would
 work: `for the team to average 67, its fixed marks must total 124 to 149`.
@@ -193,6 +197,7 @@ Only tested:
 - That the totals offered for fixed marks are the least and the most that work.
 - That a comment changes nothing, that a lost comma between grades is refused, and that a misplaced
   setting gets no mark blamed. Each is tried on generated files.
+- That a second action in a reason is refused, on generated decisions.
 - That the earliest mistake is the one reported. This is compared with a model on generated files.
 - That handing out steps one at a time gives the same marks as steps 3 and 4 above. A separate,
   plain model follows those steps, on generated courses of up to four teams of up to six, with

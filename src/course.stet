@@ -365,8 +365,8 @@ fn read_team(
   written = read_forms(members, edit student_names) catch mistake {
     // A decision above that line may have an earlier mistake.
     above = roster.filter(entry => entry.line < mistake.line)
-    _ = read_decisions(above, members, student_names, sure_rules, mark)
-    fail mistake
+    decided_above = read_decisions(above, members, student_names, sure_rules, mark)
+    fail mistake_in_reasons(decided_above) else mistake
   }
 
   decided = read_decisions(roster, members, student_names, sure_rules, mark)
@@ -378,17 +378,42 @@ fn read_team(
     moderation: decisions.by_student(decided, members.size),
   }
 
-  if are_rules_in_doubt { return team }
-
-  // This comes after the lines below the heading, since mending one may change the team's size.
-  _ = rules.budget(mark, team.fixed()) catch reason {
-    message = explain(reason, rules, team)
-    if reason is not :fixed_marks_do_not_fit { fail heading.mistake(message) }
-    last = decided.last_where(decision => decision.action is :fix(_)) else panic("a mark is fixed")
-    fail Mistake { line: last.line, message }
+  // This comes after the lines below the heading, since mending one may change the team's size or
+  // its fixed marks. It's only ahead of a second action on the very line that it blames.
+  in_total = if are_rules_in_doubt { none } else { mistake_in_total(heading, rules, team, decided) }
+  if mistake_in_reasons(decided) is some(mistake) and mistake.line != in_total?.line {
+    fail mistake
   }
 
+  if in_total is some(mistake) { fail mistake }
+
   team
+}
+
+fn mistake_in_total(heading: Entry, rules: Rules, team: Team, decided: [Decision]) -> Mistake? {
+  claim (result is none) == rules.can_divide(team.mark, team.fixed())
+
+  _ = rules.budget(team.mark, team.fixed()) catch reason {
+    message = explain(reason, rules, team)
+    if reason is not :fixed_marks_do_not_fit { return heading.mistake(message) }
+    last = decided.last_where(decision => decision.action is :fix(_)) else panic("a mark is fixed")
+    return Mistake { line: last.line, message }
+  }
+
+  none
+}
+
+// Finds the first of these decisions that has a second action.
+fn mistake_in_reasons(decided: [Decision]) -> Mistake? {
+  for decision in decided {
+    action = decision.second_action() else continue
+    return Mistake {
+      line: decision.line,
+      message: "put each action on its own line. Here, '{action}' would only be part of the reason",
+    }
+  }
+
+  none
 }
 
 fn read_forms(members: [Entry], edit student_names: Names) -> List<Form> {
@@ -452,7 +477,8 @@ fn lines_of(members: [Entry]) -> Text {
   if first == last { "line {first}" } else { "lines {first} to {last}" }
 }
 
-// `rules` is none while they're in doubt.
+// `rules` is none while they're in doubt. If this succeeds, the reasons are still to be judged,
+// since any other mistake on a line goes ahead of a second action.
 fn read_decisions(
   roster: [Entry],
   members: [Entry],
@@ -463,28 +489,42 @@ fn read_decisions(
   var decided = List<Decision>()
   for entry in roster {
     if not entry.is_decision { continue }
-    (student, text) = cut_student(entry, members, student_names) else fail entry.mistake(
-      "expected the name of a student above this line in the team, and a colon, "
-        + "as in '{decisions.example}'"
-    )
-
-    decision = decisions.read(entry.line, student, text) catch e { fail entry.mistake(e.message) }
-    for earlier in decided {
-      is_about_form = earlier.action.is_about_form()
-      if earlier.student == student and is_about_form == decision.action.is_about_form() {
-        repeat = if is_about_form { "form is already set aside" } else { "mark is already decided" }
-        fail entry.mistake("{members[student].label}'s {repeat} on line {earlier.line}")
+    {
+      decision = read_decision(entry, members, student_names, decided)
+      if decision.action is :fix(mark) and rules is some(sure) {
+        check_fixed_mark(entry, mark, sure, team_mark)
       }
-    }
 
-    if decision.action is :fix(mark) and rules is some(sure) {
-      check_fixed_mark(entry, mark, sure, team_mark)
+      decided.push(decision)
+    } catch mistake {
+      fail mistake_in_reasons(decided) else mistake
     }
-
-    decided.push(decision)
   }
 
   decided
+}
+
+fn read_decision(
+  entry: Entry,
+  members: [Entry],
+  student_names: Names,
+  above: [Decision],
+) -> Decision {
+  (student, text) = cut_student(entry, members, student_names) else fail entry.mistake(
+    "expected the name of a student above this line in the team, and a colon, "
+      + "as in '{decisions.example}'"
+  )
+
+  decision = decisions.read(entry.line, student, text) catch e { fail entry.mistake(e.message) }
+  for earlier in above {
+    is_about_form = earlier.action.is_about_form()
+    if earlier.student == student and is_about_form == decision.action.is_about_form() {
+      repeat = if is_about_form { "form is already set aside" } else { "mark is already decided" }
+      fail entry.mistake("{members[student].label}'s {repeat} on line {earlier.line}")
+    }
+  }
+
+  decision
 }
 
 fn check_fixed_mark(entry: Entry, mark: Mark, rules: Rules, team_mark: Mark) {

@@ -34,6 +34,16 @@ pub fn read(line: Int, student: Size, text: Str) -> Decision {
   Decision { line, student, action, reason }
 }
 
+// The first part of the reason that reads as a whole action, and so was surely meant as one.
+pub fn Decision.second_action(self) -> Str? {
+  @reason.split(',').first_where(part => is_action(part)).map(part => unicode.trim(part))
+}
+
+fn is_action(wording: Str) -> Bool {
+  _ = read_action(wording) catch _ { return false }
+  true
+}
+
 pub const example = "moderate Bob: mark 72, viva on 3 May"
 
 fn cut_reason(text: Str) -> (Str, Str) {
