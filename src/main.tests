@@ -616,3 +616,16 @@ test "a reason may mention an action" with scenarios {
       """)
   })
 }
+
+test "grades that are out of order are refused" with scenarios {
+  with_tool(() => {
+    complaint = "list the grades in order, from the highest to the lowest or the other way round"
+    red = "team Red: 58\n{low_rated_cy}"
+    expect run_command("-", input: "{limits}grades: A 70, B 6, C 50, F 0\n{red}")
+      == refused(1, "line 3: {complaint}")
+
+    solar = "team 3: Solar car: 60\nid:17 Ann: - 11 9\nBob: 1 - 1\nCy: missing\n"
+    expect run_command("--csv -", input: "Grades: 2:2 50, Fail 0, 2:1 60\n{limits}{solar}")
+      == refused(1, "line 1: {complaint}")
+  })
+}
