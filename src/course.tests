@@ -325,6 +325,22 @@ test "grades are accepted with all their commas, and refused without any one" (s
   }
 }
 
+test "grades are accepted only if the marks rank them as they're listed" {
+  marks = [0, 6, 50, 70]
+  listed = List.filled_by(each(1..=4), _ => marks[each(0..marks.size)])
+  items = List.filled_by(listed.size, at => "G{at} {listed[at]}")
+  found = mistake_in("grades: {items.join(", ")}\n{limits}team A: 60\nAnn: -")
+  if Set.of(listed).size < listed.size {
+    expect found.ends_with("repeats the name or the mark of another grade")
+  } else if not listed.has(0) {
+    expect found == "1: the lowest grade has to start at 0"
+  } else if listed == listed.sorted() or listed == listed.sorted().reversed() {
+    expect found == "no mistake"
+  } else {
+    expect found.starts_with("1: list the grades in order")
+  }
+}
+
 test "a grade's name can't begin with #, wherever it's listed" {
   list = each(" F 0,#1 90", "#1 90, F 0", " F 0,# 90", " A 70,#B 60, F 0")
   expect mistake_in("{limits}grades:{list}\nteam Red: 67\nAnn: - 5 4\nBob: 5 - 4\nCy: 5 5 -\n")

@@ -7,29 +7,31 @@ import ./model { Policy }
 import ./results
 
 // `sets` is the setting that the line names, and `complaint` is part of the message that it earns.
-table SettingLine | text: Str             | sets: Str   | complaint: Str {
-  comment         | "# note"              | ""          | ""
-  whole_step      | "step: 1"             | "step"      | ""
-  half_step       | "step: 0.5"           | "step"      | ""
-  zero_step       | "step: 0"             | "step"      | "the step can't be 0"
-  bad_step        | "step: x"             | "step"      | "expected a number"
-  colonless_step  | "step 1"              | ""          | "expected a name and a colon"
-  up              | "max up: 10"          | "max up"    | ""
-  down            | "max down: 15"        | "max down"  | ""
-  bad_down        | "max down: -15"       | "max down"  | "expected a number"
-  low_top         | "out of: 100"         | "out of"    | ""
-  high_top        | "out of: 200"         | "out of"    | ""
-  bad_top         | "out of: x"           | "out of"    | "expected a number"
-  colonless_top   | "out of 200"          | ""          | "expected a name and a colon"
-  misspelled_top  | "outof: 200"          | ""          | "isn't a team or a setting"
-  grades          | "grades: 2:1 60, F 0" | "grades"    | ""
-  high_grades     | "grades: A 150, F 0"  | "grades"    | ""
-  floorless       | "grades: A 70, B 60"  | "grades"    | "the lowest grade has to start at 0"
-  pass            | "pass mark: 58"       | "pass mark" | ""
-  high_pass       | "pass mark: 145"      | "pass mark" | ""
-  bad_pass        | "pass mark: x"        | "pass mark" | "expected a number"
-  decision        | "moderate S: mark 1"  | ""          | "a decision goes in its team"
-  unknown         | "cap: 5"              | ""          | "isn't a team or a setting"
+table SettingLine | text: Str                 | sets: Str   | complaint: Str {
+  comment         | "# note"                  | ""          | ""
+  whole_step      | "step: 1"                 | "step"      | ""
+  half_step       | "step: 0.5"               | "step"      | ""
+  zero_step       | "step: 0"                 | "step"      | "the step can't be 0"
+  bad_step        | "step: x"                 | "step"      | "expected a number"
+  colonless_step  | "step 1"                  | ""          | "expected a name and a colon"
+  up              | "max up: 10"              | "max up"    | ""
+  down            | "max down: 15"            | "max down"  | ""
+  bad_down        | "max down: -15"           | "max down"  | "expected a number"
+  low_top         | "out of: 100"             | "out of"    | ""
+  high_top        | "out of: 200"             | "out of"    | ""
+  bad_top         | "out of: x"               | "out of"    | "expected a number"
+  colonless_top   | "out of 200"              | ""          | "expected a name and a colon"
+  misspelled_top  | "outof: 200"              | ""          | "isn't a team or a setting"
+  grades          | "grades: 2:1 60, F 0"     | "grades"    | ""
+  high_grades     | "grades: A 150, F 0"      | "grades"    | ""
+  floorless       | "grades: A 70, B 60"      | "grades"    | "the lowest grade has to start at 0"
+  jumbled         | "grades: B 6, F 0, A 9"   | "grades"    | "list the grades in order"
+  high_jumbled    | "grades: A 150, F 0, B 6" | "grades"    | "list the grades in order"
+  pass            | "pass mark: 58"           | "pass mark" | ""
+  high_pass       | "pass mark: 145"          | "pass mark" | ""
+  bad_pass        | "pass mark: x"            | "pass mark" | "expected a number"
+  decision        | "moderate S: mark 1"      | ""          | "a decision goes in its team"
+  unknown         | "cap: 5"                  | ""          | "isn't a team or a setting"
 }
 
 // Everything that's a twin has the same name, so all but the first are repeats.
@@ -132,10 +134,11 @@ fn Draft.write_settings(edit self, settings: [SettingLine]) {
       @note(at + 1, "is already on line")
     }
 
-    if setting.complaint != "" { @note(at + 1, setting.complaint) }
-    if setting is :high_grades | :high_pass and @top_mark() == 100 {
+    if setting is :high_grades | :high_jumbled | :high_pass and @top_mark() == 100 {
       @note(at + 1, too_high_setting)
     }
+
+    if setting.complaint != "" { @note(at + 1, setting.complaint) }
   }
 }
 
