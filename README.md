@@ -48,6 +48,10 @@ Put commas between the grades. So that a lost one is noticed, a grade's name can
 or a word that reads as a mark between two other words. `Level 2`, `Upper 2nd class` and `2:1` are
 accepted, but `Level 2 pass` isn't, so write `Level-2 pass`. Nor can it begin with `#`.
 
+List the grades from the highest to the lowest, or from the lowest to the highest. Any other order
+is refused, which shows up a dropped digit in `A 70, B 6, C 50, F 0`. A slip that keeps the order,
+as in `A 70, B 60, C 5, F 0`, isn't noticed.
+
 Under a team's name and mark, each line is one student's form. **Its columns are the team's members,
 in the order of the lines,** so above, Ann gave herself 5, Bob 5, Chloe 4 and Dev 2. A rating is any
 number from 0 up, and `-` is a blank. Write `missing` for a student who handed in no form.
@@ -197,7 +201,8 @@ Only tested:
 - That the totals offered for fixed marks are the least and the most that work.
 - That a comment changes nothing, that a lost comma between grades is refused, and that a misplaced
   setting gets no mark blamed. Each is tried on generated files.
-- That a second action in a reason is refused, on generated decisions.
+- That a second action in a reason is refused, on generated decisions, and that grades out of order
+  are, on lists of up to four.
 - That the earliest mistake is the one reported. This is compared with a model on generated files.
 - That handing out steps one at a time gives the same marks as steps 3 and 4 above. A separate,
   plain model follows those steps, on generated courses of up to four teams of up to six, with

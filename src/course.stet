@@ -320,6 +320,13 @@ fn read_grades(entry: Entry, out_of: Mark?) -> Grades {
     fail entry.mistake("the lowest grade has to start at 0")
   }
 
+  starts = bands.map(band => band.lowest)
+  if not (starts.is_sorted() or starts.reversed().is_sorted()) {
+    fail entry.mistake(
+      "list the grades in order, from the highest to the lowest or the other way round"
+    )
+  }
+
   Grades { bands }
 }
 

@@ -282,34 +282,36 @@ test "mistakes in the settings" {
   expect mistake_in("{limits}{team}\nstep: 2") == "5: settings go before the first team"
 }
 
-test "reads grades in any order, with spaces in their names" {
-  found = read("{limits}grades: Fail 0, First 70,Upper second 59.5\nteam A: 60\nAnn: -")
+test "reads grades from the lowest up, with spaces in their names" {
+  found = read("{limits}grades: Fail 0, Upper second 59.5,First 70\nteam A: 60\nAnn: -")
   expect found.grades.bands.map(band => "{band.name}={numbers.show(band.lowest)}")
-    == ["Fail=0", "First=70", "Upper second=59.5"]
+    == ["Fail=0", "Upper second=59.5", "First=70"]
 }
 
 const grade_names: List<Text> = [
   "A", "5", "2:1", "Level 2", "2 Fair", "7 8", "Upper 2nd class", "C#",
 ]
 
-// Each grade's name and mark as they're written, in any order. The marks are 0, 10, 20 and so on.
+// Each grade's name and mark as they're written. The marks are 0, 10, 20 and so on.
 fn draw_grades(edit rng: random.Rng) -> List<Text> {
   var names = copy grade_names
   rng.shuffle(edit names)
   endings: List<Str> = ["", "", ".", ".0000"]
-  var items = List.filled_by(2 + rng.below(4), at => {
+  items = List.filled_by(2 + rng.below(4), at => {
     respaced("{names[at]} {10 * at}{endings[rng.below(endings.size)]}", edit rng)
   })
 
-  rng.shuffle(edit items)
-  items
+  if rng.below(2) == 0 { items } else { items.reversed() }
 }
 
 test "grades are accepted with all their commas, and refused without any one" (seed: u64) {
   var rng = random.new(seed)
-  items = draw_grades(edit rng)
+  var items = draw_grades(edit rng)
   rest = "\n{limits}team A: 60\nAnn: -"
   expect read("grades: {items.join(",")}{rest}").grades.bands.size == items.size
+
+  // A lost comma is what's reported, even if the grades are out of order too.
+  rng.shuffle(edit items)
 
   // Each bit of `lost` says whether one comma is left out.
   slips: List<Str> = [" ", "\t", ";", "; ", " ; "]

@@ -219,6 +219,7 @@ fn draw_bands(edit rng: random.Rng, policy: Policy, teams: [DrawnTeam]) -> List<
     if 0 <= near <= policy.out_of { _ = boundaries.push_unique(near) }
   }
 
-  rng.shuffle(edit boundaries)
+  boundaries.sort()
+  if rng.below(2) == 0 { boundaries.reverse() }
   List.filled_by(boundaries.size, at => DrawnBand { name: "G{at}", lowest: boundaries[at] })
 }

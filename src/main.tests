@@ -148,7 +148,7 @@ test "a grade's name may have colons, and is shown as written" with scenarios {
 test "grades, teams and students keep their colons in the CSV" with scenarios {
   with_tool(() => {
     team = "team 3: Solar car: 60\nid:17 Ann: - 11 9\nBob: 1 - 1\nCy: missing\n"
-    input = "Grades: 2:2 50, Fail 0, 2:1 60\n{limits}{team}"
+    input = "Grades: Fail 0, 2:2 50, 2:1 60\n{limits}{team}"
     expect run_command("--csv -", input: input) == printed("""
       Team,Team mark,Student,Score,Mark,Grade,Hangs on,Notes
       3: Solar car,60,id:17 Ann,1.000,60,2:1,,

@@ -6,7 +6,7 @@ import ./model { Sample }
 fn file_of(sample: Sample, scales: [Scale; 6]) -> Text {
   var text = "step: {sample.step}\nmax up: {sample.up}\nmax down: {sample.down}\n"
   text.add(if sample.pass is some(mark) { "pass mark: {mark}\n" } else { "\n" })
-  text.add("grades: B 55, F 0, A 70\nteam T: {sample.mark}\n")
+  text.add("grades: F 0, B 55, A 70\nteam T: {sample.mark}\n")
   for rater, form in sample.team() { text.add("s{rater}: {scales[rater].row(form)}\n") }
   text
 }
