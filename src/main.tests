@@ -629,3 +629,14 @@ test "grades that are out of order are refused" with scenarios {
       == refused(1, "line 1: {complaint}")
   })
 }
+
+test "a pass mark inside a grade is refused, on whichever line comes second" with scenarios {
+  with_tool(() => {
+    (first, second) =
+      each(("pass mark: 49.5", "grades: P 50, F 0"), ("grades: P 50, F 0", "pass mark: 49.5"))
+
+    team = "team Red: 55\nAnn: - 6 4\nBob: 6 - 4\nCy: 6 4 -\n"
+    expect run_command("-", input: "step: 0.5\n{first}\n{limits}{second}\n{team}")
+      == refused(1, "line 5: the pass mark has to be where a grade starts, but none starts at 49.5")
+  })
+}
