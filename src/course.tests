@@ -590,6 +590,19 @@ test "a pass mark isn't judged against a top mark that's misplaced or can't be r
     == "6: settings go before the first team"
 }
 
+test "a pass mark has to be a grade's lowest mark as they're both written, whatever the step" {
+  marks: List<Mark> = [0, 49.2, 49.5, 50, 70]
+  (pass, start) = (marks[each(0..marks.size)], marks[each(1..=3)])
+  var lines: List<Text> = ["pass mark: {pass}", "grades: A 70, P {numbers.show(start)}, F 0"]
+  if each(false, true) { lines.reverse() }
+  found = mistake_in("{lines.join("\n")}\nstep: {each("0.5", "1")}\n{limits}team A: 60\nAnn: -")
+  if pass == 0 or pass == start or pass == 70 {
+    expect found == "no mistake"
+  } else {
+    expect found.starts_with("2: the pass mark has to be where a grade starts")
+  }
+}
+
 test "a fixed mark is judged by the limits, and the total that it leaves by the pass mark" {
   team = "{limits}pass mark: 50\nteam Red: 58\nAnn: - 6 4\nBob: 6 - 4\nCy: 5 5 -\n"
   expect mistake_in("{team}moderate Cy: mark 44, viva on 3 May") == "no mistake"

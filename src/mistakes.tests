@@ -24,6 +24,7 @@ table SettingLine | text: Str                 | sets: Str   | complaint: Str {
   misspelled_top  | "outof: 200"              | ""          | "isn't a team or a setting"
   grades          | "grades: 2:1 60, F 0"     | "grades"    | ""
   high_grades     | "grades: A 150, F 0"      | "grades"    | ""
+  pass_grades     | "grades: P 58, F 0"       | "grades"    | ""
   floorless       | "grades: A 70, B 60"      | "grades"    | "the lowest grade has to start at 0"
   jumbled         | "grades: B 6, F 0, A 9"   | "grades"    | "list the grades in order"
   high_jumbled    | "grades: A 150, F 0, B 6" | "grades"    | "list the grades in order"
@@ -91,6 +92,7 @@ type Draft {
 fn Draft.note(edit self, line: Int, message: Str) { @mistakes.push(Mistake { line, message }) }
 
 const too_high_setting = "is above the top mark"
+const pass_inside_grade = "the pass mark has to be where a grade starts"
 const too_high_mark = "but marks are out of 100"
 const indivisible_mark = "can't average 67.5"
 const off_step = "isn't a multiple of the step"
@@ -101,7 +103,15 @@ const second_action = "put each action on its own line"
 
 fn Draft.earliest_mistake(self) -> Mistake? {
   excused: List<Str> = if @has_misplaced_setting {
-    [too_high_setting, too_high_mark, indivisible_mark, off_step, outside_limits, wrong_total]
+    [
+      too_high_setting,
+      pass_inside_grade,
+      too_high_mark,
+      indivisible_mark,
+      off_step,
+      outside_limits,
+      wrong_total,
+    ]
   } else {
     []
   }
@@ -139,6 +149,13 @@ fn Draft.write_settings(edit self, settings: [SettingLine]) {
     }
 
     if setting.complaint != "" { @note(at + 1, setting.complaint) }
+  }
+
+  // If either of these lines has another mistake, that's reported ahead of this one.
+  grades_at = settings.find_where(line => line.sets == "grades") else return
+  pass_at = settings.find_where(line => line.sets == "pass mark") else return
+  if not (settings[grades_at] is :pass_grades and settings[pass_at] is :pass) {
+    @note(max(grades_at, pass_at) + 1, pass_inside_grade)
   }
 }
 
@@ -296,6 +313,10 @@ fn draw(edit rng: random.Rng) -> Draft {
   if rng.below(20) == 0 { settings.remove(rng.below(2)) }
   if rng.below(3) == 0 {
     settings.push(one_of(edit rng, [SettingLine.half_step, :high_grades, :pass, :high_pass]))
+  }
+
+  if rng.below(8) == 0 {
+    settings += [:pass, one_of(edit rng, [SettingLine.grades, :pass_grades])]
   }
 
   while rng.below(5) < 2 { settings.push(one_of(edit rng, SettingLine.all)) }

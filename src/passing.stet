@@ -48,6 +48,27 @@ pub proof fn ratings_fail_nobody(
   }
 }
 
+// A student who reaches the pass mark never has the same grade as one who doesn't, in any team.
+// With no bands, each mark is its own grade.
+pub proof fn passing_and_failing_share_no_grade(
+  input: Course,
+  pass: Mark,
+  at: Size,
+  student: Size,
+  other_at: Size,
+  other: Size,
+) {
+  require at < input.teams.size, student < input.teams[at].students.size
+  require other_at < input.teams.size, other < input.teams[other_at].students.size
+  require input.rules.pass_mark == pass, not input.grades.bands.is_empty()
+
+  claim if results.of(input) returns found {
+    passed = found[at].students[student]
+    failed = found[other_at].students[other]
+    if failed.mark < pass <= passed.mark { passed.grade != failed.grade }
+  }
+}
+
 // Setting a pass mark that a whole team already reaches is never refused, and changes nobody's
 // mark.
 pub proof fn pass_mark_that_all_reach_changes_no_mark(
