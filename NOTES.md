@@ -36,6 +36,7 @@
 18. Ratings never turn my pass into a fail: if my team's mark reaches the pass mark, as rounded up
     to the step, so does mine, unless it's fixed.
 19. Setting a pass mark changes nobody's mark in a team where everyone already reaches it.
+20. If I reach the pass mark, I never have the same grade as a student who doesn't.
 
 ## Other rules
 - A missing form counts as rating every teammate equally. It pulls the team toward its mark, and the
@@ -54,7 +55,7 @@
   1, a team on 49.5 is below it. A pass mark that's only above the top mark once it's rounded is
   accepted, and no team reaches it.
 - A team of one or two shows the pass mark just as a larger one does.
-- The pass mark needn't be where a grade starts, and changes no grade's band.
+- Grades that are out of order, and have none at the pass mark, are refused for their order.
 - A team's mark may be between steps if the team's total isn't, as with 67.5 for two and a step of
   1.
 - Ratings can't move marks in a team of one or two, since each rater has at most one teammate.

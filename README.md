@@ -37,7 +37,7 @@ After a line's first colon, a `#` that follows any kind of space begins a commen
 | `step` | Every mark is a multiple of this | 1 |
 | `out of` | The top mark. The bottom one is 0 | 100 |
 | `grades` | Each grade's name and lowest mark. One has to start at 0 | Each mark is its own grade |
-| `pass mark` | Rounded up to the step. If a team reaches that, ratings take nobody in it below. It can't be above the top mark | Only `max down` stops them |
+| `pass mark` | Rounded up to the step. If a team reaches that, ratings take nobody in it below. It can't be above the top mark, and has to be where one of any `grades` starts | Only `max down` stops them |
 
 The name of a grade, a team or a student may have colons, as in `grades: 1st 70, 2:1 60, Fail 0` or
 `team 3: Solar car: 65`. It may have a `#` too, as in `team Car #2: 60`, `team 3: C# tools: 60` or
@@ -65,8 +65,8 @@ that one slip doesn't get a correct line blamed, there are four exceptions:
   fixed marks is judged after that.
 - Nothing is judged against a setting that can't be read.
 - While there's any setting below the first team's heading, no team's mark is refused as
-  indivisible, no mark, grade or pass mark is refused for being above the top mark, and no fixed
-  mark is judged by the step, the limits or the total.
+  indivisible, no mark, grade or pass mark is refused for being above the top mark, the pass mark
+  isn't judged by the grades, and no fixed mark is judged by the step, the limits or the total.
 
 A mistyped heading, such as `Team2: 60`, is read as a student of the team above. It shows up as a
 wrong count of ratings there: `Ann has 3 ratings for a team of 6 (lines 4 to 9).` Those are the
@@ -115,6 +115,9 @@ other team prints as it would with no pass mark, including one whose own mark is
 
 You can still fail a student yourself, by fixing their mark anywhere within the limits. But the
 fixed marks have to leave enough for the others in that team to pass.
+
+If you set `grades` too, the pass mark has to be one grade's lowest mark, as you wrote them both.
+Otherwise the second of the two lines is refused.
 
 ## Moderating
 A line whose first word is `moderate` is a decision. It goes in the student's team, anywhere below
@@ -189,6 +192,8 @@ Proved of every team's results, whatever was decided:
 Proved of reading:
 - A rating can be read exactly when it's a dash or a decimal number, and it's never rounded. So the
   rule about self-ratings and multiplying holds of the numbers as you wrote them.
+- Once a file is accepted, a student who reaches the pass mark never has the same grade as one who
+  doesn't, whichever teams they're in.
 - Once a file is accepted, every team's mark can be divided, with its fixed marks kept.
 - The check that a team's mark can be divided fails only if there's no way to do it within the
   limits, step, fixed marks and pass mark. Setting a pass mark never makes it fail for a team that's

@@ -19,6 +19,10 @@ pub type Course {
   // Every team's mark can be divided, so nothing is left to refuse once a file has been read.
   claim every team in @teams { @rules.can_divide(team.mark, team.fixed()) }
 
+  // The name of a grade tells whether it's a pass.
+  claim if @rules.pass_mark is some(pass) { @grades.start_at(pass) }
+  claim @grades.have_different_names()
+
 // The forms are as they were written, even those that are set aside.
 pub data Team {
   name: Text,
@@ -235,6 +239,11 @@ fn Names.add(edit self, entry: Entry, advice: Str) {
 }
 
 fn read_settings(entries: [Entry], are_rules_in_doubt: Bool) -> Settings {
+  claim if succeeds { result.grades.have_different_names() }
+  claim if succeeds and not are_rules_in_doubt and result.pass_mark is some(pass) {
+    result.grades.start_at(pass)
+  }
+
   out_of = if are_rules_in_doubt { none } else { top_mark(entries) }
   var settings = Settings {}, seen = Names {}
   for entry in entries {
@@ -257,6 +266,14 @@ fn read_settings(entries: [Entry], are_rules_in_doubt: Bool) -> Settings {
       :out_of => settings.out_of = entry.number()
       :grades => settings.grades = read_grades(entry, out_of)
       :pass_mark => settings.pass_mark = read_pass_mark(entry, out_of)
+    }
+
+    // This first fails on the second of the two settings' lines.
+    pass = settings.pass_mark else continue
+    if not are_rules_in_doubt and not settings.grades.start_at(pass) {
+      fail entry.mistake(
+        "the pass mark has to be where a grade starts, but none starts at {numbers.show(pass)}"
+      )
     }
   }
 
@@ -289,6 +306,8 @@ fn read_pass_mark(entry: Entry, out_of: Mark?) -> Mark {
 }
 
 fn read_grades(entry: Entry, out_of: Mark?) -> Grades {
+  claim if succeeds { result.have_different_names() }
+
   var bands = List<Band>()
   for item in entry.value.split(',') {
     Band { name, lowest } = read_band(item) else fail entry.mistake(

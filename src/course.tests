@@ -98,7 +98,7 @@ const every_kind_of_line: List<Text> = [
   "# a note",
   "max up: 10",
   "max down: 15",
-  "pass mark: 50",
+  "pass mark: 60",
   "grades: Upper second 60, F 0",
   "team Red: 60",
   "Ann Lee: - 1",

@@ -210,10 +210,12 @@ fn draw_student(edit rng: random.Rng, name: Str, team_size: Size) -> DrawnStuden
   DrawnStudent { name, form, row: Scale.all[rng.below(Scale.all.size)].row(form) }
 }
 
-// The boundaries are near the teams' marks, where ratings can carry a student across one.
+// One boundary is at any pass mark. The others are near the teams' marks, where ratings can carry a
+// student across one.
 fn draw_bands(edit rng: random.Rng, policy: Policy, teams: [DrawnTeam]) -> List<DrawnBand> {
   if rng.below(4) == 0 { return [] }
   var boundaries: List<Int> = [0]
+  if policy.pass is some(pass) { _ = boundaries.push_unique(pass) }
   for _ in 0..rng.below(7) {
     near = teams[rng.below(teams.size)].mark + rng.below(4 * policy.step) - 2 * policy.step
     if 0 <= near <= policy.out_of { _ = boundaries.push_unique(near) }

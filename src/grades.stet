@@ -7,6 +7,17 @@ pub data Band { name: Text, lowest: Points }
 // The bands may be in any order. With none, each mark is its own grade.
 pub data Grades { bands: List<Band> = [] }
 
+// True if a grade starts at this mark, as one does at every mark if there are no bands.
+pub fn Grades.start_at(self, mark: Points) -> Bool {
+  @bands.is_empty() or @bands.any(band => band.lowest == mark)
+}
+
+pub spec fn Grades.have_different_names(self) -> Bool {
+  every a in @bands {
+    every b in @bands { a.lowest == b.lowest or a.name != b.name }
+  }
+}
+
 pub fn Grades.band_of(self, mark: Points) -> Band? {
   claim (result is not none) == @bands.any(band => band.lowest <= mark)
   claim if result is some(found) {

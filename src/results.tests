@@ -6,15 +6,20 @@ import ./model { Sample }
 fn file_of(sample: Sample, scales: [Scale; 6]) -> Text {
   var text = "step: {sample.step}\nmax up: {sample.up}\nmax down: {sample.down}\n"
   text.add(if sample.pass is some(mark) { "pass mark: {mark}\n" } else { "\n" })
-  text.add("grades: F 0, B 55, A 70\nteam T: {sample.mark}\n")
+  bands = boundaries(sample).map(lowest => "G{lowest} {lowest}")
+  text.add("grades: {bands.join(", ")}\nteam T: {sample.mark}\n")
   for rater, form in sample.team() { text.add("s{rater}: {scales[rater].row(form)}\n") }
   text
 }
 
-table letter(mark: Int) -> Str {
-  70..=100 => "A"
-  55..=69  => "B"
-  else     => "F"
+fn boundaries(sample: Sample) -> List<Int> {
+  var starts: List<Int> = [0, 55, 70]
+  if sample.pass is some(mark) { _ = starts.push_unique(mark) }
+  starts.sorted()
+}
+
+fn grade(sample: Sample, mark: Int) -> Text {
+  "G{boundaries(sample).last_where(lowest => lowest <= mark) else panic("one starts at 0")}"
 }
 
 fn expect_to_match_model(sample: Sample, scales: [Scale; 6]) {
@@ -33,11 +38,15 @@ fn expect_to_match_model(sample: Sample, scales: [Scale; 6]) {
       without.ratings[rater] = [none; 6]
       otherwise =
         (without.marks() else panic("ratings don't decide whether there are marks"))[student]
-      if letter(otherwise) == letter(mark) { continue }
-      swings.push(Swing { rater: "s{rater}", mark: Points(otherwise), grade: letter(otherwise) })
+      if grade(sample, otherwise) == grade(sample, mark) { continue }
+      swings.push(Swing {
+        rater: "s{rater}",
+        mark: Points(otherwise),
+        grade: grade(sample, otherwise),
+      })
     }
 
-    expect students[student].grade == letter(mark)
+    expect students[student].grade == grade(sample, mark)
     expect students[student].swings == swings
   }
 }

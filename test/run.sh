@@ -8,7 +8,7 @@ set -e
 course() {
   awk -v teams="$1" -v size="$2" -v scale="$3" -v self="$4" 'BEGIN {
     srand(1)
-    print "step: 0.25\nmax up: 4\nmax down: 6\ngrades: A 70, B 60, F 0"
+    print "step: 0.25\nmax up: 4\nmax down: 6\ngrades: A 70, B 60, C 54, F 0"
     for (team = 0; team < teams; team++) {
       print "team t" team ": " 55 + team % 20
       for (rater = 0; rater < size; rater++) {
