@@ -517,6 +517,55 @@ test "a team that's below the pass mark prints as if there were none" with scena
   })
 }
 
+test "in a team below the pass mark, a student whom ratings fail has a note" with scenarios {
+  with_tool(() => {
+    teams = """
+      team Red: 48
+      Ann: - 5 5
+      Bob: 5 - 5
+      Cy: 6 4 -
+      moderate Cy: mark 38, absent
+      team Blue: 48
+      Di: - 5 5
+      Ed: 5 - 5
+      Flo: 6 4 -
+      """
+
+    expect run_command("-", input: "{passing}{teams}\n") == printed("""
+      Team Red: 48 (limits 33 to 58, below the pass mark 50)
+      Student  Score  Mark  Grade  Notes
+      Ann      1.100    58  C      at the upper limit; was 53 (C)
+      Bob      0.900    48  F      was 43 (F); would pass with no ratings
+      Cy       1.000    38  F      fixed (absent); was 48 (F)
+      ! Bob has 48 (F), but would get 53 (C) without Cy's form
+
+      Team Blue: 48 (limits 33 to 58, below the pass mark 50)
+      Student  Score  Mark  Grade  Notes
+      Di       1.100    53  C
+      Ed       0.900    43  F
+      Flo      1.000    48  F
+      ! Di has 53 (C), but would get 48 (F) without Flo's form
+
+      Grades that hang on one person's form: 2 of 6
+      """)
+  })
+}
+
+test "the CSV notes a student who would have passed by an odd step" with scenarios {
+  with_tool(() => {
+    team = "team Red: 49.5\nAnn: missing\nBob: 0 - 1 1\nCy: 0 1 - 1\nDi: 0 1 1 -\n"
+    input = "{limits}pass mark: 49.5\ngrades: P 49.5, F 0\n{team}"
+    notes = "at the lower limit; rated no teammates; would pass with no ratings"
+    expect run_command("--csv -", input: input) == printed("""
+      Team,Team mark,Student,Score,Mark,Grade,Hangs on,Notes
+      "Red","49.5","Ann","0.000","35","F","","{notes}"
+      Red,49.5,Bob,1.333,55,P,,
+      Red,49.5,Cy,1.333,54,P,,"tied with Bob, who's listed first"
+      Red,49.5,Di,1.333,54,P,,"tied with Bob, who's listed first"
+      """)
+  })
+}
+
 test "the CSV notes who's at the pass mark, as it's rounded" with scenarios {
   with_tool(() => {
     team = "team Red: 55\nAnn: - 6 4\nBob: 6 - 4\nCy: missing\n"
