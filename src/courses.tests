@@ -173,8 +173,22 @@ fn draw_team(edit rng: random.Rng, number: Int, policy: Policy) -> DrawnTeam {
 
   students = List.filled_by(size, at => draw_student(edit rng, "s{number}.{at}", size))
   var team = DrawnTeam { name: "t{number}", mark, students }
-  if rng.below(2) == 0 { draw_decisions(edit rng, edit team, policy) }
+  if policy.pass is some(pass) and mark < pass and rng.below(2) == 0 {
+    fix_one_to_pass_the_rest(edit rng, edit team, pass, policy)
+  } else if rng.below(2) == 0 {
+    draw_decisions(edit rng, edit team, policy)
+  }
+
   team
+}
+
+// Puts the team just below the pass mark, and fixes a mark about low enough for the others to pass.
+fn fix_one_to_pass_the_rest(edit rng: random.Rng, edit team: DrawnTeam, pass: Int, policy: Policy) {
+  size = team.students.size
+  team.mark = (pass - 1) / policy.step * policy.step
+  (low, _) = policy.limits(team.mark)
+  given_up = (size - 1 + rng.below(3)) * policy.step
+  team.students[rng.below(size)].fixed = max(team.mark - given_up, low)
 }
 
 fn draw_decisions(edit rng: random.Rng, edit team: DrawnTeam, policy: Policy) {

@@ -72,10 +72,15 @@ pub fn Policy.limits(self, team_mark: Int) -> (Int, Int) {
   (low, high)
 }
 
-// The pass mark as it's rounded, if `down` would let ratings pull this team's students past it.
-pub fn Policy.pass_for(self, team_mark: Int) -> Int? {
+pub fn Policy.rounded_pass(self) -> Int? {
   var pass = try @pass
   while pass % @step != 0 { pass += 1 }
+  pass
+}
+
+// The pass mark as it's rounded, if `down` would let ratings pull this team's students past it.
+pub fn Policy.pass_for(self, team_mark: Int) -> Int? {
+  pass = try @rounded_pass()
   (low, _) = @limits(team_mark)
   if low < pass <= team_mark { pass } else { none }
 }

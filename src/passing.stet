@@ -48,6 +48,32 @@ pub proof fn ratings_fail_nobody(
   }
 }
 
+// In any team, a student who would pass if every form were missing, with the same fixed marks,
+// either passes or has a note that says so. Nobody else has that note.
+pub proof fn ratings_fail_nobody_unnoticed(
+  input: Course,
+  at: Size,
+  student: Size,
+  pass: Mark,
+  missing: [Form],
+) {
+  require at < input.teams.size, student < input.teams[at].students.size
+  require input.rules.pass_mark == pass
+
+  spec team = input.teams[at]
+
+  require missing.size == team.students.size, scores.is_square(missing)
+  require every form in missing {
+    every rating in form { rating is none }
+  }
+
+  claim if results.of(input) returns found
+      and marks.divide(input.rules, team.mark, missing, team.fixed()) returns unrated {
+    reported = found[at].students[student]
+    reported.notes.has(:would_pass_unrated) == (reported.mark < pass <= unrated[student])
+  }
+}
+
 // A student who reaches the pass mark never has the same grade as one who doesn't, in any team.
 // With no bands, each mark is its own grade.
 pub proof fn passing_and_failing_share_no_grade(

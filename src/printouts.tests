@@ -23,6 +23,7 @@ fn rows_of(drawn: DrawnCourse, team: DrawnTeam) -> List<Row> {
       mark_notes(drawn, team, scores, marks, at)
         + form_notes(team, at)
         + decision_notes(drawn, team.students[at], outcomes[at])
+        + pass_notes(drawn, team, marks[at], at)
     ).join("; "),
   })
 }
@@ -94,6 +95,14 @@ fn decision_notes(drawn: DrawnCourse, student: DrawnStudent, outcome: Outcome) -
   notes
 }
 
+fn pass_notes(drawn: DrawnCourse, team: DrawnTeam, mark: Int, at: Int) -> List<Text> {
+  pass = drawn.policy.rounded_pass() else return []
+  no_forms = team.students.map(_ => List<Int?>.filled(team.students.size, none))
+  unrated = model.marks_with(no_forms, team.fixed(), team.mark, drawn.policy)
+    else panic("ratings don't decide whether there are marks")
+  if mark < pass <= unrated[at] { ["would pass with no ratings"] } else { [] }
+}
+
 // A mark in the table has as many decimal places as the step.
 fn in_column(drawn: DrawnCourse, mark: Int) -> Text {
   step = drawn.shown(drawn.policy.step)
@@ -134,7 +143,12 @@ fn section(drawn: DrawnCourse, team: DrawnTeam, rows: [Row]) -> List<Text> {
   }
 
   (low, high) = drawn.policy.limits(team.mark)
-  pass = drawn.policy.pass_for(team.mark).map(mark => ", pass mark {drawn.shown(mark)}") else ""
+  pass = if drawn.policy.rounded_pass() is some(mark) and team.mark < mark {
+    ", below the pass mark {drawn.shown(mark)}"
+  } else {
+    drawn.policy.pass_for(team.mark).map(mark => ", pass mark {drawn.shown(mark)}") else ""
+  }
+
   limits = "limits {drawn.shown(low)} to {drawn.shown(high)}{pass}"
   var lines: List<Text> = ["Team {team.name}: {drawn.shown(team.mark)} ({limits})"]
   lines.append(lined_up(cells))
@@ -194,6 +208,8 @@ test "drawn courses are often accepted, and have every kind of line" {
     "at the upper limit",
     "at the lower limit",
     "at the pass mark",
+    "below the pass mark",
+    "would pass with no ratings",
     "tied with",
     "rated no teammates",
     "gave only zeros",

@@ -97,5 +97,6 @@ fn note_text(note: Note) -> Text {
     :confirmed(reason) => "confirmed ({reason})"
     :confirmation_lapsed(mark) => "confirmation of {show(mark)} lapsed"
     :was(mark, grade) => "was {outcome(mark, grade)}"
+    :would_pass_unrated => "would pass with no ratings"
   }
 }

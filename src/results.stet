@@ -45,6 +45,7 @@ pub type Note =
   | confirmed(reason: Text)
   | confirmation_lapsed(mark: Points)
   | was(mark: Points, grade: Text?)  // with no decisions at all
+  | would_pass_unrated               // with no forms, and the same fixed marks
 
 // True if `found` has a swing for just those of the first `end` raters whose form decides this
 // student's grade, in order, and each has the rater's name and the mark and grade without them.
