@@ -1,13 +1,6 @@
 # Notes
 
 ## Open questions about the spec
-- **Should the pass mark protect anyone in a team whose own mark is below it?** It doesn't, since
-  not all of that team can pass, and it prints as with no pass mark. But a student there might have
-  passed with no ratings, and ratings can still fail them:
-  - A low fixed mark may leave enough for all the others to pass. Holding them at the pass mark
-    would break rule 15: on 48, with marks of 58, 48 and 38, fixing the 38 would give 56 and 50.
-  - On 49.5, with a step of 1, equal ratings give half the team 50. Keeping that for a student who's
-    rated lowest would break rule 1 or 5.
 - **Should a high fixed mark be able to take teammates below the pass mark?** It's refused, as it is
   if it would take them below the lower limit. So in a team of three on 52, with a pass mark of 50,
   one mark can be fixed at 56 at most. To go higher, fix the mark of whoever is to fail as well.
@@ -22,8 +15,8 @@
    marks held.
 7. What I call my grades changes nobody's mark, and not who is flagged.
 8. When my file is refused, no earlier line has a mistake, apart from README.md's four exceptions.
-9. Unless my team has a fixed mark, or someone's target is past a limit or below the pass mark in
-   its heading, my mark is less than a step from my target.
+9. Unless my team has a fixed mark, or someone's target is past a limit or below a pass mark that
+   protects the team, my mark is less than a step from my target.
 10. A teammate with the same score as mine is at most a step from my mark, unless one of us is
     fixed.
 11. Adding a comment to a line that has a colon changes nothing that's printed.
@@ -37,6 +30,7 @@
     to the step, so does mine, unless it's fixed.
 19. Setting a pass mark changes nobody's mark in a team where everyone already reaches it.
 20. If I reach the pass mark, I never have the same grade as a student who doesn't.
+21. If I would pass with no ratings and the same fixed marks, then I pass, or a note says so.
 
 ## Other rules
 - A missing form counts as rating every teammate equally. It pulls the team toward its mark, and the
@@ -105,9 +99,10 @@
   indivisible mark, as any mistake in the team does.
 - A confirmed mark that's off the step or outside the limits isn't a mistake. It just lapses.
 - The totals that are offered for a team's fixed marks keep those marks within the limits too, and
-  the others at or above any pass mark in its heading. If only one would work, it's given twice, as
-  in `must total 201 to 201`.
-- A fixed mark that's at a limit, or at the pass mark in its team's heading, has that note too.
+  the others at or above any pass mark that protects it. If only one would work, it's given twice,
+  as in `must total 201 to 201`.
+- A fixed mark that's at a limit, or at a pass mark that protects its team, has that note too.
+- In a team that's below the pass mark, nobody has the note `at the pass mark`, as it's no limit.
 - Flags don't change the exit code.
 - In the CSV, a name or a part of a reason that a spreadsheet would run as a formula gets a ' in
   front. Other names are written as they are, and there's no byte-order mark.

@@ -100,8 +100,8 @@ and a single team of 500 up to a minute.
 
 ## The pass mark
 With `pass mark: 50`, ratings can't be what fails a student whose team has passed. The pass mark is
-rounded up to the step. If it's above a team's lower limit, and not above the team's mark, the
-heading shows it:
+rounded up to the step. If it's above a team's lower limit, and not above the team's mark, it
+**protects** that team, and the heading shows it:
 
     Team Red: 58 (limits 43 to 68, pass mark 50)
     Student  Score  Mark  Grade  Notes
@@ -110,11 +110,23 @@ heading shows it:
     Cy       0.800    50  C      at the pass mark
 
 For students who aren't fixed, it then takes the place of the lower limit, so teammates give up the
-points that it saves. That goes for the flags and the `was` notes too, and no score changes. Any
-other team prints as it would with no pass mark, including one whose own mark is below it.
+points that it saves. That goes for the flags and the `was` notes too, and no score changes. A team
+whose lower limit already reaches the pass mark prints as it would with none.
 
 You can still fail a student yourself, by fixing their mark anywhere within the limits. But the
 fixed marks have to leave enough for the others in that team to pass.
+
+A team whose own mark is below the pass mark, as rounded, isn't protected, since not all of it can
+pass. Its marks are as they'd be with no pass mark, and its heading says that it's below:
+
+    Team Red: 48 (limits 33 to 58, below the pass mark 50)
+    Student  Score  Mark  Grade  Notes
+    Ann      1.100    58  C      at the upper limit; was 53 (C)
+    Bob      0.900    48  F      was 43 (F); would pass with no ratings
+    Cy       1.000    38  F      fixed (absent); was 48 (F)
+
+Bob's last note goes to any student who's below the pass mark, but would reach it if all of the
+team's forms were missing, with the fixed marks held.
 
 If you set `grades` too, the pass mark has to be one grade's lowest mark, as you wrote them both.
 Otherwise the second of the two lines is refused.
@@ -167,16 +179,18 @@ Proved of every team's results, whatever was decided:
   flag.
 - If the team's mark is below the pass mark, setting one changes nobody's mark. So in that team,
   ratings can still fail a student who would have passed without them.
+- A student has the note `would pass with no ratings` exactly when they're below the pass mark, and
+  would reach it with every form missing and the same fixed marks.
 - If everyone in the team already reaches the pass mark, setting it changes nobody's mark.
 - The marks that aren't fixed are exactly those you'd get as follows. Start those students at the
-  lower limit, or at the pass mark if it's in the team's heading. Then hand out the rest of the
+  lower limit, or at the pass mark if it protects the team. Then hand out the rest of the
   total a step at a time, to whoever is furthest below their target and not at the upper limit. Ties
   go as in step 4, and a form that's set aside is blank. src/method.stet says this in full.
 - Among students who aren't fixed, nobody gets a lower mark than a teammate with a lower score.
   Those with equal scores are at most a step apart, and that step goes to the one who's listed
   first.
 - If the team has no fixed mark and no target past a limit, every mark is less than a step from its
-  target. A pass mark in the team's heading counts as a limit here.
+  target. A pass mark that protects the team counts as a limit here.
 - Each student has their own name and mark, and the grade whose band that mark is in.
 - A student is flagged for just those raters without whose form they'd get another grade, with the
   fixed marks held. Each flag has that rater's name, and the mark and grade that the student would
@@ -212,10 +226,10 @@ Only tested:
 - That handing out steps one at a time gives the same marks as steps 3 and 4 above. A separate,
   plain model follows those steps, on generated courses of up to four teams of up to six, with
   fractional steps, limits and marks, and with various top marks, pass marks, grades and decisions.
-- The notes, including `was` and whether a confirmation has lapsed, the scores, limits and pass mark
-  as they're shown, and turning the results into the report and the CSV. All that's printed for
-  generated courses is compared with the model. Names and reasons that aren't plain letters and
-  digits are only printed in a few fixed examples.
+- The other notes, including `was` and whether a confirmation has lapsed, the scores, limits and
+  pass mark as they're shown, and turning the results into the report and the CSV. All that's
+  printed for generated courses is compared with the model. Names and reasons that aren't plain
+  letters and digits are only printed in a few fixed examples.
 - The exit codes, and that the program finishes and doesn't crash.
 
 Checked at run time: overflow, indexes, and that each team has a full set of forms. If one of those

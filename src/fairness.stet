@@ -46,7 +46,7 @@ pub proof fn equal_scores_get_equal_marks(
   }
 }
 
-// If a team has no fixed mark, and no target past a limit or below the pass mark in its heading,
+// If a team has no fixed mark, and no target past a limit or below a pass mark that protects it,
 // each mark is less than a step from the team's mark times the student's score.
 pub proof fn marks_are_near_targets(
   rules: Rules,

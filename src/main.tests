@@ -509,11 +509,13 @@ test "a team shows the pass mark, unless its lower limit already reaches it" wit
   })
 }
 
-test "a team that's below the pass mark prints as if there were none" with scenarios {
+test "a team that's below the pass mark keeps its marks, and its heading says so" with scenarios {
   with_tool(() => {
     team = "team Red: 49\n{low_rated_cy}{each("", "moderate Cy: mark 40, absent")}"
     without = run_command("-", input: "{limits}{letter_grades}{team}")
-    expect without.exit_code == 0 and run_command("-", input: "{passing}{team}") == without
+    stdout = without.stdout.replace("34 to 59)", "34 to 59, below the pass mark 50)")
+    expect without.exit_code == 0 and stdout != without.stdout
+    expect run_command("-", input: "{passing}{team}") == CommandResult { stdout }
   })
 }
 

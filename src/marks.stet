@@ -55,6 +55,12 @@ pub fn Rules.pass_steps(self, team_mark: Mark) -> Int? {
   if @limits(team_mark).low < pass and pass * @step.units <= team_mark.units { pass } else { none }
 }
 
+// The pass mark, rounded up to whole steps, if the team's own mark is below it.
+pub fn Rules.missed_pass_steps(self, team_mark: Mark) -> Int? {
+  pass = (try @pass_mark).units.ceil_div(@step.units)
+  if team_mark.units < pass * @step.units { pass } else { none }
+}
+
 // How far ratings may move a student who isn't fixed.
 pub fn Rules.rated_limits(self, team_mark: Mark) -> Limits {
   claim every mark: Points {

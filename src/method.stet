@@ -3,7 +3,7 @@
 // faster way, which is proved to end in the same place. Nothing here runs.
 //
 // All marks here are counts of steps, and `total` is the team's. Each student has their own limits.
-// They're the team's, with the pass mark as the lower one if it's in the team's heading. If the
+// They're the team's, with the pass mark as the lower one if it protects the team. If the
 // student's mark is fixed, both are that mark.
 import ./allocation { Limits, have_room }
 import ./forms { Form }

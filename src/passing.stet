@@ -72,6 +72,8 @@ pub proof fn ratings_fail_nobody_unnoticed(
     reported = found[at].students[student]
     reported.notes.has(:would_pass_unrated) == (reported.mark < pass <= unrated[student])
   }
+
+  prove missing == results.no_forms(missing.size)
 }
 
 // A student who reaches the pass mark never has the same grade as one who doesn't, in any team.

@@ -1,7 +1,7 @@
 // Gathers all that's reported about each student.
 import ./course { Course, Team }
 import ./decisions { Moderation }
-import ./forms
+import ./forms { Form }
 import ./grades { Grades }
 import ./influence
 import ./marks { Mark, Points, Rules, Step }
@@ -12,7 +12,8 @@ pub data TeamResult {
   mark: Points,
   lowest: Points,
   highest: Points,
-  pass_mark: Points?,  // as it's rounded, and only if it's what stops ratings in this team
+  pass_mark: Points?,         // as it's rounded, and only if it's what stops ratings in this team
+  missed_pass_mark: Points?,  // as it's rounded, and only if the team's mark is below it
   step: Step,
   students: List<StudentResult>,
 }
@@ -124,10 +125,35 @@ pub spec fn keeps_the_rules(rules: Rules, team: Team, found: TeamResult) -> Bool
     }
 }
 
+// True if this mark is below the pass mark, but the student would reach it if every form were
+// missing.
+pub spec fn is_lost_pass(
+  rules: Rules,
+  team_mark: Mark,
+  fixed: [Mark?],
+  student: Int,
+  mark: Points,
+) -> Bool {
+  rules.pass_mark is some(pass)
+    and mark.units < pass.units <= rules.mark_due(team_mark, no_forms(fixed.size), fixed, student)
+}
+
+pub spec fn no_forms(team_size: Int) -> [Form] {
+  range_list(0, team_size).map(_ => range_list(0, team_size).map(_ => none))
+}
+
+pub spec fn notes_lost_passes(rules: Rules, team: Team, found: TeamResult) -> Bool {
+  every at, student in found.students {
+    student.notes.has(:would_pass_unrated)
+      == is_lost_pass(rules, team.mark, team.fixed(), at, student.mark)
+  }
+}
+
 pub fn of(input: Course) -> List<TeamResult> {
   claim result.size == input.teams.size
   claim every at, team in input.teams { reports_team(input.rules, input.grades, team, result[at]) }
   claim every at, team in input.teams { keeps_the_rules(input.rules, team, result[at]) }
+  claim every at, team in input.teams { notes_lost_passes(input.rules, team, result[at]) }
 
   // No team is refused here, so the panic below is never reached.
   claim team_result never failed
@@ -143,6 +169,7 @@ fn team_result(rules: Rules, course_grades: Grades, team: Team) -> TeamResult {
   claim succeeds == rules.can_divide(team.mark, team.fixed())
   claim if succeeds { reports_team(rules, course_grades, team, result) }
   claim if succeeds { keeps_the_rules(rules, team, result) }
+  claim if succeeds { notes_lost_passes(rules, team, result) }
 
   counted = decisions.forms_that_count(team.forms, team.moderation)
   fixed = team.fixed()
@@ -161,6 +188,7 @@ fn team_result(rules: Rules, course_grades: Grades, team: Team) -> TeamResult {
   lowest = rules.in_points(limits.low)
   highest = rules.in_points(limits.high)
   pass_mark = rules.pass_steps(team.mark).map(steps => rules.in_points(steps))
+  has_lost_pass = lost_passes(rules, team.mark, fixed, divided)
 
   swings_by_rater = List.filled_by(divided.size, rater => {
     influence.swings(rules, course_grades, team.mark, counted, fixed, divided, rater)
@@ -177,7 +205,8 @@ fn team_result(rules: Rules, course_grades: Grades, team: Team) -> TeamResult {
         team.moderation[student],
         divided[student],
         unmoderated[student],
-      ),
+      )
+      + if has_lost_pass[student] { [Note.would_pass_unrated] } else { [] },
     swings: swings_of(rules, course_grades, team, swings_by_rater, student),
   })
 
@@ -189,9 +218,29 @@ fn team_result(rules: Rules, course_grades: Grades, team: Team) -> TeamResult {
     lowest,
     highest,
     pass_mark,
+    missed_pass_mark: rules.missed_pass_steps(team.mark).map(steps => rules.in_points(steps)),
     step: rules.step,
     students,
   }
+}
+
+// Says for each student whether it's the ratings that leave them below the pass mark.
+fn lost_passes(rules: Rules, team_mark: Mark, fixed: [Mark?], divided: [Points]) -> List<Bool> {
+  require divided.size == fixed.size
+  claim if rules.can_divide(team_mark, fixed) { succeeds }
+  claim if succeeds {
+    result.size == divided.size and every student, mark in divided {
+      result[student] == is_lost_pass(rules, team_mark, fixed, student, mark)
+    }
+  }
+
+  size = divided.size
+  if rules.pass_mark is some(pass) and divided.any(mark => mark < pass) {
+    unrated = marks.divide(rules, team_mark, List.filled(size, forms.missing_form(size)), fixed)
+    return List.filled_by(size, student => divided[student] < pass <= unrated[student])
+  }
+
+  List.filled(size, false)
 }
 
 // Picks out one student's swings from what the check of each rater found.
@@ -242,6 +291,8 @@ fn notes_of(
   highest: Points,
   pass_mark: Points?,
 ) -> List<Note> {
+  claim not result.has(:would_pass_unrated)
+
   var notes = List<Note>()
   if divided[student] == highest { notes.push(:at_upper_limit) }
   if divided[student] == lowest { notes.push(:at_lower_limit) }
@@ -265,6 +316,8 @@ fn decision_notes(
   mark: Points,
   unmoderated: Points,
 ) -> List<Note> {
+  claim not result.has(:would_pass_unrated)
+
   var notes = List<Note>()
   match moderation.verdict {
     some(:fixed(_, reason)) => notes.push(:fixed(reason))
@@ -297,7 +350,7 @@ fn tie_winner(
   none
 }
 
-fn form_note(form: forms.Form, rater: Size) -> Note? {
+fn form_note(form: Form, rater: Size) -> Note? {
   var ratings = copy form
   _ = ratings.remove(rater)
   blanks = ratings.count(rating => rating is none)
