@@ -285,6 +285,14 @@ test "a misplaced setting gets no correct mark or grade blamed" with scenarios {
   })
 }
 
+test "a misplaced setting with a control character gets no correct mark blamed" with scenarios {
+  with_tool(() => {
+    halves = "team Red: 67.5\n{red_forms}team Blue: 60\nDi: -\n"
+    expect run_command("-", input: "{limits}{halves}step: 0.5\u{200e}\n")
+      == refused(1, "line 9: this line has an invisible control character")
+  })
+}
+
 test "a heading that can't be read gets no line of the team above blamed" with scenarios {
   with_tool(() => {
     teams = "team A: 67.5\nAnn: - 1\nBob: 1 -\nteam B 60\nCy: - 1\nDi: 1 -\n"
