@@ -86,7 +86,7 @@ type Draft {
   last_fixed_line: Int = 0,
   has_twin_team: Bool = false,
   has_twin_student: Bool = false,
-  has_misplaced_setting: Bool = false,
+  may_have_misplaced_setting: Bool = false,
 }
 
 fn Draft.note(edit self, line: Int, message: Str) { @mistakes.push(Mistake { line, message }) }
@@ -102,7 +102,7 @@ const unknown_name = "expected the name of a student"
 const second_action = "put each action on its own line"
 
 fn Draft.earliest_mistake(self) -> Mistake? {
-  excused: List<Str> = if @has_misplaced_setting {
+  excused: List<Str> = if @may_have_misplaced_setting {
     [
       too_high_setting,
       pass_inside_grade,
@@ -247,7 +247,9 @@ fn Draft.write_members(edit self, paragraphs: [Paragraph], policy: Policy, team_
   repeats = if @has_twin_student { twins } else { max(twins - 1, 0) }
   strays = repeats
     + members.count(member => member.is_setting() or member is :colonless | :nameless | :control)
-  if members.any(member => member.is_setting()) { @has_misplaced_setting = true }
+  if members.any(member => member.is_setting() or member is :control) {
+    @may_have_misplaced_setting = true
+  }
 
   // A correct form has no rating for a stray line, so counting that line would get it blamed.
   size = members.size - strays
@@ -387,24 +389,51 @@ test "the earliest mistake is reported among any three settings" {
 }
 
 // This doesn't use the model above. It starts from courses whose marks need their settings.
-test "wherever a setting is moved among the teams, only its place is blamed" (seed: u64) {
-  var rng = random.new(seed)
+fn expect_only_moved_setting_to_be_blamed(edit rng: random.Rng, is_hidden: Bool) {
+  complaint = if is_hidden {
+    "this line has an invisible control character"
+  } else {
+    "settings go before the first team"
+  }
+
   file = courses.draw(edit rng).file()
   lines = file.lines()
   heading = lines.find_where(line => line.starts_with("team ")) else panic("a course has a team")
   for from in 0..heading {
     for to in heading..lines.size {
       var moved = copy lines
-      moved.insert(to, moved.remove(from))
+      setting = moved.remove(from)
+      moved.insert(to, if is_hidden { hidden(edit rng, setting) } else { setting })
       expected = if lines[from].starts_with("max ") {
         Mistake { line: heading, message: "set both 'max up' and 'max down' before the first team" }
       } else {
-        Mistake { line: to + 1, message: "settings go before the first team" }
+        Mistake { line: to + 1, message: complaint }
       }
 
       expect (moved, mistake_in(moved.join("\n"))) == (moved, expected)
     }
   }
+}
+
+// A line that has a control character, and that an editor may show as having this setting.
+fn hidden(edit rng: random.Rng, setting: Str) -> Text {
+  if rng.below(2) == 0 {
+    before: List<Str> = ["# note", "Di: - # ill", "moderate Di: set aside, late", "team X: 0"]
+    return "{one_of(edit rng, before)}\r{setting}"
+  }
+
+  at = one_of(edit rng, [0, rng.below(setting.size), setting.size])
+  "{setting[..at]}{one_of(edit rng, ['\u{200e}', '\u{202e}', '\u{1b}'])}{setting[at..]}"
+}
+
+test "wherever a setting is moved among the teams, only its place is blamed" (seed: u64) {
+  var rng = random.new(seed)
+  expect_only_moved_setting_to_be_blamed(edit rng, is_hidden: false)
+}
+
+test "however a control character hides a moved setting, only that line is blamed" (seed: u64) {
+  var rng = random.new(seed)
+  expect_only_moved_setting_to_be_blamed(edit rng, is_hidden: true)
 }
 
 fn mistake_in(text: Str) -> Mistake? {
