@@ -21,7 +21,8 @@
     fixed.
 11. Adding a comment to a line that has a colon changes nothing that's printed.
 12. If I leave out any of the commas between my grades, keeping a space there, the file is refused.
-13. A setting in the wrong place never gets me told to change a mark.
+13. A setting in the wrong place never gets me told to change a mark, even if a control character
+    hides it.
 14. A mark that I fix is exactly what I wrote.
 15. Fixing a mark at what it would be anyway changes nobody's mark.
 16. Raising a fixed mark never raises a teammate's.
@@ -81,8 +82,9 @@
 - A top mark that can't be read is an `out of` with a bad number, or, if there's no `out of`, a line
   whose letters begin that way, such as `out of 200` or `outof: 200`. After any other slip, such as
   `top: 200`, the grades and the pass mark are judged against 100.
-- Below the first heading, only a line with a setting's name and a colon is a misplaced setting.
-  `step 0.5` there is a line that can't be read, so an earlier team's mark is still judged.
+- Below the first heading, only a line with a setting's name and a colon, or with a control
+  character, is taken for a misplaced setting. `step 0.5` there is a line that can't be read, so an
+  earlier team's mark is still judged.
 - If a setting is repeated above the teams, earlier lines are judged against the first of the two.
 - A colon ends a line's first word, as a space does, so `moderate: mark 72, viva` is a decision that
   names nobody.

@@ -66,7 +66,8 @@ that one slip doesn't get a correct line blamed, there are four exceptions:
 - Nothing is judged against a setting that can't be read.
 - While there's any setting below the first team's heading, no team's mark is refused as
   indivisible, no mark, grade or pass mark is refused for being above the top mark, the pass mark
-  isn't judged by the grades, and no fixed mark is judged by the step, the limits or the total.
+  isn't judged by the grades, and no fixed mark is judged by the step, the limits or the total. The
+  same goes for any line there with a control character, since it may hide a setting.
 
 A mistyped heading, such as `Team2: 60`, is read as a student of the team above. It shows up as a
 wrong count of ratings there: `Ann has 3 ratings for a team of 6 (lines 4 to 9).` Those are the
@@ -219,7 +220,8 @@ Only tested:
   of ratings, `missing`, and each decision's student and mark.
 - That the totals offered for fixed marks are the least and the most that work.
 - That a comment changes nothing, that a lost comma between grades is refused, and that a misplaced
-  setting gets no mark blamed. Each is tried on generated files.
+  setting gets no mark blamed, even if a control character hides it. Each is tried on generated
+  files.
 - That a second action in a reason is refused, on generated decisions, and that grades out of order
   are, on lists of up to four.
 - That the earliest mistake is the one reported. This is compared with a model on generated files.

@@ -42,7 +42,14 @@ pub data Mistake { line: Int, message: Text }
 // A line of the form `label: value`. One that can't be read has a flaw and no label, and all of it
 // is in the value. A decision has no label either, and its value is all that follows `moderate`,
 // since it takes the team's names to tell where the student's ends.
-type Entry { line: Int, label: Text, value: Text, flaw: Text? = none, is_decision: Bool = false }
+type Entry { line: Int, label: Text, value: Text, flaw: Flaw? = none, is_decision: Bool = false }
+  where not is_decision or flaw is none
+
+table Flaw | message: Str {
+  control  | "this line has an invisible control character"
+  no_colon | "expected a name and a colon, as in 'Ann: - 4 3'"
+  no_name  | "there's no name before the colon"
+}
 
 // What the lines before the first team say. The limits have no default, since they're the course's
 // policy.
@@ -79,7 +86,7 @@ pub fn read(text: Str) -> Course {
   )
 
   // A misplaced setting may be the very one that a mark needs, so no mark is judged by the others.
-  are_rules_in_doubt = rosters.any(roster => has_setting(roster))
+  are_rules_in_doubt = rosters.any(roster => may_have_setting(roster))
 
   settings = read_settings(entries[..first], are_rules_in_doubt)
   (some(max_up), some(max_down)) = (settings.max_up, settings.max_down)
@@ -94,8 +101,8 @@ pub fn read(text: Str) -> Course {
 
   var teams = List<Team>(), team_names = Names {}, student_names = Names {}
   for at, roster in rosters {
-    // If the rules are in doubt, the loop never finishes, since it fails at the misplaced setting.
-    invariant every earlier in rosters[..at] { not has_setting(earlier) }
+    // If the rules are in doubt, the loop never finishes, since it fails at the line at fault.
+    invariant every earlier in rosters[..at] { not may_have_setting(earlier) }
     invariant are_rules_in_doubt
       or every team in teams { rules.can_divide(team.mark, team.fixed()) }
 
@@ -124,7 +131,7 @@ fn read_entries(text: Str) -> List<Entry> {
 
     // This goes for comments too, since an editor may show what follows a control as a new line.
     if has_control(content) or has_control(comment) {
-      entries.push(flawed_entry(line, content, "this line has an invisible control character"))
+      entries.push(flawed_entry(line, content, :control))
       continue
     }
 
@@ -165,18 +172,16 @@ fn read_entry(line: Int, content: Str, is_in_team: Bool) -> Entry {
     return Entry { line, label: "", value: tidy(rest), is_decision: true }
   }
 
-  (before, some(after)) = cut_label(content, is_in_team)
-    else return flawed_entry(line, content, "expected a name and a colon, as in 'Ann: - 4 3'")
+  (before, some(after)) =
+    cut_label(content, is_in_team) else return flawed_entry(line, content, :no_colon)
 
   label = tidy(before)
-  if label.is_empty() {
-    return flawed_entry(line, content, "there's no name before the colon")
-  }
+  if label.is_empty() { return flawed_entry(line, content, :no_name) }
 
   Entry { line, label, value: tidy(after) }
 }
 
-fn flawed_entry(line: Int, content: Str, flaw: Str) -> Entry {
+fn flawed_entry(line: Int, content: Str, flaw: Flaw) -> Entry {
   Entry { line, label: "", value: content, flaw }
 }
 
@@ -218,7 +223,10 @@ fn Entry.setting(self) -> Setting? {
   Setting.all.first_where(setting => label.equals_no_case_ascii(setting.label))
 }
 
-fn has_setting(entries: [Entry]) -> Bool { entries.any(entry => entry.setting() is not none) }
+// A line with a control character isn't read, so it may hide a setting.
+fn may_have_setting(entries: [Entry]) -> Bool {
+  entries.any(entry => entry.setting() is not none or entry.flaw == :control)
+}
 
 fn Entry.number(self) -> Mark {
   numbers.read_mark(@value) else fail @mistake(
@@ -247,7 +255,7 @@ fn read_settings(entries: [Entry], are_rules_in_doubt: Bool) -> Settings {
   out_of = if are_rules_in_doubt { none } else { top_mark(entries) }
   var settings = Settings {}, seen = Names {}
   for entry in entries {
-    if entry.flaw is some(flaw) { fail entry.mistake(flaw) }
+    if entry.flaw is some(flaw) { fail entry.mistake(flaw.message) }
     if entry.is_decision {
       fail entry.mistake("a decision goes in its team, below its student")
     }
@@ -369,7 +377,7 @@ fn read_team(
   are_rules_in_doubt: Bool,
   edit student_names: Names,
 ) -> Team {
-  claim if succeeds { not has_setting(roster) }
+  claim if succeeds { not may_have_setting(roster) }
   claim if succeeds and not are_rules_in_doubt { rules.can_divide(result.mark, result.fixed()) }
 
   name = heading.team_name() else panic("a heading names a team")
@@ -443,7 +451,7 @@ fn mistake_in_reasons(decided: [Decision]) -> Mistake? {
 }
 
 fn read_forms(members: [Entry], edit student_names: Names) -> List<Form> {
-  claim if succeeds { not has_setting(members) }
+  claim if succeeds { not may_have_setting(members) }
   claim if succeeds {
     result.size == members.size and every form in result { form.size == members.size }
   }
@@ -462,10 +470,10 @@ fn read_forms(members: [Entry], edit student_names: Names) -> List<Form> {
 
 // Fails at the first line that isn't a new student's.
 fn add_students(members: [Entry], edit student_names: Names) {
-  claim if succeeds { not has_setting(members) }
+  claim if succeeds { not may_have_setting(members) }
 
   for member in members {
-    if member.flaw is some(flaw) { fail member.mistake(flaw) }
+    if member.flaw is some(flaw) { fail member.mistake(flaw.message) }
     if member.setting() is not none { fail member.mistake("settings go before the first team") }
     student_names.add(member, ". If these are two people, add their student numbers")
   }
