@@ -1,9 +1,7 @@
 # Notes
 
 ## Open questions about the spec
-- **Should a high fixed mark be able to take teammates below the pass mark?** It's refused, as it is
-  if it would take them below the lower limit. So in a team of three on 52, with a pass mark of 50,
-  one mark can be fixed at 56 at most. To go higher, fix the mark of whoever is to fail as well.
+None.
 
 ## Rules that must always hold
 1. My team's marks average exactly to the team's mark, whatever the instructor decides.
@@ -103,6 +101,9 @@
 - The totals that are offered for a team's fixed marks keep those marks within the limits too, and
   the others at or above any pass mark that protects it. If only one would work, it's given twice,
   as in `must total 201 to 201`.
+- A fixed mark that would take teammates below a pass mark that protects them is refused. So in a
+  team of three on 52, with a pass mark of 50, one mark can be fixed at 56 at most. To go higher,
+  fix the mark of whoever is to fail as well.
 - A fixed mark that's at a limit, or at a pass mark that protects its team, has that note too.
 - In a team that's below the pass mark, nobody has the note `at the pass mark`, as it's no limit.
 - Flags don't change the exit code.

@@ -44,6 +44,9 @@ The name of a grade, a team or a student may have colons, as in `grades: 1st 70,
 `Ann #17: - 1 1`, but not one that would begin a comment. So `team 3: Car #2: 60` is a mistake,
 since "Car" isn't a mark.
 
+A team's mark is whatever follows its heading's last colon, outside a comment, so a note there needs
+its ` #`. Without one, `team Red: 67, presented 14:20` is marked from 20.
+
 Put commas between the grades. So that a lost one is noticed, a grade's name can't have a semicolon,
 or a word that reads as a mark between two other words. `Level 2`, `Upper 2nd class` and `2:1` are
 accepted, but `Level 2 pass` isn't, so write `Level-2 pass`. Nor can it begin with `#`.
@@ -86,7 +89,8 @@ lines of the first and last students who were counted, so look for the heading a
 
 1. Each rater has one point, which is shared among their teammates in proportion to their ratings.
    Self-ratings are dropped. A blank counts as the average of that rater's other ratings, and a form
-   that's missing or all zeros counts as equal ratings.
+   that's missing or all zeros counts as equal ratings. So a form that rates only one teammate
+   counts as equal ratings too.
 2. A student's **score** is the sum of their shares, so a team's scores average 1. Their target is
    the team's mark times their score.
 3. All the targets are moved up or down by one amount, chosen so that the total is right once
@@ -162,6 +166,8 @@ Flags are worked out with the fixed marks held, so a fixed student has none. A c
 flag begins with `=` instead of `!`, and the last line counts those: `3 of 5 (1 confirmed)`. One
 decision can change a teammate's grade, so anyone whose mark would differ with no decisions at all
 has a note such as `was 69.5 (B)`.
+
+A confirmation is of the mark alone, so it also covers a flag that appears later.
 
 ## What's proved, and what's tested
 The proofs start from the course that was read, and end at the results that are handed to the report

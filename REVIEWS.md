@@ -105,3 +105,7 @@ examples have `max up: 10`, `max down: 15`, a step of 1 and `grades: A 70, B 60,
 These are more ways into the two gaps that earlier tickets settled, and give no warning either:
 - `team Red: 67, presented 14:20` is marked from 20.
 - `grades: A 70% B 60% F 0` is one grade, and `grades: A 69,5 B 59,5 F 0` has a grade "5 B" from 59.
+
+## What the owner decided
+Gaps 1, 2 and 4 of the first review, and 2, 4 and 6 of the second, now get a refusal, a note or the
+right message. All the others stay as built.

@@ -699,3 +699,26 @@ test "a pass mark inside a grade is refused, on whichever line comes second" wit
       == refused(1, "line 5: the pass mark has to be where a grade starts, but none starts at 49.5")
   })
 }
+
+test "a note in a heading needs its #, or its last number is the team's mark" with scenarios {
+  with_tool(() => {
+    (note, heading) = each(
+      (" # presented 14:20", "Team Red: 67 (limits"),
+      (", presented 14:20", "Team Red: 67, presented 14: 20 (limits"),
+    )
+
+    input = "{limits}team Red: 67{note}\n{red_forms}"
+    expect run_command("-", input: input).stdout.starts_with(heading)
+  })
+}
+
+test "a confirmation covers a flag that appears later" with scenarios {
+  with_tool(() => {
+    red =
+      "team Red: 60\nAnn: - 5 5\nBob: 9 - 1\nCy: 9 1 -\nmoderate Ann: confirm 70, read the logs\n"
+    input = "{limits}{letter_grades}{red}"
+    expect not run_command("-", input: input).stdout.contains("Ann has")
+    expect run_command("-", input: "{input}moderate Cy: set aside, late").stdout
+      .contains("\n= Ann has 70 (A)")
+  })
+}

@@ -23,6 +23,10 @@ test "equal ratings, or none, give everyone the team's mark" {
   expect divided(usual, 60, ["9 1 1", "5 0 5", "- - -"]) == "60 60 60"
 }
 
+test "a form that rates only one teammate counts as equal ratings" {
+  expect divided(usual, 60, ["- - {each(0, 1, 9)}", "1 - 1", "1 1 -"]) == "60 60 60"
+}
+
 test "nobody moves further than the limits" { expect divided(usual, 60, lopsided) == "70 65 45" }
 
 test "nobody goes off the marking scale" {
