@@ -56,6 +56,26 @@ count_fails() {
   tr -d '"' < "$1" | awk -F, 'NR > 1 && $5 < 54 { fails++ } END { print fails + 0 }'
 }
 
+# Fixes the first of each five students 6 below the team's mark, which leaves the others 1.5 above
+# it if there are no ratings.
+fix_low() {
+  awk -F': ' '
+    { print }
+    /^team / { mark = $2; place = 0 }
+    /^s[0-9]/ && place++ % 5 == 0 { print "moderate " $1 ": mark " (mark - 6) ", absent" }'
+}
+
+# Checks that the CSV $1, from fix_low, has the note for just those whom ratings take below $2.
+check_lost_passes() {
+  tr -d '"' < "$1" | awk -F, -v pass="$2" '
+    NR > 1 {
+      is_lost = !/fixed/ && $5 < pass && $2 + 1.5 >= pass
+      lost += is_lost
+      if (is_lost != /would pass with no ratings$/) { print "wrong note: " $0; bad = 1 }
+    }
+    END { exit bad || !lost }'
+}
+
 check() {
   course "$1" "$2" 1 0 > course.txt
   "$PROGRAM" --csv course.txt > marks.csv
@@ -71,6 +91,12 @@ check() {
   check_marks passed.csv "$(($1 * $2))"
   [ "$(count_fails marks.csv)" -gt 0 ]
   [ "$(count_fails passed.csv)" -eq 0 ]
+
+  # The teams on 55 are below this pass mark.
+  { echo "pass mark: 56"; sed 's/C 54/C 56/' course.txt; } | fix_low > below.txt
+  "$PROGRAM" --csv below.txt > below.csv
+  check_marks below.csv "$(($1 * $2))"
+  check_lost_passes below.csv 56
 
   course "$1" "$2" 0.375 1000 | "$PROGRAM" --csv - > rescaled.csv
   cmp marks.csv rescaled.csv
