@@ -37,7 +37,7 @@ After a line's first colon, a `#` that follows any kind of space begins a commen
 | `step` | Every mark is a multiple of this | 1 |
 | `out of` | The top mark. The bottom one is 0 | 100 |
 | `grades` | Each grade's name and lowest mark. One has to start at 0 | Each mark is its own grade |
-| `pass mark` | Rounded up to the step. If a team reaches that, ratings take nobody in it below. It can't be above the top mark, and has to be where one of any `grades` starts | Only `max down` stops them |
+| `pass mark` | Rounded up to the step. If a team reaches that, ratings take nobody in it below. It can't be above the top mark, and with `grades` it has to be where one starts | Only `max down` stops them |
 
 The name of a grade, a team or a student may have colons, as in `grades: 1st 70, 2:1 60, Fail 0` or
 `team 3: Solar car: 65`. It may have a `#` too, as in `team Car #2: 60`, `team 3: C# tools: 60` or
@@ -190,9 +190,9 @@ Proved of every team's results, whatever was decided:
   would reach it with every form missing and the same fixed marks.
 - If everyone in the team already reaches the pass mark, setting it changes nobody's mark.
 - The marks that aren't fixed are exactly those you'd get as follows. Start those students at the
-  lower limit, or at the pass mark if it protects the team. Then hand out the rest of the
-  total a step at a time, to whoever is furthest below their target and not at the upper limit. Ties
-  go as in step 4, and a form that's set aside is blank. src/method.stet says this in full.
+  lower limit, or at the pass mark if it protects the team. Then hand out the rest of the total a
+  step at a time, to whoever is furthest below their target and not at the upper limit. Ties go as
+  in step 4, and a form that's set aside is blank. src/method.stet says this in full.
 - Among students who aren't fixed, nobody gets a lower mark than a teammate with a lower score.
   Those with equal scores are at most a step apart, and that step goes to the one who's listed
   first.

@@ -101,7 +101,7 @@ pub fn read(text: Str) -> Course {
 
   var teams = List<Team>(), team_names = Names {}, student_names = Names {}
   for at, roster in rosters {
-    // If the rules are in doubt, the loop never finishes, since it fails at the line at fault.
+    // If the rules are in doubt, the loop never finishes, since it fails at the doubtful line.
     invariant every earlier in rosters[..at] { not may_have_setting(earlier) }
     invariant are_rules_in_doubt
       or every team in teams { rules.can_divide(team.mark, team.fixed()) }
