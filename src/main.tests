@@ -722,3 +722,115 @@ test "a confirmation covers a flag that appears later" with scenarios {
       .contains("\n= Ann has 70 (A)")
   })
 }
+
+test "prints a file that has a byte-order mark, CR LF and every kind of form" with scenarios {
+  with_tool(() => {
+    team = "team Blue: 61\nDi: - 5 5 4\nEd: missing\nFlo: 0 0 7 0\nGus: 3 - - -\n"
+    input = "\u{feff}{limits}{team}".replace("\n", "\r\n")
+    expect run_command("-", input: input) == printed("""
+      Team Blue: 61 (limits 46 to 71)
+      Student  Score  Mark  Notes
+      Di       1.000    61
+      Ed       1.024    63  rated no teammates
+      Flo      1.024    62  tied with Ed, who's listed first; gave only zeros, counted as equal
+      Gus      0.952    58  left 2 teammates unrated
+      ! Ed has 63, but would get 61 without Di's form
+      ! Flo has 62, but would get 61 without Di's form
+      ! Gus has 58, but would get 61 without Di's form
+
+      Grades that hang on one person's form: 3 of 4
+      """)
+  })
+}
+
+test "a student's notes are in order, with every setting and decision in use" with scenarios {
+  with_tool(() => {
+    input = """
+      step: 0.25
+      max up: 3
+      max down: 2.6
+      out of: 20
+      pass mark: 10
+      grades: Fail 0, Pass 10, Merit 17
+      team Top: 18
+      Ann: - 2.5 1
+      Bob: 4 - 1
+      Cy: 1 9 -
+      moderate Cy: set aside, late
+      moderate Cy: confirm 16, read the logs
+      team Low: 9.5
+      Di: - 1 1
+      Ed: 1 - 0
+      Flo: 9 1 -
+      moderate Flo: mark 7, absent
+      moderate Ed: set aside, copied
+      moderate Ed: confirm 9, viva
+      """
+
+    expect run_command("-", input: input) == printed("""
+      Team Top: 18 (limits 15.5 to 20)
+      Student  Score   Mark  Grade  Notes
+      Ann      1.300  20.00  Merit  at the upper limit; was 18.5 (Merit)
+      Bob      1.214  18.50  Merit  was 20 (Merit)
+      Cy       0.486  15.50  Pass   at the lower limit; form set aside (late); confirmation of 16 lapsed
+
+      Team Low: 9.5 (limits 7 to 12.5, below the pass mark 10)
+      Student  Score   Mark  Grade  Notes
+      Di       1.400  12.50  Pass   at the upper limit
+      Ed       0.600   9.00  Fail   form set aside (copied); confirmed (viva); was 8.5 (Fail); would pass with no ratings
+      Flo      1.000   7.00  Fail   at the lower limit; fixed (absent); was 7.5 (Fail)
+      = Ed has 9 (Fail), but would get 10.75 (Pass) without Flo's form
+
+      Grades that hang on one person's form: 1 of 6 (1 confirmed)
+      """)
+  })
+}
+
+test "a comma puts only its cell in quotes, and a semicolon or a formula its row" with scenarios {
+  with_tool(() => {
+    team = "team A: 60\nLee, Ann: - 1 1\nBob: 1 - 1\n=Cy: 1 1 -\nmoderate Bob: mark 62, viva\n"
+    expect run_command("--csv -", input: "{limits}{team}") == printed("""
+      Team,Team mark,Student,Score,Mark,Grade,Hangs on,Notes
+      A,60,"Lee, Ann",1.000,59,,,was 60
+      "A","60","Bob","1.000","62","","","fixed (viva); was 60"
+      "A","60","'=Cy","1.000","59","","","was 60"
+      """)
+  })
+}
+
+test "a second action goes ahead of all but a mistake on its own line" with scenarios {
+  with_tool(() => {
+    two_marks = "moderate Cy: mark 52, absent\nmoderate Bob: mark 60, set aside, late\n"
+    expect run_command("-", input: "{limits}team Red: 67\n{red_forms}{two_marks}")
+      == refused(1, "line 8: for the team to average 67, its fixed marks must total 124 to 149")
+
+    indivisible = "team Red: 67.5\n{red_forms}moderate Cy: set aside, mark 55, absent\n"
+    expect run_command("-", input: "{limits}{indivisible}") == refused(
+      1,
+      "line 7: put each action on its own line. Here, 'mark 55' would only be part of the reason",
+    )
+
+    above = "team Red: 67\nAnn: - 5 4\nmoderate Ann: set aside, confirm 71, agreed\n"
+    expect run_command("-", input: "{limits}{above}Bob: 5 - x\nCy: 5 5 -\n") == refused(
+      1,
+      "line 5: put each action on its own line. Here, 'confirm 71' would only be part of the reason",
+    )
+  })
+}
+
+test "the pass mark isn't judged by the grades while a setting is misplaced" with scenarios {
+  with_tool(() => {
+    input = "{limits}pass mark: 49\ngrades: P 50, F 0\nteam Red: 60\n{red_forms}step: 0.5\n"
+    expect run_command("-", input: input) == refused(1, "line 9: settings go before the first team")
+  })
+}
+
+test "a name from an earlier team puts this team's size in doubt" with scenarios {
+  with_tool(() => {
+    input = "{limits}team Red: 67\n{red_forms}team Blue: 60\nDi: - 1 1\nANN: 1 -\n"
+    expect run_command("-", input: input) == refused(
+      1,
+      "line 9: 'ANN' is already on line 4. If these are two people, add their student numbers",
+    )
+  })
+}
