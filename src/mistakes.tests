@@ -1,9 +1,10 @@
 // Draws course files with any number of mistakes, and expects the earliest to be reported. The
 // model knows what it wrote on each line, so it lists every mistake without reading the file.
 import random
-import ./course { Mistake }
+import ./course
 import ./courses
 import ./model { Policy }
+import ./reading/lines { Mistake }
 import ./results
 
 // `sets` is the setting that the line names, and `complaint` is part of the message that it earns.

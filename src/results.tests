@@ -2,6 +2,7 @@
 import random
 import ./courses { DrawnCourse, DrawnStudent, DrawnTeam, Scale }
 import ./model { Sample }
+import ./reading/lines { Mistake }
 
 fn file_of(sample: Sample, scales: [Scale; 6]) -> Text {
   var text = "step: {sample.step}\nmax up: {sample.up}\nmax down: {sample.down}\n"
@@ -25,7 +26,7 @@ fn grade(sample: Sample, mark: Int) -> Text {
 fn expect_to_match_model(sample: Sample, scales: [Scale; 6]) {
   text = file_of(sample, scales)
   expected = sample.marks() else {
-    expect course.read(text) fails course.Mistake { line: 6, .. }
+    expect course.read(text) fails Mistake { line: 6, .. }
     return
   }
 
