@@ -2,15 +2,15 @@
 //
 // The mistake on the earliest line is the one to report. So lines are judged from the top down, and
 // whatever looks ahead mustn't fail for a line before those above it have been judged.
-import unicode
 import ./allocation { Limits }
 import ./decisions { Decision, Moderation }
 import ./forms { Form }
-import ./grades { Band, Grades }
-import ./marks { Indivisible, Mark, Rules, Step }
+import ./grades { Grades }
+import ./marks { Indivisible, Mark, Rules }
 import ./numbers
-import ./reading/lines { Entry, Mistake, Setting, may_have_setting, with_plain_spaces }
-import ./reading/names { Names, name_key }
+import ./reading/lines { Entry, Mistake, may_have_setting, with_plain_spaces }
+import ./reading/names { Names }
+import ./reading/settings
 import ./scores
 
 pub type Course {
@@ -38,17 +38,6 @@ pub spec fn Team.counted(self) -> [Form] { decisions.counted(@forms, @moderation
 
 pub fn Team.fixed(self) -> List<Mark?> { @moderation.map(student => student.fixed_mark()) }
 
-// What the lines before the first team say. The limits have no default, since they're the course's
-// policy.
-type Settings {
-  step: Step = 1,
-  out_of: Mark = 100,
-  max_up: Mark? = none,
-  max_down: Mark? = none,
-  pass_mark: Mark? = none,
-  grades: Grades = Grades {},
-}
-
 pub fn read(text: Str) -> Course {
   entries = lines.read(text)
   starts = List.filled_by(entries.size, at => at).filter(at => entries[at].team_name() is not none)
@@ -63,15 +52,15 @@ pub fn read(text: Str) -> Course {
   // A misplaced setting may be the very one that a mark needs, so no mark is judged by the others.
   are_rules_in_doubt = rosters.any(roster => may_have_setting(roster))
 
-  settings = read_settings(entries[..first], are_rules_in_doubt)
-  (some(max_up), some(max_down)) = (settings.max_up, settings.max_down)
+  given = settings.read(entries[..first], are_rules_in_doubt)
+  (some(max_up), some(max_down)) = (given.max_up, given.max_down)
     else fail entries[first].mistake("set both 'max up' and 'max down' before the first team")
   rules = Rules {
-    step: settings.step,
+    step: given.step,
     max_up,
     max_down,
-    out_of: settings.out_of,
-    pass_mark: settings.pass_mark,
+    out_of: given.out_of,
+    pass_mark: given.pass_mark,
   }
 
   var teams = List<Team>(), team_names = Names(), student_names = Names()
@@ -86,140 +75,16 @@ pub fn read(text: Str) -> Course {
     teams.push(read_team(heading, roster, rules, are_rules_in_doubt, edit student_names))
   }
 
-  Course { rules, grades: settings.grades, teams }
+  Course { rules, grades: given.grades, teams }
 }
 
 // The lack of a team is a mistake on the last line, unless that line can't be read.
 fn mistake_without_teams(entries: [Entry], last_line: Int) -> Mistake {
-  _ = read_settings(entries, are_rules_in_doubt: false) catch mistake {
+  _ = settings.read(entries, are_rules_in_doubt: false) catch mistake {
     if mistake.line < last_line or entries.last()?.flaw is not none { return mistake }
   }
 
   Mistake { line: last_line, message: "the file has no line such as 'team Red: 68'" }
-}
-
-fn read_settings(entries: [Entry], are_rules_in_doubt: Bool) -> Settings {
-  claim if succeeds { result.grades.have_different_names() }
-  claim if succeeds and not are_rules_in_doubt and result.pass_mark is some(pass) {
-    result.grades.start_at(pass)
-  }
-
-  out_of = if are_rules_in_doubt { none } else { top_mark(entries) }
-  var settings = Settings {}, seen = Names()
-  for entry in entries {
-    if entry.flaw is some(flaw) { fail entry.mistake(flaw.message) }
-    if entry.is_decision {
-      fail entry.mistake("a decision goes in its team, below its student")
-    }
-
-    setting = entry.setting() else {
-      known = Setting.all.map(setting => setting.label).join(", ")
-      fail entry.mistake("'{entry.label}' isn't a team or a setting ({known})")
-    }
-
-    seen.add(entry, "")
-    match setting {
-      :step =>
-        settings.step = Step.of(entry.number()) else fail entry.mistake("the step can't be 0")
-      :max_up => settings.max_up = entry.number()
-      :max_down => settings.max_down = entry.number()
-      :out_of => settings.out_of = entry.number()
-      :grades => settings.grades = read_grades(entry, out_of)
-      :pass_mark => settings.pass_mark = read_pass_mark(entry, out_of)
-    }
-
-    // This first fails on the second of the two settings' lines.
-    pass = settings.pass_mark else continue
-    if not are_rules_in_doubt and not settings.grades.start_at(pass) {
-      fail entry.mistake(
-        "the pass mark has to be where a grade starts, but none starts at {numbers.show(pass)}"
-      )
-    }
-  }
-
-  settings
-}
-
-// Looks ahead for the top mark, which may be set below the grades or the pass mark. It's none if it
-// can't be read.
-fn top_mark(entries: [Entry]) -> Mark? {
-  if entries.first_where(entry => entry.setting() == :out_of) is some(entry) {
-    return numbers.read_mark(entry.value)
-  }
-
-  if entries.any(entry => looks_like_top_mark(entry)) { none } else { Settings {}.out_of }
-}
-
-// True for a slip such as `out of 200` or `outof: 200`.
-fn looks_like_top_mark(entry: Entry) -> Bool {
-  letters = "{entry.label}{entry.value}".bytes.filter(byte => byte.is_letter())
-  letters.lower_ascii().starts_with("outof")
-}
-
-fn read_pass_mark(entry: Entry, out_of: Mark?) -> Mark {
-  mark = entry.number()
-  if out_of is some(top) and mark > top {
-    fail entry.mistake("the pass mark is above the top mark, {numbers.show(top)}")
-  }
-
-  mark
-}
-
-fn read_grades(entry: Entry, out_of: Mark?) -> Grades {
-  claim if succeeds { result.have_different_names() }
-
-  var bands = List<Band>()
-  for item in entry.value.split(',') {
-    Band { name, lowest } = read_band(item) else fail entry.mistake(
-      "expected each grade's name and lowest mark, as in 'grades: A 70, B 60, F 0'"
-    )
-
-    if is_run_together(name) {
-      fail entry.mistake(
-        "put a comma between grades, as in 'grades: A 70, B 60, F 0'. "
-          + "If a number is inside a name, join it on, as in 'Level-2 pass'"
-      )
-    }
-
-    // With a space in place of the comma before it, this grade would be lost as a comment.
-    if name.starts_with("#") { fail entry.mistake("a grade's name can't begin with #") }
-
-    if out_of is some(top) and lowest > top {
-      fail entry.mistake("grade {name} is above the top mark, {numbers.show(top)}")
-    }
-
-    if bands.any(band => band.lowest == lowest or name_key(band.name) == name_key(name)) {
-      fail entry.mistake("'{item.trim()}' repeats the name or the mark of another grade")
-    }
-
-    bands.push(Band { name, lowest })
-  }
-
-  if not bands.any(band => band.lowest == 0) {
-    fail entry.mistake("the lowest grade has to start at 0")
-  }
-
-  starts = bands.map(band => band.lowest)
-  if not (starts.is_sorted() or starts.reversed().is_sorted()) {
-    fail entry.mistake(
-      "list the grades in order, from the highest to the lowest or the other way round"
-    )
-  }
-
-  Grades { bands }
-}
-
-fn read_band(item: Str) -> Band? {
-  (name, number) = unicode.split_suffix_where(unicode.trim(item), char => not char.is_space())
-  if name.is_empty() { return none }
-  Band { name: unicode.trim(name), lowest: try numbers.read_mark(number) }
-}
-
-// A lost comma leaves one grade's mark inside the next one's name, as in "A 70 B" or "A 70;B".
-fn is_run_together(name: Str) -> Bool {
-  if name.has(';') { return true }
-  words = unicode.words(name)
-  words.size > 2 and words[1..words.size - 1].any(word => numbers.read_mark(word) is not none)
 }
 
 fn read_team(

@@ -1,4 +1,6 @@
 import random
+import unicode
+import ./grades { Band }
 import ./helpers { forms_of }
 
 const limits = "max up: 10\nmax down: 15\n"
