@@ -2,12 +2,12 @@
 //
 // The mistake on the earliest line is the one to report. So lines are judged from the top down, and
 // whatever looks ahead mustn't fail for a line before those above it have been judged.
-import ./allocation { Limits }
-import ./decisions { Decision, Moderation }
+import ./decisions { Moderation }
 import ./forms { Form }
 import ./grades { Grades }
 import ./marks { Indivisible, Mark, Rules }
 import ./numbers
+import ./reading/decision_lines { Decision }
 import ./reading/lines { Entry, Mistake, may_have_setting, with_plain_spaces }
 import ./reading/names { Names }
 import ./reading/settings
@@ -116,23 +116,24 @@ fn read_team(
   written = read_forms(members, edit student_names) catch mistake {
     // A decision above that line may have an earlier mistake.
     above = roster.filter(entry => entry.line < mistake.line)
-    decided_above = read_decisions(above, members, student_names, sure_rules, mark)
-    fail mistake_in_reasons(decided_above) else mistake
+    decided_above = decision_lines.read(above, members, student_names, sure_rules, mark)
+    fail decision_lines.mistake_in_reasons(decided_above) else mistake
   }
 
-  decided = read_decisions(roster, members, student_names, sure_rules, mark)
+  decided = decision_lines.read(roster, members, student_names, sure_rules, mark)
   team = Team {
     name,
     mark,
     students: members.map(member => member.label),
     forms: written,
-    moderation: decisions.by_student(decided, members.size),
+    moderation: decision_lines.by_student(decided, members.size),
   }
 
   // This comes after the lines below the heading, since mending one may change the team's size or
   // its fixed marks. It's only ahead of a second action on the very line that it blames.
   in_total = if are_rules_in_doubt { none } else { mistake_in_total(heading, rules, team, decided) }
-  if mistake_in_reasons(decided) is some(mistake) and mistake.line != in_total?.line {
+  if decision_lines.mistake_in_reasons(decided) is some(mistake)
+      and mistake.line != in_total?.line {
     fail mistake
   }
 
@@ -149,19 +150,6 @@ fn mistake_in_total(heading: Entry, rules: Rules, team: Team, decided: [Decision
     if reason is not :fixed_marks_do_not_fit { return heading.mistake(message) }
     last = decided.last_where(decision => decision.action is :fix(_)) else panic("a mark is fixed")
     return Mistake { line: last.line, message }
-  }
-
-  none
-}
-
-// Finds the first of these decisions that has a second action.
-fn mistake_in_reasons(decided: [Decision]) -> Mistake? {
-  for decision in decided {
-    action = decision.second_action() else continue
-    return Mistake {
-      line: decision.line,
-      message: "put each action on its own line. Here, '{action}' would only be part of the reason",
-    }
   }
 
   none
@@ -228,87 +216,6 @@ fn lines_of(members: [Entry]) -> Text {
   if first == last { "line {first}" } else { "lines {first} to {last}" }
 }
 
-// `rules` is none while they're in doubt. If this succeeds, the reasons are still to be judged,
-// since any other mistake on a line goes ahead of a second action.
-fn read_decisions(
-  roster: [Entry],
-  members: [Entry],
-  student_names: Names,
-  rules: Rules?,
-  team_mark: Mark,
-) -> List<Decision> {
-  var decided = List<Decision>()
-  for entry in roster {
-    if not entry.is_decision { continue }
-    {
-      decision = read_decision(entry, members, student_names, decided)
-      if decision.action is :fix(mark) and rules is some(sure) {
-        check_fixed_mark(entry, mark, sure, team_mark)
-      }
-
-      decided.push(decision)
-    } catch mistake {
-      fail mistake_in_reasons(decided) else mistake
-    }
-  }
-
-  decided
-}
-
-fn read_decision(
-  entry: Entry,
-  members: [Entry],
-  student_names: Names,
-  above: [Decision],
-) -> Decision {
-  (student, text) = cut_student(entry, members, student_names) else fail entry.mistake(
-    "expected the name of a student above this line in the team, and a colon, "
-      + "as in '{decisions.example}'"
-  )
-
-  decision = decisions.read(entry.line, student, text) catch e { fail entry.mistake(e.message) }
-  for earlier in above {
-    is_about_form = earlier.action.is_about_form()
-    if earlier.student == student and is_about_form == decision.action.is_about_form() {
-      repeat = if is_about_form { "form is already set aside" } else { "mark is already decided" }
-      fail entry.mistake("{members[student].label}'s {repeat} on line {earlier.line}")
-    }
-  }
-
-  decision
-}
-
-fn check_fixed_mark(entry: Entry, mark: Mark, rules: Rules, team_mark: Mark) {
-  claim succeeds == rules.allows(team_mark, mark)
-
-  shown = numbers.show(mark)
-  if mark.units % rules.step.units != 0 {
-    fail entry.mistake("{shown} isn't a multiple of the step, {numbers.show(rules.step)}")
-  }
-
-  limits = rules.limits(team_mark)
-  if not limits.low <= mark.units / rules.step.units <= limits.high {
-    fail entry.mistake("{shown} is outside the team's limits, {show_range(rules, limits)}")
-  }
-}
-
-fn show_range(rules: Rules, steps: Limits) -> Text {
-  "{numbers.show(rules.in_points(steps.low))} to {numbers.show(rules.in_points(steps.high))}"
-}
-
-// Returns the position of the student that a decision names, and what follows their name's colon.
-fn cut_student(entry: Entry, members: [Entry], student_names: Names) -> (Size, Str)? {
-  for at, byte in entry.value.bytes {
-    if byte != ':' { continue }
-    line = student_names.line_of(entry.value[..at]) else continue
-    if line < entry.line and members.find_where(member => member.line == line) is some(student) {
-      return (student, entry.value[at + 1..])
-    }
-  }
-
-  none
-}
-
 fn explain(reason: Indivisible, rules: Rules, team: Team) -> Text {
   count = team.students.size.with_noun("mark", "marks")
   problem = "{count} in steps of {numbers.show(rules.step)} can't average {numbers.show(team.mark)}"
@@ -317,7 +224,7 @@ fn explain(reason: Indivisible, rules: Rules, team: Team) -> Text {
     :limits_are_too_tight =>
       "{problem} within the limits. Change the team's mark, the step or the limits"
     :fixed_marks_do_not_fit => {
-      totals = show_range(rules, rules.fixed_totals(team.mark, team.fixed()))
+      totals = numbers.show_range(rules, rules.fixed_totals(team.mark, team.fixed()))
       "for the team to average {numbers.show(team.mark)}, its fixed marks must total {totals}"
     }
   }

@@ -1,8 +1,9 @@
 // Reads and shows the numbers in a course file.
 import big { Nat }
 import system
+import ./allocation { Limits }
 import ./forms { Form, nat, points }
-import ./marks { Mark, Points, Step }
+import ./marks { Mark, Points, Rules, Step }
 
 pub type NotARating { pub word: Text }
 
@@ -97,6 +98,10 @@ fn read_rating(word: Str) -> Rating? {
 }
 
 pub fn show(number: Points) -> Text { number.text().without_trailing_zeros() }
+
+pub fn show_range(rules: Rules, steps: Limits) -> Text {
+  "{show(rules.in_points(steps.low))} to {show(rules.in_points(steps.high))}"
+}
 
 // Shows a mark with as many decimal places as the step has, so that a column of them lines up.
 pub fn show_on_step(mark: Points, step: Step) -> Text {

@@ -1,0 +1,164 @@
+// Reads a team's decisions, such as `moderate Bob: mark 72, viva on 3 May`.
+import unicode
+import ../decisions { Moderation }
+import ../marks { Mark, Rules }
+import ../numbers
+import ./lines { Entry, Mistake }
+import ./names { Names }
+
+pub type Action = set_aside | fix(Mark) | confirm(Mark)
+
+// A student may have one decision about their form, and one about their mark.
+fn Action.is_about_form(self) -> Bool { self is :set_aside }
+
+// One line of the course file. `student` is a position in the team.
+pub data Decision { line: Int, student: Size, action: Action, reason: Text }
+
+const example = "moderate Bob: mark 72, viva on 3 May"
+
+// `rules` is none while they're in doubt. If this succeeds, the reasons are still to be judged,
+// since any other mistake on a line goes ahead of a second action.
+pub fn read(
+  roster: [Entry],
+  members: [Entry],
+  student_names: Names,
+  rules: Rules?,
+  team_mark: Mark,
+) -> List<Decision> {
+  var decided = List<Decision>()
+  for entry in roster {
+    if not entry.is_decision { continue }
+    {
+      decision = read_decision(entry, members, student_names, decided)
+      if decision.action is :fix(mark) and rules is some(sure) {
+        check_fixed_mark(entry, mark, sure, team_mark)
+      }
+
+      decided.push(decision)
+    } catch mistake {
+      fail mistake_in_reasons(decided) else mistake
+    }
+  }
+
+  decided
+}
+
+// Finds the first of these decisions whose reason has a part that reads as a whole action, and so
+// was surely meant as one.
+pub fn mistake_in_reasons(decided: [Decision]) -> Mistake? {
+  for decision in decided {
+    part = decision.reason.split(',').first_where(part => is_action(part)) else continue
+    action = unicode.trim(part)
+    return Mistake {
+      line: decision.line,
+      message: "put each action on its own line. Here, '{action}' would only be part of the reason",
+    }
+  }
+
+  none
+}
+
+pub fn by_student(decided: [Decision], team_size: Size) -> List<Moderation> {
+  require decided.all(decision => decision.student < team_size)
+  claim result.size == team_size
+
+  var moderation = List.filled(team_size, Moderation {})
+  for decision in decided {
+    edit student = moderation[decision.student]
+    match decision.action {
+      :set_aside => student.set_aside_for = decision.reason
+      :fix(mark) => student.verdict = :fixed(mark, decision.reason)
+      :confirm(mark) => student.verdict = :confirmed(mark, decision.reason)
+    }
+  }
+
+  moderation
+}
+
+fn read_decision(
+  entry: Entry,
+  members: [Entry],
+  student_names: Names,
+  above: [Decision],
+) -> Decision {
+  (student, text) = cut_student(entry, members, student_names) else fail entry.mistake(
+    "expected the name of a student above this line in the team, and a colon, as in '{example}'"
+  )
+
+  (wording, reason) = cut_reason(text)
+  action = read_action(wording) catch e { fail entry.mistake(e.message) }
+  if reason.is_empty() {
+    fail entry.mistake("give a reason after a comma and a space, as in '{example}'")
+  }
+
+  for earlier in above {
+    is_about_form = earlier.action.is_about_form()
+    if earlier.student == student and is_about_form == action.is_about_form() {
+      repeat = if is_about_form { "form is already set aside" } else { "mark is already decided" }
+      fail entry.mistake("{members[student].label}'s {repeat} on line {earlier.line}")
+    }
+  }
+
+  Decision { line: entry.line, student, action, reason }
+}
+
+// Returns the position of the student that a decision names, and what follows their name's colon.
+fn cut_student(entry: Entry, members: [Entry], student_names: Names) -> (Size, Str)? {
+  for at, byte in entry.value.bytes {
+    if byte != ':' { continue }
+    line = student_names.line_of(entry.value[..at]) else continue
+    if line < entry.line and members.find_where(member => member.line == line) is some(student) {
+      return (student, entry.value[at + 1..])
+    }
+  }
+
+  none
+}
+
+fn cut_reason(text: Str) -> (Str, Str) {
+  for (at, char) in unicode.char_indices(text) {
+    if char.is_space() and text[..at].ends_with(",") {
+      return (text[..at - 1], unicode.trim(text[at..]))
+    }
+  }
+
+  (text.trim_suffix(","), "")
+}
+
+type NotAnAction { message: Text }
+
+fn read_action(wording: Str) -> Action {
+  plain = unicode.words(wording).join(" ")
+  if plain.equals_no_case_ascii("set aside") { return :set_aside }
+  (keyword, number) = plain.cut(' ')
+  if keyword.equals_no_case_ascii("mark") { return :fix(read_mark(number else "")) }
+  if keyword.equals_no_case_ascii("confirm") { return :confirm(read_mark(number else "")) }
+  fail NotAnAction {
+    message: "expected 'mark', 'set aside' or 'confirm', then a comma and a space, not '{plain}'",
+  }
+}
+
+fn read_mark(text: Str) -> Mark {
+  numbers.read_mark(text) else fail NotAnAction {
+    message: "expected a mark such as 67.5, then a comma and a space, not '{text}'",
+  }
+}
+
+fn is_action(wording: Str) -> Bool {
+  _ = read_action(wording) catch _ { return false }
+  true
+}
+
+fn check_fixed_mark(entry: Entry, mark: Mark, rules: Rules, team_mark: Mark) {
+  claim succeeds == rules.allows(team_mark, mark)
+
+  shown = numbers.show(mark)
+  if mark.units % rules.step.units != 0 {
+    fail entry.mistake("{shown} isn't a multiple of the step, {numbers.show(rules.step)}")
+  }
+
+  limits = rules.limits(team_mark)
+  if not limits.low <= mark.units / rules.step.units <= limits.high {
+    fail entry.mistake("{shown} is outside the team's limits, {numbers.show_range(rules, limits)}")
+  }
+}
