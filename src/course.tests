@@ -2,6 +2,8 @@ import random
 import unicode
 import ./grades { Band }
 import ./helpers { forms_of }
+import ./numbers
+import ./reading/lines { with_plain_spaces }
 
 const limits = "max up: 10\nmax down: 15\n"
 
