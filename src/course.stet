@@ -6,7 +6,7 @@ import ./decisions { Moderation }
 import ./forms { Form }
 import ./grades { Grades }
 import ./marks { Mark, Rules }
-import ./reading/lines { Entry, Mistake, may_have_setting }
+import ./reading/lines { Line, Mistake, Outline, may_have_setting }
 import ./reading/names { Names }
 import ./reading/settings
 import ./reading/team_lines
@@ -38,22 +38,15 @@ pub spec fn Team.counted(self) -> [Form] { decisions.counted(@forms, @moderation
 pub fn Team.fixed(self) -> List<Mark?> { @moderation.map(student => student.fixed_mark()) }
 
 pub fn read(text: Str) -> Course {
-  entries = lines.read(text)
-  starts = List.filled_by(entries.size, at => at).filter(at => entries[at].team_name() is not none)
-  first = starts.first() else fail mistake_without_teams(entries, max(text.lines().size, 1))
-
-  // The lines under each heading.
-  rosters = List.filled_by(
-    starts.size,
-    at => entries[starts[at] + 1..(starts.get(at + 1) else entries.size)],
-  )
+  Outline { above_teams, sections } = lines.read(text)
+  first = sections.first() else fail mistake_without_teams(above_teams, max(text.lines().size, 1))
 
   // A misplaced setting may be the very one that a mark needs, so no mark is judged by the others.
-  are_rules_in_doubt = rosters.any(roster => may_have_setting(roster))
+  are_rules_in_doubt = sections.any(section => may_have_setting(section.roster))
 
-  given = settings.read(entries[..first], are_rules_in_doubt)
+  given = settings.read(above_teams, are_rules_in_doubt)
   (some(max_up), some(max_down)) = (given.max_up, given.max_down)
-    else fail entries[first].mistake("set both 'max up' and 'max down' before the first team")
+    else fail first.heading.mistake("set both 'max up' and 'max down' before the first team")
   rules = Rules {
     step: given.step,
     max_up,
@@ -63,24 +56,25 @@ pub fn read(text: Str) -> Course {
   }
 
   var teams = List<Team>(), team_names = Names(), student_names = Names()
-  for at, roster in rosters {
+  for at, section in sections {
     // If the rules are in doubt, the loop never finishes, since it fails at the doubtful line.
-    invariant every earlier in rosters[..at] { not may_have_setting(earlier) }
+    invariant every earlier in sections[..at] { not may_have_setting(earlier.roster) }
     invariant are_rules_in_doubt
       or every team in teams { rules.can_divide(team.mark, team.fixed()) }
 
-    heading = entries[starts[at]]
-    team_names.add(heading, "")
-    teams.push(team_lines.read(heading, roster, rules, are_rules_in_doubt, edit student_names))
+    team_names.add(section.heading, "")
+    teams.push(team_lines.read(section, rules, are_rules_in_doubt, edit student_names))
   }
 
   Course { rules, grades: given.grades, teams }
 }
 
 // The lack of a team is a mistake on the last line, unless that line can't be read.
-fn mistake_without_teams(entries: [Entry], last_line: Int) -> Mistake {
-  _ = settings.read(entries, are_rules_in_doubt: false) catch mistake {
-    if mistake.line < last_line or entries.last()?.flaw is not none { return mistake }
+fn mistake_without_teams(whole_file: [Line], last_line: Int) -> Mistake {
+  _ = settings.read(whole_file, are_rules_in_doubt: false) catch mistake {
+    if mistake.line < last_line or whole_file.last() is some(:unreadable(_, _, _)) {
+      return mistake
+    }
   }
 
   Mistake { line: last_line, message: "the file has no line such as 'team Red: 68'" }

@@ -3,7 +3,7 @@ import unicode
 import ../decisions { Moderation }
 import ../marks { Mark, Rules }
 import ../numbers
-import ./lines { Entry, Mistake }
+import ./lines { Entry, Line, Mistake }
 import ./names { Names }
 
 pub type Action = set_aside | fix(Mark) | confirm(Mark)
@@ -19,19 +19,19 @@ const example = "moderate Bob: mark 72, viva on 3 May"
 // `rules` is none while they're in doubt. If this succeeds, the reasons are still to be judged,
 // since any other mistake on a line goes ahead of a second action.
 pub fn read(
-  roster: [Entry],
+  roster: [Line],
   members: [Entry],
   student_names: Names,
   rules: Rules?,
   team_mark: Mark,
 ) -> List<Decision> {
   var decided = List<Decision>()
-  for entry in roster {
-    if not entry.is_decision { continue }
+  for line in roster {
+    :decision(_, text) = line else continue
     {
-      decision = read_decision(entry, members, student_names, decided)
+      decision = read_decision(line, text, members, student_names, decided)
       if decision.action is :fix(mark) and rules is some(sure) {
-        check_fixed_mark(entry, mark, sure, team_mark)
+        check_fixed_mark(line, mark, sure, team_mark)
       }
 
       decided.push(decision)
@@ -76,39 +76,41 @@ pub fn by_student(decided: [Decision], team_size: Size) -> List<Moderation> {
 }
 
 fn read_decision(
-  entry: Entry,
+  line: Line,
+  text: Str,
   members: [Entry],
   student_names: Names,
   above: [Decision],
 ) -> Decision {
-  (student, text) = cut_student(entry, members, student_names) else fail entry.mistake(
+  (student, rest) = cut_student(line, text, members, student_names) else fail line.mistake(
     "expected the name of a student above this line in the team, and a colon, as in '{example}'"
   )
 
-  (wording, reason) = cut_reason(text)
-  action = read_action(wording) catch e { fail entry.mistake(e.message) }
+  (wording, reason) = cut_reason(rest)
+  action = read_action(wording) catch e { fail line.mistake(e.message) }
   if reason.is_empty() {
-    fail entry.mistake("give a reason after a comma and a space, as in '{example}'")
+    fail line.mistake("give a reason after a comma and a space, as in '{example}'")
   }
 
   for earlier in above {
     is_about_form = earlier.action.is_about_form()
     if earlier.student == student and is_about_form == action.is_about_form() {
       repeat = if is_about_form { "form is already set aside" } else { "mark is already decided" }
-      fail entry.mistake("{members[student].label}'s {repeat} on line {earlier.line}")
+      fail line.mistake("{members[student].label}'s {repeat} on line {earlier.line}")
     }
   }
 
-  Decision { line: entry.line, student, action, reason }
+  Decision { line: line.position(), student, action, reason }
 }
 
 // Returns the position of the student that a decision names, and what follows their name's colon.
-fn cut_student(entry: Entry, members: [Entry], student_names: Names) -> (Size, Str)? {
-  for at, byte in entry.value.bytes {
+fn cut_student(line: Line, text: Str, members: [Entry], student_names: Names) -> (Size, Str)? {
+  for at, byte in text.bytes {
     if byte != ':' { continue }
-    line = student_names.line_of(entry.value[..at]) else continue
-    if line < entry.line and members.find_where(member => member.line == line) is some(student) {
-      return (student, entry.value[at + 1..])
+    listed_on = student_names.line_of(text[..at]) else continue
+    if listed_on < line.position()
+        and members.find_where(member => member.line == listed_on) is some(student) {
+      return (student, text[at + 1..])
     }
   }
 
@@ -149,16 +151,16 @@ fn is_action(wording: Str) -> Bool {
   true
 }
 
-fn check_fixed_mark(entry: Entry, mark: Mark, rules: Rules, team_mark: Mark) {
+fn check_fixed_mark(line: Line, mark: Mark, rules: Rules, team_mark: Mark) {
   claim succeeds == rules.allows(team_mark, mark)
 
   shown = numbers.show(mark)
   if mark.units % rules.step.units != 0 {
-    fail entry.mistake("{shown} isn't a multiple of the step, {numbers.show(rules.step)}")
+    fail line.mistake("{shown} isn't a multiple of the step, {numbers.show(rules.step)}")
   }
 
   limits = rules.limits(team_mark)
   if not limits.low <= mark.units / rules.step.units <= limits.high {
-    fail entry.mistake("{shown} is outside the team's limits, {numbers.show_range(rules, limits)}")
+    fail line.mistake("{shown} is outside the team's limits, {numbers.show_range(rules, limits)}")
   }
 }

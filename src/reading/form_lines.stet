@@ -1,16 +1,17 @@
 // Reads a team's students and their forms, such as `Ann: - 4 3`.
 import ../forms { Form }
 import ../numbers
-import ./lines { Entry, may_have_setting, with_plain_spaces }
+import ./lines { Entry, Line, may_have_setting, with_plain_spaces }
 import ./names { Names }
 
-pub fn read(members: [Entry], edit student_names: Names) -> List<Form> {
-  claim if succeeds { not may_have_setting(members) }
+// `members` is the roster's lines that have a student's name.
+pub fn read(roster: [Line], members: [Entry], edit student_names: Names) -> List<Form> {
+  claim if succeeds { not may_have_setting(roster) }
   claim if succeeds {
     result.size == members.size and every form in result { form.size == members.size }
   }
 
-  add_students(members, edit student_names) catch stray {
+  add_students(roster, edit student_names) catch stray {
     // The team's size is in doubt, so the ratings above this line are judged, but not counted.
     for member in members {
       if member.line < stray.line { _ = read_ratings(member) }
@@ -22,14 +23,18 @@ pub fn read(members: [Entry], edit student_names: Names) -> List<Form> {
   members.map(member => read_form(member, members))
 }
 
-// Fails at the first line that isn't a new student's.
-fn add_students(members: [Entry], edit student_names: Names) {
-  claim if succeeds { not may_have_setting(members) }
+// Fails at the first line that's neither a new student's nor a decision.
+fn add_students(roster: [Line], edit student_names: Names) {
+  claim if succeeds { not may_have_setting(roster) }
 
-  for member in members {
-    if member.flaw is some(flaw) { fail member.mistake(flaw.message) }
-    if member.setting() is not none { fail member.mistake("settings go before the first team") }
-    student_names.add(member, ". If these are two people, add their student numbers")
+  for line in roster {
+    match line {
+      :named(member) =>
+        student_names.add(member, ". If these are two people, add their student numbers")
+      :decision(_, _) => {}
+      :setting(_, _) => fail line.mistake("settings go before the first team")
+      :unreadable(_, _, flaw) => fail line.mistake(flaw.message)
+    }
   }
 }
 

@@ -1,4 +1,5 @@
-// Splits a course file into lines, drops their comments, and finds each one's label and value.
+// Splits a course file into teams and lines, drops the comments, and tells what kind each line is.
+// Nothing is refused here, since a line above may have a mistake that's still to be found.
 import unicode
 import ../marks { Mark }
 import ../numbers
@@ -6,16 +7,21 @@ import ../numbers
 // Something in the file that the instructor has to mend.
 pub data Mistake { line: Int, message: Text }
 
-// A line of the form `label: value`. One that can't be read has a flaw and no label, and all of it
-// is in the value. A decision has no label either, and its value is all that follows `moderate`,
-// since it takes the team's names to tell where the student's ends.
-pub data Entry {
-  line: Int,
-  label: Text,
-  value: Text,
-  flaw: Flaw? = none,
-  is_decision: Bool = false,
-} where not is_decision or flaw is none
+pub data Outline { above_teams: List<Line> = [], sections: List<Section> = [] }
+
+// A team's heading, and the lines from there to the next one.
+pub data Section { team_name: Text, heading: Entry, roster: List<Line> = [] }
+
+// A decision's text is all that follows `moderate`, since it takes the team's names to tell where
+// the student's ends.
+pub type Line =
+  | setting(Setting, Entry)
+  | named(Entry)  // Any other label, which in a team is a student's name.
+  | decision(line: Int, text: Text)
+  | unreadable(line: Int, text: Text, flaw: Flaw)
+
+// A line of the form `label: value`.
+pub data Entry { line: Int, label: Text, value: Text }
 
 pub table Flaw | message: Str {
   control      | "this line has an invisible control character"
@@ -35,26 +41,42 @@ pub table Setting | label: Str {
 // Files that were joined together may each have begun with one of these.
 const byte_order_mark: Char = '\u{feff}'
 
-pub fn read(text: Str) -> List<Entry> {
-  var entries = List<Entry>(), is_in_team = false
+pub fn read(text: Str) -> Outline {
+  var outline = Outline {}
   for index, raw in text.lines() {
-    line = index + 1
-    (content, comment) = cut_comment(trim_line(raw))
-
-    // This goes for comments too, since an editor may show what follows a control as a new line.
-    if has_control(content) or has_control(comment) {
-      entries.push(flawed_entry(line, content, :control))
-      continue
+    line = read_line(index + 1, raw, is_in_team: not outline.sections.is_empty()) else continue
+    if line is :named(heading) and name_of_team(heading.label) is some(team_name) {
+      outline.sections.push(Section { team_name, heading })
+    } else if edit outline.sections.last() is some(section) {
+      section.roster.push(line)
+    } else {
+      outline.above_teams.push(line)
     }
-
-    if content.is_empty() or content.starts_with("#") { continue }
-
-    entry = read_entry(line, content, is_in_team)
-    if entry.team_name() is not none { is_in_team = true }
-    entries.push(entry)
   }
 
-  entries
+  outline
+}
+
+// This is none for a line that's blank, or is all a comment.
+fn read_line(line: Int, raw: Str, is_in_team: Bool) -> Line? {
+  (content, comment) = cut_comment(trim_line(raw))
+
+  // This goes for comments too, since an editor may show what follows a control as a new line.
+  if has_control(content) or has_control(comment) { return :unreadable(line, content, :control) }
+  if content.is_empty() or content.starts_with("#") { return none }
+
+  (keyword, rest) = unicode.split_prefix_where(content, char => not char.is_space() and char != ':')
+  if keyword.equals_no_case_ascii("moderate") { return :decision(line, tidy(rest)) }
+
+  (label, some(value)) =
+    cut_label(content, is_in_team) else return :unreadable(line, content, :no_colon)
+  entry = Entry { line, label: tidy(label), value: tidy(value) }
+  if entry.label.is_empty() { return :unreadable(line, content, :no_name) }
+  if setting_called(entry.label) is some(setting) {
+    :setting(setting, entry)
+  } else {
+    :named(entry)
+  }
 }
 
 fn trim_line(text: Str) -> Str {
@@ -78,25 +100,6 @@ fn has_control(text: Str) -> Bool {
   text.chars.any(char => char != '\t' and char.is_unsafe_to_print())
 }
 
-fn read_entry(line: Int, content: Str, is_in_team: Bool) -> Entry {
-  (keyword, rest) = unicode.split_prefix_where(content, char => not char.is_space() and char != ':')
-  if keyword.equals_no_case_ascii("moderate") {
-    return Entry { line, label: "", value: tidy(rest), is_decision: true }
-  }
-
-  (before, some(after)) =
-    cut_label(content, is_in_team) else return flawed_entry(line, content, :no_colon)
-
-  label = tidy(before)
-  if label.is_empty() { return flawed_entry(line, content, :no_name) }
-
-  Entry { line, label, value: tidy(after) }
-}
-
-fn flawed_entry(line: Int, content: Str, flaw: Flaw) -> Entry {
-  Entry { line, label: "", value: content, flaw }
-}
-
 // Any name may have colons. A team's or a student's comes before the colon that ends the label, but
 // the names of grades come after it.
 fn cut_label(content: Str, is_in_team: Bool) -> (Str, Str?) {
@@ -114,29 +117,37 @@ fn is_name_and_form(text: Str) -> Bool {
   true
 }
 
+fn name_of_team(label: Str) -> Text? {
+  (keyword, name) = unicode.split_prefix_where(label, char => not char.is_space())
+  if keyword.equals_no_case_ascii("team") { unicode.trim(name) } else { none }
+}
+
+fn setting_called(label: Str) -> Setting? {
+  plain = with_plain_spaces(label)
+  Setting.all.first_where(setting => plain.equals_no_case_ascii(setting.label))
+}
+
 // This keeps a no-break or a wide space between words, since it's part of how a name is spelled.
 fn tidy(text: Str) -> Text { unicode.trim(text).words().list().join(" ") }
 
 // Wherever words are read or compared, one kind of space is as good as another.
 pub fn with_plain_spaces(text: Str) -> Text { unicode.words(text).join(" ") }
 
-pub fn Entry.mistake(self, message: Str) -> Mistake { Mistake { line: @line, message } }
-
-pub fn Entry.team_name(self) -> Text? {
-  (keyword, name) = unicode.split_prefix_where(@label, char => not char.is_space())
-  if keyword.equals_no_case_ascii("team") { unicode.trim(name) } else { none }
-}
-
-pub fn Entry.setting(self) -> Setting? {
-  if @is_decision { return none }
-  label = with_plain_spaces(@label)
-  Setting.all.first_where(setting => label.equals_no_case_ascii(setting.label))
-}
-
 // A line with a control character isn't read, so it may hide a setting.
-pub fn may_have_setting(entries: [Entry]) -> Bool {
-  entries.any(entry => entry.setting() is not none or entry.flaw == :control)
+pub fn may_have_setting(roster: [Line]) -> Bool {
+  roster.any(line => line is :setting(_, _) | :unreadable(_, _, :control))
 }
+
+pub fn Line.position(self) -> Int {
+  match self {
+    :setting(_, entry) | :named(entry) => entry.line
+    :decision(line, _) | :unreadable(line, _, _) => line
+  }
+}
+
+pub fn Line.mistake(self, message: Str) -> Mistake { Mistake { line: @position(), message } }
+
+pub fn Entry.mistake(self, message: Str) -> Mistake { Mistake { line: @line, message } }
 
 pub fn Entry.number(self) -> Mark {
   numbers.read_mark(@value) else fail @mistake(

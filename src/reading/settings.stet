@@ -3,7 +3,7 @@ import ../grades { Grades }
 import ../marks { Mark, Step }
 import ../numbers
 import ./grade_list
-import ./lines { Entry, Setting }
+import ./lines { Entry, Line, Setting }
 import ./names { Names }
 
 // What the lines before the first team say. The limits have no default, since they're the course's
@@ -17,25 +17,16 @@ pub data Settings {
   grades: Grades = Grades {},
 }
 
-pub fn read(entries: [Entry], are_rules_in_doubt: Bool) -> Settings {
+pub fn read(above_teams: [Line], are_rules_in_doubt: Bool) -> Settings {
   claim if succeeds { result.grades.have_different_names() }
   claim if succeeds and not are_rules_in_doubt and result.pass_mark is some(pass) {
     result.grades.start_at(pass)
   }
 
-  out_of = if are_rules_in_doubt { none } else { top_mark(entries) }
+  out_of = if are_rules_in_doubt { none } else { top_mark(above_teams) }
   var settings = Settings {}, seen = Names()
-  for entry in entries {
-    if entry.flaw is some(flaw) { fail entry.mistake(flaw.message) }
-    if entry.is_decision {
-      fail entry.mistake("a decision goes in its team, below its student")
-    }
-
-    setting = entry.setting() else {
-      known = Setting.all.map(setting => setting.label).join(", ")
-      fail entry.mistake("'{entry.label}' isn't a team or a setting ({known})")
-    }
-
+  for line in above_teams {
+    (setting, entry) = as_setting(line)
     seen.add(entry, "")
     match setting {
       :step =>
@@ -59,20 +50,36 @@ pub fn read(entries: [Entry], are_rules_in_doubt: Bool) -> Settings {
   settings
 }
 
+fn as_setting(line: Line) -> (Setting, Entry) {
+  match line {
+    :setting(setting, entry) => (setting, entry)
+    :named(entry) => {
+      known = Setting.all.map(setting => setting.label).join(", ")
+      fail line.mistake("'{entry.label}' isn't a team or a setting ({known})")
+    }
+    :decision(_, _) => fail line.mistake("a decision goes in its team, below its student")
+    :unreadable(_, _, flaw) => fail line.mistake(flaw.message)
+  }
+}
+
 // Looks ahead for the top mark, which may be set below the grades or the pass mark. It's none if it
 // can't be read.
-fn top_mark(entries: [Entry]) -> Mark? {
-  if entries.first_where(entry => entry.setting() == :out_of) is some(entry) {
-    return numbers.read_mark(entry.value)
+fn top_mark(above_teams: [Line]) -> Mark? {
+  for line in above_teams {
+    if line is :setting(:out_of, entry) { return numbers.read_mark(entry.value) }
   }
 
-  if entries.any(entry => looks_like_top_mark(entry)) { none } else { Settings {}.out_of }
+  if above_teams.any(line => looks_like_top_mark(line)) { none } else { Settings {}.out_of }
 }
 
 // True for a slip such as `out of 200` or `outof: 200`.
-fn looks_like_top_mark(entry: Entry) -> Bool {
-  letters = "{entry.label}{entry.value}".bytes.filter(byte => byte.is_letter())
-  letters.lower_ascii().starts_with("outof")
+fn looks_like_top_mark(line: Line) -> Bool {
+  written: Text = match line {
+    :setting(_, entry) | :named(entry) => entry.label + entry.value
+    :decision(_, text) | :unreadable(_, text, _) => text
+  }
+
+  written.bytes.filter(byte => byte.is_letter()).lower_ascii().starts_with("outof")
 }
 
 fn read_pass_mark(entry: Entry, out_of: Mark?) -> Mark {

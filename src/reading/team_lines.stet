@@ -4,26 +4,26 @@ import ../marks { Indivisible, Rules }
 import ../numbers
 import ./decision_lines { Decision }
 import ./form_lines
-import ./lines { Entry, Mistake, may_have_setting }
+import ./lines { Entry, Mistake, Section, may_have_setting }
 import ./names { Names }
 
 pub fn read(
-  heading: Entry,
-  roster: [Entry],
+  section: Section,
   rules: Rules,
   are_rules_in_doubt: Bool,
   edit student_names: Names,
 ) -> Team {
-  claim if succeeds { not may_have_setting(roster) }
+  claim if succeeds { not may_have_setting(section.roster) }
   claim if succeeds and not are_rules_in_doubt { rules.can_divide(result.mark, result.fixed()) }
 
-  name = heading.team_name() else panic("a heading names a team")
+  Section { team_name: name, heading, roster } = section
   if name.is_empty() {
     fail heading.mistake("the team needs a name, as in 'team Red: 68'")
   }
 
-  members = roster.filter(entry => not entry.is_decision)
-  if members.is_empty() { fail heading.mistake("team {name} has no students") }
+  if roster.all(line => line is :decision(_, _)) {
+    fail heading.mistake("team {name} has no students")
+  }
 
   mark = heading.number()
   if mark > rules.out_of and not are_rules_in_doubt {
@@ -32,10 +32,11 @@ pub fn read(
     )
   }
 
+  members = roster.filter_map(line => if line is :named(member) { member } else { none })
   sure_rules: Rules? = if are_rules_in_doubt { none } else { rules }
-  written = form_lines.read(members, edit student_names) catch mistake {
+  written = form_lines.read(roster, members, edit student_names) catch mistake {
     // A decision above that line may have an earlier mistake.
-    above = roster.filter(entry => entry.line < mistake.line)
+    above = roster.filter(line => line.position() < mistake.line)
     decided_above = decision_lines.read(above, members, student_names, sure_rules, mark)
     fail decision_lines.mistake_in_reasons(decided_above) else mistake
   }
