@@ -6,7 +6,7 @@ import ./decisions { Moderation }
 import ./forms { Form }
 import ./grades { Grades }
 import ./marks { Mark, Rules }
-import ./reading/lines { Line, Mistake, Outline, may_have_setting }
+import ./reading/lines { Outline, may_have_setting }
 import ./reading/names { Names }
 import ./reading/settings
 import ./reading/team_lines
@@ -39,43 +39,22 @@ pub fn Team.fixed(self) -> List<Mark?> { @moderation.map(student => student.fixe
 
 pub fn read(text: Str) -> Course {
   Outline { above_teams, sections } = lines.read(text)
-  first = sections.first() else fail mistake_without_teams(above_teams, max(text.lines().size, 1))
+  first = sections.first()
+    else fail settings.mistake_without_teams(above_teams, max(text.lines().size, 1))
 
-  // A misplaced setting may be the very one that a mark needs, so no mark is judged by the others.
-  are_rules_in_doubt = sections.any(section => may_have_setting(section.roster))
-
-  given = settings.read(above_teams, are_rules_in_doubt)
-  (some(max_up), some(max_down)) = (given.max_up, given.max_down)
-    else fail first.heading.mistake("set both 'max up' and 'max down' before the first team")
-  rules = Rules {
-    step: given.step,
-    max_up,
-    max_down,
-    out_of: given.out_of,
-    pass_mark: given.pass_mark,
-  }
+  are_in_doubt = sections.any(section => may_have_setting(section.roster))
+  given = settings.read(above_teams, first.heading, are_in_doubt)
 
   var teams = List<Team>(), team_names = Names(), student_names = Names()
   for at, section in sections {
-    // If the rules are in doubt, the loop never finishes, since it fails at the doubtful line.
+    // If the settings are in doubt, the loop never finishes, since it fails at the doubtful line.
     invariant every earlier in sections[..at] { not may_have_setting(earlier.roster) }
-    invariant are_rules_in_doubt
-      or every team in teams { rules.can_divide(team.mark, team.fixed()) }
+    invariant are_in_doubt
+      or every team in teams { given.rules.can_divide(team.mark, team.fixed()) }
 
     team_names.add(section.heading, "")
-    teams.push(team_lines.read(section, rules, are_rules_in_doubt, edit student_names))
+    teams.push(team_lines.read(section, given, edit student_names))
   }
 
-  Course { rules, grades: given.grades, teams }
-}
-
-// The lack of a team is a mistake on the last line, unless that line can't be read.
-fn mistake_without_teams(whole_file: [Line], last_line: Int) -> Mistake {
-  _ = settings.read(whole_file, are_rules_in_doubt: false) catch mistake {
-    if mistake.line < last_line or whole_file.last() is some(:unreadable(_, _, _)) {
-      return mistake
-    }
-  }
-
-  Mistake { line: last_line, message: "the file has no line such as 'team Red: 68'" }
+  Course { rules: given.rules, grades: given.grades, teams }
 }

@@ -3,7 +3,7 @@ import unicode
 import ./grades { Band }
 import ./helpers { forms_of }
 import ./numbers
-import ./reading/lines { with_plain_spaces }
+import ./reading/lines { Mistake, with_plain_spaces }
 
 const limits = "max up: 10\nmax down: 15\n"
 

@@ -5,6 +5,7 @@ import ../marks { Mark, Rules }
 import ../numbers
 import ./lines { Entry, Line, Mistake }
 import ./names { Names }
+import ./settings { Settings }
 
 pub type Action = set_aside | fix(Mark) | confirm(Mark)
 
@@ -16,13 +17,13 @@ pub data Decision { line: Int, student: Size, action: Action, reason: Text }
 
 const example = "moderate Bob: mark 72, viva on 3 May"
 
-// `rules` is none while they're in doubt. If this succeeds, the reasons are still to be judged,
-// since any other mistake on a line goes ahead of a second action.
+// If this succeeds, the reasons are still to be judged, since any other mistake on a line goes
+// ahead of a second action.
 pub fn read(
   roster: [Line],
   members: [Entry],
   student_names: Names,
-  rules: Rules?,
+  given: Settings,
   team_mark: Mark,
 ) -> List<Decision> {
   var decided = List<Decision>()
@@ -30,8 +31,8 @@ pub fn read(
     :decision(_, text) = line else continue
     {
       decision = read_decision(line, text, members, student_names, decided)
-      if decision.action is :fix(mark) and rules is some(sure) {
-        check_fixed_mark(line, mark, sure, team_mark)
+      if decision.action is :fix(mark) and not given.are_in_doubt {
+        check_fixed_mark(line, mark, given.rules, team_mark)
       }
 
       decided.push(decision)

@@ -6,7 +6,8 @@ import ../numbers
 import ./lines { Entry }
 import ./names { name_key }
 
-pub fn read(entry: Entry, out_of: Mark?) -> Grades {
+// `out_of` is none if the top mark can't be read.
+pub fn read(entry: Entry, out_of: Mark?, are_settings_in_doubt: Bool) -> Grades {
   claim if succeeds { result.have_different_names() }
 
   var bands = List<Band>()
@@ -25,7 +26,7 @@ pub fn read(entry: Entry, out_of: Mark?) -> Grades {
     // With a space in place of the comma before it, this grade would be lost as a comment.
     if name.starts_with("#") { fail entry.mistake("a grade's name can't begin with #") }
 
-    if out_of is some(top) and lowest > top {
+    if not are_settings_in_doubt and out_of is some(top) and lowest > top {
       fail entry.mistake("grade {name} is above the top mark, {numbers.show(top)}")
     }
 

@@ -1,14 +1,18 @@
 // Reads the lines above the first team.
 import ../grades { Grades }
-import ../marks { Mark, Step }
+import ../marks { Mark, Rules, Step }
 import ../numbers
 import ./grade_list
-import ./lines { Entry, Line, Setting }
+import ./lines { Entry, Line, Mistake, Setting }
 import ./names { Names }
 
-// What the lines before the first team say. The limits have no default, since they're the course's
-// policy.
-pub data Settings {
+// The settings are in doubt while there may be another below the first heading. The file is then
+// sure to be refused, but that setting may be the very one that a mark needs. So no mark is judged
+// by these.
+pub data Settings { rules: Rules, grades: Grades, are_in_doubt: Bool }
+
+// What the lines so far have set. The limits have no default, since they're the course's policy.
+type Draft {
   step: Step = 1,
   out_of: Mark = 100,
   max_up: Mark? = none,
@@ -17,37 +21,62 @@ pub data Settings {
   grades: Grades = Grades {},
 }
 
-pub fn read(above_teams: [Line], are_rules_in_doubt: Bool) -> Settings {
-  claim if succeeds { result.grades.have_different_names() }
-  claim if succeeds and not are_rules_in_doubt and result.pass_mark is some(pass) {
+pub fn read(above_teams: [Line], first_heading: Entry, are_in_doubt: Bool) -> Settings {
+  claim if succeeds {
+    result.are_in_doubt == are_in_doubt and result.grades.have_different_names()
+  }
+
+  claim if succeeds and not are_in_doubt and result.rules.pass_mark is some(pass) {
     result.grades.start_at(pass)
   }
 
-  out_of = if are_rules_in_doubt { none } else { top_mark(above_teams) }
-  var settings = Settings {}, seen = Names()
+  Draft { step, out_of, max_up: some(max_up), max_down: some(max_down), pass_mark, grades } =
+    read_draft(above_teams, are_in_doubt)
+      else fail first_heading.mistake("set both 'max up' and 'max down' before the first team")
+  Settings { rules: Rules { step, max_up, max_down, out_of, pass_mark }, grades, are_in_doubt }
+}
+
+// The lack of a team is a mistake on the last line, unless that line can't be read.
+pub fn mistake_without_teams(whole_file: [Line], last_line: Int) -> Mistake {
+  _ = read_draft(whole_file, are_in_doubt: false) catch mistake {
+    if mistake.line < last_line or whole_file.last() is some(:unreadable(_, _, _)) {
+      return mistake
+    }
+  }
+
+  Mistake { line: last_line, message: "the file has no line such as 'team Red: 68'" }
+}
+
+fn read_draft(above_teams: [Line], are_in_doubt: Bool) -> Draft {
+  claim if succeeds { result.grades.have_different_names() }
+  claim if succeeds and not are_in_doubt and result.pass_mark is some(pass) {
+    result.grades.start_at(pass)
+  }
+
+  out_of = top_mark(above_teams)
+  var draft = Draft {}, seen = Names()
   for line in above_teams {
     (setting, entry) = as_setting(line)
     seen.add(entry, "")
     match setting {
-      :step =>
-        settings.step = Step.of(entry.number()) else fail entry.mistake("the step can't be 0")
-      :max_up => settings.max_up = entry.number()
-      :max_down => settings.max_down = entry.number()
-      :out_of => settings.out_of = entry.number()
-      :grades => settings.grades = grade_list.read(entry, out_of)
-      :pass_mark => settings.pass_mark = read_pass_mark(entry, out_of)
+      :step => draft.step = Step.of(entry.number()) else fail entry.mistake("the step can't be 0")
+      :max_up => draft.max_up = entry.number()
+      :max_down => draft.max_down = entry.number()
+      :out_of => draft.out_of = entry.number()
+      :grades => draft.grades = grade_list.read(entry, out_of, are_in_doubt)
+      :pass_mark => draft.pass_mark = read_pass_mark(entry, out_of, are_in_doubt)
     }
 
     // This first fails on the second of the two settings' lines.
-    pass = settings.pass_mark else continue
-    if not are_rules_in_doubt and not settings.grades.start_at(pass) {
+    pass = draft.pass_mark else continue
+    if not are_in_doubt and not draft.grades.start_at(pass) {
       fail entry.mistake(
         "the pass mark has to be where a grade starts, but none starts at {numbers.show(pass)}"
       )
     }
   }
 
-  settings
+  draft
 }
 
 fn as_setting(line: Line) -> (Setting, Entry) {
@@ -69,7 +98,7 @@ fn top_mark(above_teams: [Line]) -> Mark? {
     if line is :setting(:out_of, entry) { return numbers.read_mark(entry.value) }
   }
 
-  if above_teams.any(line => looks_like_top_mark(line)) { none } else { Settings {}.out_of }
+  if above_teams.any(line => looks_like_top_mark(line)) { none } else { Draft {}.out_of }
 }
 
 // True for a slip such as `out of 200` or `outof: 200`.
@@ -82,9 +111,9 @@ fn looks_like_top_mark(line: Line) -> Bool {
   written.bytes.filter(byte => byte.is_letter()).lower_ascii().starts_with("outof")
 }
 
-fn read_pass_mark(entry: Entry, out_of: Mark?) -> Mark {
+fn read_pass_mark(entry: Entry, out_of: Mark?, are_in_doubt: Bool) -> Mark {
   mark = entry.number()
-  if out_of is some(top) and mark > top {
+  if not are_in_doubt and out_of is some(top) and mark > top {
     fail entry.mistake("the pass mark is above the top mark, {numbers.show(top)}")
   }
 

@@ -6,15 +6,13 @@ import ./decision_lines { Decision }
 import ./form_lines
 import ./lines { Entry, Mistake, Section, may_have_setting }
 import ./names { Names }
+import ./settings { Settings }
 
-pub fn read(
-  section: Section,
-  rules: Rules,
-  are_rules_in_doubt: Bool,
-  edit student_names: Names,
-) -> Team {
+pub fn read(section: Section, given: Settings, edit student_names: Names) -> Team {
   claim if succeeds { not may_have_setting(section.roster) }
-  claim if succeeds and not are_rules_in_doubt { rules.can_divide(result.mark, result.fixed()) }
+  claim if succeeds and not given.are_in_doubt {
+    given.rules.can_divide(result.mark, result.fixed())
+  }
 
   Section { team_name: name, heading, roster } = section
   if name.is_empty() {
@@ -26,22 +24,21 @@ pub fn read(
   }
 
   mark = heading.number()
-  if mark > rules.out_of and not are_rules_in_doubt {
+  if mark > given.rules.out_of and not given.are_in_doubt {
     fail heading.mistake(
-      "the mark is {heading.value}, but marks are out of {numbers.show(rules.out_of)}"
+      "the mark is {heading.value}, but marks are out of {numbers.show(given.rules.out_of)}"
     )
   }
 
   members = roster.filter_map(line => if line is :named(member) { member } else { none })
-  sure_rules: Rules? = if are_rules_in_doubt { none } else { rules }
   written = form_lines.read(roster, members, edit student_names) catch mistake {
     // A decision above that line may have an earlier mistake.
     above = roster.filter(line => line.position() < mistake.line)
-    decided_above = decision_lines.read(above, members, student_names, sure_rules, mark)
+    decided_above = decision_lines.read(above, members, student_names, given, mark)
     fail decision_lines.mistake_in_reasons(decided_above) else mistake
   }
 
-  decided = decision_lines.read(roster, members, student_names, sure_rules, mark)
+  decided = decision_lines.read(roster, members, student_names, given, mark)
   team = Team {
     name,
     mark,
@@ -52,7 +49,12 @@ pub fn read(
 
   // This comes after the lines below the heading, since mending one may change the team's size or
   // its fixed marks. It's only ahead of a second action on the very line that it blames.
-  in_total = if are_rules_in_doubt { none } else { mistake_in_total(heading, rules, team, decided) }
+  in_total = if given.are_in_doubt {
+    none
+  } else {
+    mistake_in_total(heading, given.rules, team, decided)
+  }
+
   if decision_lines.mistake_in_reasons(decided) is some(mistake)
       and mistake.line != in_total?.line {
     fail mistake
