@@ -17,36 +17,29 @@ pub data Decision { line: Int, student: Size, action: Action, reason: Text }
 
 const example = "moderate Bob: mark 72, viva on 3 May"
 
-// If this succeeds, the reasons are still to be judged, since any other mistake on a line goes
-// ahead of a second action.
+// Adds to `decided` until a line has a mistake. The reasons are left for `second_action` to judge.
 pub fn read(
   roster: [Line],
   members: [Entry],
   student_names: Names,
   given: Settings,
   team_mark: Mark,
-) -> List<Decision> {
-  var decided = List<Decision>()
+  edit decided: List<Decision>,
+) {
   for line in roster {
     :decision(_, text) = line else continue
-    {
-      decision = read_decision(line, text, members, student_names, decided)
-      if decision.action is :fix(mark) and not given.are_in_doubt {
-        check_fixed_mark(line, mark, given.rules, team_mark)
-      }
-
-      decided.push(decision)
-    } catch mistake {
-      fail mistake_in_reasons(decided) else mistake
+    decision = read_decision(line, text, members, student_names, decided)
+    if not given.are_in_doubt and decision.action is :fix(mark) {
+      check_fixed_mark(line, mark, given.rules, team_mark)
     }
-  }
 
-  decided
+    decided.push(decision)
+  }
 }
 
 // Finds the first of these decisions whose reason has a part that reads as a whole action, and so
 // was surely meant as one.
-pub fn mistake_in_reasons(decided: [Decision]) -> Mistake? {
+pub fn second_action(decided: [Decision]) -> Mistake? {
   for decision in decided {
     part = decision.reason.split(',').first_where(part => is_action(part)) else continue
     action = unicode.trim(part)

@@ -1,6 +1,6 @@
 // Reads a team, and decides which of its mistakes is reported.
 import ../course { Team }
-import ../marks { Indivisible, Rules }
+import ../marks { Indivisible, Mark, Rules }
 import ../numbers
 import ./decision_lines { Decision }
 import ./form_lines
@@ -8,68 +8,86 @@ import ./lines { Entry, Mistake, Section, may_have_setting }
 import ./names { Names }
 import ./settings { Settings }
 
+// Of a team's mistakes, the one that's reported is:
+// 1. One in its heading.
+// 2. Or else the one on the earliest line below that, in a form or a decision.
+// 3. Or else a total that can't be divided. This is last, since mending a line may change the
+//    team's size or its fixed marks.
+// A second action in a reason counts as 2, but it gives way to a total that's blamed on its line.
 pub fn read(section: Section, given: Settings, edit student_names: Names) -> Team {
   claim if succeeds { not may_have_setting(section.roster) }
   claim if succeeds and not given.are_in_doubt {
     given.rules.can_divide(result.mark, result.fixed())
   }
 
-  Section { team_name: name, heading, roster } = section
-  if name.is_empty() {
+  mark = read_heading(section, given)
+  roster = section.roster
+  members = roster.filter_map(line => if line is :named(member) { member } else { none })
+
+  var earliest: Mistake? = none, decided = List<Decision>()
+  written = form_lines.read(roster, members, edit student_names) catch mistake {
+    earliest = mistake
+    []
+  }
+
+  // Only the decisions above a form's mistake are read, so a mistake in one of them is earlier.
+  end = roster.find_where(line => line.position() == earliest?.line) else roster.size
+  above = roster[..end]
+  decision_lines.read(above, members, student_names, given, mark, edit decided) catch mistake {
+    earliest = mistake
+  }
+
+  moderation = decision_lines.by_student(decided, members.size)
+  fixed = moderation.map(student => student.fixed_mark())
+  other = earliest else mistake_in_total(section.heading, given, mark, fixed, decided)
+  if decision_lines.second_action(decided) is some(mistake) and mistake.line != other?.line {
+    fail mistake
+  }
+
+  if other is some(mistake) { fail mistake }
+
+  Team {
+    name: section.team_name,
+    mark,
+    students: members.map(member => member.label),
+    forms: written,
+    moderation,
+  }
+}
+
+// Returns the team's mark.
+fn read_heading(section: Section, given: Settings) -> Mark {
+  Section { team_name, heading, roster } = section
+  if team_name.is_empty() {
     fail heading.mistake("the team needs a name, as in 'team Red: 68'")
   }
 
   if roster.all(line => line is :decision(_, _)) {
-    fail heading.mistake("team {name} has no students")
+    fail heading.mistake("team {team_name} has no students")
   }
 
   mark = heading.number()
-  if mark > given.rules.out_of and not given.are_in_doubt {
+  if not given.are_in_doubt and mark > given.rules.out_of {
     fail heading.mistake(
       "the mark is {heading.value}, but marks are out of {numbers.show(given.rules.out_of)}"
     )
   }
 
-  members = roster.filter_map(line => if line is :named(member) { member } else { none })
-  written = form_lines.read(roster, members, edit student_names) catch mistake {
-    // A decision above that line may have an earlier mistake.
-    above = roster.filter(line => line.position() < mistake.line)
-    decided_above = decision_lines.read(above, members, student_names, given, mark)
-    fail decision_lines.mistake_in_reasons(decided_above) else mistake
-  }
-
-  decided = decision_lines.read(roster, members, student_names, given, mark)
-  team = Team {
-    name,
-    mark,
-    students: members.map(member => member.label),
-    forms: written,
-    moderation: decision_lines.by_student(decided, members.size),
-  }
-
-  // This comes after the lines below the heading, since mending one may change the team's size or
-  // its fixed marks. It's only ahead of a second action on the very line that it blames.
-  in_total = if given.are_in_doubt {
-    none
-  } else {
-    mistake_in_total(heading, given.rules, team, decided)
-  }
-
-  if decision_lines.mistake_in_reasons(decided) is some(mistake)
-      and mistake.line != in_total?.line {
-    fail mistake
-  }
-
-  if in_total is some(mistake) { fail mistake }
-
-  team
+  mark
 }
 
-fn mistake_in_total(heading: Entry, rules: Rules, team: Team, decided: [Decision]) -> Mistake? {
-  claim (result is none) == rules.can_divide(team.mark, team.fixed())
+fn mistake_in_total(
+  heading: Entry,
+  given: Settings,
+  team_mark: Mark,
+  fixed: [Mark?],
+  decided: [Decision],
+) -> Mistake? {
+  claim (result is none) == (given.are_in_doubt or given.rules.can_divide(team_mark, fixed))
 
-  _ = rules.budget(team.mark, team.fixed()) catch reason {
-    message = explain(reason, rules, team)
+  if given.are_in_doubt { return none }
+  _ = given.rules.budget(team_mark, fixed) catch reason {
+    message = explain(reason, given.rules, team_mark, fixed)
     if reason is not :fixed_marks_do_not_fit { return heading.mistake(message) }
     last = decided.last_where(decision => decision.action is :fix(_)) else panic("a mark is fixed")
     return Mistake { line: last.line, message }
@@ -78,16 +96,16 @@ fn mistake_in_total(heading: Entry, rules: Rules, team: Team, decided: [Decision
   none
 }
 
-fn explain(reason: Indivisible, rules: Rules, team: Team) -> Text {
-  count = team.students.size.with_noun("mark", "marks")
-  problem = "{count} in steps of {numbers.show(rules.step)} can't average {numbers.show(team.mark)}"
+fn explain(reason: Indivisible, rules: Rules, team_mark: Mark, fixed: [Mark?]) -> Text {
+  count = fixed.size.with_noun("mark", "marks")
+  problem = "{count} in steps of {numbers.show(rules.step)} can't average {numbers.show(team_mark)}"
   match reason {
     :total_is_off_step => "{problem}. Change the team's mark or the step"
     :limits_are_too_tight =>
       "{problem} within the limits. Change the team's mark, the step or the limits"
     :fixed_marks_do_not_fit => {
-      totals = numbers.show_range(rules, rules.fixed_totals(team.mark, team.fixed()))
-      "for the team to average {numbers.show(team.mark)}, its fixed marks must total {totals}"
+      totals = numbers.show_range(rules, rules.fixed_totals(team_mark, fixed))
+      "for the team to average {numbers.show(team_mark)}, its fixed marks must total {totals}"
     }
   }
 }
