@@ -46,6 +46,7 @@ pub fn read(section: Section, given: Settings, edit student_names: Names) -> Tea
 
   if other is some(mistake) { fail mistake }
 
+  // allow(slow-guard): It only looks at each form's size, once, which is far less than reading it.
   Team {
     name: section.team_name,
     mark,
