@@ -18,6 +18,12 @@ pub data Rules { step: Step, max_up: Mark, max_down: Mark, out_of: Mark, pass_ma
 // that keep the fixed marks.
 pub type Indivisible = total_is_off_step | limits_are_too_tight | fixed_marks_do_not_fit
 
+// What the pass mark means for a team. Here it's rounded up to the step.
+pub type Standing =
+  | unaffected                    // There's none, or the team's lower limit already reaches it.
+  | protected(pass_mark: Points)  // It's what stops ratings, in place of the lower limit.
+  | below(pass_mark: Points)      // The team's own mark doesn't reach it.
+
 // What a team has to share out, and each student's limits, counted in steps.
 pub data Budget { total: Int, limits: List<Limits> }
 
@@ -48,17 +54,12 @@ pub fn Rules.limits(self, team_mark: Mark) -> Limits {
   }
 }
 
-// The pass mark, rounded up to whole steps, if it's what stops ratings in this team. It's none if
-// the lower limit does, or if the team's own mark is below it.
-pub fn Rules.pass_steps(self, team_mark: Mark) -> Int? {
-  pass = (try @pass_mark).units.ceil_div(@step.units)
-  if @limits(team_mark).low < pass and pass * @step.units <= team_mark.units { pass } else { none }
-}
-
-// The pass mark, rounded up to whole steps, if the team's own mark is below it.
-pub fn Rules.missed_pass_steps(self, team_mark: Mark) -> Int? {
-  pass = (try @pass_mark).units.ceil_div(@step.units)
-  if team_mark.units < pass * @step.units { pass } else { none }
+pub fn Rules.standing(self, team_mark: Mark) -> Standing {
+  written = @pass_mark else return :unaffected
+  steps = written.units.ceil_div(@step.units)
+  pass = Points.units(steps * @step.units)
+  if team_mark < pass { return :below(pass) }
+  if @limits(team_mark).low < steps { :protected(pass) } else { :unaffected }
 }
 
 // How far ratings may move a student who isn't fixed.
@@ -69,7 +70,8 @@ pub fn Rules.rated_limits(self, team_mark: Mark) -> Limits {
   }
 
   limits = @limits(team_mark)
-  Limits { ..limits, low: @pass_steps(team_mark) else limits.low }
+  :protected(pass) = @standing(team_mark) else return limits
+  Limits { ..limits, low: pass.units / @step.units }
 }
 
 // True if the rules allow this mark, and it's the student's fixed mark or one that ratings may

@@ -53,8 +53,11 @@ fn team_text(team: TeamResult) -> Text {
   }
 
   var limits = "limits {show(team.lowest)} to {show(team.highest)}"
-  if team.pass_mark is some(mark) { limits.add(", pass mark {show(mark)}") }
-  if team.missed_pass_mark is some(mark) { limits.add(", below the pass mark {show(mark)}") }
+  match team.standing {
+    :unaffected => {}
+    :protected(pass) => limits.add(", pass mark {show(pass)}")
+    :below(pass) => limits.add(", below the pass mark {show(pass)}")
+  }
 
   var section = "Team {team.name}: {show(team.mark)} ({limits})\n"
   section.add(unicode.format_table(rows, [:left, :right, :right]))

@@ -4,7 +4,7 @@ import ./decisions { Moderation }
 import ./forms { Form }
 import ./grades { Grades }
 import ./influence
-import ./marks { Mark, Points, Rules, Step }
+import ./marks { Mark, Points, Rules, Standing, Step }
 import ./scores
 
 pub data TeamResult {
@@ -12,8 +12,7 @@ pub data TeamResult {
   mark: Points,
   lowest: Points,
   highest: Points,
-  pass_mark: Points?,         // as it's rounded, and only if it's what stops ratings in this team
-  missed_pass_mark: Points?,  // as it's rounded, and only if the team's mark is below it
+  standing: Standing,
   step: Step,
   students: List<StudentResult>,
 }
@@ -187,7 +186,7 @@ fn team_result(rules: Rules, course_grades: Grades, team: Team) -> TeamResult {
   limits = rules.limits(team.mark)
   lowest = rules.in_points(limits.low)
   highest = rules.in_points(limits.high)
-  pass_mark = rules.pass_steps(team.mark).map(steps => rules.in_points(steps))
+  standing = rules.standing(team.mark)
   has_lost_pass = lost_passes(rules, team.mark, fixed, divided)
 
   swings_by_rater = List.filled_by(divided.size, rater => {
@@ -199,7 +198,7 @@ fn team_result(rules: Rules, course_grades: Grades, team: Team) -> TeamResult {
     score: team_scores.rounded(student),
     mark: divided[student],
     grade: course_grades.band_of(divided[student])?.name,
-    notes: notes_of(team, team_scores, divided, student, lowest, highest, pass_mark)
+    notes: notes_of(team, team_scores, divided, student, lowest, highest, standing)
       + decision_notes(
         course_grades,
         team.moderation[student],
@@ -217,8 +216,7 @@ fn team_result(rules: Rules, course_grades: Grades, team: Team) -> TeamResult {
     mark: team.mark,
     lowest,
     highest,
-    pass_mark,
-    missed_pass_mark: rules.missed_pass_steps(team.mark).map(steps => rules.in_points(steps)),
+    standing,
     step: rules.step,
     students,
   }
@@ -289,14 +287,14 @@ fn notes_of(
   student: Size,
   lowest: Points,
   highest: Points,
-  pass_mark: Points?,
+  standing: Standing,
 ) -> List<Note> {
   claim not result.has(:would_pass_unrated)
 
   var notes = List<Note>()
   if divided[student] == highest { notes.push(:at_upper_limit) }
   if divided[student] == lowest { notes.push(:at_lower_limit) }
-  if divided[student] == pass_mark { notes.push(:at_pass_mark) }
+  if standing == :protected(divided[student]) { notes.push(:at_pass_mark) }
   if tie_winner(team_scores, team.moderation, divided, student) is some(winner) {
     notes.push(:lost_tie(team.students[winner]))
   }
