@@ -2,8 +2,9 @@
 import csv
 import unicode
 import ./marks { Points }
+import ./notes { Note }
 import ./numbers { show, show_on_step }
-import ./results { Note, StudentResult, TeamResult }
+import ./results { StudentResult, TeamResult }
 
 pub fn text(teams: [TeamResult]) -> Text {
   (teams.map(team => team_text(team)) + [summary(teams)]).join("\n")

@@ -5,6 +5,7 @@ import ./forms { Form }
 import ./grades { Grades }
 import ./influence
 import ./marks { Mark, Points, Rules, Standing, Step }
+import ./notes { Facts, Note }
 import ./scores
 
 pub data TeamResult {
@@ -30,22 +31,6 @@ pub fn StudentResult.is_confirmed(self) -> Bool { @notes.any(note => note is :co
 
 // Without this rater's form, the student would get this mark, which is a different grade.
 pub data Swing { rater: Text, mark: Points, grade: Text? }
-
-// What an instructor would need to know to explain a mark.
-pub type Note =
-  | at_upper_limit
-  | at_lower_limit
-  | at_pass_mark
-  | lost_tie(winner: Text)
-  | no_form
-  | gave_only_zeros
-  | left_blanks(count: Int)
-  | set_aside(reason: Text)
-  | fixed(reason: Text)
-  | confirmed(reason: Text)
-  | confirmation_lapsed(mark: Points)
-  | was(mark: Points, grade: Text?)  // with no decisions at all
-  | would_pass_unrated               // with no forms, and the same fixed marks
 
 // True if `found` has a swing for just those of the first `end` raters whose form decides this
 // student's grade, in order, and each has the rater's name and the mark and grade without them.
@@ -188,6 +173,17 @@ fn team_result(rules: Rules, course_grades: Grades, team: Team) -> TeamResult {
   highest = rules.in_points(limits.high)
   standing = rules.standing(team.mark)
   has_lost_pass = lost_passes(rules, team.mark, fixed, divided)
+  facts = Facts {
+    team,
+    grades: course_grades,
+    scores: team_scores,
+    lowest,
+    highest,
+    standing,
+    marks: divided,
+    unmoderated,
+    has_lost_pass,
+  }
 
   swings_by_rater = List.filled_by(divided.size, rater => {
     influence.swings(rules, course_grades, team.mark, counted, fixed, divided, rater)
@@ -198,14 +194,7 @@ fn team_result(rules: Rules, course_grades: Grades, team: Team) -> TeamResult {
     score: team_scores.rounded(student),
     mark: divided[student],
     grade: course_grades.band_of(divided[student])?.name,
-    notes: notes_of(team, team_scores, divided, student, lowest, highest, standing)
-      + decision_notes(
-        course_grades,
-        team.moderation[student],
-        divided[student],
-        unmoderated[student],
-      )
-      + if has_lost_pass[student] { [Note.would_pass_unrated] } else { [] },
+    notes: facts.notes_on(student),
     swings: swings_of(rules, course_grades, team, swings_by_rater, student),
   })
 
@@ -278,85 +267,4 @@ fn swings_of(
   }
 
   swings
-}
-
-fn notes_of(
-  team: Team,
-  team_scores: scores.Scores,
-  divided: [Points],
-  student: Size,
-  lowest: Points,
-  highest: Points,
-  standing: Standing,
-) -> List<Note> {
-  claim not result.has(:would_pass_unrated)
-
-  var notes = List<Note>()
-  if divided[student] == highest { notes.push(:at_upper_limit) }
-  if divided[student] == lowest { notes.push(:at_lower_limit) }
-  if standing == :protected(divided[student]) { notes.push(:at_pass_mark) }
-  if tie_winner(team_scores, team.moderation, divided, student) is some(winner) {
-    notes.push(:lost_tie(team.students[winner]))
-  }
-
-  if team.moderation[student].set_aside_for is some(reason) {
-    notes.push(:set_aside(reason))
-  } else if form_note(team.forms[student], student) is some(note) {
-    notes.push(note)
-  }
-
-  notes
-}
-
-fn decision_notes(
-  course_grades: Grades,
-  moderation: Moderation,
-  mark: Points,
-  unmoderated: Points,
-) -> List<Note> {
-  claim not result.has(:would_pass_unrated)
-
-  var notes = List<Note>()
-  match moderation.verdict {
-    some(:fixed(_, reason)) => notes.push(:fixed(reason))
-    some(:confirmed(checked, reason)) if checked == mark => notes.push(:confirmed(reason))
-    some(:confirmed(checked, _)) => notes.push(:confirmation_lapsed(checked))
-    none => {}
-  }
-
-  if mark != unmoderated {
-    notes.push(:was(unmoderated, course_grades.band_of(unmoderated)?.name))
-  }
-
-  notes
-}
-
-// Finds a teammate who has exactly this student's score, but got a step that they didn't. A
-// fixed mark neither wins a tie nor loses one.
-fn tie_winner(
-  team_scores: scores.Scores,
-  moderation: [Moderation],
-  divided: [Points],
-  student: Size,
-) -> Size? {
-  if moderation[student].fixed_mark() is not none { return none }
-  for other, mark in divided {
-    if moderation[other].fixed_mark() is not none { continue }
-    if mark > divided[student] and team_scores.are_equal(other, student) { return other }
-  }
-
-  none
-}
-
-fn form_note(form: Form, rater: Size) -> Note? {
-  var ratings = copy form
-  _ = ratings.remove(rater)
-  blanks = ratings.count(rating => rating is none)
-  if ratings.is_empty() { return none }
-  if blanks == ratings.size { return :no_form }
-  if not ratings.any(rating => rating is some(given) and not given.is_zero()) {
-    return :gave_only_zeros
-  }
-
-  if blanks > 0 { :left_blanks(blanks) } else { none }
 }
