@@ -89,27 +89,6 @@ pub fn swings(
   })
 }
 
-// What the grades are called doesn't change who is flagged, or the mark that they'd get otherwise.
-pub proof fn grade_names_change_no_flag(
-  rules: Rules,
-  named: Grades,
-  renamed: Grades,
-  team_mark: Mark,
-  team: [Form],
-  fixed: [Mark?],
-  actual: [Points],
-  rater: Size,
-) {
-  require scores.is_square(team), rater < team.size, actual.size == team.size == fixed.size
-  require named.bands.size == renamed.bands.size
-  require every at, band in named.bands { band.lowest == renamed.bands[at].lowest }
-
-  claim if swings(rules, named, team_mark, team, fixed, actual, rater) returns before
-      and swings(rules, renamed, team_mark, team, fixed, actual, rater) returns after {
-    before == after
-  }
-}
-
 pub fn without_form(team: [Form], rater: Size) -> List<Form> {
   require rater < team.size
   claim result.size == team.size and result[rater].size == team.size

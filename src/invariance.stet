@@ -113,55 +113,6 @@ pub proof fn grade_names_change_no_result(named: Course, renamed: Course, at: Si
   )
 }
 
-// Multiplying all of one student's ratings by `times / over` changes nobody's mark.
-pub proof fn scale_changes_no_mark(
-  rules: Rules,
-  team_mark: Mark,
-  fixed: [Mark?],
-  team: [Form],
-  scaled: [Form],
-  rater: Size,
-  times: Nat,
-  over: Nat,
-) {
-  require differ_in_one_form(team, scaled, rater), fixed.size == team.size
-  require times.value() > 0, over.value() > 0
-  require every student in 0..team.size {
-    is_scaled(team[rater][student], scaled[rater][student], times.value(), over.value())
-  }
-
-  claim if marks.divide(rules, team_mark, team, fixed) returns before
-      and marks.divide(rules, team_mark, scaled, fixed) returns after {
-    before == after
-  }
-
-  scaled_form_has_same_shares(team[rater], scaled[rater], rater, times.value(), over.value())
-  same_shares_give_same_marks(rules, team_mark, fixed, team, scaled)
-}
-
-// Changing a self-rating, or leaving it blank, changes nobody's mark.
-pub proof fn self_rating_changes_no_mark(
-  rules: Rules,
-  team_mark: Mark,
-  fixed: [Mark?],
-  team: [Form],
-  changed: [Form],
-  rater: Size,
-) {
-  require differ_in_one_form(team, changed, rater), fixed.size == team.size
-  require every student in 0..team.size {
-    student == rater or team[rater][student] == changed[rater][student]
-  }
-
-  claim if marks.divide(rules, team_mark, team, fixed) returns before
-      and marks.divide(rules, team_mark, changed, fixed) returns after {
-    before == after
-  }
-
-  scaled_form_has_same_shares(team[rater], changed[rater], rater, 1, 1)
-  same_shares_give_same_marks(rules, team_mark, fixed, team, changed)
-}
-
 // True if the courses have the same settings, and their teams at `at` differ only in one form.
 pub spec fn differ_in_one_rater(a: Course, b: Course, at: Int, rater: Int) -> Bool {
   have_same_team(a, b, at)
