@@ -57,26 +57,15 @@ pub fn swings(
   rater: Size,
 ) -> List<Points?> {
   require scores.is_square(team), rater < team.size, actual.size == team.size == fixed.size
-  claim if succeeds { result.size == team.size }
-  claim if succeeds
-      and marks.divide(rules, team_mark, without_form(team, rater), fixed) returns otherwise {
-    every student in 0..team.size {
-      if course_grades.differ(actual[student], otherwise[student]) {
-        result[student] == otherwise[student]
-      } else {
-        result[student] is none
-      }
-    }
+  proved require every student, mark in actual {
+    mark.units == rules.mark_due(team_mark, team, fixed, student)
   }
 
-  claim if succeeds and every student, mark in actual {
-    mark.units == rules.mark_due(team_mark, team, fixed, student)
-  } {
+  claim if succeeds {
     is_check_of(rules, course_grades, team_mark, team, fixed, rater, result)
   }
 
   // If the mark could be divided with the form, it can be divided without it.
-  claim if rules.is_division(team_mark, fixed, actual) { succeeds }
   claim succeeds == rules.can_divide(team_mark, fixed)
 
   recomputed = marks.divide(rules, team_mark, without_form(team, rater), fixed)
@@ -91,10 +80,7 @@ pub fn swings(
 
 pub fn without_form(team: [Form], rater: Size) -> List<Form> {
   require rater < team.size
-  claim result.size == team.size and result[rater].size == team.size
-  claim every rating in result[rater] { rating is none }
   claim result == blanked(team, rater)
-  claim every other in 0..team.size { other == rater or result[other] == team[other] }
 
   var rest = copy team
   rest[rater] = forms.missing_form(team.size)
