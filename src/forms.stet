@@ -20,16 +20,16 @@ pub spec fn points(rating: Nat?) -> Int {
 }
 
 // The form with the rater's self-rating blanked out.
-pub spec fn counted(form: [Nat?], rater: Int) -> [Nat?] {
+pub spec fn without_self_rating(form: [Nat?], rater: Int) -> [Nat?] {
   if 0 <= rater < form.size { form.with_item_at(rater, none) } else { form }
 }
 
 pub spec fn points_given(form: [Nat?], rater: Int) -> Int {
-  counted(form, rater).sum(rating => points(rating))
+  without_self_rating(form, rater).sum(rating => points(rating))
 }
 
 pub spec fn ratings_given(form: [Nat?], rater: Int) -> Int {
-  counted(form, rater).count(rating => rating is not none)
+  without_self_rating(form, rater).count(rating => rating is not none)
 }
 
 // A student's share of a rater's point is `part / whole`. A blank counts as the average of the
@@ -89,7 +89,7 @@ pub proof fn shares_add_up_to_one(form: [Nat?], rater: Int) {
 proof fn first_parts_add_up(form: [Nat?], rater: Int, end: Int) {
   require form.size > 1, 0 <= rater < form.size, 0 <= end <= form.size
 
-  spec first = counted(form, rater)[..end]
+  spec first = without_self_rating(form, rater)[..end]
   spec teammates = if rater < end { end - 1 } else { end }
   spec blanks = teammates - first.count(rating => rating is not none)
   claim range_list(0, end).sum(student => part(form, rater, student))

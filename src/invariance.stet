@@ -3,7 +3,7 @@
 import big { Nat, power }
 import ./allocation { Limits }
 import ./course { Course, Team }
-import ./forms { Form, counted, part, points, points_given, ratings_given, whole }
+import ./forms { Form, without_self_rating, part, points, points_given, ratings_given, whole }
 import ./grades { Grades }
 import ./influence { blanked, decides }
 import ./marks { Mark, Rules }
@@ -238,7 +238,7 @@ proof fn scaled_form_has_same_shares(a: [Nat?], b: [Nat?], rater: Int, times: In
 
   claim has_same_shares(a, b, rater)
 
-  scaled_totals(counted(a, rater), counted(b, rater), times, over)
+  scaled_totals(without_self_rating(a, rater), without_self_rating(b, rater), times, over)
   prove points_given(a, rater) * times == points_given(b, rater) * over
   prove ratings_given(a, rater) == ratings_given(b, rater)
   prove (points_given(a, rater) == 0) == (points_given(b, rater) == 0)
