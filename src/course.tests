@@ -1,7 +1,7 @@
 import random
 import unicode
 import ./grades { Band }
-import ./helpers { forms_of }
+import ./helpers { forms_of, pick }
 import ./numbers
 import ./reading/lines { Mistake, with_plain_spaces }
 
@@ -122,7 +122,7 @@ test "a byte-order mark at either end of any line changes nothing" {
 
 fn any_space(edit rng: random.Rng) -> Char {
   codes = List.filled_by(11, at => 0x2000 + at) + [0x20, 0xa0, 0x1680, 0x202f, 0x205f, 0x3000]
-  Char.of(u32(codes[rng.below(codes.size)])) else panic("it's a character")
+  Char.of(u32(pick(edit rng, codes))) else panic("it's a character")
 }
 
 // Replaces each space with one or two of any of Unicode's spaces.
@@ -212,7 +212,7 @@ const comment_pieces: List<Text> = [" ", "\t", "#", ":", ": 5", ",", ";", " 1 -"
 fn draw_comment(edit rng: random.Rng) -> Text {
   gap = if rng.below(4) == 0 { '\t' } else { any_space(edit rng) }
   var comment = "{gap}#"
-  for _ in 0..rng.below(5) { comment.add(comment_pieces[rng.below(comment_pieces.size)]) }
+  for _ in 0..rng.below(5) { comment.add(pick(edit rng, comment_pieces)) }
   comment
 }
 
@@ -221,13 +221,11 @@ test "a comment on a line that has a colon changes nothing that's read or refuse
   endings: List<Str> = ["", "", " ", "\u{a0}", "\u{feff}", "\r", "\u{c}"]
   for _ in 0..20 {
     var lines = copy every_kind_of_line
-    for _ in 0..rng.below(3) {
-      lines[rng.below(lines.size)] = odd_lines[rng.below(odd_lines.size)]
-    }
+    for _ in 0..rng.below(3) { lines[rng.below(lines.size)] = pick(edit rng, odd_lines) }
 
     var commented = copy lines
     for at in 0..lines.size {
-      ending = endings[rng.below(endings.size)]
+      ending = pick(edit rng, endings)
       lines[at].add(ending)
       commented[at].add(ending)
       if lines[at].has(':') and rng.below(2) == 0 { commented[at].add(draw_comment(edit rng)) }
@@ -302,7 +300,7 @@ fn draw_grades(edit rng: random.Rng) -> List<Text> {
   rng.shuffle(edit names)
   endings: List<Str> = ["", "", ".", ".0000"]
   items = List.filled_by(2 + rng.below(4), at => {
-    respaced("{names[at]} {10 * at}{endings[rng.below(endings.size)]}", edit rng)
+    respaced("{names[at]} {10 * at}{pick(edit rng, endings)}", edit rng)
   })
 
   if rng.below(2) == 0 { items } else { items.reversed() }
@@ -322,7 +320,7 @@ test "grades are accepted with all their commas, and refused without any one" (s
   for lost in 1..1 << (items.size - 1) {
     var line = "grades: {items[0]}"
     for at, item in items[1..] {
-      gap = if (lost >> at) & 1 == 1 { slips[rng.below(slips.size)] } else { ", " }
+      gap = if (lost >> at) & 1 == 1 { pick(edit rng, slips) } else { ", " }
       line.add("{respaced(gap, edit rng)}{item}")
     }
 
@@ -513,11 +511,11 @@ test "a decision is accepted only if the one action that's written is carried ou
   for _ in 0..20 {
     parts = List.filled_by(1 + rng.below(4), _ => {
       choices = if rng.below(4) == 0 { actions } else { remarks }
-      choices[rng.below(choices.size)]
+      pick(edit rng, choices)
     })
 
-    var line = "moderate Cy: {actions[rng.below(actions.size)]}, {parts[0]}"
-    for part in parts[1..] { line.add("{commas[rng.below(commas.size)]}{part}") }
+    var line = "moderate Cy: {pick(edit rng, actions)}, {parts[0]}"
+    for part in parts[1..] { line.add("{pick(edit rng, commas)}{part}") }
     line = respaced(line, edit rng)
     expected = if parts.any(part => actions.has(part)) {
       "7: put each action on its own line"

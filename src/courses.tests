@@ -2,6 +2,7 @@
 // Like the model, this calls none of the program's code.
 import decimal
 import random
+import ./helpers { pick }
 import ./model { Policy }
 
 // Each rater's numbers are written multiplied by one of these, which the model knows nothing of.
@@ -134,8 +135,6 @@ fn DrawnCourse.line_of(self, start: Str) -> Int {
   1 + (@file().lines().find_where(line => line.starts_with(start)) else panic("it was written"))
 }
 
-fn pick(edit rng: random.Rng, numbers: [Int]) -> Int { numbers[rng.below(numbers.size)] }
-
 pub fn draw(edit rng: random.Rng) -> DrawnCourse {
   tick = pick(edit rng, [1, 100, 500, 1250, 2500, 10_000, 100_000])
 
@@ -216,12 +215,12 @@ fn draw_student(edit rng: random.Rng, name: Str, team_size: Size) -> DrawnStuden
   }
 
   // Some give only zeros, and some give so few different ratings that ties are common.
-  (least, most) = [(0, 0), (0, 4), (0, 4), (3, 4), (3, 4), (4, 4)][rng.below(6)]
+  (least, most) = pick(edit rng, [(0, 0), (0, 4), (0, 4), (3, 4), (3, 4), (4, 4)])
   form = List<Int?>.filled_by(team_size, _ => {
     if rng.below(6) == 0 { none } else { least + rng.below(1 + most - least) }
   })
 
-  DrawnStudent { name, form, row: Scale.all[rng.below(Scale.all.size)].row(form) }
+  DrawnStudent { name, form, row: pick(edit rng, Scale.all).row(form) }
 }
 
 // One boundary is at any pass mark. The others are near the teams' marks, where ratings can carry a
@@ -231,7 +230,7 @@ fn draw_bands(edit rng: random.Rng, policy: Policy, teams: [DrawnTeam]) -> List<
   var boundaries: List<Int> = [0]
   if policy.pass is some(pass) { _ = boundaries.push_unique(pass) }
   for _ in 0..rng.below(7) {
-    near = teams[rng.below(teams.size)].mark + rng.below(4 * policy.step) - 2 * policy.step
+    near = pick(edit rng, teams).mark + rng.below(4 * policy.step) - 2 * policy.step
     if 0 <= near <= policy.out_of { _ = boundaries.push_unique(near) }
   }
 

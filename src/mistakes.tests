@@ -3,6 +3,7 @@
 import random
 import ./course
 import ./courses
+import ./helpers { pick }
 import ./model { Policy }
 import ./reading/lines { Mistake }
 import ./results
@@ -297,13 +298,11 @@ fn Draft.write_members(edit self, paragraphs: [Paragraph], policy: Policy, team_
   }
 }
 
-fn one_of<T: Copy>(edit rng: random.Rng, items: [T]) -> T { items[rng.below(items.size)] }
-
 fn draw_decisions(edit rng: random.Rng) -> List<DecisionLine> {
   var decisions = List<DecisionLine>()
   while rng.below(5) == 0 {
     decisions.push(
-      one_of(edit rng, if rng.below(3) == 0 { DecisionLine.all } else { DecisionLine.all[..5] })
+      pick(edit rng, if rng.below(3) == 0 { DecisionLine.all } else { DecisionLine.all[..5] })
     )
   }
 
@@ -315,23 +314,23 @@ fn draw(edit rng: random.Rng) -> Draft {
   var settings: List<SettingLine> = [:up, :down]
   if rng.below(20) == 0 { settings.remove(rng.below(2)) }
   if rng.below(3) == 0 {
-    settings.push(one_of(edit rng, [SettingLine.half_step, :high_grades, :pass, :high_pass]))
+    settings.push(pick(edit rng, [SettingLine.half_step, :high_grades, :pass, :high_pass]))
   }
 
   if rng.below(8) == 0 {
-    settings += [:pass, one_of(edit rng, [SettingLine.grades, :pass_grades])]
+    settings += [:pass, pick(edit rng, [SettingLine.grades, :pass_grades])]
   }
 
-  while rng.below(5) < 2 { settings.push(one_of(edit rng, SettingLine.all)) }
+  while rng.below(5) < 2 { settings.push(pick(edit rng, SettingLine.all)) }
   rng.shuffle(edit settings)
 
   var draft = Draft {}
   draft.write_settings(settings)
   for _ in 0..1 + rng.below(3) {
-    heading = one_of(edit rng, if rng.below(3) == 0 { Heading.all } else { Heading.all[..3] })
+    heading = pick(edit rng, if rng.below(3) == 0 { Heading.all } else { Heading.all[..3] })
     var paragraphs = List<Paragraph>()
     for _ in 0..(if rng.below(20) == 0 { 0 } else { 1 + rng.below(4) }) {
-      member = if rng.below(3) == 0 { one_of(edit rng, Member.all) } else { :sound }
+      member = if rng.below(3) == 0 { pick(edit rng, Member.all) } else { :sound }
       paragraphs.push(Paragraph { member, decisions: draw_decisions(edit rng) })
     }
 
@@ -420,11 +419,11 @@ fn expect_only_moved_setting_to_be_blamed(edit rng: random.Rng, is_hidden: Bool)
 fn hidden(edit rng: random.Rng, setting: Str) -> Text {
   if rng.below(2) == 0 {
     before: List<Str> = ["# note", "Di: - # ill", "moderate Di: set aside, late", "team X: 0"]
-    return "{one_of(edit rng, before)}\r{setting}"
+    return "{pick(edit rng, before)}\r{setting}"
   }
 
-  at = one_of(edit rng, [0, rng.below(setting.size), setting.size])
-  "{setting[..at]}{one_of(edit rng, ['\u{200e}', '\u{202e}', '\u{1b}'])}{setting[at..]}"
+  at = pick(edit rng, [0, rng.below(setting.size), setting.size])
+  "{setting[..at]}{pick(edit rng, ['\u{200e}', '\u{202e}', '\u{1b}'])}{setting[at..]}"
 }
 
 test "wherever a setting is moved among the teams, only its place is blamed" (seed: u64) {

@@ -1,6 +1,7 @@
 // These tests go from a course file's text to the results, and compare them with the model.
 import random
 import ./courses { DrawnCourse, DrawnStudent, DrawnTeam, Scale }
+import ./helpers { pick }
 import ./model { Sample }
 import ./reading/lines { Mistake }
 
@@ -63,7 +64,7 @@ test "marks and flags match the model for teams with ordinary marks and limits" 
   var rng = random.new(2)
   for _ in 0..300 {
     var scales = [Scale.plain; 6]
-    for edit scale in scales { scale = Scale.all[rng.below(Scale.all.size)] }
+    for edit scale in scales { scale = pick(edit rng, Scale.all) }
     expect_to_match_model(model.ordinary_sample(edit rng), scales)
   }
 }
