@@ -1,16 +1,11 @@
 import random
 import unicode
 import ./grades { Band }
-import ./helpers { forms_of, pick }
+import ./helpers { forms_of, mistake_in, pick }
 import ./numbers
 import ./reading/lines { Mistake, with_plain_spaces }
 
 const limits = "max up: 10\nmax down: 15\n"
-
-fn mistake_in(text: Str) -> Text {
-  _ = read(text) catch mistake { return "{mistake.line}: {mistake.message}" }
-  "no mistake"
-}
 
 test "reads settings, teams and forms" {
   found = read("""

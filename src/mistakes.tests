@@ -3,7 +3,7 @@
 import random
 import ./course
 import ./courses
-import ./helpers { pick }
+import ./helpers { mistake_in, pick }
 import ./model { Policy }
 import ./reading/lines { Mistake }
 import ./results
@@ -39,6 +39,9 @@ table SettingLine | text: Str                 | sets: Str   | complaint: Str {
 
 // Everything that's a twin has the same name, so all but the first are repeats.
 type Heading = sound | twin | half_mark | high_mark | bad_mark | nameless
+
+// These are drawn most often, since they're mistakes only in some files.
+const common_headings: List<Heading> = [:sound, :twin, :half_mark]
 
 type Member =
   | sound
@@ -76,6 +79,15 @@ table DecisionLine | text: Str              | fixes: Int? | complaint: Str {
   confirm_and_more | ": confirm 1, mark 60" | none        | second_action
   low_and_more     | ": mark 53, set aside" | 106         | second_action
 }
+
+// These are drawn most often, since they're mistakes only in some teams.
+const common_decisions: List<DecisionLine> = [
+  :set_aside,
+  :confirm,
+  :usual_mark,
+  :low_mark,
+  :half_mark,
+]
 
 // A line of a team, and the decisions that follow it.
 type Paragraph { member: Member, decisions: List<DecisionLine> = [] }
@@ -301,9 +313,8 @@ fn Draft.write_members(edit self, paragraphs: [Paragraph], policy: Policy, team_
 fn draw_decisions(edit rng: random.Rng) -> List<DecisionLine> {
   var decisions = List<DecisionLine>()
   while rng.below(5) == 0 {
-    decisions.push(
-      pick(edit rng, if rng.below(3) == 0 { DecisionLine.all } else { DecisionLine.all[..5] })
-    )
+    choices: [DecisionLine] = if rng.below(3) == 0 { DecisionLine.all } else { common_decisions }
+    decisions.push(pick(edit rng, choices))
   }
 
   decisions
@@ -327,7 +338,8 @@ fn draw(edit rng: random.Rng) -> Draft {
   var draft = Draft {}
   draft.write_settings(settings)
   for _ in 0..1 + rng.below(3) {
-    heading = pick(edit rng, if rng.below(3) == 0 { Heading.all } else { Heading.all[..3] })
+    choices: [Heading] = if rng.below(3) == 0 { Heading.all } else { common_headings }
+    heading = pick(edit rng, choices)
     var paragraphs = List<Paragraph>()
     for _ in 0..(if rng.below(20) == 0 { 0 } else { 1 + rng.below(4) }) {
       member = if rng.below(3) == 0 { pick(edit rng, Member.all) } else { :sound }
@@ -405,9 +417,9 @@ fn expect_only_moved_setting_to_be_blamed(edit rng: random.Rng, is_hidden: Bool)
       setting = moved.remove(from)
       moved.insert(to, if is_hidden { hidden(edit rng, setting) } else { setting })
       expected = if lines[from].starts_with("max ") {
-        Mistake { line: heading, message: "set both 'max up' and 'max down' before the first team" }
+        "{heading}: set both 'max up' and 'max down' before the first team"
       } else {
-        Mistake { line: to + 1, message: complaint }
+        "{to + 1}: {complaint}"
       }
 
       expect (moved, mistake_in(moved.join("\n"))) == (moved, expected)
@@ -434,9 +446,4 @@ test "wherever a setting is moved among the teams, only its place is blamed" (se
 test "however a control character hides a moved setting, only that line is blamed" (seed: u64) {
   var rng = random.new(seed)
   expect_only_moved_setting_to_be_blamed(edit rng, is_hidden: true)
-}
-
-fn mistake_in(text: Str) -> Mistake? {
-  _ = course.read(text) catch mistake { return mistake }
-  none
 }
