@@ -24,7 +24,14 @@ pub fn Scale.row(self, form: [Int?]) -> Text {
 }
 
 // Marks are counted in ticks, each of which is `tick` ten-thousandths of a point.
-pub data DrawnCourse { tick: Int, policy: Policy, bands: List<DrawnBand>, teams: List<DrawnTeam> }
+pub data DrawnCourse {
+  tick: Int,
+  policy: Policy,
+  is_top_mark_written: Bool = true,
+  bands: List<DrawnBand>,
+  teams: List<DrawnTeam>,
+}
+
 pub data DrawnBand { name: Text, lowest: Int }
 pub data DrawnTeam { name: Text, mark: Int, students: List<DrawnStudent> }
 
@@ -90,9 +97,9 @@ pub fn DrawnCourse.file(self) -> Text {
     "step: {@shown(@policy.step)}",
     "max up: {@shown(@policy.up)}",
     "max down: {@shown(@policy.down)}",
-    "out of: {@shown(@policy.out_of)}",
   ]
 
+  if @is_top_mark_written { lines.push("out of: {@shown(@policy.out_of)}") }
   if @policy.pass is some(mark) { lines.push("pass mark: {@shown(mark)}") }
 
   bands = @bands.map(band => "{band.name} {@shown(band.lowest)}")

@@ -1,7 +1,9 @@
 import random
+import ./courses { DrawnCourse }
 import ./forms { nat }
 import ./helpers { forms_of }
-import ./model { Sample }
+import ./model
+import ./samples { Sample }
 
 const usual = Rules { step: 1, max_up: 10, max_down: 15, out_of: 100 }
 const lopsided: List<Text> = ["- 1 0", "1 - 0", "9 1 -"]
@@ -95,53 +97,52 @@ test "a fixed mark may be below the pass mark, but can't take a teammate below i
   expect divided_with(passing, 52, lopsided, [none, 44, 62]) == "50 44 62"
 }
 
-fn expect_to_match_model(sample: Sample, fixed: [Int?]) {
-  expected = model.marks_with(sample.team(), fixed, sample.mark, sample.policy())
+fn DrawnCourse.points(self, ticks: Int) -> Points { Points.units(ticks * @tick) }
+
+// No file is read, so a fixed mark may be one that a file would be refused for.
+fn expect_to_match_model(drawn: DrawnCourse) {
+  team = drawn.teams[0]
+  policy = drawn.policy
+  expected = model.marks_with(team.forms(), team.fixed(), team.mark, policy)
   rules = Rules {
-    step: Points(sample.step),
-    max_up: Points(sample.up),
-    max_down: Points(sample.down),
-    out_of: 100,
-    pass_mark: sample.pass.map(mark => Mark(mark)),
+    step: drawn.points(policy.step),
+    max_up: drawn.points(policy.up),
+    max_down: drawn.points(policy.down),
+    out_of: drawn.points(policy.out_of),
+    pass_mark: policy.pass.map(mark => Mark(drawn.points(mark))),
   }
 
-  team = sample.team().map(form => form.map(rating => rating.map(given => nat(given))))
   found = divide(
     rules,
-    Points(sample.mark),
-    team,
-    fixed.map(place => place.map(mark => Mark(mark))),
+    drawn.points(team.mark),
+    team.forms().map(form => form.map(rating => rating.map(given => nat(given)))),
+    team.fixed().map(place => place.map(mark => Mark(drawn.points(mark)))),
   ) catch _ {
     expect expected == none
     return
   }
 
-  expect expected?.map(mark => Points(mark)) == found
+  expect expected?.map(mark => drawn.points(mark)) == found
 }
 
-fn none_fixed(sample: Sample) -> List<Int?> { List<Int?>.filled(sample.size, none) }
+test "marks match the model" (sample: Sample) { expect_to_match_model(sample.course()) }
 
-test "marks match the model" (sample: Sample) { expect_to_match_model(sample, none_fixed(sample)) }
-
-// Generated values lean toward the ends of their ranges, where there's little to divide.
 test "marks match the model for teams with ordinary marks and limits" {
   var rng = random.new(1)
-  for _ in 0..2000 {
-    sample = model.ordinary_sample(edit rng)
-    expect_to_match_model(sample, none_fixed(sample))
-  }
+  for _ in 0..2000 { expect_to_match_model(samples.ordinary(edit rng).course()) }
 }
 
 test "marks match the model when some are fixed, whether or not those fit" (seed: u64) {
   var rng = random.new(seed)
   for _ in 0..20 {
-    sample = model.ordinary_sample(edit rng)
-    fixed = List<Int?>.filled_by(sample.size, _ => {
-      if rng.below(3) > 0 { return none }
-      sample.mark - sample.down - 1 + rng.below(sample.down + sample.up + 3)
-    })
+    sample = samples.ordinary(edit rng)
+    var drawn = sample.course()
+    for edit student in drawn.teams[0].students {
+      if rng.below(3) > 0 { continue }
+      student.fixed = sample.mark - sample.down - 1 + rng.below(sample.down + sample.up + 3)
+    }
 
-    expect_to_match_model(sample, fixed)
+    expect_to_match_model(drawn)
   }
 }
 

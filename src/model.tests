@@ -1,6 +1,5 @@
 // A slow, plain model of the method, which calls none of the program's code. It works in points and
 // exact fractions, solves for the shift directly, and then rounds by largest remainder.
-import random
 
 // The denominator is positive, and the fraction is in its lowest terms.
 pub data Fraction { top: Int, bottom: Int }
@@ -134,52 +133,4 @@ fn shared_out(targets: [Fraction], total: Int, low: Int, high: Int, step: Int) -
   queue.sort_with((a, b) => remainders[b].is_below(remainders[a]))
   for student in queue[..(total - marks.sum()) / step] { marks[student] += step }
   marks
-}
-
-// Few ratings, so that ties are common.
-pub type Rating = Int where 0 <= it <= 4
-pub type TeamSize = Int where 1 <= it <= 6
-pub type Percent = Int where 0 <= it <= 100
-pub type WholeStep = Int where 1 <= it <= 5
-
-// A generated team, with the rules that it's marked by.
-pub data Sample {
-  size: TeamSize,
-  ratings: [[Rating?; 6]; 6],
-  mark: Percent,
-  step: WholeStep,
-  up: Percent,
-  down: Percent,
-  pass: Percent? = none,
-}
-
-pub fn Sample.team(self) -> List<List<Int?>> {
-  List.filled_by(@size, rater => {
-    List.filled_by(@size, student => @ratings[rater][student].map(rating => Int(rating)))
-  })
-}
-
-pub fn Sample.policy(self) -> Policy {
-  Policy { step: @step, up: @up, down: @down, out_of: 100, pass: @pass.map(mark => Int(mark)) }
-}
-
-pub fn Sample.marks(self) -> List<Int>? { marks_of(@team(), @mark, @policy()) }
-
-pub fn ordinary_sample(edit rng: random.Rng) -> Sample {
-  var ratings: [[Rating?; 6]; 6] = [[none; 6]; 6]
-  for edit form in ratings {
-    for edit rating in form { rating = Rating.of(rng.below(6)) }  // One in six is blank.
-  }
-
-  var sample = Sample {
-    size: 3 + rng.below(4),
-    ratings,
-    mark: 30 + rng.below(70),
-    step: 1 + rng.below(2),
-    up: rng.below(30),
-    down: rng.below(30),
-  }
-
-  if rng.below(2) == 0 { sample.pass = Percent.of(sample.mark + 2 - rng.below(20)) }
-  sample
 }

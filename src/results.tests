@@ -2,72 +2,8 @@
 import random
 import ./courses { DrawnCourse, DrawnStudent, DrawnTeam, Scale }
 import ./helpers { pick }
-import ./model { Sample }
-import ./reading/lines { Mistake }
-
-fn file_of(sample: Sample, scales: [Scale; 6]) -> Text {
-  var text = "step: {sample.step}\nmax up: {sample.up}\nmax down: {sample.down}\n"
-  text.add(if sample.pass is some(mark) { "pass mark: {mark}\n" } else { "\n" })
-  bands = boundaries(sample).map(lowest => "G{lowest} {lowest}")
-  text.add("grades: {bands.join(", ")}\nteam T: {sample.mark}\n")
-  for rater, form in sample.team() { text.add("s{rater}: {scales[rater].row(form)}\n") }
-  text
-}
-
-fn boundaries(sample: Sample) -> List<Int> {
-  var starts: List<Int> = [0, 55, 70]
-  if sample.pass is some(mark) { _ = starts.push_unique(mark) }
-  starts.sorted()
-}
-
-fn grade(sample: Sample, mark: Int) -> Text {
-  "G{boundaries(sample).last_where(lowest => lowest <= mark) else panic("one starts at 0")}"
-}
-
-fn expect_to_match_model(sample: Sample, scales: [Scale; 6]) {
-  text = file_of(sample, scales)
-  expected = sample.marks() else {
-    expect course.read(text) fails Mistake { line: 6, .. }
-    return
-  }
-
-  students = of(course.read(text))[0].students
-  expect students.map(student => student.mark) == expected.map(mark => Points(mark))
-  for student, mark in expected {
-    var swings = List<Swing>()
-    for rater in 0..sample.size {
-      var without = sample
-      without.ratings[rater] = [none; 6]
-      otherwise =
-        (without.marks() else panic("ratings don't decide whether there are marks"))[student]
-      if grade(sample, otherwise) == grade(sample, mark) { continue }
-      swings.push(Swing {
-        rater: "s{rater}",
-        mark: Points(otherwise),
-        grade: grade(sample, otherwise),
-      })
-    }
-
-    expect students[student].grade == grade(sample, mark)
-    expect students[student].swings == swings
-  }
-}
-
-test "marks and flags match the model, whatever scale each rater uses" (
-  sample: Sample,
-  scales: [Scale; 6],
-) {
-  expect_to_match_model(sample, scales)
-}
-
-test "marks and flags match the model for teams with ordinary marks and limits" {
-  var rng = random.new(2)
-  for _ in 0..300 {
-    var scales = [Scale.plain; 6]
-    for edit scale in scales { scale = pick(edit rng, Scale.all) }
-    expect_to_match_model(model.ordinary_sample(edit rng), scales)
-  }
-}
+import ./model
+import ./samples { Sample }
 
 fn expect_course_to_match_model(drawn: DrawnCourse) {
   if drawn.refusal() is some((line, complaint)) {
@@ -95,6 +31,22 @@ fn expect_course_to_match_model(drawn: DrawnCourse) {
         grade: drawn.grade(mark),
       })
     }
+  }
+}
+
+test "marks and flags match the model, whatever scale each rater uses" (
+  sample: Sample,
+  scales: [Scale; 6],
+) {
+  expect_course_to_match_model(sample.course(scales))
+}
+
+test "marks and flags match the model for teams with ordinary marks and limits" {
+  var rng = random.new(2)
+  for _ in 0..300 {
+    var scales = [Scale.plain; 6]
+    for edit scale in scales { scale = pick(edit rng, Scale.all) }
+    expect_course_to_match_model(samples.ordinary(edit rng).course(scales))
   }
 }
 
