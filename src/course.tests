@@ -1,11 +1,10 @@
 import random
 import unicode
 import ./grades { Band }
-import ./helpers { forms_of, mistake_in, pick }
+import ./helpers { any_space, forms_of, mistake_in, pick, respaced }
 import ./numbers
 import ./reading/lines { Mistake, with_plain_spaces }
-
-const limits = "max up: 10\nmax down: 15\n"
+import ./snippets { every_kind_of_line, limits, low_rated_cy, pair, red, red_forms }
 
 test "reads settings, teams and forms" {
   found = read("""
@@ -93,46 +92,11 @@ test "a line that ends in a lone CR doesn't swallow the lines after it" {
   expect mistake_in("{limits}{team}\rteam B: 70\rBob: -\r") == "4: {complaint}"
 }
 
-const every_kind_of_line: List<Text> = [
-  "# a note",
-  "max up: 10",
-  "max down: 15",
-  "pass mark: 60",
-  "grades: Upper second 60, F 0",
-  "team Red: 60",
-  "Ann Lee: - 1",
-  "moderate Ann Lee: set aside, sent at 14:20",
-  "# a note",
-  "grades: Bob: missing",
-  "team Deep Blue: 70",
-  "Cy: -",
-]
-
 test "a byte-order mark at either end of any line changes nothing" {
   index = each(0..every_kind_of_line.size)
   var lines = copy every_kind_of_line
   lines[index].insert(each(0, every_kind_of_line[index].size), "\u{feff}")
   expect read(lines.join("\n")) == read(every_kind_of_line.join("\n"))
-}
-
-fn any_space(edit rng: random.Rng) -> Char {
-  codes = List.filled_by(11, at => 0x2000 + at) + [0x20, 0xa0, 0x1680, 0x202f, 0x205f, 0x3000]
-  Char.of(u32(pick(edit rng, codes))) else panic("it's a character")
-}
-
-// Replaces each space with one or two of any of Unicode's spaces.
-fn respaced(text: Str, edit rng: random.Rng) -> Text {
-  var changed = ""
-  for char in text.chars {
-    if char != ' ' {
-      changed.push_char(char)
-      continue
-    }
-
-    for _ in 0..=rng.below(2) { changed.push_char(any_space(edit rng)) }
-  }
-
-  changed
 }
 
 test "the kind of space between words changes nothing that's read" (seed: u64) {
@@ -342,7 +306,7 @@ test "grades are accepted only if the marks rank them as they're listed" {
 
 test "a grade's name can't begin with #, wherever it's listed" {
   list = each(" F 0,#1 90", "#1 90, F 0", " F 0,# 90", " A 70,#B 60, F 0")
-  expect mistake_in("{limits}grades:{list}\nteam Red: 67\nAnn: - 5 4\nBob: 5 - 4\nCy: 5 5 -\n")
+  expect mistake_in("{limits}grades:{list}\nteam Red: 67\n{red_forms}")
     == "3: a grade's name can't begin with #"
 }
 
@@ -413,8 +377,6 @@ test "grades aren't judged against a top mark that can't be read" {
   expect mistake_in("grades: A 150, B 60{rest}") == "1: the lowest grade has to start at 0"
 }
 
-const pair = "{limits}team A: 60\nAnn: - 1\nBob: 1 -\n"
-
 fn moderation_in(text: Str) -> List<Moderation> { read(text).teams[0].moderation }
 
 test "a decision is matched whatever its case, and isn't counted as a student" {
@@ -482,8 +444,6 @@ test "any mark can be confirmed, but only one for each student" {
     == Moderation { set_aside_for: "late", verdict: :confirmed(100.25, "logs") }
   expect mistake_in("{pair}{decision}{decision}") == "7: Bob's mark is already decided on line 6"
 }
-
-const red = "{limits}team Red: 67\nAnn: - 5 4\nBob: 5 - 4\nCy: 5 5 -\n"
 
 test "a fixed mark has to be on the step and within the team's limits" {
   expect mistake_in("{red}moderate Cy: mark {each(52, 77)}, viva") == "no mistake"
@@ -571,7 +531,7 @@ test "a pass mark is read as the other settings are" {
 }
 
 test "a pass mark can't be above the top mark as it's written, but may be once it's rounded" {
-  team = "team Red: 12\nAnn: - 6 4\nBob: 6 - 4\nCy: 5 5 -\n"
+  team = "team Red: 12\n{low_rated_cy}"
   expect mistake_in("{limits}pass mark: 50\nout of: 20\n{team}")
     == "3: the pass mark is above the top mark, 20"
   expect mistake_in("{limits}pass mark: 100.0001\n{team}")
@@ -601,7 +561,7 @@ test "a pass mark has to be a grade's lowest mark as they're both written, whate
 }
 
 test "a fixed mark is judged by the limits, and the total that it leaves by the pass mark" {
-  team = "{limits}pass mark: 50\nteam Red: 58\nAnn: - 6 4\nBob: 6 - 4\nCy: 5 5 -\n"
+  team = "{limits}pass mark: 50\nteam Red: 58\n{low_rated_cy}"
   expect mistake_in("{team}moderate Cy: mark 44, viva on 3 May") == "no mistake"
   expect mistake_in("{team}moderate Cy: mark 42, viva on 3 May")
     == "8: 42 is outside the team's limits, 43 to 68"

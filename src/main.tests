@@ -4,14 +4,13 @@ import random
 import server/scenarios { CommandResult, run_command, write_file }
 import ./courses { DrawnCourse }
 import ./printouts
+import ./snippets { degree_classes, letter_grades, limits, low_rated_cy, red, red_forms }
 
-const limits = "max up: 10\nmax down: 15\n"
+pub fn with_tool(scene: fn()) { scenarios.run(main, autostart: false, scene) }
 
-fn with_tool(scene: fn()) { scenarios.run(main, autostart: false, scene) }
+pub fn printed(report: Str) -> CommandResult { CommandResult { stdout: "{report}\n" } }
 
-fn printed(report: Str) -> CommandResult { CommandResult { stdout: "{report}\n" } }
-
-fn refused(exit_code: u8, message: Str) -> CommandResult {
+pub fn refused(exit_code: u8, message: Str) -> CommandResult {
   CommandResult { exit_code, stderr: "peermarks: {message}\n" }
 }
 
@@ -125,8 +124,6 @@ test "the report and the CSV of a drawn course are the model's" (seed: u64) with
   })
 }
 
-const degree_classes = "grades: 1st 70, 2:1 60, 2:2 50, 3rd 40, Fail 0\n"
-
 test "a grade's name may have colons, and is shown as written" with scenarios {
   with_tool(() => {
     input = "{limits}{degree_classes}team Red: 67\nAnn: - 5 4\nBob: 5 - 4\nCy: 5 5 -\n"
@@ -164,8 +161,6 @@ test "grades with colons are a misplaced setting after the first team" with scen
       == refused(1, "line 6: settings go before the first team")
   })
 }
-
-const red_forms = "Ann: - 5 4\nBob: 5 - 4\nCy: 5 5 -\n"
 
 test "an old mark in a note isn't taken for the team's mark" with scenarios {
   with_tool(() => {
@@ -329,8 +324,6 @@ test "each kind of failure has its exit code" with scenarios {
   })
 }
 
-const letter_grades = "grades: A 70, B 60, C 50, F 0\n"
-
 test "a form that's set aside counts as missing, and a confirmed flag shows =" with scenarios {
   with_tool(() => {
     owls = """
@@ -456,7 +449,6 @@ test "a fixed mark is in no tie, and may be in a team of two or one" with scenar
 
 test "a fixed mark that can't stand is refused, and nothing is printed" with scenarios {
   with_tool(() => {
-    red = "{limits}team Red: 67\n{red_forms}"
     low = "moderate Cy: mark 52, absent\nmoderate Bob: mark 60, viva\n"
     expect run_command("-", input: "{red}{low}moderate Ann: confirm 77, agreed\n")
       == refused(1, "line 8: for the team to average 67, its fixed marks must total 124 to 149")
@@ -490,7 +482,6 @@ test "with decisions, no name or reason can run as a formula" with scenarios {
 }
 
 const passing = "{limits}pass mark: 50\n{letter_grades}"
-const low_rated_cy = "Ann: - 6 4\nBob: 6 - 4\nCy: 5 5 -\n"
 
 test "a team shows the pass mark, unless its lower limit already reaches it" with scenarios {
   with_tool(() => {
@@ -609,8 +600,8 @@ test "lifting one student to the pass mark can bring another down to it" with sc
 
 test "a fixed mark can fail a student, who was at the pass mark" with scenarios {
   with_tool(() => {
-    red = "team Red: 58\n{low_rated_cy}moderate Cy: mark 44, viva on 3 May\n"
-    expect run_command("-", input: "{passing}{red}") == printed("""
+    team = "team Red: 58\n{low_rated_cy}moderate Cy: mark 44, viva on 3 May\n"
+    expect run_command("-", input: "{passing}{team}") == printed("""
       Team Red: 58 (limits 43 to 68, pass mark 50)
       Student  Score  Mark  Grade  Notes
       Ann      1.100    65  B      was 62 (B)
@@ -679,8 +670,8 @@ test "a reason may mention an action" with scenarios {
 test "grades that are out of order are refused" with scenarios {
   with_tool(() => {
     complaint = "list the grades in order, from the highest to the lowest or the other way round"
-    red = "team Red: 58\n{low_rated_cy}"
-    expect run_command("-", input: "{limits}grades: A 70, B 6, C 50, F 0\n{red}")
+    team = "team Red: 58\n{low_rated_cy}"
+    expect run_command("-", input: "{limits}grades: A 70, B 6, C 50, F 0\n{team}")
       == refused(1, "line 3: {complaint}")
 
     solar = "team 3: Solar car: 60\nid:17 Ann: - 11 9\nBob: 1 - 1\nCy: missing\n"
@@ -714,9 +705,9 @@ test "a note in a heading needs its #, or its last number is the team's mark" wi
 
 test "a confirmation covers a flag that appears later" with scenarios {
   with_tool(() => {
-    red =
+    team =
       "team Red: 60\nAnn: - 5 5\nBob: 9 - 1\nCy: 9 1 -\nmoderate Ann: confirm 70, read the logs\n"
-    input = "{limits}{letter_grades}{red}"
+    input = "{limits}{letter_grades}{team}"
     expect not run_command("-", input: input).stdout.contains("Ann has")
     expect run_command("-", input: "{input}moderate Cy: set aside, late").stdout
       .contains("\n= Ann has 70 (A)")
