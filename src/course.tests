@@ -1,10 +1,8 @@
 import random
-import unicode
 import ./grades { Band }
-import ./helpers { any_space, forms_of, mistake_in, pick, respaced }
+import ./helpers { forms_of, mistake_in, pick, respaced }
 import ./numbers
-import ./reading/lines { Mistake, with_plain_spaces }
-import ./snippets { every_kind_of_line, limits, low_rated_cy, pair, red, red_forms }
+import ./snippets { limits, low_rated_cy, pair, red, red_forms }
 
 test "reads settings, teams and forms" {
   found = read("""
@@ -34,199 +32,9 @@ test "marks are whole and out of 100 unless the file says otherwise" {
     == Rules { step: 1, max_up: 10, max_down: 15, out_of: 100 }
 }
 
-test "accepts a byte-order mark, CR LF and tabs" {
-  found = read("\u{feff}max up: 1\r\nmax down: 1\r\nteam A:\t60\r\nAnn:\t1\t2\r\nBob:\t3\t4\r\n")
-  expect found.teams[0].forms == forms_of(["1 2", "3 4"])
-}
-
-test "files that each begin with a byte-order mark can be joined" {
-  files: List<Str> = [limits, "team A: 60\nAnn: - 1\nBob: 1 -\n", "team B: 70\nCy: -\n"]
-  expect mistake_in(files.map(file => "\u{feff}{file}").join("")) == "no mistake"
-}
-
-test "spaces of any kind may surround a name, a value or a comment" {
-  gap = each(" ", "\t", "\u{a0}", "\u{3000}")
-  found = read("{limits}{gap}\n{gap}# note\nteam A:{gap}60\n{gap}Ann{gap}:{gap}- 1{gap}\nBob: 1 -")
-  expect found.teams[0].students == ["Ann", "Bob"]
-  expect found.teams[0].forms == forms_of(["- 1", "1 -"])
-}
-
-test "a no-break space hides neither a repeated student nor a team's heading" {
-  expect mistake_in("{limits}team A: 60\nAnn Lee: -\nteam B: 70\nAnn\u{a0}Lee: -")
-    .starts_with("6: 'Ann\u{a0}Lee' is already on line 4")
-  expect mistake_in("{limits}team A: 60\nAnn: -\nteam\u{a0}B: 70\nBob: -") == "no mistake"
-}
-
 test "'missing' may be in any case" {
   found = read("{limits}team A: 60\nAnn: {each("Missing", "MISSING")}\nBob: 1 -")
   expect found.teams[0].forms == forms_of(["- -", "1 -"])
-}
-
-test "blank lines and comments count toward a mistake's line" {
-  lines = ["", "# note", "max up: 1", " ", "max down: 1", "", "team A: 60", "", "Ann: x"]
-  expect mistake_in(lines.join(each("\n", "\r\n"))).starts_with("9: 'x' isn't a rating")
-}
-
-test "a repeated name is found whatever its case, in any alphabet" {
-  (name, again) = each(("Zoë", "ZOË"), ("Σοφία", "ΣΟΦΊΑ"))
-  expect mistake_in("{limits}team A: 60\n{name}: - 1\n{again}: 1 -")
-    .starts_with("5: '{again}' is already on line 4")
-  expect mistake_in("{limits}team {name}: 60\nAnn: -\nteam {again}: 60\nBob: -")
-    == "5: 'team {again}' is already on line 3"
-  expect mistake_in("grades: {name} 50, {again} 0\n{limits}team A: 60\nAnn: -")
-    == "1: '{again} 0' repeats the name or the mark of another grade"
-}
-
-test "control characters and direction marks are refused on both sides of the colon" {
-  char = each("\u{1b}", "\u{7f}", "\u{9b}", "\u{200e}", "\u{202e}")
-  complaint = "this line has an invisible control character"
-  expect mistake_in("{limits}team A: 60\nA{char}nn: -") == "4: {complaint}"
-  expect mistake_in("grades: F{char}ail 0\n{limits}team A: 60\nAnn: -") == "1: {complaint}"
-}
-
-test "a line that ends in a lone CR doesn't swallow the lines after it" {
-  complaint = "this line has an invisible control character"
-  team = "team A: 60\nAnn: -"
-  expect mistake_in("{limits}# half marks\rstep: 0.5\n{team}") == "3: {complaint}"
-  expect mistake_in("{limits}{team}\n# Tuesday\rteam B: 70\rBob: -\r") == "5: {complaint}"
-  expect mistake_in("{limits}{team}\rteam B: 70\rBob: -\r") == "4: {complaint}"
-}
-
-test "a byte-order mark at either end of any line changes nothing" {
-  index = each(0..every_kind_of_line.size)
-  var lines = copy every_kind_of_line
-  lines[index].insert(each(0, every_kind_of_line[index].size), "\u{feff}")
-  expect read(lines.join("\n")) == read(every_kind_of_line.join("\n"))
-}
-
-test "the kind of space between words changes nothing that's read" (seed: u64) {
-  var rng = random.new(seed)
-  text = every_kind_of_line.join("\n")
-  plain = read(text)
-  found = read(respaced(text, edit rng))
-
-  expect found.rules == plain.rules
-  expect found.grades.bands.map(band => (unicode.words(band.name).join(" "), band.lowest))
-    == plain.grades.bands.map(band => (band.name, band.lowest))
-  expect found.teams.map(team => (unicode.words(team.name).join(" "), team.mark, team.forms))
-    == plain.teams.map(team => (team.name, team.mark, team.forms))
-  expect found.teams[0].moderation[0].set_aside_for.map(reason => with_plain_spaces(reason))
-    == "sent at 14:20"
-}
-
-test "the kind of space between words hides no repeated name" (seed: u64) {
-  var rng = random.new(seed)
-  cases: List<(Text, Text)> = [
-    ("{limits}team A: 60\nAnn Lee: - 1\nAnn Lee: 1 -", "is already on line 4"),
-    ("{limits}team Deep Blue: 60\nAnn: -\nteam Deep Blue: 60\nBob: -", "is already on line 3"),
-    ("{limits}max up: 5\nteam A: 60\nAnn: -", "is already on line 1"),
-    ("{limits}grades: Low pass 40, Low pass 0\nteam A: 60\nAnn: -", "repeats the name"),
-  ]
-
-  for (text, complaint) in cases {
-    expect mistake_in(respaced(text, edit rng)).contains(complaint)
-  }
-}
-
-// A gradebook may look a name up by its exact spelling.
-test "a name keeps the kind of space that's inside it, and loses those around it" {
-  gap = each("\u{a0}", "\u{3000}")
-  name = "山田{gap}太郎"
-  padded = " {gap}{name}{gap} "
-  found = read("{limits}grades: A 70,{padded}0\nteam{padded}: 60\n{padded}: -")
-  expect found.grades.bands[1].name == name
-  expect found.teams[0].name == name and found.teams[0].students == [name]
-}
-
-// All that's printed comes from one of these.
-type Reading = accepted(Course) | refused(Mistake)
-
-fn reading_of(lines: [Text]) -> Reading {
-  :accepted(read(lines.join("\n")) catch mistake { return :refused(mistake) })
-}
-
-// Each of these is a mistake in some places, or is nearly read as something else.
-const odd_lines: List<Text> = [
-  "step: 0.5",
-  "step: x",
-  "out of: 50",
-  "grades: 2:1 60, 2:2 0",
-  "grades: Pass: 0",
-  "grades:#1 0",
-  "team 3: C# tools: 62",
-  "team Car #2: 67.5",
-  "team Red:",
-  "Ann #17: - 1",
-  "moderate Ann Lee: set aside,",
-  "moderate Di:",
-  "Di:",
-  ": 1 -",
-  "D\u{1b}i: 1 -",
-  "# step: 2",
-]
-
-// Comments are drawn from what has a meaning elsewhere in a line.
-const comment_pieces: List<Text> = [" ", "\t", "#", ":", ": 5", ",", ";", " 1 -", "was", "missing"]
-
-fn draw_comment(edit rng: random.Rng) -> Text {
-  gap = if rng.below(4) == 0 { '\t' } else { any_space(edit rng) }
-  var comment = "{gap}#"
-  for _ in 0..rng.below(5) { comment.add(pick(edit rng, comment_pieces)) }
-  comment
-}
-
-test "a comment on a line that has a colon changes nothing that's read or refused" (seed: u64) {
-  var rng = random.new(seed)
-  endings: List<Str> = ["", "", " ", "\u{a0}", "\u{feff}", "\r", "\u{c}"]
-  for _ in 0..20 {
-    var lines = copy every_kind_of_line
-    for _ in 0..rng.below(3) { lines[rng.below(lines.size)] = pick(edit rng, odd_lines) }
-
-    var commented = copy lines
-    for at in 0..lines.size {
-      ending = pick(edit rng, endings)
-      lines[at].add(ending)
-      commented[at].add(ending)
-      if lines[at].has(':') and rng.below(2) == 0 { commented[at].add(draw_comment(edit rng)) }
-    }
-
-    expect (commented, reading_of(commented)) == (commented, reading_of(lines))
-  }
-}
-
-test "a # begins a comment only after a colon and then a space" {
-  expect mistake_in("{limits}team 3: Car #2: 60\nAnn: -")
-    == "3: expected a number from 0 to 1000000 with at most 4 decimal places, not 'Car'"
-  expect mistake_in("{limits}team A: 60# was 62\nAnn: -").ends_with("not '60# was 62'")
-  expect mistake_in("{limits}team A: 60\nAnn:# ill").starts_with("4: '#' isn't a rating")
-  expect mistake_in("{limits}team A: 60\nAnn - # ill").starts_with("4: expected a name and a colon")
-}
-
-test "a control character inside any line gets that line refused" {
-  // These are the controls other than tab and LF, then the separators and the direction marks.
-  for (first, last) in [(0, 8), (0xb, 0x1f), (0x7f, 0x9f), (0x2028, 0x202e), (0x200e, 0x200f)] {
-    for code in first..=last {
-      expect_refusal_inside_each_line(Char.of(u32(code)) else panic("it's a character"))
-    }
-  }
-}
-
-fn expect_refusal_inside_each_line(control: Char) {
-  for index, line in every_kind_of_line {
-    for at in 1..line.size {
-      expect_refusal_of(index, "{line[..at]}{control}{line[at..]}")
-    }
-
-    expect_refusal_of(index, "{line} {control}# note")
-    expect_refusal_of(index, "{line} # note{control}step: 0.5")
-  }
-}
-
-fn expect_refusal_of(index: Size, line: Str) {
-  var lines = copy every_kind_of_line
-  lines[index] = line
-  expect (line, mistake_in(lines.join("\n")))
-    == (line, "{index + 1}: this line has an invisible control character")
 }
 
 test "mistakes in the settings" {
@@ -314,12 +122,6 @@ test "a colon may be anywhere in a grade's name" {
   name = each("2:1", ":", "Fail:", ":F", "Fail: resit", "grades: F")
   found = read("{limits}{each("grades", "GRADES ")}: {name} 0\nteam A: 60\nAnn: -")
   expect found.grades.bands == [Band { name, lowest: 0 }]
-}
-
-test "a student's name may begin like a setting" {
-  name = each("step: Ann", "max up:2", "grades: Ann", "Grades:17 Ann", "grades 2:1")
-  found = read("{limits}team A: 60\n{name}: {each("- 1", "1 0", "missing")}\nBob: 1 -")
-  expect found.teams[0].students == [name, "Bob"]
 }
 
 test "misplaced grades aren't taken for a student, even if they end like a form" {

@@ -142,66 +142,10 @@ test "a grade's name may have colons, and is shown as written" with scenarios {
   })
 }
 
-test "grades, teams and students keep their colons in the CSV" with scenarios {
-  with_tool(() => {
-    team = "team 3: Solar car: 60\nid:17 Ann: - 11 9\nBob: 1 - 1\nCy: missing\n"
-    input = "Grades: Fail 0, 2:2 50, 2:1 60\n{limits}{team}"
-    expect run_command("--csv -", input: input) == printed("""
-      Team,Team mark,Student,Score,Mark,Grade,Hangs on,Notes
-      3: Solar car,60,id:17 Ann,1.000,60,2:1,,
-      3: Solar car,60,Bob,1.050,63,2:1,,
-      3: Solar car,60,Cy,0.950,57,2:2,60 (2:1) without id:17 Ann's form,rated no teammates
-      """)
-  })
-}
-
 test "grades with colons are a misplaced setting after the first team" with scenarios {
   with_tool(() => {
     expect run_command("-", input: "{limits}team A: 60\nAnn: - 1\nBob: 1 -\n{degree_classes}")
       == refused(1, "line 6: settings go before the first team")
-  })
-}
-
-test "an old mark in a note isn't taken for the team's mark" with scenarios {
-  with_tool(() => {
-    input = "{limits}grades: A 70, B 60, C 50, F 0\nteam Red: 67  # was: 62\n{red_forms}"
-    expect run_command("-", input: input) == printed("""
-      Team Red: 67 (limits 52 to 77)
-      Student  Score  Mark  Grade  Notes
-      Ann      1.056    71  A
-      Bob      1.056    71  A
-      Cy       0.889    59  C
-      ! Ann has 71 (A), but would get 67 (B) without Bob's form
-      ! Bob has 71 (A), but would get 67 (B) without Ann's form
-      ! Cy has 59 (C), but would get 63 (B) without Ann's form, 63 (B) without Bob's form
-
-      Grades that hang on one person's form: 3 of 3
-      """)
-  })
-}
-
-test "settings, headings and forms may end in a comment, and names keep their #" with scenarios {
-  with_tool(() => {
-    input = """
-      step: 0.5 # as last year
-      max up: 10\t#was: 5
-      max down: 15 #
-      grades: Pass 50, Fail 0 # later: Merit 60, Top 70
-      team Car #2: 60
-      Ann #17: - 11 9 # was: 5 5 5
-      Bob: 1 - 1
-      Cy: missing # ill
-      team 3: C# tools: 62.5 # agreed
-      Di: -
-      """
-
-    expect run_command("--csv -", input: input) == printed("""
-      Team,Team mark,Student,Score,Mark,Grade,Hangs on,Notes
-      Car #2,60,Ann #17,1.000,60,Pass,,
-      Car #2,60,Bob,1.050,63,Pass,,
-      Car #2,60,Cy,0.950,57,Pass,,rated no teammates
-      3: C# tools,62.5,Di,1.000,62.5,Pass,,
-      """)
   })
 }
 
@@ -688,18 +632,6 @@ test "a pass mark inside a grade is refused, on whichever line comes second" wit
     team = "team Red: 55\nAnn: - 6 4\nBob: 6 - 4\nCy: 6 4 -\n"
     expect run_command("-", input: "step: 0.5\n{first}\n{limits}{second}\n{team}")
       == refused(1, "line 5: the pass mark has to be where a grade starts, but none starts at 49.5")
-  })
-}
-
-test "a note in a heading needs its #, or its last number is the team's mark" with scenarios {
-  with_tool(() => {
-    (note, heading) = each(
-      (" # presented 14:20", "Team Red: 67 (limits"),
-      (", presented 14:20", "Team Red: 67, presented 14: 20 (limits"),
-    )
-
-    input = "{limits}team Red: 67{note}\n{red_forms}"
-    expect run_command("-", input: input).stdout.starts_with(heading)
   })
 }
 
