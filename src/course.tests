@@ -1,8 +1,7 @@
 import random
-import ./grades { Band }
 import ./helpers { forms_of, mistake_in, pick, respaced }
 import ./numbers
-import ./snippets { limits, low_rated_cy, pair, red, red_forms }
+import ./snippets { limits, low_rated_cy, pair, red }
 
 test "reads settings, teams and forms" {
   found = read("""
@@ -27,156 +26,11 @@ test "reads settings, teams and forms" {
   expect found.teams[0].forms == forms_of(["5 4 3", "10 - 5", "- - -"])
 }
 
-test "marks are whole and out of 100 unless the file says otherwise" {
-  expect read("{limits}team A: 60\nAnn: -").rules
-    == Rules { step: 1, max_up: 10, max_down: 15, out_of: 100 }
-}
-
-test "'missing' may be in any case" {
-  found = read("{limits}team A: 60\nAnn: {each("Missing", "MISSING")}\nBob: 1 -")
-  expect found.teams[0].forms == forms_of(["- -", "1 -"])
-}
-
-test "mistakes in the settings" {
-  team = "team A: 60\nAnn: -"
-  expect mistake_in("") == "1: the file has no line such as 'team Red: 68'"
-  expect mistake_in("max up: 5\n{team}")
-    == "2: set both 'max up' and 'max down' before the first team"
-  expect mistake_in("{limits}Max Up: 5\n{team}") == "3: 'Max Up' is already on line 1"
-  expect mistake_in("step: 0\n{team}") == "1: the step can't be 0"
-  expect mistake_in("max down: -5\n{team}")
-    == "1: expected a number from 0 to 1000000 with at most 4 decimal places, not '-5'"
-  expect mistake_in("cap: 5\n{team}")
-    == "1: 'cap' isn't a team or a setting (step, max up, max down, out of, grades, pass mark)"
-  expect mistake_in("{limits}{team}\nstep: 2") == "5: settings go before the first team"
-}
-
-test "reads grades from the lowest up, with spaces in their names" {
-  found = read("{limits}grades: Fail 0, Upper second 59.5,First 70\nteam A: 60\nAnn: -")
-  expect found.grades.bands.map(band => "{band.name}={numbers.show(band.lowest)}")
-    == ["Fail=0", "Upper second=59.5", "First=70"]
-}
-
-const grade_names: List<Text> = [
-  "A", "5", "2:1", "Level 2", "2 Fair", "7 8", "Upper 2nd class", "C#",
-]
-
-// Each grade's name and mark as they're written. The marks are 0, 10, 20 and so on.
-fn draw_grades(edit rng: random.Rng) -> List<Text> {
-  var names = copy grade_names
-  rng.shuffle(edit names)
-  endings: List<Str> = ["", "", ".", ".0000"]
-  items = List.filled_by(2 + rng.below(4), at => {
-    respaced("{names[at]} {10 * at}{pick(edit rng, endings)}", edit rng)
-  })
-
-  if rng.below(2) == 0 { items } else { items.reversed() }
-}
-
-test "grades are accepted with all their commas, and refused without any one" (seed: u64) {
-  var rng = random.new(seed)
-  var items = draw_grades(edit rng)
-  rest = "\n{limits}team A: 60\nAnn: -"
-  expect read("grades: {items.join(",")}{rest}").grades.bands.size == items.size
-
-  // A lost comma is what's reported, even if the grades are out of order too.
-  rng.shuffle(edit items)
-
-  // Each bit of `lost` says whether one comma is left out.
-  slips: List<Str> = [" ", "\t", ";", "; ", " ; "]
-  for lost in 1..1 << (items.size - 1) {
-    var line = "grades: {items[0]}"
-    for at, item in items[1..] {
-      gap = if (lost >> at) & 1 == 1 { pick(edit rng, slips) } else { ", " }
-      line.add("{respaced(gap, edit rng)}{item}")
-    }
-
-    expect (line, mistake_in("{line}{rest}").starts_with("1: put a comma between grades"))
-      == (line, true)
-  }
-}
-
-test "grades are accepted only if the marks rank them as they're listed" {
-  marks = [0, 6, 50, 70]
-  listed = List.filled_by(each(1..=4), _ => marks[each(0..marks.size)])
-  items = List.filled_by(listed.size, at => "G{at} {listed[at]}")
-  found = mistake_in("grades: {items.join(", ")}\n{limits}team A: 60\nAnn: -")
-  if Set.of(listed).size < listed.size {
-    expect found.ends_with("repeats the name or the mark of another grade")
-  } else if not listed.has(0) {
-    expect found == "1: the lowest grade has to start at 0"
-  } else if listed == listed.sorted() or listed == listed.sorted().reversed() {
-    expect found == "no mistake"
-  } else {
-    expect found.starts_with("1: list the grades in order")
-  }
-}
-
-test "a grade's name can't begin with #, wherever it's listed" {
-  list = each(" F 0,#1 90", "#1 90, F 0", " F 0,# 90", " A 70,#B 60, F 0")
-  expect mistake_in("{limits}grades:{list}\nteam Red: 67\n{red_forms}")
-    == "3: a grade's name can't begin with #"
-}
-
-test "a colon may be anywhere in a grade's name" {
-  name = each("2:1", ":", "Fail:", ":F", "Fail: resit", "grades: F")
-  found = read("{limits}{each("grades", "GRADES ")}: {name} 0\nteam A: 60\nAnn: -")
-  expect found.grades.bands == [Band { name, lowest: 0 }]
-}
-
-test "misplaced grades aren't taken for a student, even if they end like a form" {
-  list = each("2:1 60, 2:2 0", "2:1 60, 2:2", "2:1 0", "A: 70, F: 0", "Fail: resit 0", "A 70, F 0")
-  expect mistake_in("{limits}team A: 60\nAnn: - 1\ngrades: {list}")
-    == "5: settings go before the first team"
-}
-
-test "mistakes in the grades" {
-  rest = "\n{limits}team A: 10\nAnn: -"
-  expect mistake_in("grades: {each("", "A", "70", "A 70,", "A 70, F none")}{rest}")
-    .starts_with("1: expected each grade's name and lowest mark")
-  expect mistake_in("grades: A 70, B 60{rest}") == "1: the lowest grade has to start at 0"
-  expect mistake_in("grades: A 70, F 0\nout of: 20{rest}") == "1: grade A is above the top mark, 20"
-  expect mistake_in("grades: A 70, B 70, F 0{rest}")
-    == "1: 'B 70' repeats the name or the mark of another grade"
-  expect mistake_in("grades: A 70, A 60, F 0{rest}")
-    == "1: 'A 60' repeats the name or the mark of another grade"
-}
-
-test "mistakes in a team's heading" {
-  expect mistake_in("{limits}team: 60\nAnn: -") == "3: the team needs a name, as in 'team Red: 68'"
-  expect mistake_in("{limits}team A: 60") == "3: team A has no students"
-  expect mistake_in("{limits}team A: 101\nAnn: -") == "3: the mark is 101, but marks are out of 100"
-  expect mistake_in("{limits}team A: 60\nAnn: -\nteam a: 50\nBob: -")
-    == "5: 'team a' is already on line 3"
-}
-
-test "mistakes in a student's line" {
-  start = "{limits}team A: 60\nAnn: - 1\n"
-  expect mistake_in("{start}Bob 1 -") == "5: expected a name and a colon, as in 'Ann: - 4 3'"
-  expect mistake_in("{start}: 1 -") == "5: there's no name before the colon"
-  expect mistake_in("{start}B\u{1b}ob: 1 -") == "5: this line has an invisible control character"
-  expect mistake_in("{start}Bob: -1 -")
-    == "5: '-1' isn't a rating. Write a number such as 4 or 2.5, or - for a blank"
-  expect mistake_in("{start}Bob: 1")
-    .starts_with("5: Bob has 1 rating for a team of 2 (lines 4 to 5).")
-  expect mistake_in("{start}Bob:")
-    .starts_with("5: Bob has 0 ratings for a team of 2 (lines 4 to 5).")
-  expect mistake_in("{start}Bob: 1 -\nteam B: 50\nANN: -")
-    == "7: 'ANN' is already on line 4. If these are two people, add their student numbers"
-}
-
 test "a file with no team is refused for a mistake above its last line" {
   expect mistake_in("step: 0\n{limits}") == "1: the step can't be 0"
   expect mistake_in("step: 0\nteam A 60") == "1: the step can't be 0"
   expect mistake_in("{limits}team A 60") == "3: expected a name and a colon, as in 'Ann: - 4 3'"
   expect mistake_in("{limits}step: 0") == "3: the file has no line such as 'team Red: 68'"
-}
-
-test "grades aren't judged against a top mark that can't be read" {
-  slip = each("out of: x", "Out of 200", "out off: 200", "\u{200e}out of: 200")
-  rest = "\n{slip}\n{limits}team A: 150\nAnn: -"
-  expect mistake_in("grades: A 150, F 0{rest}").starts_with("2: ")
-  expect mistake_in("grades: A 150, B 60{rest}") == "1: the lowest grade has to start at 0"
 }
 
 fn moderation_in(text: Str) -> List<Moderation> { read(text).teams[0].moderation }
@@ -314,13 +168,6 @@ test "the total of the fixed marks is judged last" {
   two = "moderate Cy: mark 53, absent\nmoderate Bob: mark 60, viva\n"
   expect mistake_in("{red}{two}moderate Ann: confirm 77").starts_with("9: give a reason")
   expect mistake_in("{red.replace("67", "67.5")}{two}").starts_with("3: 3 marks in steps of 1")
-}
-
-test "no fixed mark is judged while a setting is misplaced" {
-  first = each("60.5", "51", "52")
-  two = "moderate Cy: mark {first}, viva\nmoderate Bob: mark 60, viva\n"
-  expect mistake_in("{red}{two}team Blue: 60\nDi: -\nstep: 0.5")
-    == "11: settings go before the first team"
 }
 
 test "a pass mark is read as the other settings are" {

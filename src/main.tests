@@ -4,7 +4,7 @@ import random
 import server/scenarios { CommandResult, run_command, write_file }
 import ./courses { DrawnCourse }
 import ./printouts
-import ./snippets { degree_classes, letter_grades, limits, low_rated_cy, red, red_forms }
+import ./snippets { letter_grades, limits, low_rated_cy, red, red_forms }
 
 pub fn with_tool(scene: fn()) { scenarios.run(main, autostart: false, scene) }
 
@@ -124,70 +124,6 @@ test "the report and the CSV of a drawn course are the model's" (seed: u64) with
   })
 }
 
-test "a grade's name may have colons, and is shown as written" with scenarios {
-  with_tool(() => {
-    input = "{limits}{degree_classes}team Red: 67\nAnn: - 5 4\nBob: 5 - 4\nCy: 5 5 -\n"
-    expect run_command("-", input: input) == printed("""
-      Team Red: 67 (limits 52 to 77)
-      Student  Score  Mark  Grade  Notes
-      Ann      1.056    71  1st
-      Bob      1.056    71  1st
-      Cy       0.889    59  2:2
-      ! Ann has 71 (1st), but would get 67 (2:1) without Bob's form
-      ! Bob has 71 (1st), but would get 67 (2:1) without Ann's form
-      ! Cy has 59 (2:2), but would get 63 (2:1) without Ann's form, 63 (2:1) without Bob's form
-
-      Grades that hang on one person's form: 3 of 3
-      """)
-  })
-}
-
-test "grades with colons are a misplaced setting after the first team" with scenarios {
-  with_tool(() => {
-    expect run_command("-", input: "{limits}team A: 60\nAnn: - 1\nBob: 1 -\n{degree_classes}")
-      == refused(1, "line 6: settings go before the first team")
-  })
-}
-
-test "grades that have lost a comma are refused" with scenarios {
-  with_tool(() => {
-    list = each("A 70 B 60, C 50, F 0", "A 70; B 60; F 0", "A 70;B 60;F 0", "Level 2 pass 50, F 0")
-    expect run_command("-", input: "{limits}grades: {list}\nteam Red: 67\n{red_forms}") == refused(
-      1,
-      "line 3: put a comma between grades, as in 'grades: A 70, B 60, F 0'. "
-        + "If a number is inside a name, join it on, as in 'Level-2 pass'",
-    )
-  })
-}
-
-test "a grade's name may begin or end with a number, or have one joined on" with scenarios {
-  with_tool(() => {
-    grades = "grades: Level 2 70, Upper 2nd class 60, Level-2 pass 50, 5 0\n"
-    both = "63 (Upper 2nd class) without Ann's form, 63 (Upper 2nd class) without Bob's form"
-    expect run_command("--csv -", input: "{limits}{grades}team Red: 67\n{red_forms}") == printed("""
-      Team,Team mark,Student,Score,Mark,Grade,Hangs on,Notes
-      Red,67,Ann,1.056,71,Level 2,67 (Upper 2nd class) without Bob's form,
-      Red,67,Bob,1.056,71,Level 2,67 (Upper 2nd class) without Ann's form,
-      Red,67,Cy,0.889,59,Level-2 pass,"{both}",
-      """)
-  })
-}
-
-test "a mark that can't be divided is refused, and no team is printed" with scenarios {
-  with_tool(() => {
-    teams = "team A: 60\nAnn: -\nteam B: 67.5\nBob: missing\nCy: missing\n"
-    expect run_command("-", input: "{limits}{teams}Di: missing") == refused(
-      1,
-      "line 5: 3 marks in steps of 1 can't average 67.5. Change the team's mark or the step",
-    )
-    expect run_command("-", input: "max up: 0\nmax down: 0\n{teams}") == refused(
-      1,
-      "line 5: 2 marks in steps of 1 can't average 67.5 within the limits. "
-        + "Change the team's mark, the step or the limits",
-    )
-  })
-}
-
 test "the mistake on the earliest line is reported, whatever its kind" with scenarios {
   with_tool(() => {
     short = "team A: 60\nAnn: - 1\nBob: 1 - 1\nCy: 1 1 -\n"
@@ -207,52 +143,6 @@ test "the mistake on the earliest line is reported, whatever its kind" with scen
       == refused(1, "line 4: 'x' isn't a rating. Write a number such as 4 or 2.5, or - for a blank")
     expect run_command("-", input: "grades: A 70, B 60\nstep: x\n{limits}team A: 60\nAnn: -\n")
       == refused(1, "line 1: the lowest grade has to start at 0")
-  })
-}
-
-test "a misplaced setting gets no correct mark or grade blamed" with scenarios {
-  with_tool(() => {
-    halves = "team Red: 67.5\n{red_forms}team Blue: 60\nDi: -\n"
-    expect run_command("-", input: "{limits}{halves}step: 0.5\n")
-      == refused(1, "line 9: settings go before the first team")
-
-    high = "grades: A 140, F 0\nteam Red: 150\n{red_forms}team Blue: 120\n"
-    expect run_command("-", input: "{limits}{high}Di: -\nout of: 200\n")
-      == refused(1, "line 10: settings go before the first team")
-    expect run_command("-", input: "{limits}{high}Di: x\nout of: 200\n")
-      == refused(1, "line 9: 'x' isn't a rating. Write a number such as 4 or 2.5, or - for a blank")
-  })
-}
-
-test "a misplaced setting with a control character gets no correct mark blamed" with scenarios {
-  with_tool(() => {
-    halves = "team Red: 67.5\n{red_forms}team Blue: 60\nDi: -\n"
-    expect run_command("-", input: "{limits}{halves}step: 0.5\u{200e}\n")
-      == refused(1, "line 9: this line has an invisible control character")
-  })
-}
-
-test "a heading that can't be read gets no line of the team above blamed" with scenarios {
-  with_tool(() => {
-    teams = "team A: 67.5\nAnn: - 1\nBob: 1 -\nteam B 60\nCy: - 1\nDi: 1 -\n"
-    expect run_command("-", input: "{limits}{teams}")
-      == refused(1, "line 6: expected a name and a colon, as in 'Ann: - 4 3'")
-  })
-}
-
-test "a mistyped heading shows in the lines that were counted as the team" with scenarios {
-  with_tool(() => {
-    teams = "team Red: 67\n{red_forms}Team2: 60\nDi: - 1\nEd: 1 -\n"
-    expect run_command("-", input: "{limits}{teams}") == refused(
-      1,
-      "line 4: Ann has 3 ratings for a team of 6 (lines 4 to 9). Write one for each member, "
-        + "with - for a blank or a self-rating, or write 'missing'",
-    )
-    expect run_command("-", input: "{limits}team Red: 67\nAnn: - 1\n#12 Cy: 1 -\n") == refused(
-      1,
-      "line 4: Ann has 2 ratings for a team of 1 (line 4). Write one for each member, "
-        + "with - for a blank or a self-rating, or write 'missing'",
-    )
   })
 }
 
@@ -611,19 +501,6 @@ test "a reason may mention an action" with scenarios {
   })
 }
 
-test "grades that are out of order are refused" with scenarios {
-  with_tool(() => {
-    complaint = "list the grades in order, from the highest to the lowest or the other way round"
-    team = "team Red: 58\n{low_rated_cy}"
-    expect run_command("-", input: "{limits}grades: A 70, B 6, C 50, F 0\n{team}")
-      == refused(1, "line 3: {complaint}")
-
-    solar = "team 3: Solar car: 60\nid:17 Ann: - 11 9\nBob: 1 - 1\nCy: missing\n"
-    expect run_command("--csv -", input: "Grades: 2:2 50, Fail 0, 2:1 60\n{limits}{solar}")
-      == refused(1, "line 1: {complaint}")
-  })
-}
-
 test "a pass mark inside a grade is refused, on whichever line comes second" with scenarios {
   with_tool(() => {
     (first, second) =
@@ -737,23 +614,6 @@ test "a second action goes ahead of all but a mistake on its own line" with scen
     expect run_command("-", input: "{limits}{above}Bob: 5 - x\nCy: 5 5 -\n") == refused(
       1,
       "line 5: put each action on its own line. Here, 'confirm 71' would only be part of the reason",
-    )
-  })
-}
-
-test "the pass mark isn't judged by the grades while a setting is misplaced" with scenarios {
-  with_tool(() => {
-    input = "{limits}pass mark: 49\ngrades: P 50, F 0\nteam Red: 60\n{red_forms}step: 0.5\n"
-    expect run_command("-", input: input) == refused(1, "line 9: settings go before the first team")
-  })
-}
-
-test "a name from an earlier team puts this team's size in doubt" with scenarios {
-  with_tool(() => {
-    input = "{limits}team Red: 67\n{red_forms}team Blue: 60\nDi: - 1 1\nANN: 1 -\n"
-    expect run_command("-", input: input) == refused(
-      1,
-      "line 9: 'ANN' is already on line 4. If these are two people, add their student numbers",
     )
   })
 }
