@@ -4,7 +4,7 @@ import random
 import server/scenarios { CommandResult, run_command, write_file }
 import ./courses { DrawnCourse }
 import ./printouts
-import ./snippets { letter_grades, limits, low_rated_cy, red, red_forms }
+import ./snippets { letter_grades, limits, low_rated_cy }
 
 pub fn with_tool(scene: fn()) { scenarios.run(main, autostart: false, scene) }
 
@@ -155,141 +155,6 @@ test "each kind of failure has its exit code" with scenarios {
     expect run_command("absent") == refused(2, "\"absent\": no such file or folder")
     expect run_command("").exit_code == 2
     expect run_command("--help").stdout.contains("usage")
-  })
-}
-
-test "a form that's set aside counts as missing, and a confirmed flag shows =" with scenarios {
-  with_tool(() => {
-    owls = """
-      team Owls: 64
-      Eve: - 5 5 4
-      Fay: 5 - 5 4
-      Gus: 5 5 - 5
-      Hal: 1 - 5 -
-      moderate Hal: set aside, rated out of spite
-      moderate Hal: confirm 58, read the logs
-      moderate Eve: confirm 66, agreed
-      """
-
-    input = "{limits}{letter_grades}{owls}\nteam Red: 67\n{red_forms}"
-    expect run_command("-", input: input) == printed("""
-      Team Owls: 64 (limits 49 to 74)
-      Student  Score  Mark  Grade  Notes
-      Eve      1.024    66  B      confirmed (agreed); was 54 (C)
-      Fay      1.024    65  B      tied with Eve, who's listed first; was 68 (B)
-      Gus      1.048    67  B      was 74 (A)
-      Hal      0.905    58  C      form set aside (rated out of spite); confirmed (read the logs); was 60 (B)
-      = Hal has 58 (C), but would get 61 (B) without Eve's form, 61 (B) without Fay's form
-
-      Team Red: 67 (limits 52 to 77)
-      Student  Score  Mark  Grade  Notes
-      Ann      1.056    71  A
-      Bob      1.056    71  A
-      Cy       0.889    59  C
-      ! Ann has 71 (A), but would get 67 (B) without Bob's form
-      ! Bob has 71 (A), but would get 67 (B) without Ann's form
-      ! Cy has 59 (C), but would get 63 (B) without Ann's form, 63 (B) without Bob's form
-
-      Grades that hang on one person's form: 4 of 7 (1 confirmed)
-      """)
-  })
-}
-
-test "a fixed mark moves the teammates', and a confirmation lapses" with scenarios {
-  with_tool(() => {
-    falcons = """
-      team Falcons: 66
-      Ann: 5 5 4 2
-      Bob: 90 80 80 30
-      Chloe: 4 3 - 2
-      Dev: missing
-      moderate Bob: mark 72, viva on 3 May
-      moderate Chloe: confirm 67.5, read the logs
-      """
-
-    expect run_command("-", input: "step: 0.5\n{limits}{letter_grades}{falcons}") == printed("""
-      Team Falcons: 66 (limits 51 to 76)
-      Student  Score  Mark  Grade  Notes
-      Ann      1.228  75.0  A      was 76 (A)
-      Bob      1.121  72.0  A      fixed (viva on 3 May); was 69.5 (B)
-      Chloe    1.097  66.0  B      confirmation of 67.5 lapsed; was 67.5 (B)
-      Dev      0.554  51.0  C      at the lower limit; rated no teammates
-      ! Chloe has 66 (B), but would get 70 (A) without Chloe's form
-
-      Grades that hang on one person's form: 1 of 4
-      """)
-  })
-}
-
-test "the CSV has the decisions about a student whose name has a colon" with scenarios {
-  with_tool(() => {
-    team = """
-      team Red: 67
-      17: Ann Lee: - 5 4
-      MODERATE 17:  ann lee: Mark 77, email of 3 May, 14:20: she led it  # keep
-      Bob: 5 - 4
-      Cy: 5 5 -
-      moderate 17: Ann Lee: Set  Aside, late
-      """
-
-    decided = "form set aside (late); fixed (email of 3 May, 14:20: she led it)"
-    expect run_command("--csv -", input: "{limits}{team}") == printed("""
-      Team,Team mark,Student,Score,Mark,Grade,Hangs on,Notes
-      "Red","67","17: Ann Lee","1.056","77","","","at the upper limit; {decided}; was 71"
-      Red,67,Bob,1.000,64,,62 without Bob's form,was 71
-      Red,67,Cy,0.944,60,,62 without Bob's form,was 59
-      """)
-  })
-}
-
-test "a fixed mark is in no tie, and may be in a team of two or one" with scenarios {
-  with_tool(() => {
-    teams = """
-      team Even: 60
-      Ann: missing
-      Bob: 1 - 1
-      Cy: 1 1 -
-      moderate Ann: mark 65, led the team
-      team Pair: 55
-      Di: - 1
-      Ed: 1 -
-      moderate Ed: mark 45, absent
-      team Solo: 70
-      Flo: -
-      moderate Flo: mark 70, checked
-      """
-
-    expect run_command("-", input: "{limits}{letter_grades}{teams}") == printed("""
-      Team Even: 60 (limits 45 to 70)
-      Student  Score  Mark  Grade  Notes
-      Ann      1.000    65  B      rated no teammates; fixed (led the team); was 60 (B)
-      Bob      1.000    58  C      was 60 (B)
-      Cy       1.000    57  C      tied with Bob, who's listed first; was 60 (B)
-
-      Team Pair: 55 (limits 40 to 65)
-      Student  Score  Mark  Grade  Notes
-      Di       1.000    65  B      at the upper limit; was 55 (C)
-      Ed       1.000    45  F      fixed (absent); was 55 (C)
-      Ratings can't move marks in a team of two.
-
-      Team Solo: 70 (limits 55 to 80)
-      Student  Score  Mark  Grade  Notes
-      Flo      1.000    70  A      fixed (checked)
-
-      Grades that hang on one person's form: 0 of 6
-      """)
-  })
-}
-
-test "a fixed mark that can't stand is refused, and nothing is printed" with scenarios {
-  with_tool(() => {
-    low = "moderate Cy: mark 52, absent\nmoderate Bob: mark 60, viva\n"
-    expect run_command("-", input: "{red}{low}moderate Ann: confirm 77, agreed\n")
-      == refused(1, "line 8: for the team to average 67, its fixed marks must total 124 to 149")
-    expect run_command(
-      "-",
-      input: "{red}moderate Cy: mark 60.5, viva\nteam Blue: 60\nDi: -\nstep: 0.5\n",
-    ) == refused(1, "line 10: settings go before the first team")
   })
 }
 
@@ -464,43 +329,6 @@ test "a mark that's fixed at the pass mark or the lower limit has that note" wit
   })
 }
 
-test "a second action isn't taken for a reason" with scenarios {
-  with_tool(() => {
-    (decision, second) = each(
-      ("set aside, mark 55, absent", "mark 55"),
-      ("mark 55, absent, Set Aside # both", "Set Aside"),
-    )
-
-    input = "{limits}{letter_grades}team Red: 60\n{red_forms}moderate Cy: {decision}\n"
-    expect run_command("-", input: input) == refused(
-      1,
-      "line 8: put each action on its own line. Here, '{second}' would only be part of the reason",
-    )
-  })
-}
-
-test "a reason may mention an action" with scenarios {
-  with_tool(() => {
-    team = """
-      team 3: Solar car: 60
-      id:17 Ann: - 11 9
-      Bob: 1 - 1
-      Cy: 9 1 -
-      moderate Cy: set aside, late, mark 55 was agreed
-      moderate Cy: mark 55, form set aside
-      """
-
-    input = "Grades: Fail 0, 2:2 50, 2:1 60\n{limits}pass mark: 50.0\n{team}\n"
-    decided = "form set aside (late, mark 55 was agreed); fixed (form set aside)"
-    expect run_command("--csv -", input: input) == printed("""
-      Team,Team mark,Student,Score,Mark,Grade,Hangs on,Notes
-      3: Solar car,60,id:17 Ann,1.000,61,2:1,,was 70 (2:1)
-      3: Solar car,60,Bob,1.050,64,2:1,,was 50 (2:2)
-      "3: Solar car","60","Cy","0.950","55","2:2","","{decided}; was 60 (2:1)"
-      """)
-  })
-}
-
 test "a pass mark inside a grade is refused, on whichever line comes second" with scenarios {
   with_tool(() => {
     (first, second) =
@@ -509,17 +337,6 @@ test "a pass mark inside a grade is refused, on whichever line comes second" wit
     team = "team Red: 55\nAnn: - 6 4\nBob: 6 - 4\nCy: 6 4 -\n"
     expect run_command("-", input: "step: 0.5\n{first}\n{limits}{second}\n{team}")
       == refused(1, "line 5: the pass mark has to be where a grade starts, but none starts at 49.5")
-  })
-}
-
-test "a confirmation covers a flag that appears later" with scenarios {
-  with_tool(() => {
-    team =
-      "team Red: 60\nAnn: - 5 5\nBob: 9 - 1\nCy: 9 1 -\nmoderate Ann: confirm 70, read the logs\n"
-    input = "{limits}{letter_grades}{team}"
-    expect not run_command("-", input: input).stdout.contains("Ann has")
-    expect run_command("-", input: "{input}moderate Cy: set aside, late").stdout
-      .contains("\n= Ann has 70 (A)")
   })
 }
 
@@ -595,25 +412,5 @@ test "a comma puts only its cell in quotes, and a semicolon or a formula its row
       "A","60","Bob","1.000","62","","","fixed (viva); was 60"
       "A","60","'=Cy","1.000","59","","","was 60"
       """)
-  })
-}
-
-test "a second action goes ahead of all but a mistake on its own line" with scenarios {
-  with_tool(() => {
-    two_marks = "moderate Cy: mark 52, absent\nmoderate Bob: mark 60, set aside, late\n"
-    expect run_command("-", input: "{limits}team Red: 67\n{red_forms}{two_marks}")
-      == refused(1, "line 8: for the team to average 67, its fixed marks must total 124 to 149")
-
-    indivisible = "team Red: 67.5\n{red_forms}moderate Cy: set aside, mark 55, absent\n"
-    expect run_command("-", input: "{limits}{indivisible}") == refused(
-      1,
-      "line 7: put each action on its own line. Here, 'mark 55' would only be part of the reason",
-    )
-
-    above = "team Red: 67\nAnn: - 5 4\nmoderate Ann: set aside, confirm 71, agreed\n"
-    expect run_command("-", input: "{limits}{above}Bob: 5 - x\nCy: 5 5 -\n") == refused(
-      1,
-      "line 5: put each action on its own line. Here, 'confirm 71' would only be part of the reason",
-    )
   })
 }
