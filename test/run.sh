@@ -76,34 +76,59 @@ check_lost_passes() {
     END { exit bad || !lost }'
 }
 
-check() {
-  course "$1" "$2" 1 0 > course.txt
-  "$PROGRAM" --csv course.txt > marks.csv
-  check_marks marks.csv "$(($1 * $2))"
+# Each trial is of $teams teams of $size. They have the plain course in course.txt, and its CSV in
+# marks.csv.
+marks_keep_totals_and_limits() {
+  check_marks marks.csv "$((teams * size))"
+}
 
+fixed_marks_are_as_written() {
   moderate < course.txt | "$PROGRAM" --csv - > moderated.csv
-  check_marks moderated.csv "$(($1 * $2))"
+  check_marks moderated.csv "$((teams * size))"
   fixed=$(tr -d '"' < moderated.csv | awk -F, '/fixed [(]viva[)]/ && $5 == $2 + 1' | wc -l)
-  [ "$fixed" -eq "$(($1 * $2 / 5))" ]
+  [ "$fixed" -eq "$((teams * size / 5))" ]
+}
 
-  # Every team has at least 55, and ratings take some students below 54 unless that's the pass mark.
+# Every team has at least 55, and ratings take some students below 54 unless that's the pass mark.
+pass_mark_protects_everyone() {
   { echo "pass mark: 54"; cat course.txt; } | "$PROGRAM" --csv - > passed.csv
-  check_marks passed.csv "$(($1 * $2))"
+  check_marks passed.csv "$((teams * size))"
   [ "$(count_fails marks.csv)" -gt 0 ]
   [ "$(count_fails passed.csv)" -eq 0 ]
+}
 
-  # The teams on 55 are below this pass mark.
+# The teams on 55 are below this pass mark.
+lost_passes_are_noted() {
   { echo "pass mark: 56"; sed 's/C 54/C 56/' course.txt; } | fix_low > below.txt
   "$PROGRAM" --csv below.txt > below.csv
-  check_marks below.csv "$(($1 * $2))"
+  check_marks below.csv "$((teams * size))"
   check_lost_passes below.csv 56
+}
 
-  course "$1" "$2" 0.375 1000 | "$PROGRAM" --csv - > rescaled.csv
+scale_and_self_ratings_change_nothing() {
+  course "$teams" "$size" 0.375 1000 | "$PROGRAM" --csv - > rescaled.csv
   cmp marks.csv rescaled.csv
 }
 
-check 10000 5
-check 1 120
+# Runs each trial on $1 teams of $2. If one fails, it's the last that was named.
+run_trials() {
+  teams=$1 size=$2
+  course "$teams" "$size" 1 0 > course.txt
+  "$PROGRAM" --csv course.txt > marks.csv
+  for trial in \
+    marks_keep_totals_and_limits \
+    fixed_marks_are_as_written \
+    pass_mark_protects_everyone \
+    lost_passes_are_noted \
+    scale_and_self_ratings_change_nothing
+  do
+    echo "$teams of $size: $trial"
+    "$trial"
+  done
+}
+
+run_trials 10000 5
+run_trials 1 120
 
 # A report that couldn't be written isn't taken for a success.
 if [ -w /dev/full ]; then
