@@ -3,7 +3,7 @@
 import big { Nat, power }
 import ./allocation { Limits }
 import ./course { Course, Team }
-import ./forms { Form, without_self_rating, part, points, points_given, ratings_given, whole }
+import ./forms { Form, part, points, points_given, ratings_given, whole, without_self_rating }
 import ./grades { Grades }
 import ./influence { blanked, decides }
 import ./marks { Mark, Rules }
